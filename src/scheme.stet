@@ -1,0 +1,74 @@
+// A repetition scheme says how many copies of its burst a tag sends in a frame.
+//
+// It's written as a number, such as "3", or as a mixture of COPIES:WEIGHT pairs. In "2:3,8:1", a
+// tag sends two copies three times in four, and otherwise eight.
+
+pub type Copies = u32 where it >= 1
+type Weight = u32 where it >= 1
+
+data Share { copies: Copies, weight: Weight }
+
+pub type Scheme { shares: List<Share>, total_weight: u64 } where shares.size > 0
+
+pub Scheme is Shown {
+  fn text(self) -> Text {
+    if @shares is [only] { return "{only.copies}" }
+    @shares.map(share => "{share.copies}:{share.weight}").join(",")
+  }
+}
+
+pub Scheme is FromText {
+  misfit = "must be a number of copies such as 3, or a mixture such as 2:50,3:28,8:22"
+
+  fn read(text: Str) -> Scheme? {
+    if positive_number(text) is some(copies) { return Scheme.of([Share { copies, weight: 1 }]) }
+
+    var shares = List<Share>()
+    for pair in text.split(',') {
+      (copies, weight) = pair.cut(':')
+      shares.push(Share {
+        copies: try positive_number(copies),
+        weight: try positive_number(try weight),
+      })
+    }
+
+    Scheme.of(shares)
+  }
+}
+
+fn positive_number(text: Str) -> u32? {
+  number = try u32.of(try text.to_u64())
+  if number >= 1 { number } else { none }
+}
+
+// Returns the scheme that's written in the program's own source.
+pub fn named(text: Str) -> Scheme { Scheme.read(text) else panic("not a scheme") }
+
+fn Scheme.of(take shares: List<Share>) -> Scheme {
+  total_weight = shares.sum(share => u64(share.weight))
+  Scheme { shares, total_weight }
+}
+
+pub fn Scheme.most_copies(self) -> Int {
+  var most = 0
+  for share in @shares { most = max(most, share.copies) }
+  most
+}
+
+// This is what the scheme costs a tag in energy.
+pub fn Scheme.mean_copies(self) -> F64 {
+  @shares.sum(share => F64(share.copies) * F64(share.weight)) / F64(@total_weight)
+}
+
+// Turns 64 random bits into a number of copies. The choice can't be predicted, so it's made by
+// counting and not by branching.
+pub inline fn Scheme.choose(self, random_bits: u64) -> Copies {
+  ticket = random_bits.mul_high(@total_weight)
+  var chosen = 0, weight_so_far: u64 = 0
+  for share in @shares {
+    weight_so_far += share.weight
+    chosen += Int(weight_so_far <= ticket)
+  }
+
+  @shares[chosen].copies
+}

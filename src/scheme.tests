@@ -1,0 +1,25 @@
+test "a scheme prints as it was written" {
+  text = each("1", "16", "2:50,3:28,8:22", "3:4294967295,4294967295:4294967295")
+  expect "{named(text)}" == text
+}
+
+test "anything else is refused" {
+  text = each("", "0", "-1", "x", "2,3", "2:", ":1", "2:0", "0:1", "2:1,", "2:1:1", "4294967296")
+  expect Scheme.read(text) is none
+}
+
+test "a mixture's cost is its weighted mean" {
+  expect named("2:50,8:22,3:28").mean_copies() == 3.6
+  expect named("2:50,8:22,3:28").most_copies() == 8
+  expect named("3").mean_copies() == 3.0
+}
+
+test "each number of copies is chosen in proportion to its weight" {
+  mixture = named("2:5,3:2,8:1")
+  evenly_spaced = List.filled_by(16, i => u64(i) << 60)
+  expect evenly_spaced.map(bits => mixture.choose(bits))
+    == [2, 2, 2, 2, 2, 2, 2, 2, 2, 2, 3, 3, 3, 3, 8, 8]
+  expect mixture.choose(u64.max_value()) == 8
+}
+
+test "a plain number always chooses itself" (bits: u64) { expect named("3").choose(bits) == 3 }
