@@ -50,6 +50,8 @@ fn Scheme.of(take shares: List<Share>) -> Scheme {
 }
 
 pub fn Scheme.most_copies(self) -> Int {
+  claim every share in @shares { share.copies <= result }
+
   var most = 0
   for share in @shares { most = max(most, share.copies) }
   most
@@ -63,6 +65,8 @@ pub fn Scheme.mean_copies(self) -> F64 {
 // Turns 64 random bits into a number of copies. The choice can't be predicted, so it's made by
 // counting and not by branching.
 pub inline fn Scheme.choose(self, random_bits: u64) -> Copies {
+  claim result <= @most_copies()
+
   ticket = random_bits.mul_high(@total_weight)
   var chosen = 0, weight_so_far: u64 = 0
   for share in @shares {
