@@ -1,0 +1,59 @@
+// The sheep that are really at the gate. The receiver never sees this, so it can audit what the
+// receiver reports.
+import random
+import ./channel { Tag, max_bursts, tag_count }
+
+pub type FlockSize = Int where 1 <= it <= max_bursts
+
+// A flock's tags have consecutive numbers, as they do when a farm orders them in a batch.
+pub type Flock { first_tag: Tag, is_heard: List<Bool>, pub readonly heard_count: Size }
+  claim @first_tag + @is_heard.size <= tag_count
+  claim @heard_count == @is_heard.count(is_heard => is_heard)
+
+// Returns the flock for one of a seed's stampedes.
+pub fn Flock.draw(size: FlockSize, seed: u64, stampede_number: Int) -> Flock {
+  claim result.size() == size and result.heard_count == 0
+
+  var generator = random.stream(seed, stampede_number)
+  first_tag = Tag(generator.between(0, tag_count - size))
+  Flock { first_tag, is_heard: List.filled(size, false), heard_count: 0 }
+}
+
+pub fn Flock.size(self) -> Size { @is_heard.size }
+
+pub fn Flock.missed_count(self) -> Size { @size() - @heard_count }
+
+fn Flock.is_waiting(self, tag: Tag) -> Bool { @is_heard.get(Int(tag) - Int(@first_tag)) == false }
+
+// Returns the tags that haven't been heard, in order. Only these transmit.
+pub fn Flock.waiting(self) -> List<Tag> {
+  claim result.size + @heard_count == @size()
+  claim every tag in result { @is_waiting(tag) }
+
+  var tags = List<Tag>()
+  for i, is_heard in @is_heard {
+    invariant tags.size + @is_heard[..i].count(each => each) == i
+
+    if not is_heard { tags.push(@first_tag + u64(i)) }
+  }
+
+  tags
+}
+
+// Counts a sheep as heard, and silences its tag. A false reading could only be a bug in the
+// receiver, so it stops the run before it can reach a report.
+pub fn Flock.acknowledge(edit self, tag: Tag) {
+  claim (old self).is_waiting(tag) and not @is_waiting(tag)
+  claim every other: Tag {
+    other == tag or @is_waiting(other) == (old self).is_waiting(other)
+  }
+
+  claim @heard_count == old @heard_count + 1 and @size() == (old self).size()
+
+  if not @is_waiting(tag) {
+    panic("the receiver reported a sheep that's absent or already counted")
+  }
+
+  @is_heard[tag - @first_tag] = true
+  @heard_count += 1
+}
