@@ -1,0 +1,78 @@
+import ./rescanning
+
+fn reader(text: Str, slot_count: SlotCount, tries: Count = 1) -> Reader {
+  Reader { scheme: scheme.named(text), slot_count, tries }
+}
+
+// Runs the stampedes one after another, with the slow receiver and a plain list of who is left.
+fn plain_measure(design: Reader, flock_size: FlockSize, stampedes: Int, seed: u64) -> Tally {
+  var tally = Tally { stampedes }
+  for number in 0..stampedes {
+    var left = Flock.draw(flock_size, seed, number).waiting(), frames = 0
+    while frames < design.tries and left.size > 0 {
+      frames += 1
+      heard = rescanning.recover(Scatter.new(design.scheme, design.slot_count, u64(frames)), left)
+      left.retain(tag => not heard.has(tag))
+      tally.heard += heard.size
+    }
+
+    tally.frames += frames
+    tally.missed += left.size
+    if left.is_empty() { tally.complete += 1 }
+  }
+
+  tally
+}
+
+fn share_heard(tally: Tally) -> F64 { F64(tally.heard) / F64(tally.heard + tally.missed) }
+
+type Few = Int where 1 <= it <= 4
+type Dozens = Int where 3 <= it <= 24
+
+test "the totals match a slow run" (
+  sheep: Dozens,
+  slots: Dozens,
+  tries: Few,
+  runs: Few,
+  seed: u64,
+) {
+  design = reader(each("1", "2:3,3:1"), slots, tries)
+  tally = design.measure(sheep, runs, seed)
+  expect tally == plain_measure(design, sheep, runs, seed)
+  expect tally.heard + tally.missed == sheep * runs
+}
+
+test "no stampede is lost or repeated when the cores share them out" {
+  runs = each(parallel_parts - 1, parallel_parts, 3 * parallel_parts + 1)
+  expect reader("2", 8, tries: 2).measure(7, runs, 1)
+    == plain_measure(reader("2", 8, tries: 2), 7, runs, 1)
+}
+
+test "retries undo the tangles that one frame leaves" {
+  expect reader("2", 10).measure(8, 100, 1).complete < 60
+  expect reader("2", 10, tries: 8).measure(8, 100, 1).complete == 100
+}
+
+test "a tangle that every frame repeats stays missed" {
+  expect reader("2", 2, tries: 5).measure(2, 3, 1) == Tally { stampedes: 3, frames: 15, missed: 6 }
+}
+
+// The rest compare with theory, which shares nothing with this program. The margins are about four
+// standard errors.
+test "with one copy, a sheep is heard if no other picks its slot" {
+  expected = (1.0 - 1.0 / 100.0).powi(99)
+  expect (share_heard(reader("1", 100).measure(100, 400, 1)) - expected).abs() < 0.01
+}
+
+test "two sheep are missed if they pick the same pair of slots, which is one of six" {
+  expect (share_heard(reader("2", 4).measure(2, 5000, 1)) - 5.0 / 6.0).abs() < 0.021
+}
+
+// In an endless frame, these schemes collapse at 0.818, 0.772 and 0.938 sheep per slot (Liva,
+// 2011).
+test "large frames collapse where density evolution says" {
+  (text, threshold) = each(("3", 818), ("4", 772), ("2:50,3:28,8:22", 938))
+  design = reader(text, 20_000)
+  expect share_heard(design.measure(20 * (threshold - 25), 2, 1)) > 0.995
+  expect share_heard(design.measure(20 * (threshold + 25), 2, 1)) < 0.6
+}
