@@ -8,7 +8,7 @@ import ./receiver { Reading }
 import ./scatter { Scatter, SlotCount }
 import ./scheme { Scheme }
 
-pub type Count = Int where it >= 1, "must be at least 1"
+pub type Count = Int where it >= 1
 
 // The design that's being tried. A sheep is missed if it isn't heard in `tries` frames.
 pub data Reader { scheme: Scheme, slot_count: SlotCount, tries: Count }
