@@ -6,8 +6,10 @@ import ./stampede { Tally }
 pub fn text(results: Comparison) -> Text {
   [
     heading(results.plan),
-    section("Sheep heard, on average", results, tally => heard_cell(tally)),
+    heard_section(results),
     section("Sheep missed, on average", results, tally => missed_cell(tally)),
+    section("Stampedes in which every sheep was heard", results, tally => complete_cell(tally)),
+    summary(results),
   ].join("\n")
 }
 
@@ -29,8 +31,37 @@ fn section(title: Str, results: Comparison, cell: fn(Tally) -> Text) -> Text {
   "{title}\n{aligned_right(rows)}"
 }
 
+// The bars share one scale, so each column draws its scheme's rise and collapse.
+fn heard_section(results: Comparison) -> Text {
+  most = results.rows.flat_map(row => row.tallies.map(tally => tally.heard)).max() else 0
+  section(
+    "Sheep heard, on average",
+    results,
+    tally => "{heard_cell(tally)} {bar(tally.heard, most)}",
+  )
+}
+
+fn summary(results: Comparison) -> Text {
+  var rows: List<List<Text>> = [["scheme", "mean copies", "most heard", "largest flock 99% heard"]]
+  for column, scheme in results.plan.schemes {
+    best = results.rows.max_by(row => row.tallies[column].heard) else panic("no flock was tried")
+    largest = results.rows.last_where(row => is_nearly_all_heard(row.tallies[column]))
+    rows.push([
+      "{scheme}",
+      scheme.mean_copies().to_fixed(2),
+      "{heard_cell(best.tallies[column])} of {best.flock_size}",
+      if largest is some(row) { "{row.flock_size}" } else { "none" },
+    ])
+  }
+
+  "Among the flocks that were tried\n{aligned_right(rows)}"
+}
+
+fn is_nearly_all_heard(tally: Tally) -> Bool { tally.missed <= tally.heard / 99 }
+
 fn aligned_right(rows: [List<Text>]) -> Text {
-  unicode.format_table(rows, List.filled(rows[0].size, unicode.Align.right))
+  aligned = unicode.format_table(rows, List.filled(rows[0].size, unicode.Align.right))
+  aligned.lines().map(line => "{line.trim_end()}\n").join("")
 }
 
 // This rounds down, so that it only equals the flock's size if no sheep was ever missed.
@@ -42,6 +73,24 @@ fn missed_cell(tally: Tally) -> Text {
   if mean < 0.01 { "<0.01" } else { mean.to_fixed(2) }
 }
 
-fn tenths_below(numerator: Int, denominator: Int) -> Text {
-  "{numerator / denominator}.{i128(numerator % denominator) * 10 / denominator}"
+// This rounds down too, so 100.0% means every one.
+fn complete_cell(tally: Tally) -> Text {
+  "{tenths_below(i128(tally.complete) * 100, tally.stampedes)}%"
+}
+
+fn tenths_below(numerator: i128, denominator: Int) -> Text {
+  tenths = numerator * 10 / denominator
+  "{tenths / 10}.{tenths % 10}"
+}
+
+const bar_width = 6
+const partial_blocks: List<Text> = ["", "▏", "▎", "▍", "▌", "▋", "▊", "▉"]
+
+fn bar(amount: Int, most: Int) -> Text {
+  require 0 <= amount <= most
+
+  eighths = if most == 0 { 0 } else { Int(i128(amount) * 8 * bar_width / most) }
+  "█".repeat(eighths / 8)
+    + partial_blocks[eighths % 8]
+    + " ".repeat(bar_width - eighths.ceil_div(8))
 }

@@ -1,8 +1,18 @@
+import ./comparison { Row }
+import ./scheme
+
 test "rounding never hides a missed sheep" {
   stampedes = each(1, 2, 19, 20, 21, 199, 200, 201, 1_000_000_000_000)
-  nearly_perfect = Tally { stampedes, heard: 1000 * stampedes - 1, missed: 1 }
+  nearly_perfect = Tally {
+    stampedes,
+    complete: stampedes - 1,
+    heard: 1000 * stampedes - 1,
+    missed: 1,
+  }
+
   expect heard_cell(nearly_perfect).starts_with("999.")
   expect missed_cell(nearly_perfect) is not "none" | "0.00"
+  expect complete_cell(nearly_perfect) != "100.0%"
 }
 
 test "means are shown to a fixed number of places" {
@@ -12,4 +22,57 @@ test "means are shown to a fixed number of places" {
   expect missed_cell(Tally { stampedes: 3, missed: 2 }) == "0.67"
   expect missed_cell(Tally { stampedes: 100, missed: 1 }) == "0.01"
   expect missed_cell(Tally { stampedes: 101, missed: 1 }) == "<0.01"
+}
+
+test "a bar has the same width however full it is" (amount: u16, spare: u16) {
+  expect bar(amount, Int(amount) + spare).char_count() == bar_width
+}
+
+test "99% is enough, and any less isn't" {
+  expect is_nearly_all_heard(Tally { heard: 990, missed: 10 })
+  expect not is_nearly_all_heard(Tally { heard: 989, missed: 10 })
+  expect not is_nearly_all_heard(Tally { missed: 1 })
+}
+
+fn tally_of(heard: Int, missed: Int, complete: Int) -> Tally {
+  Tally { stampedes: 4, frames: 4, heard, missed, complete }
+}
+
+fn sample() -> Comparison {
+  schemes: List<scheme.Scheme> = [scheme.named("1"), scheme.named("2:1,3:1")]
+  Comparison {
+    plan: Plan { schemes, flock_sizes: [5, 10], slot_count: 12, tries: 1, stampedes: 4, seed: 7 },
+    rows: [
+      Row { flock_size: 5, tallies: [tally_of(15, 5, 1), tally_of(20, 0, 4)] },
+      Row { flock_size: 10, tallies: [tally_of(18, 22, 0), tally_of(10, 30, 0)] },
+    ],
+  }
+}
+
+test "the whole report" {
+  expect text(sample()) == """
+    Each flock gets 1 frame of 12 slots. Each figure is from 4 stampedes, with seed 7.
+    A scheme is the number of copies that a tag sends, or a mixture of COPIES:WEIGHT.
+
+    Sheep heard, on average
+    sheep           1     2:1,3:1
+        5  3.7 ████▌   5.0 ██████
+       10  4.5 █████▍  2.5 ███
+
+    Sheep missed, on average
+    sheep     1  2:1,3:1
+        5  1.25     none
+       10  5.50     7.50
+
+    Stampedes in which every sheep was heard
+    sheep      1  2:1,3:1
+        5  25.0%   100.0%
+       10   0.0%     0.0%
+
+    Among the flocks that were tried
+     scheme  mean copies  most heard  largest flock 99% heard
+          1         1.00   4.5 of 10                     none
+    2:1,3:1         2.50    5.0 of 5                        5
+
+    """
 }
