@@ -23,6 +23,7 @@ data Compare {
   tries: Count = 1,  // frames that a sheep gets before it's missed
   runs: Count = 2000,  // stampedes for each scheme and flock size
   seed: u64 = 1,  // chooses the flocks
+  csv: Bool,  // print exact totals as CSV, in place of the tables
 }
   where schemes.all(each => each.most_copies() <= slots),
     "a scheme has more copies than there are slots"
@@ -41,15 +42,20 @@ fn Compare.plan(self) -> Plan {
   }
 }
 
+fn Compare.report(self) -> Text {
+  results = @plan().run()
+  if @csv { report.csv_text(results) } else { report.text(results) }
+}
+
 fn run(command: Command) {
   io.with_stdout(print => match command {
-    :compare(options) => print(report.text(options.plan().run()))
+    :compare(options) => print(options.report())
   })
 }
 
 fn main() -> u8 {
   options = cli.read<Options>("stampede") catch e { return cli.report(e) }
-  command = options.command else :compare(Compare { schemes: [], sheep: none })
+  command = options.command else :compare(Compare { schemes: [], sheep: none, csv: false })
   run(command) catch e {
     return io.report(101, "stampede: the output is incomplete: {e}")
   }

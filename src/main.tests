@@ -44,3 +44,17 @@ test "a seed repeats its report, and another seed has other flocks" with scenari
     expect other.stdout.lines()[1..] != first.stdout.lines()[1..]
   })
 }
+
+test "each option reaches the simulation" with scenarios {
+  reader = stampede.Reader { scheme: scheme.named("3"), slot_count: 11, tries: 2 }
+  tally = reader.measure(12, 30, 9)
+  with_tool(() => {
+    result = run_command(
+      "compare --csv --scheme 1 --scheme 3 --sheep 4,12 --slots 11 --tries 2 --runs 30 --seed 9"
+    )
+    expect result.stdout.lines().size == 5
+    expect result.stdout.ends_with(
+      "\n3,12,11,2,30,{tally.heard},{tally.missed},{tally.complete},{tally.frames}\n"
+    )
+  })
+}

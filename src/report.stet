@@ -1,4 +1,5 @@
-// The comparison as tables for a person to read.
+// The comparison as tables for a person to read, or as CSV.
+import csv
 import unicode
 import ./comparison { Comparison, Plan }
 import ./stampede { Tally }
@@ -11,6 +12,37 @@ pub fn text(results: Comparison) -> Text {
     section("Stampedes in which every sheep was heard", results, tally => complete_cell(tally)),
     summary(results),
   ].join("\n")
+}
+
+// The figures are exact totals over all the stampedes.
+pub fn csv_text(results: Comparison) -> Text {
+  plan = results.plan
+  var out = csv.Writer.for_programs(',', line_ending: :lf)
+  out.write_row([
+    "scheme", "sheep", "slots", "tries", "stampedes", "heard", "missed", "complete", "frames",
+  ])
+  for column, scheme in plan.schemes {
+    for row in results.rows {
+      Tally { stampedes, heard, missed, complete, frames } = row.tallies[column]
+      out.write_cell("{scheme}")
+      for number in [
+        row.flock_size,
+        plan.slot_count,
+        plan.tries,
+        stampedes,
+        heard,
+        missed,
+        complete,
+        frames,
+      ] {
+        out.write_cell("{number}")
+      }
+
+      out.end_row()
+    }
+  }
+
+  out.take_text()
 }
 
 fn heading(plan: Plan) -> Text {

@@ -76,3 +76,13 @@ test "the whole report" {
 
     """
 }
+
+test "the whole CSV" {
+  expect csv_text(sample()).lines() == [
+    "scheme,sheep,slots,tries,stampedes,heard,missed,complete,frames",
+    "1,5,12,1,4,15,5,1,4",
+    "1,10,12,1,4,18,22,0,4",
+    `"2:1,3:1",5,12,1,4,20,0,4,4`,
+    `"2:1,3:1",10,12,1,4,10,30,0,4`,
+  ]
+}
