@@ -1,19 +1,22 @@
-// stampede [compare] simulates a flock's ear tags all transmitting at once, and reports how many a
-// reader would hear.
+// stampede [compare | watch] simulates a flock's ear tags all transmitting at once, and reports how
+// many a reader would hear.
 import cli
 import io
 import ./comparison { Plan }
+import ./flock { Flock, FlockSize }
 import ./flock_sizes { FlockSizes }
 import ./report
 import ./scatter { SlotCount }
 import ./scheme { Scheme }
-import ./stampede { Count }
+import ./stampede { Count, Reader }
+import ./watch
 
 // Simulates reading a rushing flock's ear tags. With no command, it runs compare.
 data Options { command: Command? }
 
 type Command =
   | compare(Compare)  // compare repetition schemes as crowding grows
+  | watch(Watch)      // follow the receiver through one stampede
 
 data Compare {
   // copies to send, as in 3 or 2:50,3:28,8:22 (default: five well-known schemes)
@@ -28,8 +31,21 @@ data Compare {
   where schemes.all(each => each.most_copies() <= slots),
     "a scheme has more copies than there are slots"
 
+data Watch {
+  scheme: Scheme?,        // copies to send, as in 3 or 2:50,3:28,8:22 (default: 2)
+  sheep: FlockSize = 12,  // size of the flock
+  slots: SlotCount = 16,  // slots in a frame
+  tries: Count = 1,       // frames that a sheep gets before it's missed
+  seed: u64 = 1,          // chooses the flock
+}
+  where scheme_or_usual(scheme).most_copies() <= slots,
+    "the scheme has more copies than there are slots"
+
+fn scheme_or_usual(chosen: Scheme?) -> Scheme { chosen else scheme.named("2") }
+
 Options is cli.Cli { command as "COMMAND" }
 Compare is cli.Cli { schemes as "--scheme SCHEME", sheep as "--sheep SIZES" }
+Watch is cli.Cli { scheme as "--scheme SCHEME" }
 
 fn Compare.plan(self) -> Plan {
   Plan {
@@ -47,9 +63,15 @@ fn Compare.report(self) -> Text {
   if @csv { report.csv_text(results) } else { report.text(results) }
 }
 
+fn Watch.reader(self) -> Reader {
+  Reader { scheme: scheme_or_usual(@scheme), slot_count: @slots, tries: @tries }
+}
+
 fn run(command: Command) {
   io.with_stdout(print => match command {
     :compare(options) => print(options.report())
+    :watch(options) =>
+      watch.narrate(options.reader(), Flock.draw(options.sheep, options.seed, 0), print)
   })
 }
 

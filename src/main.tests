@@ -13,6 +13,8 @@ test "a bad option is refused before anything runs" with scenarios {
     ("compare --seed -1", "--seed"),
     ("compare --scheme 2:0", "--scheme"),
     ("compare --scheme 2:9,8:1 --slots 7", "more copies than there are slots"),
+    ("watch --sheep 0", "--sheep"),
+    ("watch --slots 1", "more copies than there are slots"),
   )
   with_tool(() => {
     result = run_command(arguments)
@@ -56,5 +58,54 @@ test "each option reaches the simulation" with scenarios {
     expect result.stdout.ends_with(
       "\n3,12,11,2,30,{tally.heard},{tally.missed},{tally.complete},{tally.frames}\n"
     )
+  })
+}
+
+// In the first frame, three sheep share slots 1, 3 and 5 in a ring.
+test "watching shows a tangle, and the retry that undoes it" with scenarios {
+  with_tool(() => {
+    expect run_command("watch --sheep 5 --slots 6 --tries 9 --seed 3").stdout == """
+      Slots count from 0, and are empty (.), lone (o) or collided (#).
+
+      Frame 1
+        ##.#o#  5 tags send
+        o#.#.#  read 189841209018 in slot 4, cancelled from 0 4
+        .#.#.#  read 189841209015 in slot 0, cancelled from 0 3
+        189841209014 is tangled in 3 5
+        189841209016 is tangled in 1 3
+        189841209017 is tangled in 1 5
+
+      Frame 2
+        #oo.oo  3 tags send
+        #.o.o.  read 189841209017 in slot 1, cancelled from 1 5
+        o...o.  read 189841209014 in slot 2, cancelled from 0 2
+        ......  read 189841209016 in slot 4, cancelled from 0 4
+
+      Heard 5 of 5 sheep, and missed 0.
+
+      """
+  })
+}
+
+test "with no retry, the tangled sheep are named as missed" with scenarios {
+  with_tool(() => {
+    expect run_command("watch --sheep 5 --slots 6 --seed 3").stdout.lines().last_items(4) == [
+      "Heard 2 of 5 sheep, and missed 3.",
+      "missed 189841209014",
+      "missed 189841209016",
+      "missed 189841209017",
+    ]
+  })
+}
+
+test "watching a wide frame draws nothing, and agrees with a comparison's first stampede"
+    with scenarios {
+  with_tool(() => {
+    story = run_command("watch --scheme 3 --sheep 50 --slots 41 --seed 4").stdout
+    heard = story.count("  read ")
+    missed = story.count("\nmissed ")
+    expect heard + missed == 50 and not story.contains("#")
+    expect run_command("compare --csv --scheme 3 --sheep 50 --slots 41 --seed 4 --runs 1").stdout
+      .ends_with(",{heard},{missed},0,1\n")
   })
 }

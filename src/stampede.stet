@@ -18,7 +18,7 @@ pub data Reader { scheme: Scheme, slot_count: SlotCount, tries: Count }
 pub data Round { frame_number: Int, scatter: Scatter, senders: List<Tag>, readings: List<Reading> }
 
 // Runs frames until every sheep is heard or the flock has gone, and shows each to the observer.
-pub fn Reader.run(self, edit flock: Flock, observe: fn(Round)) {
+pub fn Reader.run<E>(self, edit flock: Flock, observe: fn(Round) fails E) {
   for frame_number in 1..=@tries {
     if flock.missed_count() == 0 { break }
 

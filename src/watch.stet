@@ -1,0 +1,65 @@
+// Tells the story of one stampede, a reading at a time, and names the sheep that were missed.
+import io
+import ./channel { Slot, Tag }
+import ./flock { Flock }
+import ./frame { Frame }
+import ./scatter { Scatter, SlotNumber }
+import ./stampede { Reader, Round }
+
+// A wider frame wouldn't fit on a line, so it's told without pictures.
+const max_drawn_slots = 40
+
+pub fn narrate(reader: Reader, take flock: Flock, print: fn([u8]) fails io.Error) {
+  if reader.slot_count <= max_drawn_slots {
+    print("Slots count from 0, and are empty (.), lone (o) or collided (#).\n\n")
+  }
+
+  reader.run(edit flock, round => narrate_round(round, print))
+
+  print("Heard {flock.heard_count} of {flock.size()} sheep, and missed {flock.missed_count()}.\n")
+  for tag in flock.waiting() { print("missed {tag_text(tag)}\n") }
+}
+
+// This replays the receiver's readings on a fresh copy of the frame, to draw it after each.
+fn narrate_round(round: Round, print: fn([u8]) fails io.Error) {
+  var slots = Frame.new(round.scatter, round.senders).slots
+  print("Frame {round.frame_number}\n")
+  print("  {picture(slots)}{round.senders.size.with_noun("tag sends", "tags send")}\n")
+
+  for reading in round.readings {
+    places = places_of(round.scatter, reading.tag)
+    for place in places { slots[place] = slots[place].minus(reading.tag) }
+    print("  {picture(slots)}read {tag_text(reading.tag)} in slot {reading.slot}, ")
+    print("cancelled from {list_text(places)}\n")
+  }
+
+  heard = Set.of(round.readings.map(reading => reading.tag))
+  for tag in round.senders {
+    if heard.has(tag) { continue }
+    print("  {tag_text(tag)} is tangled in {list_text(places_of(round.scatter, tag))}\n")
+  }
+
+  print("\n")
+}
+
+fn picture(slots: [Slot]) -> Text {
+  if slots.size > max_drawn_slots { return "" }
+  slots.map(slot => symbol(slot.listen())).join("") + "  "
+}
+
+table symbol(sound: channel.Sound) -> Str {
+  :empty    => "."
+  :lone(_)  => "o"
+  :collided => "#"
+}
+
+fn places_of(scatter: Scatter, tag: Tag) -> List<SlotNumber> {
+  var places = List<SlotNumber>()
+  scatter.place(tag, edit places)
+  places.sorted()
+}
+
+fn list_text(places: [SlotNumber]) -> Text { places.map(place => "{place}").join(" ") }
+
+// An ear tag's number is printed with twelve digits.
+fn tag_text(tag: Tag) -> Text { tag.zero_pad(12) }
