@@ -14,3 +14,16 @@
    and the frame number alone decide which.
 6. Every sheep is either heard or shown as missed, and rounding never hides a missed one.
 7. The same options give the same report, on any number of cores.
+
+## Other rules
+- A burst is a tag's 38-bit identity and nothing else. A flock's identities are consecutive, from a
+  start that the seed and the stampede's number choose. Each stampede's frames count from 1.
+- Every scheme meets the same flocks, and `watch` shows the first of a comparison's stampedes.
+- A flock has at most 67,108,863 sheep, which is as many bursts as a slot can hold, and a frame has at
+  most that many slots. At that size a run needs up to 2 GB for each core.
+- In a mixture, a tag draws its number of copies again in each frame. Weights are relative.
+- A scheme with more copies than slots is refused, with exit code 2 like any bad option. A default
+  scheme that doesn't fit is left out of a comparison.
+- The tables round sheep heard and complete stampedes down. Sheep missed shows "none" only if none
+  ever was, and "<0.01" for a smaller mean than that.
+- `watch` draws frames of up to 40 slots, and tells wider ones without pictures.
