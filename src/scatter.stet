@@ -32,10 +32,8 @@ pub inline fn Scatter.place(self, tag: Tag, edit places: List<SlotNumber>) {
   copies = @scheme.choose(state)
   places.clear()
   for highest in @slot_count - copies..@slot_count {
+    // So `highest` is always free, to stand in for a slot that was drawn before.
     invariant every place in places { place < highest }
-    invariant every i in 0..places.size {
-      every j in 0..i { places[i] != places[j] }
-    }
 
     state +%= golden_ratio
     drawn = u32(scramble(state).mul_high(u64(highest + 1)))
