@@ -54,9 +54,9 @@ There `complete` counts the stampedes with no sheep missed, and `frames` the fra
 ## How far to trust it
 
 **Proved**
-- A slot sounds empty, lone or collided just when it holds no burst, one or more, and a lone burst
-  gives its sender's identity. Cancelling a burst that's in a slot leaves it as if that burst had
-  never been sent.
+- A slot sounds empty, lone or collided just when it holds no burst, one burst or several, and a lone
+  burst gives its sender's identity. Cancelling a burst that's in a slot leaves it as if that burst
+  had never been sent.
 - A tag's copies go in different slots, all inside the frame.
 
 **Checked on every reading**

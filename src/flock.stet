@@ -23,7 +23,11 @@ pub fn Flock.size(self) -> Size { @is_heard.size }
 
 pub fn Flock.missed_count(self) -> Size { @size() - @heard_count }
 
-fn Flock.is_waiting(self, tag: Tag) -> Bool { @is_heard.get(Int(tag) - Int(@first_tag)) == false }
+fn Flock.is_waiting(self, tag: Tag) -> Bool {
+  claim result == (@first_tag <= tag < @first_tag + @size() and not @is_heard[tag - @first_tag])
+
+  @is_heard.get(Int(tag) - Int(@first_tag)) == false
+}
 
 // Returns the tags that haven't been heard, in order. Only these transmit.
 pub fn Flock.waiting(self) -> List<Tag> {
