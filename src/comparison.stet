@@ -3,6 +3,7 @@ import ./flock { FlockSize }
 import ./scatter { SlotCount }
 import ./scheme { Scheme }
 import ./stampede { Count, Reader, Tally }
+import ./sweep
 
 pub data Plan {
   schemes: List<Scheme>,
@@ -27,11 +28,14 @@ pub fn usual_schemes(slot_count: SlotCount) -> List<Scheme> {
 }
 
 pub fn Plan.run(self) -> Comparison {
+  Comparison { plan: self, rows: if sweep.fits(self) { sweep.rows(self) } else { @plain_rows() } }
+}
+
+// Runs each scheme on each flock separately, which works at any size.
+pub fn Plan.plain_rows(self) -> List<Row> {
   readers = @schemes.map(each => Reader { scheme: each, slot_count: @slot_count, tries: @tries })
-  rows = @flock_sizes.map(flock_size => Row {
+  @flock_sizes.map(flock_size => Row {
     flock_size,
     tallies: readers.map(reader => reader.measure(flock_size, @stampedes, @seed)),
   })
-
-  Comparison { plan: self, rows }
 }

@@ -14,9 +14,15 @@ pub type Flock { first_tag: Tag, is_heard: List<Bool>, pub readonly heard_count:
 pub fn Flock.draw(size: FlockSize, seed: u64, stampede_number: Int) -> Flock {
   claim result.size() == size and result.heard_count == 0
 
-  var generator = random.stream(seed, stampede_number)
-  first_tag = Tag(generator.between(0, tag_count - size))
+  first_tag = draw_first_tag(size, seed, stampede_number)
   Flock { first_tag, is_heard: List.filled(size, false), heard_count: 0 }
+}
+
+pub fn draw_first_tag(size: FlockSize, seed: u64, stampede_number: Int) -> Tag {
+  claim result + size <= tag_count
+
+  var generator = random.stream(seed, stampede_number)
+  Tag(generator.between(0, tag_count - size))
 }
 
 pub fn Flock.size(self) -> Size { @is_heard.size }

@@ -57,6 +57,17 @@ pub fn Scheme.most_copies(self) -> Int {
   most
 }
 
+// Returns the smallest number of copies that at least three tags in four don't exceed.
+pub fn Scheme.usual_copies(self) -> Copies {
+  var weight_so_far: u64 = 0
+  for share in @shares.sorted_by(each => each.copies) {
+    weight_so_far += share.weight
+    if 4 * weight_so_far >= 3 * @total_weight { return share.copies }
+  }
+
+  panic("the weights add up to their total")
+}
+
 // This is what the scheme costs a tag in energy.
 pub fn Scheme.mean_copies(self) -> F64 {
   @shares.sum(share => F64(share.copies) * F64(share.weight)) / F64(@total_weight)

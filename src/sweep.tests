@@ -1,0 +1,63 @@
+import sim
+import ./scheme
+
+fn check(plan: Plan) {
+  expect fits(plan)
+  expect rows(plan) == plan.plain_rows()
+}
+
+fn plan_of(schemes: [Str], take flock_sizes: List<flock.FlockSize>, slot_count: Int) -> Plan {
+  Plan {
+    schemes: schemes.map(text => scheme.named(text)),
+    flock_sizes,
+    slot_count,
+    tries: 3,
+    stampedes: 2,
+    seed: 1,
+  }
+}
+
+fn any_scheme(most_copies: Int) -> Scheme {
+  shares = List.filled_by(1 + Sim.below(3), _ => {
+    copies = 1 + Sim.below(min(most_copies, sim.one_of([2, 5, place_table.max_copies])))
+    "{copies}:{sim.one_of([1, 2, 9, 4_294_967_295])}"
+  })
+
+  scheme.named(shares.join(","))
+}
+
+test "generated plans give the plain rows" (seed: u64) {
+  slot_count = 1 + Sim.below(sim.one_of([4, 20, 80]))
+  plan = Plan {
+    schemes: List.filled_by(1 + Sim.below(3), _ => any_scheme(slot_count)),
+    flock_sizes: List
+      .filled_by(1 + Sim.below(5), _ => flock.FlockSize(1 + Sim.below(2 * slot_count)))
+      .sorted(),
+    slot_count,
+    tries: 1 + Sim.below(4),
+    stampedes: 1 + Sim.below(3),
+    seed,
+  }
+
+  check(plan)
+}
+
+test "the usual schemes give the plain rows, on both sides of their collapse" {
+  check(plan_of(["1", "2", "3", "4", "2:50,3:28,8:22"], [100, 750, 800, 900, 950, 1200], 1000))
+}
+
+test "no stampede is lost or repeated when the cores share them out" {
+  stampedes = each(parallel_parts - 1, parallel_parts, 3 * parallel_parts + 1)
+  check(Plan { ..plan_of(["2"], [5, 7], 8), stampedes })
+}
+
+test "the largest flock that fits is read in the largest frame, and jams the smallest" {
+  (text, slot_count) = each(("1:1,2:3,16:1", place_table.max_slots), ("1", 1), ("16", 16))
+  check(Plan { ..plan_of([text], [place_table.max_senders], slot_count), tries: 1, stampedes: 1 })
+}
+
+test "anything larger is left to the plain way" {
+  expect not fits(plan_of(["2"], [5, place_table.max_senders + 1], 8))
+  expect not fits(plan_of(["2"], [5], place_table.max_slots + 1))
+  expect not fits(plan_of(["2", "2:9,17:1"], [5], 20))
+}
