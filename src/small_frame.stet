@@ -4,6 +4,7 @@
 // A burst is a carrier plus the sender's number, and a slot is the sum of its bursts, less one
 // carrier. So a slot is lone just when it's below the carrier, and it's then the sender's number.
 import ./channel { Tag }
+import ./crowd { Crowd }
 import ./place_table { PlaceTable, max_senders, max_width, spare_slot_count }
 
 const carrier: u32 = max_senders
@@ -16,42 +17,72 @@ type Slots = [u32; 1 << 16]
 pub type SmallFrame {
   slots: Box<Slots>,
   bursts: List<u16> = [],  // A sender's burst is 0 once it has been cancelled.
-  // These are senders that have been heard, and are waiting to be cancelled.
   queue: List<u16> = [],
+  missed: List<Tag> = [],
 }
 
 pub fn SmallFrame.new() -> SmallFrame { SmallFrame { slots: Box.of([u32(0); 1 << 16]) } }
 
-// Has all the tags in the table send, and reads the frame. Removes those that were heard.
-pub fn SmallFrame.run(edit self, places: PlaceTable, edit tags: List<Tag>) {
-  require tags.size == places.rows.size
+// Runs a frame for each of the crowd's flocks, and leaves each flock with the sheep that it missed.
+//
+// Only the largest flock really sends. Any sheep that's heard there would be heard in a smaller
+// flock too, so once the receiver is stuck, the sheep that the next flock lacks are taken off the
+// air, and the receiver carries on with whatever that uncovers.
+pub fn SmallFrame.run(edit self, places: PlaceTable, edit crowd: Crowd) {
+  require crowd.tags.size == places.rows.size
 
-  match places.width {
-    1 => @run_with_width(places, 1)
-    2 => @run_with_width(places, 2)
-    3 => @run_with_width(places, 3)
-    else => @run_with_width(places, 4)
-  }
-
-  var kept = 0
-  for sender, burst in @bursts {
-    tags[kept] = tags[sender]
-    kept += Int(burst != 0)
-  }
-
-  tags.truncate(kept)
-}
-
-inline fn SmallFrame.run_with_width(edit self, places: PlaceTable, width: Int) {
   @bursts.clear()
   for sender in 0..places.rows.size { @bursts.push(u16(carrier + sender)) }
 
-  // A slot becomes lone at most once, and there's room for a row's writes after the last.
-  @queue.grow_to(places.slot_count + max_width, 0)
+  // A slot becomes lone at most once and a sender leaves at most once. There's also room for a
+  // row's writes after the last of them.
+  @queue.grow_to(places.slot_count + places.rows.size + max_width, 0)
 
+  cancelled = match places.width {
+    1 => @run_with_width(places, 1, edit crowd.sizes)
+    2 => @run_with_width(places, 2, edit crowd.sizes)
+    3 => @run_with_width(places, 3, edit crowd.sizes)
+    else => @run_with_width(places, 4, edit crowd.sizes)
+  }
+
+  // The longer that a sender stayed on the air, the smaller the flocks that missed it.
+  heard_in_largest = crowd.tags.size - crowd.sizes[crowd.sizes.size - 1]
+  @missed.clear()
+  for sender, burst in @bursts {
+    if burst != 0 { @missed.push(crowd.tags[sender]) }
+  }
+
+  for sender in reverse @queue[heard_in_largest..cancelled] { @missed.push(crowd.tags[sender]) }
+  swap(edit crowd.tags, edit @missed)
+}
+
+// Replaces each flock's size with the number that it missed. Returns how many senders were
+// cancelled, and leaves those in order at the front of the queue.
+inline fn SmallFrame.run_with_width(
+  edit self,
+  places: PlaceTable,
+  width: Int,
+  edit sizes: [Size],
+) -> Int {
   send(edit @slots, places, width)
-  queued = queue_lone(@slots[..places.slot_count], edit @queue)
-  cancel(edit @slots, places, width, edit @bursts, edit @queue, queued)
+
+  var end = queue_lone(@slots[..places.slot_count], edit @queue)
+  var cancelled = 0, present = @bursts.size
+  for edit size in reverse sizes {
+    if cancelled < @bursts.size {
+      for sender in size..present {
+        @queue[end] = u16(sender)
+        end += Int(@bursts[sender] != 0)
+      }
+
+      cancelled = cancel(edit @slots, places, width, edit @bursts, edit @queue, cancelled, end)
+      (present, end) = (size, cancelled)
+    }
+
+    size = @bursts.size - cancelled
+  }
+
+  cancelled
 }
 
 inline fn send(edit slots: Slots, places: PlaceTable, width: Int) {
@@ -82,16 +113,18 @@ fn queue_lone(slots: [u32], edit queue: [u16]) -> Int {
   end
 }
 
-// Cancels the queued senders, and any that this uncovers.
+// Cancels the senders in `queue[start..queued]`, and any that this uncovers. Lists each of those
+// once, from `start` on, and returns where that list ends.
 inline fn cancel(
   edit slots: Slots,
   places: PlaceTable,
   width: Int,
   edit bursts: [u16],
   edit queue: [u16],
+  start: Int,
   queued: Int,
-) {
-  var at = 0, end = queued
+) -> Int {
+  var cancelled = start, at = start, end = queued
   while at < end {
     sender = queue[at]
     at += 1
@@ -100,6 +133,8 @@ inline fn cancel(
     // A sender may be heard in two slots. The second time, nothing is subtracted or queued.
     burst = u32(replace(edit bursts[sender], 0))
     limit = burst & carrier
+    queue[cancelled] = sender
+    cancelled += Int(burst != 0)
     for i in 0..width {
       edit slot = slots[places.rows[sender][i]]
       slot -%= burst
@@ -113,4 +148,6 @@ inline fn cancel(
       })
     }
   }
+
+  cancelled
 }

@@ -1,10 +1,8 @@
 // The fast way to carry out a plan, for frames and flocks that fit a PlaceTable.
 import parallel
-import ./channel { Tag }
 import ./comparison { Plan, Row }
-import ./flock
+import ./crowd { Crowd }
 import ./place_table { PlaceTable }
-import ./scheme { Scheme }
 import ./small_frame { SmallFrame }
 import ./stampede { Tally }
 
@@ -39,40 +37,38 @@ pub fn rows(plan: Plan) -> List<Row> {
 }
 
 // The room that one core needs to run stampedes.
-type Gate { waiting: List<Tag>, places: PlaceTable, frame: SmallFrame }
+type Gate { flocks: Crowd, waiting: Crowd, places: PlaceTable, frame: SmallFrame }
 
 fn Gate.new() -> Gate {
-  Gate { waiting: [], places: PlaceTable.new(), frame: SmallFrame.new() }
+  Gate { flocks: Crowd {}, waiting: Crowd {}, places: PlaceTable.new(), frame: SmallFrame.new() }
 }
 
 fn Gate.run_stampede(edit self, plan: Plan, number: Int, edit totals: [Row]) {
-  for edit row in totals {
-    first_tag = flock.draw_first_tag(row.flock_size, plan.seed, number)
-    for column, scheme in plan.schemes {
-      @waiting.clear()
-      for i in 0..row.flock_size { @waiting.push(first_tag + u64(i)) }
-      frames = @run_frames(plan, scheme)
-      missed = @waiting.size
-      heard = row.flock_size - missed
-      row.tallies[column].add(Tally {
-        stampedes: 1,
-        complete: Int(missed == 0),
-        frames,
-        heard,
-        missed,
-      })
+  var done = 0
+  while done < totals.size {
+    @flocks.gather(plan.flock_sizes[done..], plan.seed, number)
+    count = @flocks.sizes.size
+    for column in 0..plan.schemes.size {
+      @run_scheme(plan, column, edit totals[done..done + count])
     }
+
+    done += count
   }
 }
 
-// Runs frames until every sheep is heard or the flock has gone, and returns how many it took.
-fn Gate.run_frames(edit self, plan: Plan, scheme: Scheme) -> Int {
-  var frames = 0
-  while frames < plan.tries and not @waiting.is_empty() {
-    frames += 1
-    @places.fill(scheme, plan.slot_count, u64(frames), @waiting)
+// Runs frames until every sheep is heard or the flocks have gone. There's a row for each flock.
+fn Gate.run_scheme(edit self, plan: Plan, column: Int, edit totals: [Row]) {
+  @waiting = @flocks
+  for frame_number in 1..=plan.tries {
+    if @waiting.tags.is_empty() { break }
+
+    for i, size in @waiting.sizes { totals[i].tallies[column].frames += Int(size > 0) }
+    @places.fill(plan.schemes[column], plan.slot_count, u64(frame_number), @waiting.tags)
     @frame.run(@places, edit @waiting)
   }
 
-  frames
+  for i, missed in @waiting.sizes {
+    heard = totals[i].flock_size - missed
+    totals[i].tallies[column].add(Tally { stampedes: 1, complete: Int(missed == 0), heard, missed })
+  }
 }

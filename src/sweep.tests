@@ -1,5 +1,6 @@
 import sim
-import ./scheme
+import ./flock
+import ./scheme { Scheme }
 
 fn check(plan: Plan) {
   expect fits(plan)
@@ -44,6 +45,11 @@ test "generated plans give the plain rows" (seed: u64) {
 
 test "the usual schemes give the plain rows, on both sides of their collapse" {
   check(plan_of(["1", "2", "3", "4", "2:50,3:28,8:22"], [100, 750, 800, 900, 950, 1200], 1000))
+}
+
+test "flocks that aren't parts of each other are run apart" {
+  check(Plan { ..plan_of(["2"], [10, 8000, 10_000], 9000), seed: 79_294_486, stampedes: 1 })
+  check(plan_of(["1", "3"], [9, 20, 12, 12, 15, 3], 16))
 }
 
 test "no stampede is lost or repeated when the cores share them out" {
