@@ -14,8 +14,13 @@ pub type Scatter { scheme: Scheme, pub readonly slot_count: SlotCount, key: u64 
 pub fn Scatter.new(scheme: Scheme, slot_count: SlotCount, frame_number: u64) -> Scatter {
   require scheme.most_copies() <= slot_count
 
-  Scatter { scheme, slot_count, key: mix(frame_number +% golden_ratio) }
+  Scatter { scheme, slot_count, key: frame_key(frame_number) }
 }
+
+pub fn frame_key(frame_number: u64) -> u64 { mix(frame_number +% golden_ratio) }
+
+// This chooses a tag's number of copies, and seeds its draws.
+pub inline fn first_state(tag: Tag, key: u64) -> u64 { mix(tag ^ key) }
 
 // Replaces the places with the slots in which this tag sends.
 //
@@ -28,7 +33,7 @@ pub inline fn Scatter.place(self, tag: Tag, edit places: List<SlotNumber>) {
     every j in 0..i { places[i] != places[j] }
   }
 
-  var state = mix(tag ^ @key)
+  var state = first_state(tag, @key)
   copies = @scheme.choose(state)
   places.clear()
   for highest in @slot_count - copies..@slot_count {
@@ -41,6 +46,30 @@ pub inline fn Scatter.place(self, tag: Tag, edit places: List<SlotNumber>) {
   }
 }
 
+// Returns the random bits that `place` draws for one copy. Copies count from 0.
+pub inline fn draw(first: u64, copy_number: Int) -> u64 { scramble(state_for(first, copy_number)) }
+
+// Returns the top half of that draw. Vectors have no 128-bit product, so this builds it from four
+// narrow ones. Other ways of writing it compile to slower code, so time any change.
+pub inline fn top_of_draw(first: u64, copy_number: Int) -> u32 {
+  tested claim result == draw(first, copy_number) >> 32
+
+  state = state_for(first, copy_number)
+  other = state ^ scramble_key
+  (a_low, a_high) = (state & 0xffff_ffff, state >> 32)
+  (b_low, b_high) = (other & 0xffff_ffff, other >> 32)
+  partial = a_high * b_low + ((a_low * b_low) >> 32)
+  middle = a_low * b_high +% partial
+  uncarried = a_high * b_high +% (middle >> 32)
+  high = if middle < partial { uncarried +% (1 << 32) } else { uncarried }
+  u32((high ^ middle.rotate_left(32)) >> 32)
+}
+
+inline fn state_for(first: u64, copy_number: Int) -> u64 {
+  first +% golden_ratio *% (u64.wrap(copy_number) +% 1)
+}
+
+const scramble_key: u64 = 0xe703_7ed1_a0b4_28db
 const golden_ratio: u64 = 0x9e37_79b9_7f4a_7c15
 
 // SplitMix64's finalizer. A flock's tags have consecutive numbers, which have to look unrelated.
@@ -52,6 +81,6 @@ inline fn mix(bits: u64) -> u64 {
 
 // A cheaper mix, in the style of wyrand, for a state that's already random.
 inline fn scramble(state: u64) -> u64 {
-  other = state ^ 0xe703_7ed1_a0b4_28db
+  other = state ^ scramble_key
   (state *% other) ^ state.mul_high(other)
 }

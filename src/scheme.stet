@@ -87,3 +87,24 @@ pub inline fn Scheme.choose(self, random_bits: u64) -> Copies {
 
   @shares[chosen].copies
 }
+
+// Makes that choice for many blocks of senders. A share is reached by all the random bits from some
+// threshold up, so this only has to compare.
+pub simd fn Scheme.choose_each<n>(self, random_bits: [[u64; n]], edit copies: [[u16; n]]) {
+  require @most_copies() <= u16.max_value(), copies.size == random_bits.size
+
+  copies.fill([u16(@shares[0].copies); n])
+  var weight_so_far = u64(@shares[0].weight)
+  for share in @shares[1..] {
+    (quotient, remainder) = weight_so_far.div_wide(0, @total_weight)
+    threshold = if remainder == 0 { quotient } else { quotient + 1 }
+    chosen = u16(share.copies)
+    for block, bits in random_bits {
+      for k in 0..n {
+        copies[block][k] = if bits[k] >= threshold { chosen } else { copies[block][k] }
+      }
+    }
+
+    weight_so_far += share.weight
+  }
+}

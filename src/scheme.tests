@@ -30,3 +30,19 @@ test "the usual number of copies is enough for three tags in four" {
   expect named("2:75,8:25").usual_copies() == 2
   expect named("2:74,8:26").usual_copies() == 8
 }
+
+test "choosing for many at once agrees, on each side of every threshold" (bits: u64) {
+  mixture = named(each("3", "2:1,3:1", "2:50,3:28,8:22", "5:1,1:4294967295,9:4294967295,2:1"))
+  var samples: List<u64> = [bits], weight_so_far: u64 = 0
+  for share in mixture.shares {
+    samples.push(weight_so_far.div_wide(0, mixture.total_weight).0)
+    weight_so_far += share.weight
+  }
+
+  blocks = samples.map(sample => [sample -% 1, sample, sample +% 1])
+  var copies = List.filled(blocks.size, [u16(0); 3])
+  mixture.choose_each(blocks, edit copies)
+  for i, block in blocks {
+    for k in 0..3 { expect copies[i][k] == mixture.choose(block[k]) }
+  }
+}

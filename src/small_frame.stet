@@ -29,14 +29,14 @@ pub fn SmallFrame.new() -> SmallFrame { SmallFrame { slots: Box.of([u32(0); 1 <<
 // flock too, so once the receiver is stuck, the sheep that the next flock lacks are taken off the
 // air, and the receiver carries on with whatever that uncovers.
 pub fn SmallFrame.run(edit self, places: PlaceTable, edit crowd: Crowd) {
-  require crowd.tags.size == places.rows.size
+  require crowd.tags.size == places.rows().size
 
   @bursts.clear()
-  for sender in 0..places.rows.size { @bursts.push(u16(carrier + sender)) }
+  for sender in 0..places.rows().size { @bursts.push(u16(carrier + sender)) }
 
   // A slot becomes lone at most once and a sender leaves at most once. There's also room for a
   // row's writes after the last of them.
-  @queue.grow_to(places.slot_count + places.rows.size + max_width, 0)
+  @queue.grow_to(places.slot_count + places.rows().size + max_width, 0)
 
   cancelled = match places.width {
     1 => @run_with_width(places, 1, edit crowd.sizes)
@@ -91,11 +91,11 @@ inline fn send(edit slots: Slots, places: PlaceTable, width: Int) {
   // The spare slots start with a collision that nothing cancels.
   slots[places.slot_count..places.slot_count + spare_slot_count].fill(carrier)
 
-  for sender, row in places.rows {
+  for sender, row in places.rows() {
     for i in 0..width { slots[row[i]] +%= carrier +% u32.wrap(sender) }
   }
 
-  for sender in places.long_senders {
+  for sender in places.long_senders() {
     places.each_extra_place(sender, place => { slots[place] +%= carrier + sender })
   }
 }
@@ -136,12 +136,12 @@ inline fn cancel(
     queue[cancelled] = sender
     cancelled += Int(burst != 0)
     for i in 0..width {
-      edit slot = slots[places.rows[sender][i]]
+      edit slot = slots[places.rows()[sender][i]]
       slot -%= burst
       push_if_below(edit queue, edit end, slot, limit)
     }
 
-    if places.copies[sender] > width {
+    if places.is_long(sender) {
       places.each_extra_place(sender, place => {
         slots[place] -%= burst
         push_if_below(edit queue, edit end, slots[place], limit)

@@ -2,6 +2,7 @@
 import parallel
 import ./comparison { Plan, Row }
 import ./crowd { Crowd }
+import ./draws { Draws }
 import ./place_table { PlaceTable }
 import ./small_frame { SmallFrame }
 import ./stampede { Tally }
@@ -37,10 +38,16 @@ pub fn rows(plan: Plan) -> List<Row> {
 }
 
 // The room that one core needs to run stampedes.
-type Gate { flocks: Crowd, waiting: Crowd, places: PlaceTable, frame: SmallFrame }
+type Gate { flocks: Crowd, waiting: Crowd, draws: Draws, places: PlaceTable, frame: SmallFrame }
 
 fn Gate.new() -> Gate {
-  Gate { flocks: Crowd {}, waiting: Crowd {}, places: PlaceTable.new(), frame: SmallFrame.new() }
+  Gate {
+    flocks: Crowd {},
+    waiting: Crowd {},
+    draws: Draws.new(),
+    places: PlaceTable.new(),
+    frame: SmallFrame.new(),
+  }
 }
 
 fn Gate.run_stampede(edit self, plan: Plan, number: Int, edit totals: [Row]) {
@@ -63,7 +70,8 @@ fn Gate.run_scheme(edit self, plan: Plan, column: Int, edit totals: [Row]) {
     if @waiting.tags.is_empty() { break }
 
     for i, size in @waiting.sizes { totals[i].tallies[column].frames += Int(size > 0) }
-    @places.fill(plan.schemes[column], plan.slot_count, u64(frame_number), @waiting.tags)
+    @draws.start(u64(frame_number), @waiting.tags)
+    @places.fill(plan.schemes[column], plan.slot_count, edit @draws)
     @frame.run(@places, edit @waiting)
   }
 

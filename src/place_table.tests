@@ -1,0 +1,56 @@
+import ./channel { Tag }
+import ./scatter { Scatter, SlotNumber }
+import ./scheme { Scheme }
+
+fn PlaceTable.places_of(self, sender: u16) -> List<SlotNumber> {
+  var places = List<SlotNumber>()
+  for place in @rows()[sender][..@width] {
+    expect place < @slot_count + spare_slot_count
+    if place < @slot_count { places.push(place) }
+  }
+
+  expect @is_long(sender) == @long_senders().has(sender)
+  if @is_long(sender) { @each_extra_place(sender, place => places.push(place)) }
+  places
+}
+
+fn check_table(
+  edit places: PlaceTable,
+  text: Str,
+  slot_count: Int,
+  frame_number: u64,
+  tags: [Tag],
+) {
+  var drawn = Draws.new(), expected = List<SlotNumber>()
+  drawn.start(frame_number, tags)
+  places.fill(scheme.named(text), slot_count, edit drawn)
+  expect places.rows().size == tags.size
+
+  plain = Scatter.new(scheme.named(text), slot_count, frame_number)
+  for sender, tag in tags {
+    plain.place(tag, edit expected)
+    expect places.places_of(u16(sender)) == expected
+  }
+}
+
+const samples: List<Text> = ["1", "2", "3", "4", "7", "16", "2:50,3:28,8:22", "9:1,1:7,16:1,4:1"]
+
+test "a table has the places that each tag chooses, whatever it held before" (
+  tags: List<Tag>,
+  spare_slots: u8,
+  frame_number: u64,
+) {
+  var places = PlaceTable.new()
+  for text in samples {
+    slot_count = scheme.named(text).most_copies() + spare_slots
+    check_table(edit places, text, slot_count, frame_number, tags)
+  }
+}
+
+test "it does so in the fullest and emptiest frames, for whole blocks and for parts" {
+  (text, count) = (samples[each(0..samples.size)], each(0, 31, 32, 33, 300))
+  var places = PlaceTable.new()
+  for slot_count in [scheme.named(text).most_copies(), 1000, max_slots] {
+    check_table(edit places, text, slot_count, 1, List.filled_by(count, i => Tag(i)))
+  }
+}
