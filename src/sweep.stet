@@ -38,13 +38,19 @@ pub fn rows(plan: Plan) -> List<Row> {
 }
 
 // The room that one core needs to run stampedes.
-type Gate { flocks: Crowd, waiting: Crowd, draws: Draws, places: PlaceTable, frame: SmallFrame }
+type Gate {
+  flocks: Crowd = Crowd {},
+  waiting: Crowd = Crowd {},
+  first_draws: Draws,  // Every scheme's first frame has the same senders, so they share these.
+  retry_draws: Draws,
+  places: PlaceTable,
+  frame: SmallFrame,
+}
 
 fn Gate.new() -> Gate {
   Gate {
-    flocks: Crowd {},
-    waiting: Crowd {},
-    draws: Draws.new(),
+    first_draws: Draws.new(),
+    retry_draws: Draws.new(),
     places: PlaceTable.new(),
     frame: SmallFrame.new(),
   }
@@ -54,6 +60,7 @@ fn Gate.run_stampede(edit self, plan: Plan, number: Int, edit totals: [Row]) {
   var done = 0
   while done < totals.size {
     @flocks.gather(plan.flock_sizes[done..], plan.seed, number)
+    @first_draws.start(1, @flocks.tags)
     count = @flocks.sizes.size
     for column in 0..plan.schemes.size {
       @run_scheme(plan, column, edit totals[done..done + count])
@@ -70,8 +77,9 @@ fn Gate.run_scheme(edit self, plan: Plan, column: Int, edit totals: [Row]) {
     if @waiting.tags.is_empty() { break }
 
     for i, size in @waiting.sizes { totals[i].tallies[column].frames += Int(size > 0) }
-    @draws.start(u64(frame_number), @waiting.tags)
-    @places.fill(plan.schemes[column], plan.slot_count, edit @draws)
+    if frame_number > 1 { @retry_draws.start(u64(frame_number), @waiting.tags) }
+    edit draws = if frame_number == 1 { @first_draws } else { @retry_draws }
+    @places.fill(plan.schemes[column], plan.slot_count, edit draws)
     @frame.run(@places, edit @waiting)
   }
 
