@@ -2,6 +2,7 @@
 // once to add its bursts and again to cancel them, so a small one works them out beforehand.
 //
 // Senders are numbered by their position in the list of tags.
+import masks
 import ./draws { Draws, Lanes, lane_count }
 import ./scheme { Scheme }
 
@@ -23,123 +24,125 @@ pub fn fits(scheme: Scheme, slot_count: Int, sender_count: Int) -> Bool {
 }
 
 // Every sender has a row with `width` places, so that a loop over them needs no branch. The few
-// that send more copies are the long senders, and the rest of their places are kept apart.
+// that send more copies are the long senders, and the rest of their places are kept apart. If a
+// scheme has any, each row's last item is 0 or one more than the sender's position among them.
 //
 // The lists are kept from one frame to the next, so only their first items are in use.
 pub type PlaceTable {
   pub readonly slot_count: Size = 0,
   pub readonly width: Width = 1,
+  pub readonly most_copies: CopyCount = 1,
   sender_count: Size = 0,
   all_rows: List<Row> = [],
   copies: List<Lanes> = [],
-  long: LongSenders,
+  long_count: Size = 0,
+  all_long_senders: List<u16> = [],
+  long_draws: Draws,
+  long_places: List<Block> = [],
 }
 
-type LongSenders {
-  count: Size = 0,
-  senders: List<u16> = [],
-  numbers: List<u16> = [],  // This is each sender's position in `senders`, if it's there.
-  draws: Draws,
-  copies: List<Lanes> = [],
-  places: List<Block> = [],
-}
+type CopyCount = Int where 1 <= it <= max_copies
 
 // A block of senders' places for their first copy, for their second, and so on.
 type Block = [Lanes; max_copies]
 
-pub fn PlaceTable.new() -> PlaceTable { PlaceTable { long: LongSenders { draws: Draws.new() } } }
+pub fn PlaceTable.new() -> PlaceTable { PlaceTable { long_draws: Draws.new() } }
 
 pub inline fn PlaceTable.rows(self) -> [Row] { @all_rows[..@sender_count] }
 
-pub inline fn PlaceTable.long_senders(self) -> [u16] { @long.senders[..@long.count] }
+pub inline fn PlaceTable.long_senders(self) -> [u16] { @all_long_senders[..@long_count] }
 
-pub inline fn PlaceTable.is_long(self, sender: u16) -> Bool {
-  @copies[sender / lane_count][sender % lane_count] > @width
-}
+pub inline fn PlaceTable.has_long_senders(self) -> Bool { @most_copies > @width }
+
+// Only ask this if the table has long senders.
+pub inline fn is_long(row: Row) -> Bool { row[max_width - 1] != 0 }
 
 // Visits the places of a long sender that didn't fit in its row.
-pub inline fn PlaceTable.each_extra_place(self, sender: u16, visit: fn(u16)) {
-  number = @long.numbers[sender]
-  (block, lane) = (number / lane_count, number % lane_count)
-  for i in @width..Int(@long.copies[block][lane]) { visit(@long.places[block][i][lane]) }
+pub inline fn PlaceTable.each_extra_place(self, row: Row, visit: fn(u16)) {
+  position = row[max_width - 1] - 1
+  block = @long_places[position / lane_count]
+  for i in @width..@most_copies { visit(block[i][position % lane_count]) }
 }
 
 pub fn PlaceTable.fill(edit self, scheme: Scheme, slot_count: Size, edit draws: Draws) {
-  require fits(scheme, slot_count, draws.sender_count)
+  require slot_count <= max_slots, draws.sender_count <= max_senders
 
   @slot_count = slot_count
-  @width = min(scheme.usual_copies(), max_width)
   @sender_count = draws.sender_count
+  @most_copies = scheme.most_copies()
+  @width = width_for(scheme)
+  @long_count = 0
 
-  blocks = draws.states.size
-  @copies.grow_to(blocks, [0; lane_count])
-  @all_rows.grow_to(blocks * lane_count, [0; max_width])
-  scheme.choose_each(draws.states, edit @copies[..blocks])
   draws.prepare(@width)
+  @choose_copies(scheme, draws)
   @fill_rows(draws)
-
-  @long.count = 0
-  if scheme.most_copies() > @width {
-    @long.find(@copies[..blocks], @sender_count, @width)
-    @long.fill(scheme, u16(slot_count), draws)
+  if @has_long_senders() {
+    @find_long_senders()
+    @long_draws.start_on(draws, @all_long_senders[..@long_count])
+    @long_draws.prepare(@most_copies)
+    @choose_copies(scheme, @long_draws)
+    @fill_long_places()
   }
 }
 
+fn PlaceTable.choose_copies(edit self, scheme: Scheme, draws: Draws) {
+  @copies.grow_to(draws.states.size, [0; lane_count])
+  scheme.choose_each(draws.states, edit @copies[..draws.states.size])
+}
+
 simd fn PlaceTable.fill_rows(edit self, draws: Draws) {
-  slot_count = u16(@slot_count)
+  @all_rows.grow_to(draws.states.size * lane_count, [0; max_width])
+
   var places: Block = [[0; lane_count]; max_copies]
   for block in 0..draws.states.size {
-    copies = @copies[block]
-    place_block(draws, block, copies, slot_count, @width, edit places)
-
-    first_spare = slot_count + u16(block * lane_count % spare_slot_count)
+    place_block(draws, block, @copies[block], u16(@slot_count), @width, edit places)
     edit rows = @all_rows[block * lane_count..(block + 1) * lane_count]
     for k in 0..lane_count {
-      for i in 0..max_width {
-        rows[k][i] = if copies[k] > i { places[i][k] } else { first_spare +% u16(k) }
-      }
+      for i in 0..max_width { rows[k][i] = places[i][k] }
     }
   }
 }
 
-fn LongSenders.find(edit self, copies: [Lanes], sender_count: Size, width: Width) {
-  @senders.grow_to(sender_count, 0)
-  @numbers.grow_to(sender_count, 0)
+simd fn PlaceTable.find_long_senders(edit self) {
+  @all_long_senders.grow_to(@sender_count, 0)
 
+  width = u16(@width)
   var count = 0
-  for sender in 0..sender_count {
-    @senders[count] = u16(sender)
-    count += Int(copies[sender / lane_count][sender % lane_count] > width)
+  for block, copies in @copies[..@sender_count.ceil_div(lane_count)] {
+    first = block * lane_count
+    var lanes = u64(masks.bitmask_x32(k => copies[k] > width))
+    lanes &= (1 << min(@sender_count - first, lane_count)) - 1
+    while lanes != 0 {
+      sender = first + masks.first_set_bit(lanes)
+      lanes = masks.clear_first_set_bit(lanes)
+      @all_long_senders[count] = u16(sender)
+      count += 1
+      @all_rows[sender][max_width - 1] = u16(count)
+    }
   }
 
-  @count = count
-  for number, sender in @senders[..count] { @numbers[sender] = u16(number) }
+  @long_count = count
 }
 
-simd fn LongSenders.fill(edit self, scheme: Scheme, slot_count: u16, all_draws: Draws) {
-  most = scheme.most_copies()
-  @draws.start_on(all_draws, @senders[..@count])
-  @draws.prepare(most)
-
-  blocks = @draws.states.size
-  @copies.grow_to(blocks, [0; lane_count])
-  @places.grow_to(blocks, [[0; lane_count]; max_copies])
-  scheme.choose_each(@draws.states, edit @copies[..blocks])
-  for block in 0..blocks {
-    place_block(@draws, block, @copies[block], slot_count, most, edit @places[block])
+simd fn PlaceTable.fill_long_places(edit self) {
+  blocks = @long_draws.states.size
+  @long_places.grow_to(blocks, [[0; lane_count]; max_copies])
+  for block, edit places in @long_places[..blocks] {
+    place_block(@long_draws, block, @copies[block], u16(@slot_count), @most_copies, edit places)
   }
 }
 
 // This is Scatter.place, for the first `count` copies of a block of senders. Beyond a sender's last
-// copy, its lane holds nonsense, and the arithmetic may wrap.
+// copy, a spare slot stands in.
 inline fn place_block(
   draws: Draws,
   block: Int,
   copies: Lanes,
   slot_count: u16,
-  count: Int,
+  count: CopyCount,
   edit places: Block,
 ) {
+  first_spare = slot_count + u16(block * lane_count % spare_slot_count)
   var bounds = [u16(0); lane_count]
   for k in 0..lane_count { bounds[k] = slot_count -% copies[k] }
 
@@ -153,6 +156,17 @@ inline fn place_block(
       }
     }
 
-    places[i] = drawn
+    for k in 0..lane_count {
+      places[i][k] = if highest[k] < slot_count { drawn[k] } else { first_spare +% u16(k) }
+    }
+  }
+}
+
+fn width_for(scheme: Scheme) -> Width {
+  usual = scheme.usual_copies()
+  if usual == scheme.most_copies() and usual <= max_width {
+    usual
+  } else {
+    min(usual, max_width - 1)
   }
 }

@@ -3,15 +3,14 @@ import ./scatter { Scatter, SlotNumber }
 import ./scheme { Scheme }
 
 fn PlaceTable.places_of(self, sender: u16) -> List<SlotNumber> {
-  var places = List<SlotNumber>()
-  for place in @rows()[sender][..@width] {
-    expect place < @slot_count + spare_slot_count
-    if place < @slot_count { places.push(place) }
-  }
+  row = @rows()[sender]
+  var places = row[..@width].map(place => SlotNumber(place))
+  has_extra = @has_long_senders() and is_long(row)
+  expect has_extra == @long_senders().has(sender)
+  if has_extra { @each_extra_place(row, place => places.push(place)) }
 
-  expect @is_long(sender) == @long_senders().has(sender)
-  if @is_long(sender) { @each_extra_place(sender, place => places.push(place)) }
-  places
+  expect places.all(place => place < @slot_count + spare_slot_count)
+  places.filter(place => place < @slot_count)
 }
 
 fn check_table(

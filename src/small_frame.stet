@@ -3,9 +3,10 @@
 //
 // A burst is a carrier plus the sender's number, and a slot is the sum of its bursts, less one
 // carrier. So a slot is lone just when it's below the carrier, and it's then the sender's number.
+import hint
 import ./channel { Tag }
 import ./crowd { Crowd }
-import ./place_table { PlaceTable, max_senders, max_width, spare_slot_count }
+import ./place_table { PlaceTable, Row, max_senders, max_width, spare_slot_count }
 
 const carrier: u32 = max_senders
 const silence: u32 = 0 -% carrier
@@ -31,100 +32,168 @@ pub fn SmallFrame.new() -> SmallFrame { SmallFrame { slots: Box.of([u32(0); 1 <<
 pub fn SmallFrame.run(edit self, places: PlaceTable, edit crowd: Crowd) {
   require crowd.tags.size == places.rows().size
 
-  @bursts.clear()
-  for sender in 0..places.rows().size { @bursts.push(u16(carrier + sender)) }
+  @run_flocks<1>(places, edit crowd.sizes)
 
+  // The longer that a sender stayed on the air, the smaller the flocks that missed it.
+  tags = crowd.tags
+  missed_count = crowd.sizes[crowd.sizes.size - 1]
+  @missed.truncate(missed_count)
+  @missed.grow_to(missed_count, 0)
+  order = @queue[tags.size - missed_count..tags.size]
+  for i, edit tag in @missed { tag = tags[order[order.size - 1 - i]] }
+  swap(edit crowd.tags, edit @missed)
+}
+
+// The same, when no frame will follow. It only replaces each flock's size with the number missed.
+pub fn SmallFrame.run_last(edit self, places: PlaceTable, edit sizes: [Size]) {
+  @run_flocks<0>(places, edit sizes)
+}
+
+// If `keeps_order` is 1, the queue ends up with all the senders, in the order they left the air.
+fn SmallFrame.run_flocks<keeps_order>(edit self, places: PlaceTable, edit sizes: [Size]) {
   // A slot becomes lone at most once and a sender leaves at most once. There's also room for a
   // row's writes after the last of them.
   @queue.grow_to(places.slot_count + places.rows().size + max_width, 0)
 
-  cancelled = match places.width {
-    1 => @run_with_width(places, 1, edit crowd.sizes)
-    2 => @run_with_width(places, 2, edit crowd.sizes)
-    3 => @run_with_width(places, 3, edit crowd.sizes)
-    else => @run_with_width(places, 4, edit crowd.sizes)
-  }
-
-  // The longer that a sender stayed on the air, the smaller the flocks that missed it.
-  heard_in_largest = crowd.tags.size - crowd.sizes[crowd.sizes.size - 1]
-  @missed.clear()
-  for sender, burst in @bursts {
-    if burst != 0 { @missed.push(crowd.tags[sender]) }
-  }
-
-  for sender in reverse @queue[heard_in_largest..cancelled] { @missed.push(crowd.tags[sender]) }
-  swap(edit crowd.tags, edit @missed)
-}
-
-// Replaces each flock's size with the number that it missed. Returns how many senders were
-// cancelled, and leaves those in order at the front of the queue.
-inline fn SmallFrame.run_with_width(
-  edit self,
-  places: PlaceTable,
-  width: Int,
-  edit sizes: [Size],
-) -> Int {
-  send(edit @slots, places, width)
-
-  var end = queue_lone(@slots[..places.slot_count], edit @queue)
-  var cancelled = 0, present = @bursts.size
-  for edit size in reverse sizes {
-    if cancelled < @bursts.size {
-      for sender in size..present {
-        @queue[end] = u16(sender)
-        end += Int(@bursts[sender] != 0)
-      }
-
-      cancelled = cancel(edit @slots, places, width, edit @bursts, edit @queue, cancelled, end)
-      (present, end) = (size, cancelled)
-    }
-
-    size = @bursts.size - cancelled
-  }
-
-  cancelled
-}
-
-inline fn send(edit slots: Slots, places: PlaceTable, width: Int) {
-  slots[..places.slot_count].fill(silence)
+  @slots[..places.slot_count].fill(silence)
 
   // The spare slots start with a collision that nothing cancels.
-  slots[places.slot_count..places.slot_count + spare_slot_count].fill(carrier)
+  @slots[places.slot_count..places.slot_count + spare_slot_count].fill(carrier)
 
-  for sender, row in places.rows() {
-    for i in 0..width { slots[row[i]] +%= carrier +% u32.wrap(sender) }
-  }
-
-  for sender in places.long_senders() {
-    places.each_extra_place(sender, place => { slots[place] +%= carrier + sender })
+  match (places.width, places.has_long_senders()) {
+    (1, false) => @run_single(places, edit sizes)
+    (1, true) => @run_repeated<1, 1, keeps_order>(places, edit sizes)
+    (2, false) => @run_repeated<2, 0, keeps_order>(places, edit sizes)
+    (2, true) => @run_repeated<2, 1, keeps_order>(places, edit sizes)
+    (3, false) => @run_repeated<3, 0, keeps_order>(places, edit sizes)
+    (3, true) => @run_repeated<3, 1, keeps_order>(places, edit sizes)
+    else => @run_repeated<4, 0, keeps_order>(places, edit sizes)
   }
 }
 
-// Whether a slot is lone can't be predicted, so this always writes and doesn't branch.
-inline fn push_if_below(edit queue: [u16], edit end: Int, slot: u32, limit: u32) {
-  queue[end] = u16.wrap(slot)
-  end += Int(slot < limit)
+// With one copy each, a burst that's heard has no others to cancel, so it's left in its slot.
+simd fn SmallFrame.run_single(edit self, places: PlaceTable, edit sizes: [Size]) {
+  rows = places.rows()
+  send<1>(edit @slots, rows)
+
+  var gone = queue_lone(@slots[..places.slot_count], edit @queue), present = rows.size
+  for edit size in reverse sizes {
+    gone = withdraw_single(edit @slots, rows[..present], size, edit @queue, gone)
+    (present, size) = (size, rows.size - gone)
+  }
+
+  _ = withdraw_single(edit @slots, rows[..present], 0, edit @queue, gone)
+}
+
+inline fn withdraw_single(
+  edit slots: Slots,
+  rows: [Row],
+  size: Size,
+  edit queue: [u16],
+  start: Size,
+) -> Size {
+  var end: Size = start
+  for sender in size..rows.size {
+    edit slot = slots[rows[sender][0]]
+    slot -%= carrier +% u32.wrap(sender)
+    push_if(edit queue, edit end, u32.wrap(sender), slot != silence)
+    push_if(edit queue, edit end, slot, slot < carrier)
+  }
+
+  end
+}
+
+simd fn SmallFrame.run_repeated<width, has_long, keeps_order>(
+  edit self,
+  places: PlaceTable,
+  edit sizes: [Size],
+) {
+  rows = places.rows()
+  @bursts.grow_to(rows.size, 0)
+  edit bursts = @bursts[..rows.size]
+  for sender, edit burst in bursts { burst = u16.wrap(carrier + sender) }
+
+  send<width>(edit @slots, rows)
+  for sender in places.long_senders() {
+    places.each_extra_place(rows[sender], place => { @slots[place] +%= carrier + sender })
+  }
+
+  var end = queue_lone(@slots[..places.slot_count], edit @queue)
+  var gone: Size = 0, present = rows.size
+  for edit size in reverse sizes {
+    if gone < rows.size {
+      end = queue_uncancelled(bursts[size..present], edit @queue, end)
+      gone = cancel<width, has_long, keeps_order>(
+        edit @slots,
+        places,
+        edit bursts,
+        edit @queue,
+        gone,
+        end,
+      )
+      (present, end) = (size, gone)
+    }
+
+    size = rows.size - gone
+  }
+
+  if keeps_order == 1 and gone < rows.size {
+    _ = queue_uncancelled(bursts[..present], edit @queue, gone)
+  }
+}
+
+fn send<width>(edit slots: Slots, rows: [Row]) {
+  hint.no_inline()
+
+  for sender, row in rows {
+    for i in 0..width { slots[row[i]] +%= carrier +% u32.wrap(sender) }
+  }
+}
+
+// Whether a sender is wanted can't be predicted, so this always writes and doesn't branch.
+inline fn push_if(edit queue: [u16], edit end: Size, sender: u32, is_wanted: Bool) {
+  queue[end] = u16.wrap(sender)
+  end += Int(is_wanted)
 }
 
 // Queues the senders that are alone in a slot, and returns the queue's size.
-fn queue_lone(slots: [u32], edit queue: [u16]) -> Int {
-  var end = 0
-  for slot in slots { push_if_below(edit queue, edit end, slot, carrier) }
+fn queue_lone(slots: [u32], edit queue: [u16]) -> Size {
+  require slots.size <= queue.size
+
+  hint.no_inline()
+
+  var end: Size = 0
+  for slot in slots { push_if(edit queue, edit end, slot, slot < carrier) }
+  end
+}
+
+inline fn queue_uncancelled(bursts: [u16], edit queue: [u16], start: Size) -> Size {
+  require start + bursts.size <= queue.size
+
+  var end: Size = start
+  for burst in bursts {
+    push_if(edit queue, edit end, u32(burst) -% carrier, burst != 0)
+  }
+
   end
 }
 
 // Cancels the senders in `queue[start..queued]`, and any that this uncovers. Lists each of those
 // once, from `start` on, and returns where that list ends.
-inline fn cancel(
+fn cancel<width, has_long, keeps_order>(
   edit slots: Slots,
   places: PlaceTable,
-  width: Int,
   edit bursts: [u16],
   edit queue: [u16],
-  start: Int,
-  queued: Int,
-) -> Int {
-  var cancelled = start, at = start, end = queued
+  start: Size,
+  queued: Size,
+) -> Size {
+  require start <= queued <= queue.size
+
+  hint.no_inline()
+
+  rows = places.rows()[..bursts.size]
+  var gone: Size = start, at: Size = start, end: Size = queued
   while at < end {
     sender = queue[at]
     at += 1
@@ -133,21 +202,28 @@ inline fn cancel(
     // A sender may be heard in two slots. The second time, nothing is subtracted or queued.
     burst = u32(replace(edit bursts[sender], 0))
     limit = burst & carrier
-    queue[cancelled] = sender
-    cancelled += Int(burst != 0)
+    if keeps_order == 1 { queue[gone] = sender }
+    gone += Int(burst != 0)
+
+    var remainders = [u32(0); width]
     for i in 0..width {
-      edit slot = slots[places.rows()[sender][i]]
+      edit slot = slots[rows[sender][i]]
       slot -%= burst
-      push_if_below(edit queue, edit end, slot, limit)
+      remainders[i] = slot
     }
 
-    if places.is_long(sender) {
-      places.each_extra_place(sender, place => {
+    if end + width > queue.size { panic("a slot became lone twice") }
+    for i in 0..width {
+      push_if(edit queue, edit end, remainders[i], remainders[i] < limit)
+    }
+
+    if has_long == 1 and place_table.is_long(rows[sender]) {
+      places.each_extra_place(rows[sender], place => {
         slots[place] -%= burst
-        push_if_below(edit queue, edit end, slots[place], limit)
+        push_if(edit queue, edit end, slots[place], slots[place] < limit)
       })
     }
   }
 
-  cancelled
+  gone
 }

@@ -80,7 +80,11 @@ fn Gate.run_scheme(edit self, plan: Plan, column: Int, edit totals: [Row]) {
     if frame_number > 1 { @retry_draws.start(u64(frame_number), @waiting.tags) }
     edit draws = if frame_number == 1 { @first_draws } else { @retry_draws }
     @places.fill(plan.schemes[column], plan.slot_count, edit draws)
-    @frame.run(@places, edit @waiting)
+    if frame_number < plan.tries {
+      @frame.run(@places, edit @waiting)
+    } else {
+      @frame.run_last(@places, edit @waiting.sizes)
+    }
   }
 
   for i, missed in @waiting.sizes {

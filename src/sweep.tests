@@ -47,6 +47,12 @@ test "the usual schemes give the plain rows, on both sides of their collapse" {
   check(plan_of(["1", "2", "3", "4", "2:50,3:28,8:22"], [100, 750, 800, 900, 950, 1200], 1000))
 }
 
+// The frame has its own loops for each width of row, with and without long senders.
+test "every shape of scheme gives the plain rows, with and without retries" {
+  text = each("1", "2", "3", "4", "5", "1:9,3:1", "1:1,2:3", "2:9,5:1", "2:1,3:5,9:1", "3:1,4:1")
+  check(Plan { ..plan_of([text], [1, 20, 35, 45, 55, 70, 110], 64), tries: each(1, 2, 6) })
+}
+
 test "flocks that aren't parts of each other are run apart" {
   check(Plan { ..plan_of(["2"], [10, 8000, 10_000], 9000), seed: 79_294_486, stampedes: 1 })
   check(plan_of(["1", "3"], [9, 20, 12, 12, 15, 3], 16))
