@@ -5,26 +5,41 @@
 import ./channel { Tag }
 import ./flock { FlockSize }
 
-// Flock i is the first `sizes[i]` tags. The sizes never fall, and the last is that of all the tags.
-pub data Crowd { tags: List<Tag> = [], sizes: List<Size> = [] }
+// A sheep is known by how far its tag is from the crowd's origin, which is one of them.
+pub type Offset = i16
+pub const max_size = 1 << 15
+
+// Flock i is the first `sizes[i]` sheep. The sizes never fall, and the last is that of the crowd.
+pub data Crowd { origin: Tag = 0, offsets: List<Offset> = [], sizes: List<Size> = [] }
+
+pub inline fn tag_at(origin: Tag, offset: Offset) -> u64 { origin +% u64.wrap(offset) }
 
 // Replaces the crowd with a stampede's flock of the first size, and those of the next sizes for as
 // long as each holds the one before. That's nearly always all of them.
-pub fn Crowd.gather(edit self, sizes: [FlockSize], seed: u64, stampede_number: Int) {
+pub simd fn Crowd.gather(edit self, sizes: [FlockSize], seed: u64, stampede_number: Int) {
   require sizes.size > 0
 
-  @tags.clear()
+  @origin = flock.draw_first_tag(sizes[0], seed, stampede_number)
+  @offsets.clear()
   @sizes.clear()
 
-  // The tags so far are those from `start` up to `end`.
-  var start = flock.draw_first_tag(sizes[0], seed, stampede_number), end = u64(start)
+  // The offsets so far are those from `start` up to `end`.
+  var start = 0, end = 0
   for size in sizes {
-    first = flock.draw_first_tag(size, seed, stampede_number)
-    if first > start or first + u64(size) < end { break }
+    first = Int(flock.draw_first_tag(size, seed, stampede_number)) - Int(@origin)
+    if first > start or first + size < end { break }
 
-    for tag in first..start { @tags.push(tag) }
-    for tag in end..first + u64(size) { @tags.push(tag) }
-    (start, end) = (first, first + u64(size))
+    @add_run(first, start)
+    @add_run(end, first + size)
+    (start, end) = (first, first + size)
     @sizes.push(size)
   }
+}
+
+inline fn Crowd.add_run(edit self, start: Int, end: Int) {
+  require -max_size <= start <= end <= max_size
+
+  at = @offsets.size
+  @offsets.grow_by(end - start, 0)
+  for i, edit offset in @offsets[at..] { offset = Offset(start + i) }
 }

@@ -2,14 +2,15 @@ import ./flock { Flock }
 
 // Returns how many of the flocks were gathered.
 fn check_gather(sizes: [FlockSize], seed: u64, stampede_number: Int) -> Int {
-  var crowd = Crowd { tags: [7], sizes: [1] }
-  crowd.gather(sizes, seed, stampede_number)
-  expect crowd.sizes.last() == crowd.tags.size
-  for i, size in crowd.sizes {
-    expect crowd.tags[..size].sorted() == Flock.draw(sizes[i], seed, stampede_number).waiting()
+  var gathered = Crowd { offsets: [7], sizes: [1] }
+  gathered.gather(sizes, seed, stampede_number)
+  expect gathered.sizes.last() == gathered.offsets.size
+  for i, size in gathered.sizes {
+    tags = gathered.offsets[..size].map(offset => Tag(tag_at(gathered.origin, offset)))
+    expect tags.sorted() == Flock.draw(sizes[i], seed, stampede_number).waiting()
   }
 
-  crowd.sizes.size
+  gathered.sizes.size
 }
 
 type Small = Int where 1 <= it <= 50
@@ -26,6 +27,8 @@ test "a crowd holds just the flocks that would be drawn alone" (
 
 test "rising sizes make one crowd, which ends at a smaller one" {
   expect check_gather([1, 2, 100, 100, 1200], 1, each(0..20)) == 5
+  expect check_gather([1, max_size], 1, 0) == 2
+  expect check_gather([max_size], 1, 0) == 1
   expect check_gather([3, 9, 8, 12], 1, 0) == 2
 }
 

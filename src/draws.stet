@@ -2,7 +2,7 @@
 // the tag and the frame number, and not on the scheme.
 import hint
 import masks
-import ./channel { Tag }
+import ./crowd { Crowd }
 import ./scatter
 
 // Senders are handled in blocks, with one in each lane of a vector. The last block is padded.
@@ -22,16 +22,28 @@ pub type Draws {
 
 pub fn Draws.new() -> Draws { Draws {} }
 
-pub simd fn Draws.start(edit self, frame_number: u64, tags: [Tag]) {
+pub simd fn Draws.start(edit self, frame_number: u64, senders: Crowd) {
   key = scatter.frame_key(frame_number)
-  @reset(tags.size)
-  for block in 0..tags.size / lane_count {
-    part = tags[block * lane_count..(block + 1) * lane_count]
-    for k in 0..lane_count { @states[block][k] = scatter.first_state(part[k], key) }
-  }
+  Crowd { origin, offsets, .. } = senders
+  @reset(offsets.size)
+  for block, edit states in @states {
+    first = block * lane_count
+    var part = [i16(0); lane_count]
+    if first + lane_count <= offsets.size {
+      for k in 0..lane_count { part[k] = offsets[first + k] }
+    } else {
+      part[..offsets.size - first].copy_from(offsets[first..])
+    }
 
-  for sender in tags.size - tags.size % lane_count..tags.size {
-    @states[sender / lane_count][sender % lane_count] = scatter.first_state(tags[sender], key)
+    // Rows of eight get the widest vectors.
+    for at in 0..lane_count by 8 {
+      var row = [u64(0); 8]
+      for k in 0..8 {
+        row[k] = scatter.first_state(crowd.tag_at(origin, part[at + k]), key)
+      }
+
+      for k in 0..8 { states[at + k] = row[k] }
+    }
   }
 }
 
@@ -81,6 +93,7 @@ pub inline fn Draws.below(self, block: Int, copy_number: Int, bounds: Lanes) -> 
   }
 
   if masks.bitmask_x32(k => fractions[k] == u16.max_value()) != 0 {
+    hint.cold_path()
     drawn = exactly_below(@states[block], copy_number, bounds)
   }
 

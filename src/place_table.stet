@@ -2,12 +2,13 @@
 // once to add its bursts and again to cancel them, so a small one works them out beforehand.
 //
 // Senders are numbered by their position in the list of tags.
-import masks
+import hint
+import ./crowd
 import ./draws { Draws, Lanes, lane_count }
 import ./scheme { Scheme }
 
 // These keep a place and a burst within 16 bits. Larger frames are run without a table.
-pub const max_senders = 1 << 15
+pub const max_senders = crowd.max_size
 pub const max_slots = (1 << 16) - spare_slot_count
 pub const max_copies = 16
 
@@ -75,7 +76,13 @@ pub fn PlaceTable.fill(edit self, scheme: Scheme, slot_count: Size, edit draws: 
 
   draws.prepare(@width)
   @choose_copies(scheme, draws)
-  @fill_rows(draws)
+  match @width {
+    1 => @fill_rows<1>(draws)
+    2 => @fill_rows<2>(draws)
+    3 => @fill_rows<3>(draws)
+    else => @fill_rows<4>(draws)
+  }
+
   if @has_long_senders() {
     @find_long_senders()
     @long_draws.start_on(draws, @all_long_senders[..@long_count])
@@ -90,12 +97,13 @@ fn PlaceTable.choose_copies(edit self, scheme: Scheme, draws: Draws) {
   scheme.choose_each(draws.states, edit @copies[..draws.states.size])
 }
 
-simd fn PlaceTable.fill_rows(edit self, draws: Draws) {
+simd fn PlaceTable.fill_rows<width>(edit self, draws: Draws) {
   @all_rows.grow_to(draws.states.size * lane_count, [0; max_width])
 
-  var places: Block = [[0; lane_count]; max_copies]
-  for block in 0..draws.states.size {
-    place_block(draws, block, @copies[block], u16(@slot_count), @width, edit places)
+  slot_count = u16(@slot_count)
+  for block, copies in @copies[..draws.states.size] {
+    var places = [[u16(0); lane_count]; max_width]
+    place_block(draws, block, copies, slot_count, width, edit places)
     edit rows = @all_rows[block * lane_count..(block + 1) * lane_count]
     for k in 0..lane_count {
       for i in 0..max_width { rows[k][i] = places[i][k] }
@@ -103,25 +111,28 @@ simd fn PlaceTable.fill_rows(edit self, draws: Draws) {
   }
 }
 
-simd fn PlaceTable.find_long_senders(edit self) {
-  @all_long_senders.grow_to(@sender_count, 0)
+fn PlaceTable.find_long_senders(edit self) {
+  hint.no_inline()
 
+  blocks = @sender_count.ceil_div(lane_count)
+  @all_long_senders.grow_to(blocks * lane_count, 0)
+  edit senders = @all_long_senders[..blocks * lane_count]
+
+  // This can't be predicted, so it always writes and doesn't branch.
   width = u16(@width)
   var count = 0
-  for block, copies in @copies[..@sender_count.ceil_div(lane_count)] {
-    first = block * lane_count
-    var lanes = u64(masks.bitmask_x32(k => copies[k] > width))
-    lanes &= (1 << min(@sender_count - first, lane_count)) - 1
-    while lanes != 0 {
-      sender = first + masks.first_set_bit(lanes)
-      lanes = masks.clear_first_set_bit(lanes)
-      @all_long_senders[count] = u16(sender)
-      count += 1
-      @all_rows[sender][max_width - 1] = u16(count)
+  for block, copies in @copies[..blocks] {
+    for k in 0..lane_count {
+      senders[count] = u16.wrap(block * lane_count + k)
+      count += Int(copies[k] > width)
     }
   }
 
+  // The last block's padding isn't a sender.
+  while count > 0 and senders[count - 1] >= @sender_count { count -= 1 }
+
   @long_count = count
+  for position, sender in senders[..count] { @all_rows[sender][max_width - 1] = u16(position + 1) }
 }
 
 simd fn PlaceTable.fill_long_places(edit self) {
@@ -134,31 +145,34 @@ simd fn PlaceTable.fill_long_places(edit self) {
 
 // This is Scatter.place, for the first `count` copies of a block of senders. Beyond a sender's last
 // copy, a spare slot stands in.
-inline fn place_block(
+inline fn place_block<n>(
   draws: Draws,
-  block: Int,
+  block: Size,
   copies: Lanes,
   slot_count: u16,
   count: CopyCount,
-  edit places: Block,
+  edit places: [Lanes; n],
 ) {
-  first_spare = slot_count + u16(block * lane_count % spare_slot_count)
-  var bounds = [u16(0); lane_count]
-  for k in 0..lane_count { bounds[k] = slot_count -% copies[k] }
-
+  first_spare = slot_count +% u16(block % (spare_slot_count / lane_count) * lane_count)
   for i in 0..count {
-    highest = bounds
-    for k in 0..lane_count { bounds[k] +%= 1 }
+    var highest = [u16(0); lane_count], bounds = [u16(0); lane_count]
+    for k in 0..lane_count {
+      highest[k] = slot_count -% copies[k] +% u16(i)
+      bounds[k] = highest[k] +% 1
+    }
+
     var drawn = draws.below(block, i, bounds)
-    for earlier in places[..i] {
+    for earlier in 0..i {
       for k in 0..lane_count {
-        drawn[k] = if drawn[k] == earlier[k] { highest[k] } else { drawn[k] }
+        drawn[k] = if drawn[k] == places[earlier][k] { highest[k] } else { drawn[k] }
       }
     }
 
     for k in 0..lane_count {
-      places[i][k] = if highest[k] < slot_count { drawn[k] } else { first_spare +% u16(k) }
+      drawn[k] = if highest[k] < slot_count { drawn[k] } else { first_spare +% u16(k) }
     }
+
+    places[i] = drawn
   }
 }
 

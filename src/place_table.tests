@@ -1,4 +1,5 @@
 import ./channel { Tag }
+import ./crowd { Crowd, Offset }
 import ./scatter { Scatter, SlotNumber }
 import ./scheme { Scheme }
 
@@ -13,21 +14,23 @@ fn PlaceTable.places_of(self, sender: u16) -> List<SlotNumber> {
   places.filter(place => place < @slot_count)
 }
 
+const origin: Tag = 189_841_209_014
+
 fn check_table(
   edit places: PlaceTable,
   text: Str,
   slot_count: Int,
   frame_number: u64,
-  tags: [Tag],
+  offsets: [Offset],
 ) {
   var drawn = Draws.new(), expected = List<SlotNumber>()
-  drawn.start(frame_number, tags)
+  drawn.start(frame_number, Crowd { origin, offsets })
   places.fill(scheme.named(text), slot_count, edit drawn)
-  expect places.rows().size == tags.size
+  expect places.rows().size == offsets.size
 
   plain = Scatter.new(scheme.named(text), slot_count, frame_number)
-  for sender, tag in tags {
-    plain.place(tag, edit expected)
+  for sender, offset in offsets {
+    plain.place(Tag(Int(origin) + offset), edit expected)
     expect places.places_of(u16(sender)) == expected
   }
 }
@@ -35,14 +38,14 @@ fn check_table(
 const samples: List<Text> = ["1", "2", "3", "4", "7", "16", "2:50,3:28,8:22", "9:1,1:7,16:1,4:1"]
 
 test "a table has the places that each tag chooses, whatever it held before" (
-  tags: List<Tag>,
+  offsets: List<Offset>,
   spare_slots: u8,
   frame_number: u64,
 ) {
   var places = PlaceTable.new()
   for text in samples {
     slot_count = scheme.named(text).most_copies() + spare_slots
-    check_table(edit places, text, slot_count, frame_number, tags)
+    check_table(edit places, text, slot_count, frame_number, offsets)
   }
 }
 
@@ -50,6 +53,6 @@ test "it does so in the fullest and emptiest frames, for whole blocks and for pa
   (text, count) = (samples[each(0..samples.size)], each(0, 31, 32, 33, 300))
   var places = PlaceTable.new()
   for slot_count in [scheme.named(text).most_copies(), 1000, max_slots] {
-    check_table(edit places, text, slot_count, 1, List.filled_by(count, i => Tag(i)))
+    check_table(edit places, text, slot_count, 1, List.filled_by(count, i => Offset(i)))
   }
 }

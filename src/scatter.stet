@@ -20,7 +20,7 @@ pub fn Scatter.new(scheme: Scheme, slot_count: SlotCount, frame_number: u64) -> 
 pub fn frame_key(frame_number: u64) -> u64 { mix(frame_number +% golden_ratio) }
 
 // This chooses a tag's number of copies, and seeds its draws.
-pub inline fn first_state(tag: Tag, key: u64) -> u64 { mix(tag ^ key) }
+pub inline fn first_state(tag: u64, key: u64) -> u64 { mix(tag ^ key) }
 
 // Replaces the places with the slots in which this tag sends.
 //

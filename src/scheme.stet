@@ -100,9 +100,12 @@ pub simd fn Scheme.choose_each<n>(self, random_bits: [[u64; n]], edit copies: [[
     threshold = if remainder == 0 { quotient } else { quotient + 1 }
     chosen = u16(share.copies)
     for block, bits in random_bits {
+      var row = copies[block]
       for k in 0..n {
-        copies[block][k] = if bits[k] >= threshold { chosen } else { copies[block][k] }
+        row[k] = if bits[k] >= threshold { chosen } else { row[k] }
       }
+
+      copies[block] = row
     }
 
     weight_so_far += share.weight

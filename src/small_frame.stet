@@ -4,8 +4,8 @@
 // A burst is a carrier plus the sender's number, and a slot is the sum of its bursts, less one
 // carrier. So a slot is lone just when it's below the carrier, and it's then the sender's number.
 import hint
-import ./channel { Tag }
-import ./crowd { Crowd }
+import masks
+import ./crowd { Crowd, Offset }
 import ./place_table { PlaceTable, Row, max_senders, max_width, spare_slot_count }
 
 const carrier: u32 = max_senders
@@ -19,7 +19,7 @@ pub type SmallFrame {
   slots: Box<Slots>,
   bursts: List<u16> = [],  // A sender's burst is 0 once it has been cancelled.
   queue: List<u16> = [],
-  missed: List<Tag> = [],
+  missed: List<Offset> = [],
 }
 
 pub fn SmallFrame.new() -> SmallFrame { SmallFrame { slots: Box.of([u32(0); 1 << 16]) } }
@@ -30,18 +30,18 @@ pub fn SmallFrame.new() -> SmallFrame { SmallFrame { slots: Box.of([u32(0); 1 <<
 // flock too, so once the receiver is stuck, the sheep that the next flock lacks are taken off the
 // air, and the receiver carries on with whatever that uncovers.
 pub fn SmallFrame.run(edit self, places: PlaceTable, edit crowd: Crowd) {
-  require crowd.tags.size == places.rows().size
+  require crowd.offsets.size == places.rows().size
 
   @run_flocks<1>(places, edit crowd.sizes)
 
   // The longer that a sender stayed on the air, the smaller the flocks that missed it.
-  tags = crowd.tags
+  offsets = crowd.offsets
   missed_count = crowd.sizes[crowd.sizes.size - 1]
   @missed.truncate(missed_count)
   @missed.grow_to(missed_count, 0)
-  order = @queue[tags.size - missed_count..tags.size]
-  for i, edit tag in @missed { tag = tags[order[order.size - 1 - i]] }
-  swap(edit crowd.tags, edit @missed)
+  order = @queue[offsets.size - missed_count..offsets.size]
+  for i, edit offset in @missed { offset = offsets[order[order.size - 1 - i]] }
+  swap(edit crowd.offsets, edit @missed)
 }
 
 // The same, when no frame will follow. It only replaces each flock's size with the number missed.
@@ -76,7 +76,7 @@ simd fn SmallFrame.run_single(edit self, places: PlaceTable, edit sizes: [Size])
   rows = places.rows()
   send<1>(edit @slots, rows)
 
-  var gone = queue_lone(@slots[..places.slot_count], edit @queue), present = rows.size
+  var gone = queue_lone(@slots, places.slot_count, edit @queue), present = rows.size
   for edit size in reverse sizes {
     gone = withdraw_single(edit @slots, rows[..present], size, edit @queue, gone)
     (present, size) = (size, rows.size - gone)
@@ -118,7 +118,7 @@ simd fn SmallFrame.run_repeated<width, has_long, keeps_order>(
     places.each_extra_place(rows[sender], place => { @slots[place] +%= carrier + sender })
   }
 
-  var end = queue_lone(@slots[..places.slot_count], edit @queue)
+  var end = queue_lone(@slots, places.slot_count, edit @queue)
   var gone: Size = 0, present = rows.size
   for edit size in reverse sizes {
     if gone < rows.size {
@@ -157,13 +157,20 @@ inline fn push_if(edit queue: [u16], edit end: Size, sender: u32, is_wanted: Boo
 }
 
 // Queues the senders that are alone in a slot, and returns the queue's size.
-fn queue_lone(slots: [u32], edit queue: [u16]) -> Size {
-  require slots.size <= queue.size
+simd fn queue_lone(slots: Slots, slot_count: Size, edit queue: [u16]) -> Size {
+  require slot_count <= place_table.max_slots
 
-  hint.no_inline()
-
+  // This reads on into the spare slots, which are never lone.
   var end: Size = 0
-  for slot in slots { push_if(edit queue, edit end, slot, slot < carrier) }
+  for at in 0..slot_count by 64 {
+    var lone = masks.bitmask_x64(k => slots[at + k] < carrier)
+    while lone != 0 {
+      queue[end] = u16.wrap(slots[at + masks.first_set_bit(lone)])
+      end += 1
+      lone = masks.clear_first_set_bit(lone)
+    }
+  }
+
   end
 }
 

@@ -60,7 +60,7 @@ fn Gate.run_stampede(edit self, plan: Plan, number: Int, edit totals: [Row]) {
   var done = 0
   while done < totals.size {
     @flocks.gather(plan.flock_sizes[done..], plan.seed, number)
-    @first_draws.start(1, @flocks.tags)
+    @first_draws.start(1, @flocks)
     count = @flocks.sizes.size
     for column in 0..plan.schemes.size {
       @run_scheme(plan, column, edit totals[done..done + count])
@@ -74,10 +74,10 @@ fn Gate.run_stampede(edit self, plan: Plan, number: Int, edit totals: [Row]) {
 fn Gate.run_scheme(edit self, plan: Plan, column: Int, edit totals: [Row]) {
   @waiting = @flocks
   for frame_number in 1..=plan.tries {
-    if @waiting.tags.is_empty() { break }
+    if @waiting.offsets.is_empty() { break }
 
     for i, size in @waiting.sizes { totals[i].tallies[column].frames += Int(size > 0) }
-    if frame_number > 1 { @retry_draws.start(u64(frame_number), @waiting.tags) }
+    if frame_number > 1 { @retry_draws.start(u64(frame_number), @waiting) }
     edit draws = if frame_number == 1 { @first_draws } else { @retry_draws }
     @places.fill(plan.schemes[column], plan.slot_count, edit draws)
     if frame_number < plan.tries {
