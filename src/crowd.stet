@@ -14,6 +14,15 @@ pub data Crowd { origin: Tag = 0, offsets: List<Offset> = [], sizes: List<Size> 
 
 pub inline fn tag_at(origin: Tag, offset: Offset) -> u64 { origin +% u64.wrap(offset) }
 
+// Unlike an assignment, this reuses the lists' room.
+pub fn Crowd.copy_from(edit self, other: Crowd) {
+  @origin = other.origin
+  @offsets.clear()
+  @offsets.extend(other.offsets)
+  @sizes.clear()
+  @sizes.extend(other.sizes)
+}
+
 // Replaces the crowd with a stampede's flock of the first size, and those of the next sizes for as
 // long as each holds the one before. That's nearly always all of them.
 pub simd fn Crowd.gather(edit self, sizes: [FlockSize], seed: u64, stampede_number: Int) {

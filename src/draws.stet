@@ -20,7 +20,15 @@ pub type Draws {
   halves: List<Halves> = [],
 }
 
-pub fn Draws.new() -> Draws { Draws {} }
+// Lists that grew would leave their old room behind, so this sets aside the most that's needed.
+pub fn Draws.with_room(sender_count: Size, copies: Size) -> Draws {
+  var draws = Draws {}
+  draws.states.reserve_exact(block_count(sender_count))
+  draws.halves.reserve_exact(block_count(sender_count) * copies)
+  draws
+}
+
+pub inline fn block_count(sender_count: Size) -> Size { sender_count.ceil_div(lane_count) }
 
 pub simd fn Draws.start(edit self, frame_number: u64, senders: Crowd) {
   key = scatter.frame_key(frame_number)
@@ -57,8 +65,8 @@ pub fn Draws.start_on(edit self, other: Draws, senders: [u16]) {
 
 inline fn Draws.reset(edit self, sender_count: Size) {
   @sender_count = sender_count
-  @states.truncate(sender_count.ceil_div(lane_count))
-  @states.grow_to(sender_count.ceil_div(lane_count), [0; lane_count])
+  @states.truncate(block_count(sender_count))
+  @states.grow_to(block_count(sender_count), [0; lane_count])
   @halves.clear()
 }
 
@@ -66,6 +74,7 @@ inline fn Draws.reset(edit self, sender_count: Size) {
 pub simd fn Draws.prepare(edit self, copies: Int) {
   if @states.is_empty() { return }
 
+  @halves.reserve(max(copies * @states.size - @halves.size, 0))
   for copy_number in @halves.size / @states.size..copies {
     for states in @states {
       var high = [u16(0); lane_count], low = [u16(0); lane_count]

@@ -2,7 +2,7 @@ import ./channel { Tag }
 import ./crowd { Crowd, Offset }
 
 fn check_draws(senders: Crowd, bound: u16, copy_number: Int) {
-  var drawn = Draws.new()
+  var drawn = Draws.with_room(0, 0)
   drawn.start(1, senders)
   drawn.prepare(1)
   drawn.prepare(copy_number + 1)

@@ -47,11 +47,16 @@ type CopyCount = Int where 1 <= it <= max_copies
 // A block of senders' places for their first copy, for their second, and so on.
 type Block = [Lanes; max_copies]
 
-pub fn PlaceTable.new() -> PlaceTable { PlaceTable { long_draws: Draws.new() } }
+pub fn PlaceTable.new() -> PlaceTable { PlaceTable { long_draws: Draws.with_room(0, 0) } }
 
 pub inline fn PlaceTable.rows(self) -> [Row] { @all_rows[..@sender_count] }
 
 pub inline fn PlaceTable.long_senders(self) -> [u16] { @all_long_senders[..@long_count] }
+
+// Every number in a row is below this.
+pub inline fn PlaceTable.row_bound(self) -> Size {
+  max(@slot_count + spare_slot_count, @long_count + 1)
+}
 
 pub inline fn PlaceTable.has_long_senders(self) -> Bool { @most_copies > @width }
 

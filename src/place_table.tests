@@ -23,7 +23,7 @@ fn check_table(
   frame_number: u64,
   offsets: [Offset],
 ) {
-  var drawn = Draws.new(), expected = List<SlotNumber>()
+  var drawn = Draws.with_room(0, 0), expected = List<SlotNumber>()
   drawn.start(frame_number, Crowd { origin, offsets })
   places.fill(scheme.named(text), slot_count, edit drawn)
   expect places.rows().size == offsets.size

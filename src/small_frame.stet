@@ -11,18 +11,15 @@ import ./place_table { PlaceTable, Row, max_senders, max_width, spare_slot_count
 const carrier: u32 = max_senders
 const silence: u32 = 0 -% carrier
 
-// This has a slot for every 16-bit place, so that none needs a guard.
-type Slots = [u32; 1 << 16]
-
 // The lists are kept from one frame to the next, to save allocating them.
 pub type SmallFrame {
-  slots: Box<Slots>,
+  slots: List<u32> = [],
   bursts: List<u16> = [],  // A sender's burst is 0 once it has been cancelled.
   queue: List<u16> = [],
   missed: List<Offset> = [],
 }
 
-pub fn SmallFrame.new() -> SmallFrame { SmallFrame { slots: Box.of([u32(0); 1 << 16]) } }
+pub fn SmallFrame.new() -> SmallFrame { SmallFrame {} }
 
 // Runs a frame for each of the crowd's flocks, and leaves each flock with the sheep that it missed.
 //
@@ -32,7 +29,7 @@ pub fn SmallFrame.new() -> SmallFrame { SmallFrame { slots: Box.of([u32(0); 1 <<
 pub fn SmallFrame.run(edit self, places: PlaceTable, edit crowd: Crowd) {
   require crowd.offsets.size == places.rows().size
 
-  @run_flocks<1>(places, edit crowd.sizes)
+  @run_flocks(places, edit crowd.sizes, keeps_order: true)
 
   // The longer that a sender stayed on the air, the smaller the flocks that missed it.
   offsets = crowd.offsets
@@ -46,47 +43,125 @@ pub fn SmallFrame.run(edit self, places: PlaceTable, edit crowd: Crowd) {
 
 // The same, when no frame will follow. It only replaces each flock's size with the number missed.
 pub fn SmallFrame.run_last(edit self, places: PlaceTable, edit sizes: [Size]) {
-  @run_flocks<0>(places, edit sizes)
+  @run_flocks(places, edit sizes, keeps_order: false)
 }
 
-// If `keeps_order` is 1, the queue ends up with all the senders, in the order they left the air.
-fn SmallFrame.run_flocks<keeps_order>(edit self, places: PlaceTable, edit sizes: [Size]) {
+// With `keeps_order`, the queue ends up with all the senders, in the order they left the air.
+simd fn SmallFrame.run_flocks(
+  edit self,
+  places: PlaceTable,
+  edit sizes: [Size],
+  keeps_order: Bool = false,
+) {
+  rows = places.rows()
+
   // A slot becomes lone at most once and a sender leaves at most once. There's also room for a
   // row's writes after the last of them.
-  @queue.grow_to(places.slot_count + places.rows().size + max_width, 0)
+  @queue.grow_to(places.slot_count + rows.size + max_width, 0)
+  @bursts.grow_to(rows.size, 0)
+  @slots.grow_to(places.row_bound(), 0)
 
-  @slots[..places.slot_count].fill(silence)
+  edit slots = @slots[..]
+  edit queue = @queue[..]
+
+  // allow(slow-guard): one pass in vectors here saves a guard on every burst.
+  send_all(edit slots, places, rows)
+  queued = queue_lone(slots, places.slot_count, edit queue)
+  if places.most_copies == 1 {
+    read_single(edit slots, rows, edit queue, queued, edit sizes, keeps_order)
+    return
+  }
+
+  edit bursts = @bursts[..rows.size]
+  for sender, edit burst in bursts { burst = u16.wrap(carrier + sender) }
+
+  var gone: Size = 0, end = queued, present = rows.size
+  for edit size in reverse sizes {
+    if gone < rows.size {
+      end = queue_uncancelled(bursts[size..present], edit queue, end)
+      gone = if keeps_order {
+        cancel_for_shape<1>(edit slots, places, rows, edit bursts, edit queue, gone, end)
+      } else {
+        cancel_for_shape<0>(edit slots, places, rows, edit bursts, edit queue, gone, end)
+      }
+
+      (present, end) = (size, gone)
+    }
+
+    size = rows.size - gone
+  }
+
+  if keeps_order and gone < rows.size { _ = queue_uncancelled(bursts[..present], edit queue, gone) }
+}
+
+inline fn cancel_for_shape<keeps_order>(
+  edit slots: [u32],
+  places: PlaceTable,
+  rows: [Row],
+  edit bursts: [u16],
+  edit queue: [u16],
+  start: Size,
+  end: Size,
+) -> Size {
+  match (places.width, places.has_long_senders()) {
+    (1, _) =>
+      cancel<1, 1, keeps_order>(edit slots, places, rows, edit bursts, edit queue, start, end)
+    (2, false) =>
+      cancel<2, 0, keeps_order>(edit slots, places, rows, edit bursts, edit queue, start, end)
+    (2, true) =>
+      cancel<2, 1, keeps_order>(edit slots, places, rows, edit bursts, edit queue, start, end)
+    (3, false) =>
+      cancel<3, 0, keeps_order>(edit slots, places, rows, edit bursts, edit queue, start, end)
+    (3, true) =>
+      cancel<3, 1, keeps_order>(edit slots, places, rows, edit bursts, edit queue, start, end)
+    else => cancel<4, 0, keeps_order>(edit slots, places, rows, edit bursts, edit queue, start, end)
+  }
+}
+
+inline fn send_all(edit slots: [u32], places: PlaceTable, rows: [Row]) {
+  require every row in rows {
+    every i in 0..max_width { row[i] < slots.size }
+  }
+
+  slots[..places.slot_count].fill(silence)
 
   // The spare slots start with a collision that nothing cancels.
-  @slots[places.slot_count..places.slot_count + spare_slot_count].fill(carrier)
+  slots[places.slot_count..places.slot_count + spare_slot_count].fill(carrier)
 
-  match (places.width, places.has_long_senders()) {
-    (1, false) => @run_single(places, edit sizes)
-    (1, true) => @run_repeated<1, 1, keeps_order>(places, edit sizes)
-    (2, false) => @run_repeated<2, 0, keeps_order>(places, edit sizes)
-    (2, true) => @run_repeated<2, 1, keeps_order>(places, edit sizes)
-    (3, false) => @run_repeated<3, 0, keeps_order>(places, edit sizes)
-    (3, true) => @run_repeated<3, 1, keeps_order>(places, edit sizes)
-    else => @run_repeated<4, 0, keeps_order>(places, edit sizes)
+  match places.width {
+    1 => send<1>(edit slots, rows)
+    2 => send<2>(edit slots, rows)
+    3 => send<3>(edit slots, rows)
+    else => send<4>(edit slots, rows)
+  }
+
+  for sender in places.long_senders() {
+    places.each_extra_place(rows[sender], place => { slots[place] +%= carrier + sender })
   }
 }
 
 // With one copy each, a burst that's heard has no others to cancel, so it's left in its slot.
-simd fn SmallFrame.run_single(edit self, places: PlaceTable, edit sizes: [Size]) {
-  rows = places.rows()
-  send<1>(edit @slots, rows)
-
-  var gone = queue_lone(@slots, places.slot_count, edit @queue), present = rows.size
+inline fn read_single(
+  edit slots: [u32],
+  rows: [Row],
+  edit queue: [u16],
+  queued: Size,
+  edit sizes: [Size],
+  keeps_order: Bool,
+) {
+  var gone = queued, present = rows.size
   for edit size in reverse sizes {
-    gone = withdraw_single(edit @slots, rows[..present], size, edit @queue, gone)
+    gone = withdraw_single(edit slots, rows[..present], size, edit queue, gone)
     (present, size) = (size, rows.size - gone)
   }
 
-  _ = withdraw_single(edit @slots, rows[..present], 0, edit @queue, gone)
+  if keeps_order {
+    _ = withdraw_single(edit slots, rows[..present], 0, edit queue, gone)
+  }
 }
 
 inline fn withdraw_single(
-  edit slots: Slots,
+  edit slots: [u32],
   rows: [Row],
   size: Size,
   edit queue: [u16],
@@ -103,46 +178,11 @@ inline fn withdraw_single(
   end
 }
 
-simd fn SmallFrame.run_repeated<width, has_long, keeps_order>(
-  edit self,
-  places: PlaceTable,
-  edit sizes: [Size],
-) {
-  rows = places.rows()
-  @bursts.grow_to(rows.size, 0)
-  edit bursts = @bursts[..rows.size]
-  for sender, edit burst in bursts { burst = u16.wrap(carrier + sender) }
-
-  send<width>(edit @slots, rows)
-  for sender in places.long_senders() {
-    places.each_extra_place(rows[sender], place => { @slots[place] +%= carrier + sender })
+fn send<width>(edit slots: [u32], rows: [Row]) {
+  require every row in rows {
+    every i in 0..max_width { row[i] < slots.size }
   }
 
-  var end = queue_lone(@slots, places.slot_count, edit @queue)
-  var gone: Size = 0, present = rows.size
-  for edit size in reverse sizes {
-    if gone < rows.size {
-      end = queue_uncancelled(bursts[size..present], edit @queue, end)
-      gone = cancel<width, has_long, keeps_order>(
-        edit @slots,
-        places,
-        edit bursts,
-        edit @queue,
-        gone,
-        end,
-      )
-      (present, end) = (size, gone)
-    }
-
-    size = rows.size - gone
-  }
-
-  if keeps_order == 1 and gone < rows.size {
-    _ = queue_uncancelled(bursts[..present], edit @queue, gone)
-  }
-}
-
-fn send<width>(edit slots: Slots, rows: [Row]) {
   hint.no_inline()
 
   for sender, row in rows {
@@ -157,8 +197,8 @@ inline fn push_if(edit queue: [u16], edit end: Size, sender: u32, is_wanted: Boo
 }
 
 // Queues the senders that are alone in a slot, and returns the queue's size.
-simd fn queue_lone(slots: Slots, slot_count: Size, edit queue: [u16]) -> Size {
-  require slot_count <= place_table.max_slots
+simd fn queue_lone(slots: [u32], slot_count: Size, edit queue: [u16]) -> Size {
+  require slot_count + spare_slot_count <= slots.size
 
   // This reads on into the spare slots, which are never lone.
   var end: Size = 0
@@ -188,18 +228,21 @@ inline fn queue_uncancelled(bursts: [u16], edit queue: [u16], start: Size) -> Si
 // Cancels the senders in `queue[start..queued]`, and any that this uncovers. Lists each of those
 // once, from `start` on, and returns where that list ends.
 fn cancel<width, has_long, keeps_order>(
-  edit slots: Slots,
+  edit slots: [u32],
   places: PlaceTable,
+  rows: [Row],
   edit bursts: [u16],
   edit queue: [u16],
   start: Size,
   queued: Size,
 ) -> Size {
-  require start <= queued <= queue.size
+  require start <= queued <= queue.size, rows.size == bursts.size
+  require every row in rows {
+    every i in 0..max_width { row[i] < slots.size }
+  }
 
   hint.no_inline()
 
-  rows = places.rows()[..bursts.size]
   var gone: Size = start, at: Size = start, end: Size = queued
   while at < end {
     sender = queue[at]

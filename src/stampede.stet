@@ -39,7 +39,7 @@ pub data Tally {
   missed: Int = 0,
 }
 
-pub fn Tally.add(edit self, other: Tally) {
+fn Tally.add(edit self, other: Tally) {
   @stampedes += other.stampedes
   @complete += other.complete
   @frames += other.frames

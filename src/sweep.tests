@@ -1,6 +1,4 @@
 import sim
-import ./flock
-import ./scheme { Scheme }
 
 fn check(plan: Plan) {
   expect fits(plan)
@@ -56,6 +54,11 @@ test "every shape of scheme gives the plain rows, with and without retries" {
 test "flocks that aren't parts of each other are run apart" {
   check(Plan { ..plan_of(["2"], [10, 8000, 10_000], 9000), seed: 79_294_486, stampedes: 1 })
   check(plan_of(["1", "3"], [9, 20, 12, 12, 15, 3], 16))
+}
+
+test "no flock is lost or repeated when the sizes are done in batches" {
+  sizes = List.filled_by(sizes_in_a_batch + each(0, 1, 5), i => flock.FlockSize(i + 1))
+  check(plan_of(["1", "3"], sizes, 100))
 }
 
 test "no stampede is lost or repeated when the cores share them out" {
