@@ -181,11 +181,11 @@ inline fn place_block<n>(
   }
 }
 
+// Rows are wide enough for most senders, but if any are long, their last item is spoken for.
 fn width_for(scheme: Scheme) -> Width {
-  usual = scheme.usual_copies()
-  if usual == scheme.most_copies() and usual <= max_width {
-    usual
-  } else {
-    min(usual, max_width - 1)
+  for width in 1..max_width {
+    if scheme.usually_sends_at_most(width) { return width }
   }
+
+  if scheme.most_copies() == max_width { max_width } else { max_width - 1 }
 }

@@ -57,15 +57,10 @@ pub fn Scheme.most_copies(self) -> Int {
   most
 }
 
-// Returns the smallest number of copies that at least three tags in four don't exceed.
-pub fn Scheme.usual_copies(self) -> Copies {
-  var weight_so_far: u64 = 0
-  for share in @shares.sorted_by(each => each.copies) {
-    weight_so_far += share.weight
-    if 4 * weight_so_far >= 3 * @total_weight { return share.copies }
-  }
-
-  panic("the weights add up to their total")
+// Says whether at least three tags in four send no more than this many copies.
+pub fn Scheme.usually_sends_at_most(self, copies: Int) -> Bool {
+  weight = @shares.sum(share => if share.copies <= copies { u64(share.weight) } else { 0 })
+  4 * weight >= 3 * @total_weight
 }
 
 // This is what the scheme costs a tag in energy.

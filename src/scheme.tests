@@ -24,11 +24,12 @@ test "each number of copies is chosen in proportion to its weight" {
 
 test "a plain number always chooses itself" (bits: u64) { expect named("3").choose(bits) == 3 }
 
-test "the usual number of copies is enough for three tags in four" {
-  expect named("5").usual_copies() == 5
-  expect named("8:22,2:50,3:28").usual_copies() == 3
-  expect named("2:75,8:25").usual_copies() == 2
-  expect named("2:74,8:26").usual_copies() == 8
+test "usually means for three tags in four" {
+  expect named("5").usually_sends_at_most(5) and not named("5").usually_sends_at_most(4)
+  expect named("8:22,2:50,3:28").usually_sends_at_most(3)
+  expect not named("8:22,2:50,3:28").usually_sends_at_most(2)
+  expect named("2:75,8:25").usually_sends_at_most(2)
+  expect not named("2:74,8:26").usually_sends_at_most(7)
 }
 
 test "choosing for many at once agrees, on each side of every threshold" (bits: u64) {
