@@ -98,7 +98,7 @@ pub inline fn Draws.below(self, block: Int, copy_number: Int, bounds: Lanes) -> 
   for k in 0..lane_count {
     partial = high[k] *% bounds[k]
     fractions[k] = partial +% high_product(low[k], bounds[k])
-    drawn[k] = high_product(high[k], bounds[k]) +% (if fractions[k] < partial { 1 } else { 0 })
+    drawn[k] = high_product(high[k], bounds[k]) + (if fractions[k] < partial { 1 } else { 0 })
   }
 
   if masks.bitmask_x32(k => fractions[k] == u16.max_value()) != 0 {

@@ -1,7 +1,7 @@
 // The slots in which each of a frame's senders puts its copies. A frame needs a sender's places
 // once to add its bursts and again to cancel them, so a small one works them out beforehand.
 //
-// Senders are numbered by their position in the list of tags.
+// Senders are numbered by their position in the crowd.
 import hint
 import ./crowd
 import ./draws { Draws, Lanes, lane_count }
@@ -33,7 +33,7 @@ pub type PlaceTable {
   pub readonly slot_count: Size = 0,
   pub readonly width: Width = 1,
   pub readonly most_copies: CopyCount = 1,
-  sender_count: Size = 0,
+  sender_count: SenderCount = 0,
   all_rows: List<Row> = [],
   copies: List<Lanes> = [],
   long_count: Size = 0,
@@ -42,6 +42,7 @@ pub type PlaceTable {
   long_places: List<Block> = [],
 }
 
+type SenderCount = Int where 0 <= it <= max_senders
 type CopyCount = Int where 1 <= it <= max_copies
 
 // A block of senders' places for their first copy, for their second, and so on.
@@ -119,7 +120,7 @@ simd fn PlaceTable.fill_rows<width>(edit self, draws: Draws) {
 fn PlaceTable.find_long_senders(edit self) {
   hint.no_inline()
 
-  blocks = @sender_count.ceil_div(lane_count)
+  blocks = (@sender_count + lane_count - 1) / lane_count
   @all_long_senders.grow_to(blocks * lane_count, 0)
   edit senders = @all_long_senders[..blocks * lane_count]
 
@@ -128,7 +129,7 @@ fn PlaceTable.find_long_senders(edit self) {
   var count = 0
   for block, copies in @copies[..blocks] {
     for k in 0..lane_count {
-      senders[count] = u16.wrap(block * lane_count + k)
+      senders[count] = u16(block * lane_count + k)
       count += Int(copies[k] > width)
     }
   }
@@ -158,12 +159,14 @@ inline fn place_block<n>(
   count: CopyCount,
   edit places: [Lanes; n],
 ) {
-  first_spare = slot_count +% u16(block % (spare_slot_count / lane_count) * lane_count)
+  require slot_count <= max_slots
+
+  first_spare = slot_count + u16(block % (spare_slot_count / lane_count) * lane_count)
   for i in 0..count {
     var highest = [u16(0); lane_count], bounds = [u16(0); lane_count]
     for k in 0..lane_count {
-      highest[k] = slot_count -% copies[k] +% u16(i)
-      bounds[k] = highest[k] +% 1
+      highest[k] = slot_count - copies[k] + u16(i)
+      bounds[k] = highest[k] + 1
     }
 
     var drawn = draws.below(block, i, bounds)
@@ -174,7 +177,7 @@ inline fn place_block<n>(
     }
 
     for k in 0..lane_count {
-      drawn[k] = if highest[k] < slot_count { drawn[k] } else { first_spare +% u16(k) }
+      drawn[k] = if highest[k] < slot_count { drawn[k] } else { first_spare + u16(k) }
     }
 
     places[i] = drawn

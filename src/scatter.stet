@@ -60,7 +60,7 @@ pub inline fn top_of_draw(first: u64, copy_number: Int) -> u32 {
   (b_low, b_high) = (other & 0xffff_ffff, other >> 32)
   partial = a_high * b_low + ((a_low * b_low) >> 32)
   middle = a_low * b_high +% partial
-  uncarried = a_high * b_high +% (middle >> 32)
+  uncarried = a_high * b_high + (middle >> 32)
   high = if middle < partial { uncarried +% (1 << 32) } else { uncarried }
   u32((high ^ middle.rotate_left(32)) >> 32)
 }

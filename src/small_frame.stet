@@ -11,6 +11,12 @@ import ./place_table { PlaceTable, Row, max_senders, max_width, spare_slot_count
 const carrier: u32 = max_senders
 const silence: u32 = 0 -% carrier
 
+inline fn burst_of(sender: Int) -> u32 {
+  require 0 <= sender < max_senders
+
+  carrier + u32(sender)
+}
+
 // The lists are kept from one frame to the next, to save allocating them.
 pub type SmallFrame {
   slots: List<u32> = [],
@@ -73,7 +79,7 @@ simd fn SmallFrame.run_flocks(
   }
 
   edit bursts = @bursts[..rows.size]
-  for sender, edit burst in bursts { burst = u16.wrap(carrier + sender) }
+  for sender, edit burst in bursts { burst = u16(burst_of(sender)) }
 
   var gone: Size = 0, end = queued, present = rows.size
   for edit size in reverse sizes {
@@ -136,7 +142,7 @@ inline fn send_all(edit slots: [u32], places: PlaceTable, rows: [Row]) {
   }
 
   for sender in places.long_senders() {
-    places.each_extra_place(rows[sender], place => { slots[place] +%= carrier + sender })
+    places.each_extra_place(rows[sender], place => { slots[place] +%= burst_of(sender) })
   }
 }
 
@@ -170,8 +176,8 @@ inline fn withdraw_single(
   var end: Size = start
   for sender in size..rows.size {
     edit slot = slots[rows[sender][0]]
-    slot -%= carrier +% u32.wrap(sender)
-    push_if(edit queue, edit end, u32.wrap(sender), slot != silence)
+    slot -%= burst_of(sender)
+    push_if(edit queue, edit end, u32(sender), slot != silence)
     push_if(edit queue, edit end, slot, slot < carrier)
   }
 
@@ -179,6 +185,7 @@ inline fn withdraw_single(
 }
 
 fn send<width>(edit slots: [u32], rows: [Row]) {
+  require rows.size <= max_senders
   require every row in rows {
     every i in 0..max_width { row[i] < slots.size }
   }
@@ -186,11 +193,12 @@ fn send<width>(edit slots: [u32], rows: [Row]) {
   hint.no_inline()
 
   for sender, row in rows {
-    for i in 0..width { slots[row[i]] +%= carrier +% u32.wrap(sender) }
+    for i in 0..width { slots[row[i]] +%= burst_of(sender) }
   }
 }
 
-// Whether a sender is wanted can't be predicted, so this always writes and doesn't branch.
+// Whether a sender is wanted can't be predicted, so this always writes and doesn't branch. One that
+// isn't wanted may be any number, and is overwritten later.
 inline fn push_if(edit queue: [u16], edit end: Size, sender: u32, is_wanted: Bool) {
   queue[end] = u16.wrap(sender)
   end += Int(is_wanted)
@@ -205,7 +213,7 @@ simd fn queue_lone(slots: [u32], slot_count: Size, edit queue: [u16]) -> Size {
   for at in 0..slot_count by 64 {
     var lone = masks.bitmask_x64(k => slots[at + k] < carrier)
     while lone != 0 {
-      queue[end] = u16.wrap(slots[at + masks.first_set_bit(lone)])
+      queue[end] = u16(slots[at + masks.first_set_bit(lone)])
       end += 1
       lone = masks.clear_first_set_bit(lone)
     }
