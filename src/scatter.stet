@@ -52,7 +52,7 @@ pub inline fn draw(first: u64, copy_number: Int) -> u64 { scramble(state_for(fir
 // Returns the top half of that draw. Vectors have no 128-bit product, so this builds it from four
 // narrow ones. Other ways of writing it compile to slower code, so time any change.
 pub inline fn top_of_draw(first: u64, copy_number: Int) -> u32 {
-  tested claim result == draw(first, copy_number) >> 32
+  claim result == draw(first, copy_number) >> 32
 
   state = state_for(first, copy_number)
   other = state ^ scramble_key
@@ -62,7 +62,17 @@ pub inline fn top_of_draw(first: u64, copy_number: Int) -> u32 {
   middle = a_low * b_high +% partial
   uncarried = a_high * b_high + (middle >> 32)
   high = if middle < partial { uncarried +% (1 << 32) } else { uncarried }
+  prove state * other
+    == a_high * b_high * (1 << 64) + (a_high * b_low + a_low * b_high) * (1 << 32) + a_low * b_low
+  prove high == state.mul_high(other)
+  prove (state *% other) >> 32 == middle & 0xffff_ffff
+  proof only_top_halves_matter(high, state *% other, middle)
   u32((high ^ middle.rotate_left(32)) >> 32)
+}
+
+proof fn only_top_halves_matter(high: u64, low: u64, middle: u64) {
+  require low >> 32 == middle & 0xffff_ffff
+  claim (high ^ middle.rotate_left(32)) >> 32 == (low ^ high) >> 32
 }
 
 inline fn state_for(first: u64, copy_number: Int) -> u64 {

@@ -11,10 +11,38 @@ import ./place_table { PlaceTable, Row, max_senders, max_width, spare_slot_count
 const carrier: u32 = max_senders
 const silence: u32 = 0 -% carrier
 
-inline fn burst_of(sender: Int) -> u32 {
-  require 0 <= sender < max_senders
+pub type Sender = Int where 0 <= it < max_senders
 
-  carrier + u32(sender)
+inline fn burst_of(sender: Sender) -> u32 { carrier + u32(sender) }
+
+// The slot in which each of these senders has sent a burst.
+spec fn slot_of(senders: [Sender]) -> u32 {
+  last = senders.last() else return silence
+  slot_of(senders[..senders.size - 1]) +% burst_of(last)
+}
+
+proof fn a_slot_grows_by_a_burst_at_a_time(senders: [Sender]) {
+  require 1 <= senders.size <= max_senders
+  claim carrier * (senders.size - 1) <= slot_of(senders) < 2 * carrier * senders.size
+
+  if senders.size > 1 {
+    a_slot_grows_by_a_burst_at_a_time(senders[..senders.size - 1])
+  }
+}
+
+// No mixture of bursts can pass for a lone one, or for silence.
+pub proof fn a_slot_sounds_like_what_it_holds(senders: [Sender]) {
+  require senders.size <= max_senders
+  claim (slot_of(senders) == silence) == (senders.size == 0)
+  claim (slot_of(senders) < carrier) == (senders.size == 1)
+  claim if senders.size == 1 { slot_of(senders) == senders[0] }
+
+  if senders.size > 0 { a_slot_grows_by_a_burst_at_a_time(senders) }
+}
+
+// Subtracting a burst leaves the slot just as if it had never been sent.
+pub proof fn cancelling_leaves_no_trace(before: [Sender], sender: Sender, after: [Sender]) {
+  claim slot_of(before + [sender] + after) -% burst_of(sender) == slot_of(before + after)
 }
 
 // The lists are kept from one frame to the next, to save allocating them.
@@ -249,10 +277,17 @@ fn cancel<width, has_long, keeps_order>(
     every i in 0..max_width { row[i] < slots.size }
   }
 
+  // A sender is only counted as its burst is cancelled, so it can't be counted twice.
+  claim result - start == uncancelled_count(old bursts) - uncancelled_count(bursts)
+  claim every i in 0..bursts.size { bursts[i] == 0 or bursts[i] == (old bursts)[i] }
+
   hint.no_inline()
 
   var gone: Size = start, at: Size = start, end: Size = queued
   while at < end {
+    invariant gone - start == uncancelled_count(old bursts) - uncancelled_count(bursts)
+    invariant every i in 0..bursts.size { bursts[i] == 0 or bursts[i] == (old bursts)[i] }
+
     sender = queue[at]
     at += 1
     if sender >= bursts.size { panic("the receiver reported a sheep that's absent") }
@@ -285,3 +320,5 @@ fn cancel<width, has_long, keeps_order>(
 
   gone
 }
+
+spec fn uncancelled_count(bursts: [u16]) -> Int { bursts.count(burst => burst != 0) }
