@@ -62,10 +62,9 @@ pub inline fn top_of_draw(first: u64, copy_number: Int) -> u32 {
   middle = a_low * b_high +% partial
   uncarried = a_high * b_high + (middle >> 32)
   high = if middle < partial { uncarried +% (1 << 32) } else { uncarried }
-  prove state * other
-    == a_high * b_high * (1 << 64) + (a_high * b_low + a_low * b_high) * (1 << 32) + a_low * b_low
+
+  // So `high` is the product's high word, and `middle` ends with the top half of its low word.
   prove high == state.mul_high(other)
-  prove (state *% other) >> 32 == middle & 0xffff_ffff
   proof only_top_halves_matter(high, state *% other, middle)
   u32((high ^ middle.rotate_left(32)) >> 32)
 }

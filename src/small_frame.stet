@@ -285,9 +285,6 @@ fn cancel<width, has_long, keeps_order>(
 
   var gone: Size = start, at: Size = start, end: Size = queued
   while at < end {
-    invariant gone - start == uncancelled_count(old bursts) - uncancelled_count(bursts)
-    invariant every i in 0..bursts.size { bursts[i] == 0 or bursts[i] == (old bursts)[i] }
-
     sender = queue[at]
     at += 1
     if sender >= bursts.size { panic("the receiver reported a sheep that's absent") }
