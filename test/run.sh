@@ -2,7 +2,7 @@
 # Runs the built program, $PROGRAM, at the size that the spec speaks of.
 set -eu
 
-# This is 140,000 frames, 10,000 of them with a thousand sheep. It takes about 3 s of processor time.
+# This is 140,000 frames, 10,000 of them with a thousand sheep.
 timeout 60 "$PROGRAM" > report
 
 # With one copy, 1000 * 0.999^999 = 368.06 of a thousand sheep should be heard, give or take 0.35.
