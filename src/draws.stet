@@ -1,6 +1,5 @@
 // The random numbers that Scatter.place draws, worked out for many tags at once. They depend on
 // the tag and the frame number, and not on the scheme.
-import hint
 import masks
 import ./crowd { Crowd }
 import ./scatter
@@ -102,7 +101,6 @@ pub inline fn Draws.below(self, block: Int, copy_number: Int, bounds: Lanes) -> 
   }
 
   if masks.bitmask_x32(k => fractions[k] == u16.max_value()) != 0 {
-    hint.cold_path()
     drawn = exactly_below(@states[block], copy_number, bounds)
   }
 
@@ -110,8 +108,6 @@ pub inline fn Draws.below(self, block: Int, copy_number: Int, bounds: Lanes) -> 
 }
 
 fn exactly_below(states: States, copy_number: Int, bounds: Lanes) -> Lanes {
-  hint.no_inline()
-
   var drawn = [u16(0); lane_count]
   for k in 0..lane_count {
     drawn[k] = u16(scatter.draw(states[k], copy_number).mul_high(bounds[k]))

@@ -2,7 +2,6 @@
 // once to add its bursts and again to cancel them, so a small one works them out beforehand.
 //
 // Senders are numbered by their position in the crowd.
-import hint
 import ./crowd
 import ./draws { Draws, Lanes, lane_count }
 import ./scheme { Scheme }
@@ -118,8 +117,6 @@ simd fn PlaceTable.fill_rows<width>(edit self, draws: Draws) {
 }
 
 fn PlaceTable.find_long_senders(edit self) {
-  hint.no_inline()
-
   blocks = (@sender_count + lane_count - 1) / lane_count
   @all_long_senders.grow_to(blocks * lane_count, 0)
   edit senders = @all_long_senders[..blocks * lane_count]

@@ -3,7 +3,6 @@
 //
 // A burst is a carrier plus the sender's number, and a slot is the sum of its bursts, less one
 // carrier. So a slot is lone just when it's below the carrier, and it's then the sender's number.
-import hint
 import masks
 import ./crowd { Crowd, Offset }
 import ./place_table { PlaceTable, Row, max_senders, max_width, spare_slot_count }
@@ -81,7 +80,7 @@ pub fn SmallFrame.run_last(edit self, places: PlaceTable, edit sizes: [Size]) {
 }
 
 // With `keeps_order`, the queue ends up with all the senders, in the order they left the air.
-simd fn SmallFrame.run_flocks(
+fn SmallFrame.run_flocks(
   edit self,
   places: PlaceTable,
   edit sizes: [Size],
@@ -98,7 +97,7 @@ simd fn SmallFrame.run_flocks(
   edit slots = @slots[..]
   edit queue = @queue[..]
 
-  // allow(slow-guard): one pass in vectors here saves a guard on every burst.
+  check_inside(rows, u16(slots.size - 1))
   send_all(edit slots, places, rows)
   queued = queue_lone(slots, places.slot_count, edit queue)
   if places.most_copies == 1 {
@@ -149,6 +148,17 @@ inline fn cancel_for_shape<keeps_order>(
     (3, true) =>
       cancel<3, 1, keeps_order>(edit slots, places, rows, edit bursts, edit queue, start, end)
     else => cancel<4, 0, keeps_order>(edit slots, places, rows, edit bursts, edit queue, start, end)
+  }
+}
+
+// One pass in vectors here saves a guard on every burst.
+simd fn check_inside(rows: [Row], last_slot: u16) {
+  claim every row in rows {
+    every i in 0..max_width { row[i] <= last_slot }
+  }
+
+  if not rows.all(row => max(max(row[0], row[1]), max(row[2], row[3])) <= last_slot) {
+    panic("a place is outside the frame")
   }
 }
 
@@ -218,8 +228,6 @@ fn send<width>(edit slots: [u32], rows: [Row]) {
     every i in 0..max_width { row[i] < slots.size }
   }
 
-  hint.no_inline()
-
   for sender, row in rows {
     for i in 0..width { slots[row[i]] +%= burst_of(sender) }
   }
@@ -280,8 +288,6 @@ fn cancel<width, has_long, keeps_order>(
   // A sender is only counted as its burst is cancelled, so it can't be counted twice.
   claim result - start == uncancelled_count(old bursts) - uncancelled_count(bursts)
   claim every i in 0..bursts.size { bursts[i] == 0 or bursts[i] == (old bursts)[i] }
-
-  hint.no_inline()
 
   var gone: Size = start, at: Size = start, end: Size = queued
   while at < end {
