@@ -4,6 +4,9 @@
 - "Empty, lone and collided slots can be told apart" is taken to be all that the receiver learns. It
   isn't told how many bursts collided, and it can't pick a strong burst out of a collision.
 - "Crowding" is taken to mean more sheep in a frame of the same size.
+- "The receiver works only from the slots" is taken to mean that it only learns of a sheep by hearing
+  it alone in a slot. For speed, `compare` then looks up that sheep's other slots in a table that the
+  simulation made, and reuses one frame for a stampede's smaller flocks by taking sheep off the air.
 
 ## What must always hold
 1. The reader never reports a sheep that wasn't there.
@@ -14,9 +17,10 @@
    and the frame number alone decide which.
 6. Every sheep is either heard or shown as missed, and rounding never hides a missed one.
 7. The same options give the same report, on any number of cores.
+8. A flock's figures don't depend on which other flocks and schemes are compared with it.
 
 ## Other rules
-- A burst is a tag's 38-bit identity and nothing else. A flock's identities are consecutive, from a
+- A burst tells a tag's 38-bit identity and nothing else. A flock's identities are consecutive, from a
   start that the seed and the stampede's number choose. Each stampede's frames count from 1.
 - Every scheme meets the same flocks, and `watch` shows the first of a comparison's stampedes.
 - A flock has at most 67,108,863 sheep, which is as many bursts as a slot can hold, and a frame has at
