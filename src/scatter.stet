@@ -8,7 +8,11 @@ pub type SlotCount = Int where 1 <= it <= max_bursts
 pub type SlotNumber = u32
 
 // What the reader announces at the start of a frame. The key stands for the frame's number.
-pub type Scatter { scheme: Scheme, pub readonly slot_count: SlotCount, key: u64 }
+pub type Scatter {
+  pub readonly scheme: Scheme,
+  pub readonly slot_count: SlotCount,
+  pub readonly key: u64,
+}
   claim @scheme.most_copies() <= @slot_count
 
 pub fn Scatter.new(scheme: Scheme, slot_count: SlotCount, frame_number: u64) -> Scatter {
@@ -22,11 +26,40 @@ pub fn frame_key(frame_number: u64) -> u64 { mix(frame_number +% golden_ratio) }
 // This chooses a tag's number of copies, and seeds its draws.
 pub inline fn first_state(tag: u64, key: u64) -> u64 { mix(tag ^ key) }
 
-// Replaces the places with the slots in which this tag sends.
-//
+// The slots in which this tag sends. There's one for each copy that the scheme chose, and they're
+// all different and inside the frame.
+pub spec fn Scatter.places_of(self, tag: Tag) -> [SlotNumber] {
+  opaque
+
+  claim result.size == @scheme.copies_for(first_state(tag, @key))
+  claim result.all_distinct(place => place)
+  claim every place in result { place < @slot_count }
+
+  first = first_state(tag, @key)
+  copies = @scheme.copies_for(first)
+  sample(first, @slot_count - copies, copies)
+}
+
 // This is Floyd's way of sampling, which makes every set of slots equally likely and takes one draw
-// for each copy, however full the frame is.
+// for each copy, however full the frame is. It leaves `unused` slots out, of `unused + count`.
+pub spec fn sample(first: u64, unused: Int, count: Int) -> [SlotNumber] {
+  require unused >= 0, count >= 0, unused + count <= max_bursts
+  decreases count
+  claim result.size == count and result.all_distinct(place => place)
+  claim every place in result { place < unused + count }
+
+  if count == 0 { return [] }
+  earlier = sample(first, unused, count - 1)
+
+  // The highest slot is always free, to stand in for one that was drawn before.
+  highest = unused + count - 1
+  drawn = u32(draw(first, count - 1).mul_high(u64(highest + 1)))
+  earlier + [if earlier.has(drawn) { u32(highest) } else { drawn }]
+}
+
+// Replaces the places with the slots in which this tag sends.
 pub inline fn Scatter.place(self, tag: Tag, edit places: List<SlotNumber>) {
+  claim places == @places_of(tag)
   claim places.size >= 1
   claim every place in places { place < @slot_count }
   claim every i in 0..places.size {
@@ -37,8 +70,9 @@ pub inline fn Scatter.place(self, tag: Tag, edit places: List<SlotNumber>) {
   copies = @scheme.choose(state)
   places.clear()
   for highest in @slot_count - copies..@slot_count {
-    // So `highest` is always free, to stand in for a slot that was drawn before.
-    invariant every place in places { place < highest }
+    invariant places
+      == sample(first_state(tag, @key), @slot_count - copies, highest - (@slot_count - copies))
+    invariant state == first_state(tag, @key) +% golden_ratio *% u64(places.size)
 
     state +%= golden_ratio
     drawn = u32(scramble(state).mul_high(u64(highest + 1)))

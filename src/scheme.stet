@@ -9,6 +9,26 @@ type Weight = u32 where it >= 1
 data Share { copies: Copies, weight: Weight }
 
 pub type Scheme { shares: List<Share>, total_weight: u64 } where shares.size > 0
+  claim @total_weight == weight_of(@shares)
+
+spec fn weight_of(shares: [Share]) -> Int { shares.sum(share => Int(share.weight)) }
+
+// The number of copies that 64 random bits stand for. They draw a ticket below the total weight.
+pub spec fn Scheme.copies_for(self, random_bits: u64) -> Int {
+  claim 1 <= result <= @most_copies()
+
+  copies_on_ticket(@shares, random_bits.mul_high(@total_weight))
+}
+
+// The shares hold the tickets in order, and each has as many as its weight.
+spec fn copies_on_ticket(shares: [Share], ticket: Int) -> Int {
+  require shares.size > 0
+  claim any share in shares { share.copies == result }
+
+  earlier = shares[..shares.size - 1]
+  if earlier.size > 0 and ticket < weight_of(earlier) { return copies_on_ticket(earlier, ticket) }
+  shares[earlier.size].copies
+}
 
 pub Scheme is Shown {
   fn text(self) -> Text {
@@ -71,11 +91,18 @@ pub fn Scheme.mean_copies(self) -> F64 {
 // Turns 64 random bits into a number of copies. The choice can't be predicted, so it's made by
 // counting and not by branching.
 pub inline fn Scheme.choose(self, random_bits: u64) -> Copies {
+  claim result == @copies_for(random_bits)
   claim result <= @most_copies()
 
   ticket = random_bits.mul_high(@total_weight)
   var chosen = 0, weight_so_far: u64 = 0
-  for share in @shares {
+  for i, share in @shares {
+    invariant weight_so_far == weight_of(@shares[..i])
+    invariant 0 <= chosen <= i and (chosen == i) == (weight_so_far <= ticket)
+    invariant if chosen < i {
+      @shares[chosen].copies == copies_on_ticket(@shares[..i], ticket)
+    }
+
     weight_so_far += share.weight
     chosen += Int(weight_so_far <= ticket)
   }
@@ -87,16 +114,46 @@ pub inline fn Scheme.choose(self, random_bits: u64) -> Copies {
 // threshold up, so this only has to compare.
 pub simd fn Scheme.choose_each<n>(self, random_bits: [[u64; n]], edit copies: [[u16; n]]) {
   require @most_copies() <= u16.max_value(), copies.size == random_bits.size
+  claim every block in 0..copies.size {
+    every k in 0..n { copies[block][k] == @copies_for(random_bits[block][k]) }
+  }
 
   copies.fill([u16(@shares[0].copies); n])
   var weight_so_far = u64(@shares[0].weight)
-  for share in @shares[1..] {
+  for i, share in @shares[1..] {
+    invariant weight_so_far == weight_of(@shares[..i + 1])
+    invariant every block in 0..copies.size {
+      every k in 0..n {
+        copies[block][k]
+          == copies_on_ticket(@shares[..i + 1], random_bits[block][k].mul_high(@total_weight))
+      }
+    }
+
     (quotient, remainder) = weight_so_far.div_wide(0, @total_weight)
     threshold = if remainder == 0 { quotient } else { quotient + 1 }
+    prove every bits: u64 {
+      (bits >= threshold) == (bits.mul_high(@total_weight) >= weight_so_far)
+    } by {
+      a_threshold_stands_for_a_ticket(bits, @total_weight, weight_so_far, quotient, remainder)
+    }
+
     chosen = u16(share.copies)
+    spec before = copies
     for block, bits in random_bits {
+      invariant copies.size == before.size
+      invariant every b in 0..copies.size {
+        every k in 0..n {
+          copies[b][k]
+            == if b < block and random_bits[b][k] >= threshold { chosen } else { before[b][k] }
+        }
+      }
+
       var row = copies[block]
       for k in 0..n {
+        invariant every j in 0..n {
+          row[j] == if j < k and bits[j] >= threshold { chosen } else { copies[block][j] }
+        }
+
         row[k] = if bits[k] >= threshold { chosen } else { row[k] }
       }
 
@@ -105,4 +162,15 @@ pub simd fn Scheme.choose_each<n>(self, random_bits: [[u64; n]], edit copies: [[
 
     weight_so_far += share.weight
   }
+}
+
+proof fn a_threshold_stands_for_a_ticket(
+  bits: u64,
+  total: u64,
+  ticket: u64,
+  quotient: Int,
+  remainder: Int,
+) {
+  require 0 <= remainder < total, quotient * total + remainder == ticket * (1 << 64)
+  claim (bits >= quotient + Int(remainder != 0)) == (bits.mul_high(total) >= ticket)
 }
