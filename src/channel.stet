@@ -43,7 +43,7 @@ pub inline fn Slot.listen(self) -> Sound {
 inline fn burst(tag: Tag) -> u64 { (tag << carrier_bits) | 1 }
 
 // The slot in which each of these tags has sent a burst.
-spec fn slot_of(tags: [Tag]) -> Slot {
+pub spec fn slot_of(tags: [Tag]) -> Slot {
   claim Int(result.signal & carrier_mask) == tags.size % (max_bursts + 1)
 
   last = tags.last() else return Slot.silent()

@@ -2,6 +2,7 @@
 // receiver reports.
 import random
 import ./channel { Tag, max_bursts, tag_count }
+import ./tangle { is_distinct }
 
 pub type FlockSize = Int where 1 <= it <= max_bursts
 
@@ -29,7 +30,7 @@ pub fn Flock.size(self) -> Size { @is_heard.size }
 
 pub fn Flock.missed_count(self) -> Size { @size() - @heard_count }
 
-fn Flock.is_waiting(self, tag: Tag) -> Bool {
+pub fn Flock.is_waiting(self, tag: Tag) -> Bool {
   claim result == (@first_tag <= tag < @first_tag + @size() and not @is_heard[tag - @first_tag])
 
   @is_heard.get(Int(tag) - Int(@first_tag)) == false
@@ -39,10 +40,16 @@ fn Flock.is_waiting(self, tag: Tag) -> Bool {
 pub fn Flock.waiting(self) -> List<Tag> {
   claim result.size + @heard_count == @size()
   claim every tag in result { @is_waiting(tag) }
+  claim is_distinct(result)
+  claim every tag: Tag {
+    if @is_waiting(tag) { result.has(tag) }
+  }
 
   var tags = List<Tag>()
   for i, is_heard in @is_heard {
     invariant tags.size + @is_heard[..i].count(each => each) == i
+    invariant is_distinct(tags)
+    invariant every tag: Tag { tags.has(tag) == (tag < @first_tag + i and @is_waiting(tag)) }
 
     if not is_heard { tags.push(@first_tag + u64(i)) }
   }
