@@ -10,10 +10,35 @@ pub type FlockSize = Int where 1 <= it <= max_bursts
 pub type Flock { first_tag: Tag, is_heard: List<Bool>, pub readonly heard_count: Size }
   claim @first_tag + @is_heard.size <= tag_count
   claim @heard_count == @is_heard.count(is_heard => is_heard)
+  claim @is_heard.size <= max_bursts
+
+// The tags of the flock in one of a seed's stampedes.
+pub spec fn drawn_tags(size: FlockSize, seed: u64, stampede_number: Int) -> [Tag] {
+  opaque
+  spec first = draw_first_tag(size, seed, stampede_number)
+  claim result.size == size and is_distinct(result)
+  claim every tag: Tag { result.has(tag) == (first <= tag < first + size) }
+
+  start = draw_first_tag(size, seed, stampede_number)
+  tags = range_list(0, size).map(i => Tag(start + i))
+  prove every tag: Tag {
+    if start <= tag < start + size { tags[tag - start] == tag }
+  }
+
+  tags
+}
+
+// These are the sheep that haven't been heard, once each.
+pub spec fn Flock.waits_for(self, tags: [Tag]) -> Bool {
+  is_distinct(tags)
+    and tags.size == @missed_count()
+    and every tag: Tag { @is_waiting(tag) == tags.has(tag) }
+}
 
 // Returns the flock for one of a seed's stampedes.
 pub fn Flock.draw(size: FlockSize, seed: u64, stampede_number: Int) -> Flock {
   claim result.size() == size and result.heard_count == 0
+  claim result.waits_for(drawn_tags(size, seed, stampede_number))
 
   first_tag = draw_first_tag(size, seed, stampede_number)
   Flock { first_tag, is_heard: List.filled(size, false), heard_count: 0 }
@@ -73,4 +98,11 @@ pub fn Flock.acknowledge(edit self, tag: Tag) {
 
   @is_heard[tag - @first_tag] = true
   @heard_count += 1
+}
+
+pub proof fn Flock.the_waiting_are_the_missed(self, tags: [Tag]) {
+  require is_distinct(tags), every tag: Tag { @is_waiting(tag) == tags.has(tag) }
+  claim @waits_for(tags)
+
+  tangle.the_same_sheep_are_as_many(@waiting(), tags)
 }

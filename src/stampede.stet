@@ -7,6 +7,7 @@ import ./frame { Frame }
 import ./receiver { Reading }
 import ./scatter { Scatter, SlotCount }
 import ./scheme { Scheme }
+import ./tangle { is_distinct, is_part }
 
 pub type Count = Int where it >= 1
 
@@ -14,20 +15,121 @@ pub type Count = Int where it >= 1
 pub data Reader { scheme: Scheme, slot_count: SlotCount, tries: Count }
   where scheme.most_copies() <= slot_count
 
+// What the reader announces for a frame.
+pub fn Reader.scatter(self, frame_number: Count) -> Scatter {
+  Scatter.new(@scheme, @slot_count, u64(frame_number))
+}
+
+// The sheep that slow rescanning still hasn't heard after this many frames.
+pub spec fn Reader.left_after(self, flock: [Tag], frames: Int) -> [Tag] {
+  require frames <= @tries
+  decreases frames
+  claim is_part(result, flock)
+  claim if is_distinct(flock) { is_distinct(result) }
+
+  if frames <= 0 { return flock }
+  tangle.missed(@scatter(frames), @left_after(flock, frames - 1))
+}
+
+// How many of the first frames have a sheep that's still sending.
+pub spec fn Reader.frames_used(self, flock: [Tag], frames: Int) -> Int {
+  require frames <= @tries
+  decreases frames
+
+  if frames <= 0 { return 0 }
+  @frames_used(flock, frames - 1) + Int(@left_after(flock, frames - 1).size > 0)
+}
+
+pub proof fn nothing_happens_once_all_are_heard(
+  reader: Reader,
+  flock: [Tag],
+  frames: Int,
+  later: Int,
+) {
+  require 0 <= frames <= later <= reader.tries, reader.left_after(flock, frames).size == 0
+  decreases later
+  claim reader.left_after(flock, later).size == 0
+  claim reader.frames_used(flock, later) == reader.frames_used(flock, frames)
+
+  if frames < later {
+    nothing_happens_once_all_are_heard(reader, flock, frames, later - 1)
+  }
+}
+
 // What happened in one frame.
 pub data Round { frame_number: Int, scatter: Scatter, senders: List<Tag>, readings: List<Reading> }
 
 // Runs frames until every sheep is heard or the flock has gone, and shows each to the observer.
-pub fn Reader.run<E>(self, edit flock: Flock, observe: fn(Round) fails E) {
-  for frame_number in 1..=@tries {
-    if flock.missed_count() == 0 { break }
-
-    senders = flock.waiting()
-    var frame = Frame.new(Scatter.new(@scheme, @slot_count, u64(frame_number)), senders)
-    readings = receiver.read_frame(edit frame)
-    for reading in readings { flock.acknowledge(reading.tag) }
-    observe(Round { frame_number, scatter: take frame.scatter, senders, readings })
+// Returns the number of frames.
+pub fn Reader.run<E>(self, edit flock: Flock, observe: fn(Round) fails E) -> Int {
+  claim flock.size() == (old flock).size()
+  claim if succeeds {
+    every tags: List<Tag> {
+      if (old flock).waits_for(tags) {
+        flock.waits_for(@left_after(tags, @tries)) and result == @frames_used(tags, @tries)
+      }
+    }
   }
+
+  for frames in 0..@tries {
+    invariant flock.size() == (old flock).size()
+    invariant every tags: List<Tag> {
+      if (old flock).waits_for(tags) {
+        flock.waits_for(@left_after(tags, frames)) and frames == @frames_used(tags, frames)
+      }
+    }
+
+    if flock.missed_count() == 0 {
+      prove every tags: List<Tag> {
+        if (old flock).waits_for(tags) {
+          @left_after(tags, @tries).size == 0 and frames == @frames_used(tags, @tries)
+        }
+      } by {
+        if (old flock).waits_for(tags) {
+          nothing_happens_once_all_are_heard(self, tags, frames, @tries)
+        }
+      }
+
+      return frames
+    }
+
+    observe(@run_frame(frames + 1, edit flock))
+  }
+
+  @tries
+}
+
+fn Reader.run_frame(self, frame_number: Count, edit flock: Flock) -> Round {
+  claim flock.size() == (old flock).size()
+  claim every tags: List<Tag> {
+    if (old flock).waits_for(tags) { flock.waits_for(tangle.missed(@scatter(frame_number), tags)) }
+  }
+
+  senders = flock.waiting()
+  var frame = Frame.new(@scatter(frame_number), senders)
+  readings = receiver.read_frame(edit frame)
+  spec heard = receiver.tags_of(readings)
+  for i, reading in readings {
+    invariant flock.size() == (old flock).size()
+    invariant every tag: Tag {
+      flock.is_waiting(tag) == (senders.has(tag) and not heard[..i].has(tag))
+    }
+
+    // The audit never stops the run.
+    prove reading.tag == heard[i] and flock.is_waiting(reading.tag)
+    flock.acknowledge(reading.tag)
+  }
+
+  prove every tags: List<Tag> {
+    if (old flock).waits_for(tags) { flock.waits_for(tangle.missed(frame.scatter, tags)) }
+  } by {
+    if (old flock).waits_for(tags) {
+      tangle.the_order_of_sheep_is_ignored(frame.scatter, senders, tags)
+      flock.the_waiting_are_the_missed(tangle.missed(frame.scatter, tags))
+    }
+  }
+
+  Round { frame_number, scatter: take frame.scatter, senders, readings }
 }
 
 // Totals over many stampedes. A stampede is complete if no sheep was missed.
@@ -48,9 +150,7 @@ fn Tally.add(edit self, other: Tally) {
 }
 
 fn Reader.tally_one(self, take flock: Flock) -> Tally {
-  var frames = 0
-  @run(edit flock, _ => { frames += 1 })
-
+  frames = @run(edit flock, _ => {})
   missed = flock.missed_count()
   Tally { stampedes: 1, complete: Int(missed == 0), frames, heard: flock.heard_count, missed }
 }

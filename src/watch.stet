@@ -14,7 +14,7 @@ pub fn narrate(reader: Reader, take flock: Flock, print: fn([u8]) fails io.Error
     print("Slots count from 0, and are empty (.), lone (o) or collided (#).\n\n")
   }
 
-  reader.run(edit flock, round => narrate_round(round, print))
+  _ = reader.run(edit flock, round => narrate_round(round, print))
 
   print("Heard {flock.heard_count} of {flock.size()} sheep, and missed {flock.missed_count()}.\n")
   for tag in flock.waiting() { print("missed {tag_text(tag)}\n") }
