@@ -8,7 +8,9 @@ fn PlaceTable.places_of(self, sender: u16) -> List<SlotNumber> {
   var places = row[..@width].map(place => SlotNumber(place))
   has_extra = @has_long_senders() and is_long(row)
   expect has_extra == @long_senders().has(sender)
-  if has_extra { @each_extra_place(row, place => places.push(place)) }
+  if has_extra {
+    for i in @width..@most_copies { places.push(@extra_place(row, i)) }
+  }
 
   expect places.all(place => place < @slot_count + spare_slot_count)
   places.filter(place => place < @slot_count)

@@ -26,6 +26,8 @@ pub fn frame_key(frame_number: u64) -> u64 { mix(frame_number +% golden_ratio) }
 // This chooses a tag's number of copies, and seeds its draws.
 pub inline fn first_state(tag: u64, key: u64) -> u64 { mix(tag ^ key) }
 
+pub spec fn Scatter.first_state_of(self, tag: Tag) -> u64 { first_state(tag, @key) }
+
 // The slots in which this tag sends. There's one for each copy that the scheme chose, and they're
 // all different and inside the frame.
 pub spec fn Scatter.places_of(self, tag: Tag) -> [SlotNumber] {
@@ -126,4 +128,13 @@ inline fn mix(bits: u64) -> u64 {
 inline fn scramble(state: u64) -> u64 {
   other = state ^ scramble_key
   (state *% other) ^ state.mul_high(other)
+}
+
+// A later copy never moves an earlier one.
+pub proof fn a_sample_only_grows(first: u64, unused: Int, count: Int, i: Int) {
+  require unused >= 0, 0 <= i < count, unused + count <= max_bursts
+  decreases count
+  claim sample(first, unused, count)[i] == sample(first, unused, i + 1)[i]
+
+  if i + 1 < count { a_sample_only_grows(first, unused, count - 1, i) }
 }

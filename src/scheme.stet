@@ -79,6 +79,8 @@ pub fn Scheme.most_copies(self) -> Int {
 
 // Says whether at least three tags in four send no more than this many copies.
 pub fn Scheme.usually_sends_at_most(self, copies: Int) -> Bool {
+  claim if copies >= @most_copies() { result }
+
   weight = @shares.sum(share => if share.copies <= copies { u64(share.weight) } else { 0 })
   4 * weight >= 3 * @total_weight
 }

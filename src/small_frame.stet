@@ -180,7 +180,9 @@ inline fn send_all(edit slots: [u32], places: PlaceTable, rows: [Row]) {
   }
 
   for sender in places.long_senders() {
-    places.each_extra_place(rows[sender], place => { slots[place] +%= burst_of(sender) })
+    for i in places.width..places.most_copies {
+      slots[places.extra_place(rows[sender], i)] +%= burst_of(sender)
+    }
   }
 }
 
@@ -314,10 +316,11 @@ fn cancel<width, has_long, keeps_order>(
     }
 
     if has_long == 1 and place_table.is_long(rows[sender]) {
-      places.each_extra_place(rows[sender], place => {
+      for i in width..places.most_copies {
+        place = places.extra_place(rows[sender], i)
         slots[place] -%= burst
         push_if(edit queue, edit end, slots[place], slots[place] < limit)
-      })
+      }
     }
   }
 
