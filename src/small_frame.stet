@@ -1,48 +1,9 @@
 // A frame and its receiver, made fast for the sizes that fit a PlaceTable. It hears the same tags
 // as Frame and receiver.read_frame do, though not in the same order.
-//
-// A burst is a carrier plus the sender's number, and a slot is the sum of its bursts, less one
-// carrier. So a slot is lone just when it's below the carrier, and it's then the sender's number.
 import masks
 import ./crowd { Crowd, Offset }
 import ./place_table { PlaceTable, Row, max_senders, max_width, spare_slot_count }
-
-const carrier: u32 = max_senders
-const silence: u32 = 0 -% carrier
-
-pub type Sender = Int where 0 <= it < max_senders
-
-inline fn burst_of(sender: Sender) -> u32 { carrier + u32(sender) }
-
-// The slot in which each of these senders has sent a burst.
-spec fn slot_of(senders: [Sender]) -> u32 {
-  last = senders.last() else return silence
-  slot_of(senders[..senders.size - 1]) +% burst_of(last)
-}
-
-proof fn a_slot_grows_by_a_burst_at_a_time(senders: [Sender]) {
-  require 1 <= senders.size <= max_senders
-  claim carrier * (senders.size - 1) <= slot_of(senders) < 2 * carrier * senders.size
-
-  if senders.size > 1 {
-    a_slot_grows_by_a_burst_at_a_time(senders[..senders.size - 1])
-  }
-}
-
-// No mixture of bursts can pass for a lone one, or for silence.
-pub proof fn a_slot_sounds_like_what_it_holds(senders: [Sender]) {
-  require senders.size <= max_senders
-  claim (slot_of(senders) == silence) == (senders.size == 0)
-  claim (slot_of(senders) < carrier) == (senders.size == 1)
-  claim if senders.size == 1 { slot_of(senders) == senders[0] }
-
-  if senders.size > 0 { a_slot_grows_by_a_burst_at_a_time(senders) }
-}
-
-// Subtracting a burst leaves the slot just as if it had never been sent.
-pub proof fn cancelling_leaves_no_trace(before: [Sender], sender: Sender, after: [Sender]) {
-  claim slot_of(before + [sender] + after) -% burst_of(sender) == slot_of(before + after)
-}
+import ./small_channel { burst_of, carrier, silence }
 
 // The lists are kept from one frame to the next, to save allocating them.
 pub type SmallFrame {
