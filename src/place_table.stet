@@ -115,7 +115,7 @@ pub spec fn PlaceTable.extra_place_of(self, sender: Int, copy_number: Int) -> u1
 }
 
 // The entry is the tag's own places, followed by nothing but the sender's spare slot.
-pub spec fn is_entry_for(entry: [u16], scatter: Scatter, tag: Tag, sender: Int) -> Bool {
+pub spec fn is_entry_for(entry: [Int], scatter: Scatter, tag: Tag, sender: Int) -> Bool {
   places = scatter.places_of(tag)
   places.size <= entry.size <= max_copies and every i in 0..entry.size {
     entry[i]

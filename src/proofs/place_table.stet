@@ -43,7 +43,7 @@ pub proof fn a_filled_table_lists_its_tags(
   }
 }
 
-proof fn an_entry_has_the_plain_places(entry: [u16], frame: Scatter, tag: Tag, sender: Int) {
+proof fn an_entry_has_the_plain_places(entry: [Int], frame: Scatter, tag: Tag, sender: Int) {
   require frame.slot_count <= max_slots
   require frame.scheme.copies_for(frame.first_state_of(tag)) <= entry.size <= max_copies
   require every i in 0..entry.size {

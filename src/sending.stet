@@ -1,0 +1,476 @@
+// What really happens in a small frame, for its claims to speak of. None of this is built.
+//
+// The small frame knows a sheep by its sender's number, and slow rescanning knows it by its tag.
+// These lemmas go from one to the other.
+import ./channel { Tag }
+import ./place_table { PlaceTable, is_entry_for, max_senders, max_slots, spare_slot_count }
+import ./scatter { Scatter }
+import ./small_channel { Air, Sender, burst_of, carrier }
+import ./tangle { is_distinct, is_part, is_tangle, missed, senders_in, sends_in }
+
+// Each sender's tag, and the slots that it sent in. A flock is the first `size` of them.
+pub spec data Sending { scatter: Scatter, tags: List<Tag>, entries: List<List<Int>> }
+  where are_entries_for(entries, scatter, tags)
+
+spec fn are_entries_for(entries: [List<Int>], scatter: Scatter, tags: [Tag]) -> Bool {
+  scatter.slot_count <= max_slots
+    and entries.size == tags.size <= max_senders
+    and has_distinct_tags(tags)
+    and are_true_entries(entries, scatter, tags)
+}
+
+spec fn has_distinct_tags(tags: [Tag]) -> Bool {
+  opaque
+  is_distinct(tags)
+}
+
+spec fn are_true_entries(entries: [List<Int>], scatter: Scatter, tags: [Tag]) -> Bool {
+  opaque
+  entries.size == tags.size
+    and every sender, entry in entries { is_entry_for(entry, scatter, tags[sender], sender) }
+}
+
+pub spec fn Sending.of(places: PlaceTable, scatter: Scatter, tags: [Tag]) -> Sending {
+  opaque
+
+  require places.lists(scatter, tags), is_distinct(tags)
+  claim result.scatter == scatter and result.tags == tags
+  claim every sender in 0..tags.size { result.is_listed(places, sender) }
+
+  entries = range_list(0, tags.size).map(sender => {
+    entry: List<Int> = places.entry(sender)
+    entry
+  })
+
+  unfold has_distinct_tags(tags)
+  unfold are_true_entries(entries, scatter, tags)
+  Sending { scatter, tags, entries }
+}
+
+// The table has this sender's true places.
+pub spec fn Sending.is_listed(self, places: PlaceTable, sender: Int) -> Bool {
+  0 <= sender < @tags.size and places.has_entry(sender) and @entries[sender] == places.entry(sender)
+}
+
+// Slow rescanning of this flock alone would miss this sender.
+pub spec fn Sending.misses(self, size: Int, sender: Int) -> Bool {
+  opaque
+
+  claim if result { 0 <= sender < size <= @tags.size }
+
+  0 <= sender < size <= @tags.size and missed(@scatter, @tags[..size]).has(@tags[sender])
+}
+
+// Each sender's burst is 0 once it's off the air.
+pub spec fn Sending.air(self, bursts: [u16]) -> Air {
+  opaque
+
+  require bursts.size == @tags.size
+  claim result.slot_count == @scatter.slot_count and result.places.size == bursts.size
+  claim every sender in 0..bursts.size {
+    result.places[sender] == if bursts[sender] != 0 { @entries[sender] } else { [] }
+  }
+
+  Air {
+    slot_count: @scatter.slot_count,
+    places: range_list(0, bursts.size)
+      .map(sender => if bursts[sender] != 0 { @entries[sender] } else { [] }),
+  }
+}
+
+// The slots are the sums of these bursts.
+pub spec fn Sending.is_on_air(self, slots: [u32], bursts: [u16]) -> Bool {
+  opaque
+
+  claim if result {
+    bursts.size == @tags.size and @scatter.slot_count + spare_slot_count <= slots.size
+  }
+
+  bursts.size == @tags.size
+    and @scatter.slot_count + spare_slot_count <= slots.size
+    and @air(bursts).is_in(slots)
+}
+
+// The same, partway through cancelling a sender, whose first `done` bursts have gone.
+pub spec fn Sending.is_cancelling(
+  self,
+  slots: [u32],
+  bursts: [u16],
+  sender: Int,
+  done: Int,
+) -> Bool {
+  opaque
+  spec is_in_range = 0 <= sender < bursts.size == @tags.size
+    and 0 <= done <= @entries[sender].size
+    and @scatter.slot_count + spare_slot_count <= slots.size
+  claim if result { is_in_range }
+
+  0 <= sender < bursts.size == @tags.size
+    and 0 <= done <= @entries[sender].size
+    and bursts[sender] == 0
+    and @scatter.slot_count + spare_slot_count <= slots.size
+    and @air(bursts).with_places(sender, @entries[sender][done..]).is_in(slots)
+}
+
+// The same, partway through sending, when each sender has sent so many bursts.
+pub spec fn Sending.has_sent(self, slots: [u32], counts: [Int]) -> Bool {
+  opaque
+  @can_send(counts) and @air_so_far(counts).is_in(slots)
+}
+
+spec fn Sending.can_send(self, counts: [Int]) -> Bool {
+  counts.size == @tags.size
+    and every sender, count in counts { 0 <= count <= @entries[sender].size }
+}
+
+spec fn Sending.air_so_far(self, counts: [Int]) -> Air {
+  opaque
+
+  require @can_send(counts)
+  claim result.slot_count == @scatter.slot_count and result.places.size == counts.size
+  claim every sender in 0..counts.size {
+    result.places[sender] == @entries[sender][..counts[sender]]
+  }
+
+  Air {
+    slot_count: @scatter.slot_count,
+    places: range_list(0, counts.size).map(sender => @entries[sender][..counts[sender]]),
+  }
+}
+
+// Every sheep that this flock should miss is still on the air.
+pub spec fn Sending.keeps_missed(self, bursts: [u16], size: Int) -> Bool {
+  bursts.size == @tags.size and every sender in 0..bursts.size {
+    if @misses(size, sender) { bursts[sender] != 0 }
+  }
+}
+
+pub proof fn Sending.an_entry_is_proper(self, sender: Int) {
+  require 0 <= sender < @tags.size
+
+  spec entry = @entries[sender]
+  claim small_channel.are_proper(entry, @scatter.slot_count, sender)
+  claim entry.size >= 1 and entry[0] < @scatter.slot_count
+  claim every place in entry { 0 <= place < @scatter.slot_count + spare_slot_count }
+  claim every slot in 0..@scatter.slot_count {
+    entry.has(slot) == sends_in(@scatter, @tags[sender], slot)
+  }
+
+  unfold are_true_entries(@entries, @scatter, @tags)
+  prove is_entry_for(@entries[sender], @scatter, @tags[sender], sender)
+  prove every i, place in @scatter.places_of(@tags[sender]) { @entries[sender][i] == place }
+}
+
+pub proof fn Sending.starts_silent(self, slots: [u32], counts: [Int]) {
+  require counts.size == @tags.size, every count in counts { count == 0 }
+  require @scatter.slot_count + spare_slot_count <= slots.size
+  require every slot in 0..@scatter.slot_count + spare_slot_count {
+    slots[slot] == if slot < @scatter.slot_count { small_channel.silence } else { carrier }
+  }
+
+  claim @has_sent(slots, counts)
+
+  unfold @has_sent(slots, counts)
+  small_channel.an_empty_frame_has_no_bursts(@air_so_far(counts), slots)
+}
+
+pub proof fn Sending.sends_a_burst(self, slots: [u32], counts: [Int], sender: Sender, place: Int) {
+  require @has_sent(slots, counts), sender < counts.size == @tags.size, 0 <= place < slots.size
+  require 0 <= counts[sender] < @entries[sender].size, place == @entries[sender][counts[sender]]
+  claim @has_sent(
+    slots.with_item_at(place, slots[place] +% burst_of(sender)),
+    counts.with_item_at(sender, counts[sender] + 1),
+  )
+
+  more = counts.with_item_at(sender, counts[sender] + 1)
+  unfold @has_sent(slots, counts)
+  unfold @has_sent(slots.with_item_at(place, slots[place] +% burst_of(sender)), more)
+  air = @air_so_far(counts)
+  small_channel.sending_adds_a_burst(air, slots, sender, place)
+  prove @entries[sender][..counts[sender] + 1] == air.places[sender] + [place]
+  prove @air_so_far(more).places == air.with_places(sender, air.places[sender] + [place]).places
+}
+
+pub proof fn Sending.ends_on_air(self, slots: [u32], counts: [Int], bursts: [u16]) {
+  require @has_sent(slots, counts), counts.size == bursts.size == @tags.size
+  require every sender in 0..counts.size {
+    counts[sender] == @entries[sender].size and bursts[sender] != 0
+  }
+
+  claim @is_on_air(slots, bursts)
+
+  unfold @has_sent(slots, counts)
+  unfold @is_on_air(slots, bursts)
+  unfold @air(bursts).is_in(slots)
+  prove @air_so_far(counts).places == @air(bursts).places
+}
+
+pub proof fn Sending.starts_cancelling(self, slots: [u32], bursts: [u16], sender: Sender) {
+  require @is_on_air(slots, bursts), sender < bursts.size, bursts[sender] != 0
+  claim @is_cancelling(slots, bursts.with_item_at(sender, 0), sender, 0)
+
+  after = bursts.with_item_at(sender, 0)
+  unfold @is_on_air(slots, bursts)
+  unfold @is_cancelling(slots, after, sender, 0)
+  prove @air(after).with_places(sender, @entries[sender][0..]).places == @air(bursts).places
+}
+
+pub proof fn Sending.cancels_a_burst(
+  self,
+  slots: [u32],
+  bursts: [u16],
+  sender: Sender,
+  done: Int,
+  place: Int,
+) {
+  require @is_cancelling(slots, bursts, sender, done), done < @entries[sender].size
+  require place == @entries[sender][done], 0 <= place < slots.size
+  claim @is_cancelling(
+    slots.with_item_at(place, slots[place] -% burst_of(sender)),
+    bursts,
+    sender,
+    done + 1,
+  )
+
+  unfold @is_cancelling(slots, bursts, sender, done)
+  unfold @is_cancelling(
+    slots.with_item_at(place, slots[place] -% burst_of(sender)),
+    bursts,
+    sender,
+    done + 1,
+  )
+  air = @air(bursts).with_places(sender, @entries[sender][done..])
+  rest = @entries[sender][done + 1..]
+  small_channel.cancelling_removes_a_burst(air, slots, sender, place, rest)
+  prove air.with_places(sender, rest).places == @air(bursts).with_places(sender, rest).places
+}
+
+pub proof fn Sending.ends_cancelling(self, slots: [u32], bursts: [u16], sender: Sender, done: Int) {
+  require @is_cancelling(slots, bursts, sender, done), done == @entries[sender].size
+  claim @is_on_air(slots, bursts)
+
+  unfold @is_cancelling(slots, bursts, sender, done)
+  unfold @is_on_air(slots, bursts)
+  prove @air(bursts).with_places(sender, @entries[sender][done..]).places == @air(bursts).places
+}
+
+proof fn Sending.the_air_is_proper(self, bursts: [u16]) {
+  require bursts.size == @tags.size
+  claim @air(bursts).is_proper()
+
+  prove every sender in 0..bursts.size {
+    small_channel.are_proper(@air(bursts).places[sender], @scatter.slot_count, sender)
+  } by {
+    @an_entry_is_proper(sender)
+  }
+}
+
+// This sender is on the air in this slot, and no other is.
+pub spec fn Sending.is_alone(self, bursts: [u16], sender: Int, slot: Int) -> Bool {
+  0 <= sender < bursts.size == @tags.size
+    and 0 <= slot < @scatter.slot_count
+    and bursts[sender] != 0
+    and @entries[sender].has(slot)
+    and every other in 0..bursts.size {
+      other == sender or bursts[other] == 0 or not @entries[other].has(slot)
+    }
+}
+
+pub proof fn Sending.a_slot_names_its_lone_sender(self, slots: [u32], bursts: [u16], slot: Int) {
+  require @is_on_air(slots, bursts), 0 <= slot < @scatter.slot_count + spare_slot_count
+  claim if slots[slot] < carrier { @is_alone(bursts, slots[slot], slot) }
+  claim every sender in 0..bursts.size {
+    if @is_alone(bursts, sender, slot) { slots[slot] == sender }
+  }
+
+  unfold @is_on_air(slots, bursts)
+  @the_air_is_proper(bursts)
+  small_channel.a_slot_sounds_lone_just_when_it_is(@air(bursts), slots, slot)
+  prove every sender in 0..bursts.size {
+    if @is_alone(bursts, sender, slot) { @air(bursts).is_alone(sender, slot) }
+  }
+}
+
+// A missed sheep shares each of its slots with another.
+proof fn Sending.the_missed_are_tangled(self, size: Int, sender: Int, slot: Int) {
+  require @misses(size, sender), 0 <= slot < @scatter.slot_count, @entries[sender].has(slot)
+  claim any other in 0..size {
+    other != sender and @misses(size, other) and @entries[other].has(slot)
+  }
+
+  unfold @misses(size, sender)
+  unfold has_distinct_tags(@tags)
+  @an_entry_is_proper(sender)
+  flock = @tags[..size]
+  left = missed(@scatter, flock)
+  sharing = senders_in(@scatter, left, slot)
+  filter_is(left, tag => sends_in(@scatter, tag, slot))
+  prove sharing.has(@tags[sender]) and sharing.size >= 2 and is_distinct(sharing)
+  tag = if sharing[0] == @tags[sender] { sharing[1] } else { sharing[0] }
+  prove flock.has(tag)
+  if flock.find(tag) is some(other) {
+    unfold @misses(size, other)
+    @an_entry_is_proper(other)
+    prove other != sender and @misses(size, other) and @entries[other].has(slot)
+  }
+}
+
+pub proof fn Sending.a_lone_sender_is_heard(
+  self,
+  slots: [u32],
+  bursts: [u16],
+  size: Int,
+  slot: Int,
+) {
+  require @is_on_air(slots, bursts), @keeps_missed(bursts, size)
+  require 0 <= slot < @scatter.slot_count + spare_slot_count, slots[slot] < carrier
+  claim slots[slot] < bursts.size and not @misses(size, slots[slot])
+
+  @a_slot_names_its_lone_sender(slots, bursts, slot)
+  if @misses(size, slots[slot]) { @the_missed_are_tangled(size, slots[slot], slot) }
+}
+
+pub proof fn Sending.an_uncovered_sender_is_heard(
+  self,
+  slots: [u32],
+  bursts: [u16],
+  sender: Sender,
+  done: Int,
+  size: Int,
+  slot: Int,
+) {
+  require @is_cancelling(slots, bursts, sender, done), @keeps_missed(bursts, size)
+  require 0 <= slot < @scatter.slot_count + spare_slot_count, slots[slot] < carrier
+  claim slots[slot] < bursts.size and not @misses(size, slots[slot])
+
+  unfold @is_cancelling(slots, bursts, sender, done)
+  @the_air_is_proper(bursts)
+  @an_entry_is_proper(sender)
+  prove small_channel.are_proper(@entries[sender][done..], @scatter.slot_count, sender)
+  air = @air(bursts).with_places(sender, @entries[sender][done..])
+  small_channel.a_slot_sounds_lone_just_when_it_is(air, slots, slot)
+  if @misses(size, slots[slot]) { @the_missed_are_tangled(size, slots[slot], slot) }
+}
+
+// The tags of the senders whose bursts aren't 0.
+spec fn tags_on_air(tags: [Tag], bursts: [u16]) -> [Tag] {
+  require tags.size == bursts.size
+  claim result.size == bursts.count(burst => burst != 0)
+  claim every sender in 0..tags.size {
+    if bursts[sender] != 0 { result.has(tags[sender]) }
+  }
+
+  claim every tag in result {
+    any sender in 0..tags.size { bursts[sender] != 0 and tags[sender] == tag }
+  }
+
+  claim if is_distinct(tags) { is_distinct(result) }
+
+  if tags.size == 0 { return [] }
+  last = tags.size - 1
+  earlier = tags_on_air(tags[..last], bursts[..last])
+  if bursts[last] != 0 { earlier + [tags[last]] } else { earlier }
+}
+
+// A receiver that has nothing left to read has heard all that rescanning would.
+pub proof fn Sending.the_stuck_are_missed(self, bursts: [u16], size: Int) {
+  require 0 <= size <= bursts.size == @tags.size,
+    every sender in size..bursts.size { bursts[sender] == 0 }
+  require every sender in 0..size {
+    every slot in 0..@scatter.slot_count { not @is_alone(bursts, sender, slot) }
+  }
+
+  claim every sender in 0..size {
+    if bursts[sender] != 0 { @misses(size, sender) }
+  }
+
+  unfold has_distinct_tags(@tags)
+  left = tags_on_air(@tags, bursts)
+  prove every slot in 0..@scatter.slot_count { senders_in(@scatter, left, slot).size != 1 } by {
+    if senders_in(@scatter, left, slot).size == 1 { @a_lone_tag_is_a_lone_sender(bursts, slot) }
+  }
+
+  prove is_part(left, @tags[..size])
+  tangle.every_tangle_is_missed(@scatter, @tags[..size], left)
+  prove every sender in 0..size {
+    if bursts[sender] != 0 { @misses(size, sender) }
+  } by {
+    unfold @misses(size, sender)
+  }
+}
+
+proof fn Sending.a_lone_tag_is_a_lone_sender(self, bursts: [u16], slot: Int) {
+  require bursts.size == @tags.size, 0 <= slot < @scatter.slot_count
+  require senders_in(@scatter, tags_on_air(@tags, bursts), slot).size == 1
+  claim any sender in 0..bursts.size { @is_alone(bursts, sender, slot) }
+
+  unfold has_distinct_tags(@tags)
+  left = tags_on_air(@tags, bursts)
+  tag = senders_in(@scatter, left, slot)[0]
+  filter_is(left, each => sends_in(@scatter, each, slot))
+  prove left.has(tag) and @tags.has(tag)
+  if @tags.find(tag) is some(sender) {
+    @an_entry_is_proper(sender)
+    prove every other in 0..bursts.size {
+      other == sender or bursts[other] == 0 or not @entries[other].has(slot)
+    } by {
+      @an_entry_is_proper(other)
+    }
+
+    prove @is_alone(bursts, sender, slot)
+  }
+}
+
+pub proof fn Sending.a_smaller_flock_misses_no_more(self, size: Int, larger: Int) {
+  require 0 <= size <= larger <= @tags.size
+  claim every sender in 0..size {
+    if @misses(size, sender) { @misses(larger, sender) }
+  }
+
+  unfold has_distinct_tags(@tags)
+  tangle.more_sheep_never_undo_a_tangle(@scatter, @tags[..size], @tags[..larger])
+  prove every sender in 0..size {
+    if @misses(size, sender) { @misses(larger, sender) }
+  } by {
+    unfold @misses(size, sender)
+    unfold @misses(larger, sender)
+  }
+}
+
+pub spec fn Sending.missed_in(self, size: Int) -> [Tag] {
+  require 0 <= size <= @tags.size
+
+  missed(@scatter, @tags[..size])
+}
+
+pub proof fn Sending.the_missed_are_counted(self, bursts: [u16], size: Int) {
+  require 0 <= size <= bursts.size == @tags.size
+  require every sender in 0..bursts.size { (bursts[sender] != 0) == @misses(size, sender) }
+  claim bursts.count(burst => burst != 0) == @missed_in(size).size
+
+  unfold has_distinct_tags(@tags)
+  left = tags_on_air(@tags, bursts)
+  @the_missed_have_senders(size)
+  prove is_part(left, @missed_in(size))
+  prove is_part(@missed_in(size), left)
+  tangle.the_same_sheep_are_as_many(left, @missed_in(size))
+}
+
+pub proof fn Sending.the_missed_have_senders(self, size: Int) {
+  require 0 <= size <= @tags.size
+  claim is_distinct(@tags) and is_distinct(@missed_in(size))
+  claim every sender in 0..@tags.size {
+    if @misses(size, sender) { @missed_in(size).has(@tags[sender]) }
+  }
+
+  claim every tag in @missed_in(size) {
+    any sender in 0..size { @misses(size, sender) and @tags[sender] == tag }
+  }
+
+  unfold has_distinct_tags(@tags)
+  prove every sender in 0..size {
+    @misses(size, sender) == @missed_in(size).has(@tags[sender])
+  } by {
+    unfold @misses(size, sender)
+  }
+}
