@@ -2,7 +2,7 @@
 //
 // A stampede's flocks are like that, as one random number chooses where all of them start. They
 // stay like that through its retries, as more sheep never undo a tangle.
-import ./channel { Tag }
+import ./channel { Tag, tag_count }
 import ./flock { FlockSize }
 
 // A sheep is known by how far its tag is from the crowd's origin, which is one of them.
@@ -13,6 +13,15 @@ pub const max_size = 1 << 15
 pub data Crowd { origin: Tag = 0, offsets: List<Offset> = [], sizes: List<Size> = [] }
 
 pub inline fn tag_at(origin: Tag, offset: Offset) -> u64 { origin +% u64.wrap(offset) }
+
+pub spec fn Crowd.tags(self) -> [Tag] {
+  opaque
+
+  claim result.size == @offsets.size
+  claim every i, offset in @offsets { result[i] == tag_at(@origin, offset) % tag_count }
+
+  @offsets.map(offset => Tag(tag_at(@origin, offset) % tag_count))
+}
 
 // Unlike an assignment, this reuses the lists' room.
 pub fn Crowd.copy_from(edit self, other: Crowd) {

@@ -35,7 +35,7 @@ pub spec fn Sending.of(places: PlaceTable, scatter: Scatter, tags: [Tag]) -> Sen
 
   require places.lists(scatter, tags), is_distinct(tags)
   claim result.scatter == scatter and result.tags == tags
-  claim every sender in 0..tags.size { result.is_listed(places, sender) }
+  claim result.is_in_table(places)
 
   entries = range_list(0, tags.size).map(sender => {
     entry: List<Int> = places.entry(sender)
@@ -50,6 +50,30 @@ pub spec fn Sending.of(places: PlaceTable, scatter: Scatter, tags: [Tag]) -> Sen
 // The table has this sender's true places.
 pub spec fn Sending.is_listed(self, places: PlaceTable, sender: Int) -> Bool {
   0 <= sender < @tags.size and places.has_entry(sender) and @entries[sender] == places.entry(sender)
+}
+
+pub spec fn Sending.is_in_table(self, places: PlaceTable) -> Bool {
+  places.has_shape_for(@scatter, @tags.size)
+    and places.has_long_senders_once()
+    and every sender in 0..@tags.size { @is_listed(places, sender) }
+}
+
+// The same count for each sender.
+pub spec fn Sending.same_counts(self, count: Int) -> [Int] {
+  opaque
+
+  claim result.size == @tags.size and every sender in 0..result.size { result[sender] == count }
+
+  range_list(0, @tags.size).map(_ => count)
+}
+
+pub spec fn Sending.all_bursts(self) -> [u16] {
+  opaque
+
+  claim result.size == @tags.size
+    and every sender in 0..result.size { result[sender] == carrier + sender }
+
+  range_list(0, @tags.size).map(sender => u16(carrier + sender))
 }
 
 // Slow rescanning of this flock alone would miss this sender.

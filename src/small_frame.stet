@@ -3,7 +3,8 @@
 import masks
 import ./crowd { Crowd, Offset }
 import ./place_table { PlaceTable, Row, max_senders, max_width, spare_slot_count }
-import ./small_channel { burst_of, carrier, silence }
+import ./sending { Sending }
+import ./small_channel { Sender, burst_of, carrier, silence }
 
 // The lists are kept from one frame to the next, to save allocating them.
 pub type SmallFrame {
@@ -20,10 +21,11 @@ pub fn SmallFrame.new() -> SmallFrame { SmallFrame {} }
 // Only the largest flock really sends. Any sheep that's heard there would be heard in a smaller
 // flock too, so once the receiver is stuck, the sheep that the next flock lacks are taken off the
 // air, and the receiver carries on with whatever that uncovers.
-pub fn SmallFrame.run(edit self, places: PlaceTable, edit crowd: Crowd) {
+pub fn SmallFrame.run(edit self, places: PlaceTable, edit crowd: Crowd, sent: ProofOnly<Sending>) {
   require crowd.offsets.size == places.rows().size
+  proved require sent.is_in_table(places)
 
-  @run_flocks(places, edit crowd.sizes, keeps_order: true)
+  @run_flocks(places, edit crowd.sizes, sent, keeps_order: true)
 
   // The longer that a sender stayed on the air, the smaller the flocks that missed it.
   offsets = crowd.offsets
@@ -36,8 +38,15 @@ pub fn SmallFrame.run(edit self, places: PlaceTable, edit crowd: Crowd) {
 }
 
 // The same, when no frame will follow. It only replaces each flock's size with the number missed.
-pub fn SmallFrame.run_last(edit self, places: PlaceTable, edit sizes: [Size]) {
-  @run_flocks(places, edit sizes, keeps_order: false)
+pub fn SmallFrame.run_last(
+  edit self,
+  places: PlaceTable,
+  edit sizes: [Size],
+  sent: ProofOnly<Sending>,
+) {
+  proved require sent.is_in_table(places)
+
+  @run_flocks(places, edit sizes, sent, keeps_order: false)
 }
 
 // With `keeps_order`, the queue ends up with all the senders, in the order they left the air.
@@ -45,8 +54,11 @@ fn SmallFrame.run_flocks(
   edit self,
   places: PlaceTable,
   edit sizes: [Size],
+  sent: ProofOnly<Sending>,
   keeps_order: Bool = false,
 ) {
+  proved require sent.is_in_table(places)
+
   rows = places.rows()
 
   // A slot becomes lone at most once and a sender leaves at most once. There's also room for a
@@ -59,7 +71,7 @@ fn SmallFrame.run_flocks(
   edit queue = @queue[..]
 
   check_inside(rows, u16(slots.size - 1))
-  send_all(edit slots, places, rows)
+  send_all(edit slots, places, rows, sent)
   queued = queue_lone(slots, places.slot_count, edit queue)
   if places.most_copies == 1 {
     read_single(edit slots, rows, edit queue, queued, edit sizes, keeps_order)
@@ -123,28 +135,100 @@ simd fn check_inside(rows: [Row], last_slot: u16) {
   }
 }
 
-inline fn send_all(edit slots: [u32], places: PlaceTable, rows: [Row]) {
+// Puts every sender's bursts in the slots.
+inline fn send_all(edit slots: [u32], places: PlaceTable, rows: [Row], sent: ProofOnly<Sending>) {
   require every row in rows {
     every i in 0..max_width { row[i] < slots.size }
   }
+
+  proved require sent.is_in_table(places) and rows == places.rows()
+  claim sent.is_on_air(slots, sent.all_bursts())
 
   slots[..places.slot_count].fill(silence)
 
   // The spare slots start with a collision that nothing cancels.
   slots[places.slot_count..places.slot_count + spare_slot_count].fill(carrier)
+  proof sent.starts_silent(slots, sent.same_counts(0))
 
   match places.width {
-    1 => send<1>(edit slots, rows)
-    2 => send<2>(edit slots, rows)
-    3 => send<3>(edit slots, rows)
-    else => send<4>(edit slots, rows)
+    1 => send<1>(edit slots, rows, sent)
+    2 => send<2>(edit slots, rows, sent)
+    3 => send<3>(edit slots, rows, sent)
+    else => send<4>(edit slots, rows, sent)
   }
 
-  for sender in places.long_senders() {
-    for i in places.width..places.most_copies {
-      slots[places.extra_place(rows[sender], i)] +%= burst_of(sender)
+  send_extra(edit slots, places, rows, sent)
+}
+
+fn send<width>(edit slots: [u32], rows: [Row], sent: ProofOnly<Sending>) {
+  require rows.size <= max_senders
+  require every row in rows {
+    every i in 0..max_width { row[i] < slots.size }
+  }
+
+  proved require rows.size == sent.tags.size and sent.has_sent(slots, sent.same_counts(0))
+  proved require every sender, row in rows {
+    width <= sent.entries[sender].size and every i in 0..width { row[i] == sent.entries[sender][i] }
+  }
+
+  claim sent.has_sent(slots, sent.same_counts(width))
+
+  spec var counts = sent.same_counts(0)
+  for sender, row in rows {
+    invariant sent.has_sent(slots, counts) and counts.size == rows.size
+    invariant every s in 0..rows.size {
+      counts[s] == if s < sender { width } else { 0 }
+    }
+
+    for i in 0..width {
+      invariant sent.has_sent(slots, counts) and counts.size == rows.size
+      invariant every s in 0..rows.size {
+        counts[s] == if s < sender { width } else if s == sender { i } else { 0 }
+      }
+
+      proof sent.sends_a_burst(slots, counts, sender, row[i])
+      slots[row[i]] +%= burst_of(sender)
+      spec counts = counts.with_item_at(sender, i + 1)
     }
   }
+
+  prove counts == sent.same_counts(width)
+}
+
+inline fn send_extra(edit slots: [u32], places: PlaceTable, rows: [Row], sent: ProofOnly<Sending>) {
+  proved require sent.is_in_table(places) and rows == places.rows()
+  proved require sent.has_sent(slots, sent.same_counts(places.width))
+  claim sent.is_on_air(slots, sent.all_bursts())
+
+  spec var counts = sent.same_counts(places.width)
+  for position, sender in places.long_senders() {
+    invariant sent.has_sent(slots, counts) and counts.size == rows.size
+    invariant every s in 0..rows.size {
+      counts[s]
+        == if places.is_long_sender(s) and rows[s][max_width - 1] <= position {
+          places.most_copies
+        } else {
+          places.width
+        }
+    }
+
+    spec before = counts
+    prove sent.is_listed(places, sender) and places.is_long_sender(sender)
+    for i in places.width..places.most_copies {
+      invariant sent.has_sent(slots, counts) and counts.size == rows.size
+      invariant every s in 0..rows.size {
+        counts[s] == if s == sender { i } else { before[s] }
+      }
+
+      place = places.extra_place(rows[sender], i)
+      prove place == sent.entries[sender][i]
+      proof if place < slots.size { sent.sends_a_burst(slots, counts, sender, place) }
+      slots[place] +%= burst_of(sender)
+      spec counts = counts.with_item_at(sender, i + 1)
+    }
+  }
+
+  proof sent.ends_on_air(slots, counts, sent.all_bursts())
 }
 
 // With one copy each, a burst that's heard has no others to cancel, so it's left in its slot.
@@ -183,17 +267,6 @@ inline fn withdraw_single(
   }
 
   end
-}
-
-fn send<width>(edit slots: [u32], rows: [Row]) {
-  require rows.size <= max_senders
-  require every row in rows {
-    every i in 0..max_width { row[i] < slots.size }
-  }
-
-  for sender, row in rows {
-    for i in 0..width { slots[row[i]] +%= burst_of(sender) }
-  }
 }
 
 // Whether a sender is wanted can't be predicted, so this always writes and doesn't branch. One that

@@ -26,8 +26,10 @@ test "each flock is left with just the sheep that slowly rescanning it alone wou
     places.fill(copies, slot_count, edit drawn)
 
     var after = copy before, counts = copy before.sizes
-    frame.run(places, edit after)
-    frame.run_last(places, edit counts)
+    sent: ProofOnly<Sending> =
+      proof_only(Sending.of(places, Scatter.new(copies, slot_count, 1), before.tags()))
+    frame.run(places, edit after, sent)
+    frame.run_last(places, edit counts, sent)
     expect counts == after.sizes
     for i in 0..counts.size {
       heard = rescanning.recover(Scatter.new(copies, slot_count, 1), before.tags_of(i))

@@ -5,7 +5,9 @@ import ./crowd { Crowd }
 import ./draws { Draws }
 import ./flock { FlockSize }
 import ./place_table { PlaceTable }
+import ./scatter { Scatter }
 import ./scheme { Scheme }
+import ./sending { Sending }
 import ./small_frame { SmallFrame }
 import ./stampede { Tally }
 
@@ -119,10 +121,13 @@ fn Gate.run_frames(edit self, plan: Plan, scheme: Scheme, edit counts: [Counts])
     if frame_number > 1 { @retry_draws.start(u64(frame_number), @waiting) }
     edit draws = if frame_number == 1 { @first_draws } else { @retry_draws }
     @places.fill(scheme, plan.slot_count, edit draws)
+    sent: ProofOnly<Sending> = proof_only(
+      Sending.of(@places, Scatter.new(scheme, plan.slot_count, u64(frame_number)), @waiting.tags())
+    )
     if frame_number < plan.tries {
-      @frame.run(@places, edit @waiting)
+      @frame.run(@places, edit @waiting, sent)
     } else {
-      @frame.run_last(@places, edit @waiting.sizes)
+      @frame.run_last(@places, edit @waiting.sizes, sent)
     }
   }
 
