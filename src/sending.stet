@@ -85,6 +85,17 @@ pub spec fn Sending.misses(self, size: Int, sender: Int) -> Bool {
   0 <= sender < size <= @tags.size and missed(@scatter, @tags[..size]).has(@tags[sender])
 }
 
+// This sender isn't in the flock, or rescanning would hear it.
+pub spec fn Sending.may_leave(self, size: Int, sender: Int) -> Bool {
+  0 <= sender < @tags.size and not @misses(size, sender)
+}
+
+// The table is true of those senders, whatever it says of the rest.
+pub spec fn Sending.has_leavers_in(self, places: PlaceTable, size: Int) -> Bool {
+  places.has_shape_for(@scatter, @tags.size)
+    and every sender in 0..@tags.size { @misses(size, sender) or @is_listed(places, sender) }
+}
+
 // Each sender's burst is 0 once it's off the air.
 pub spec fn Sending.air(self, bursts: [u16]) -> Air {
   opaque

@@ -1,5 +1,7 @@
 // A frame and its receiver, made fast for the sizes that fit a PlaceTable. It hears the same tags
 // as Frame and receiver.read_frame do, though not in the same order.
+part proofs/small_frame
+
 import masks
 import ./crowd { Crowd, Offset }
 import ./place_table { PlaceTable, Row, max_senders, max_width, spare_slot_count }
@@ -84,11 +86,31 @@ fn SmallFrame.run_flocks(
   var gone: Size = 0, end = queued, present = rows.size
   for edit size in reverse sizes {
     if gone < rows.size {
-      end = queue_uncancelled(bursts[size..present], edit queue, end)
+      end = queue_uncancelled(bursts[size..present], edit queue, end, proof_only(size))
       gone = if keeps_order {
-        cancel_for_shape<1>(edit slots, places, rows, edit bursts, edit queue, gone, end)
+        cancel_for_shape<1>(
+          edit slots,
+          places,
+          rows,
+          edit bursts,
+          edit queue,
+          gone,
+          end,
+          sent,
+          proof_only(size),
+        )
       } else {
-        cancel_for_shape<0>(edit slots, places, rows, edit bursts, edit queue, gone, end)
+        cancel_for_shape<0>(
+          edit slots,
+          places,
+          rows,
+          edit bursts,
+          edit queue,
+          gone,
+          end,
+          sent,
+          proof_only(size),
+        )
       }
 
       (present, end) = (size, gone)
@@ -97,7 +119,9 @@ fn SmallFrame.run_flocks(
     size = rows.size - gone
   }
 
-  if keeps_order and gone < rows.size { _ = queue_uncancelled(bursts[..present], edit queue, gone) }
+  if keeps_order and gone < rows.size {
+    _ = queue_uncancelled(bursts[..present], edit queue, gone, proof_only(0))
+  }
 }
 
 inline fn cancel_for_shape<keeps_order>(
@@ -108,19 +132,76 @@ inline fn cancel_for_shape<keeps_order>(
   edit queue: [u16],
   start: Size,
   end: Size,
+  sent: ProofOnly<Sending>,
+  size: ProofOnly<Int>,
 ) -> Size {
   match (places.width, places.has_long_senders()) {
-    (1, _) =>
-      cancel<1, 1, keeps_order>(edit slots, places, rows, edit bursts, edit queue, start, end)
-    (2, false) =>
-      cancel<2, 0, keeps_order>(edit slots, places, rows, edit bursts, edit queue, start, end)
-    (2, true) =>
-      cancel<2, 1, keeps_order>(edit slots, places, rows, edit bursts, edit queue, start, end)
-    (3, false) =>
-      cancel<3, 0, keeps_order>(edit slots, places, rows, edit bursts, edit queue, start, end)
-    (3, true) =>
-      cancel<3, 1, keeps_order>(edit slots, places, rows, edit bursts, edit queue, start, end)
-    else => cancel<4, 0, keeps_order>(edit slots, places, rows, edit bursts, edit queue, start, end)
+    (1, _) => cancel<1, 1, keeps_order>(
+      edit slots,
+      places,
+      rows,
+      edit bursts,
+      edit queue,
+      start,
+      end,
+      sent,
+      size,
+    )
+    (2, false) => cancel<2, 0, keeps_order>(
+      edit slots,
+      places,
+      rows,
+      edit bursts,
+      edit queue,
+      start,
+      end,
+      sent,
+      size,
+    )
+    (2, true) => cancel<2, 1, keeps_order>(
+      edit slots,
+      places,
+      rows,
+      edit bursts,
+      edit queue,
+      start,
+      end,
+      sent,
+      size,
+    )
+    (3, false) => cancel<3, 0, keeps_order>(
+      edit slots,
+      places,
+      rows,
+      edit bursts,
+      edit queue,
+      start,
+      end,
+      sent,
+      size,
+    )
+    (3, true) => cancel<3, 1, keeps_order>(
+      edit slots,
+      places,
+      rows,
+      edit bursts,
+      edit queue,
+      start,
+      end,
+      sent,
+      size,
+    )
+    else => cancel<4, 0, keeps_order>(
+      edit slots,
+      places,
+      rows,
+      edit bursts,
+      edit queue,
+      start,
+      end,
+      sent,
+      size,
+    )
   }
 }
 
@@ -279,26 +360,99 @@ inline fn push_if(edit queue: [u16], edit end: Size, sender: u32, is_wanted: Boo
 // Queues the senders that are alone in a slot, and returns the queue's size.
 simd fn queue_lone(slots: [u32], slot_count: Size, edit queue: [u16]) -> Size {
   require slot_count + spare_slot_count <= slots.size
+  proved require every slot in slot_count..slot_count + spare_slot_count { slots[slot] >= carrier }
+  spec are_different = no_sender_is_lone_twice(slots, slot_count)
+  claim has_the_lone(queue, result, slots, slot_count)
+  claim if are_different { queue[..result].all_distinct(sender => sender) }
 
   // This reads on into the spare slots, which are never lone.
   var end: Size = 0
   for at in 0..slot_count by 64 {
+    invariant has_the_lone(queue, end, slots, min(at, slot_count))
+    invariant if no_sender_is_lone_twice(slots, slot_count) {
+      queue[..end].all_distinct(sender => sender)
+    }
+
     var lone = masks.bitmask_x64(k => slots[at + k] < carrier)
+    spec var done = 0
     while lone != 0 {
-      queue[end] = u16(slots[at + masks.first_set_bit(lone)])
+      invariant 0 <= done <= 64
+        and at + done <= slot_count
+        and has_the_lone(queue, end, slots, at + done)
+      invariant if no_sender_is_lone_twice(slots, slot_count) {
+        queue[..end].all_distinct(sender => sender)
+      }
+
+      invariant every k in 0..64 { has_bit(lone, k) == (k >= done and slots[at + k] < carrier) }
+
+      k = masks.first_set_bit(lone)
+      prove done <= k < 64 and slots[at + k] < carrier and at + k < slot_count
+      prove every slot in at + done..at + k {
+        not has_bit(lone, slot - at) and slots[slot] >= carrier
+      }
+
+      spec before = queue
+      queue[end] = u16(slots[at + k])
       end += 1
       lone = masks.clear_first_set_bit(lone)
+      spec done = k + 1
+      prove every sender in 0..carrier {
+        if is_queued(before, 0, end - 1, sender) { is_queued(queue, 0, end, sender) }
+      }
+
+      prove is_queued(queue, 0, end, slots[at + k])
     }
+
+    prove every slot in at + done..at + 64 {
+      not has_bit(lone, slot - at) and slots[slot] >= carrier
+    }
+
+    prove has_the_lone(queue, end, slots, min(at + 64, slot_count))
   }
 
   end
 }
 
-inline fn queue_uncancelled(bursts: [u16], edit queue: [u16], start: Size) -> Size {
+// Queues the senders of those bursts that are on the air.
+inline fn queue_uncancelled(
+  bursts: [u16],
+  edit queue: [u16],
+  start: Size,
+  first: ProofOnly<Int>,
+) -> Size {
   require start + bursts.size <= queue.size
+  proved require first >= 0
+    and every i, burst in bursts { burst == 0 or burst == carrier + first + i }
+  claim start <= result <= queue.size
+  claim every at in 0..start { queue[at] == (old queue)[at] }
+  claim every at in start..result {
+    first <= queue[at] < first + bursts.size and bursts[queue[at] - first] != 0
+  }
+
+  claim every at in start..result {
+    every earlier in start..at { queue[earlier] < queue[at] }
+  }
+
+  claim every sender in first..first + bursts.size {
+    if bursts[sender - first] != 0 { is_queued(queue, start, result, sender) }
+  }
 
   var end: Size = start
-  for burst in bursts {
+  for i, burst in bursts {
+    invariant start <= end <= start + i
+    invariant every at in 0..start { queue[at] == (old queue)[at] }
+    invariant every at in start..end {
+      first <= queue[at] < first + i and bursts[queue[at] - first] != 0
+    }
+
+    invariant every at in start..end {
+      every earlier in start..at { queue[earlier] < queue[at] }
+    }
+
+    invariant every sender in first..first + i {
+      if bursts[sender - first] != 0 { is_queued(queue, start, end, sender) }
+    }
+
     push_if(edit queue, edit end, u32(burst) -% carrier, burst != 0)
   }
 
@@ -315,50 +469,198 @@ fn cancel<width, has_long, keeps_order>(
   edit queue: [u16],
   start: Size,
   queued: Size,
+  sent: ProofOnly<Sending>,
+  size: ProofOnly<Int>,
 ) -> Size {
   require start <= queued <= queue.size, rows.size == bursts.size
   require every row in rows {
     every i in 0..max_width { row[i] < slots.size }
   }
 
+  proved require is_reading(sent, size, slots, bursts, queue, start, queued)
+  proved require keeps_order == 0 or lists_cancelled(queue[..start], bursts)
+
+  // The table may say anything about the sheep that rescanning misses, so it can't give them away.
+  proved require sent.has_leavers_in(places, size) and rows == places.rows()
+  proved require width == places.width and (has_long == 1) == places.has_long_senders()
+
+  // It leaves just the sheep that rescanning misses.
+  claim every sender in 0..bursts.size { (bursts[sender] != 0) == sent.misses(size, sender) }
+  claim is_reading(sent, size, slots, bursts, queue, result, result)
+
   // A sender is only counted as its burst is cancelled, so it can't be counted twice.
   claim result - start == uncancelled_count(old bursts) - uncancelled_count(bursts)
   claim every i in 0..bursts.size { bursts[i] == 0 or bursts[i] == (old bursts)[i] }
+  claim keeps_order == 0 or lists_cancelled(queue[..result], bursts)
+  claim start <= result and queue[..start] == (old queue)[..start]
 
   var gone: Size = start, at: Size = start, end: Size = queued
   while at < end {
+    invariant start <= gone <= at <= end <= queue.size
+    invariant is_reading(sent, size, slots, bursts, queue, at, end)
+    invariant gone - start == uncancelled_count(old bursts) - uncancelled_count(bursts)
+    invariant every i in 0..bursts.size { bursts[i] == 0 or bursts[i] == (old bursts)[i] }
+    invariant keeps_order == 0 or lists_cancelled(queue[..gone], bursts)
+    invariant queue[..start] == (old queue)[..start]
+
+    spec (slots_before, bursts_before, queue_before, gone_before, end_before) =
+      (slots, bursts, queue, gone, end)
     sender = queue[at]
     at += 1
+
+    // So the next line never panics. It's there to drop two guards.
+    prove sender < bursts.size
     if sender >= bursts.size { panic("the receiver reported a sheep that's absent") }
 
     // A sender may be heard in two slots. The second time, nothing is subtracted or queued.
     burst = u32(replace(edit bursts[sender], 0))
-    limit = burst & carrier
     if keeps_order == 1 { queue[gone] = sender }
     gone += Int(burst != 0)
+    proof if burst != 0 { sent.starts_cancelling(slots, bursts_before, sender) }
+    prove if burst == 0 { bursts == bursts_before }
+    spec queue_between = queue
 
-    var remainders = [u32(0); width]
-    for i in 0..width {
-      edit slot = slots[rows[sender][i]]
-      slot -%= burst
-      remainders[i] = slot
-    }
+    cancel_copies<width, has_long>(
+      edit slots,
+      places,
+      rows[sender],
+      burst,
+      edit queue,
+      edit end,
+      proof_only(Cancelling { sent, size, bursts, sender }),
+    )
 
-    if end + width > queue.size { panic("a slot became lone twice") }
-    for i in 0..width {
-      push_if(edit queue, edit end, remainders[i], remainders[i] < limit)
-    }
-
-    if has_long == 1 and place_table.is_long(rows[sender]) {
-      for i in width..places.most_copies {
-        place = places.extra_place(rows[sender], i)
-        slots[place] -%= burst
-        push_if(edit queue, edit end, slots[place], slots[place] < limit)
+    prove queue[..gone] == queue_between[..gone]
+    proof if keeps_order == 1 {
+      if burst != 0 {
+        one_more_is_cancelled(queue_before[..gone_before], bursts_before, sender)
+        prove queue[..gone] == queue_before[..gone_before] + [sender]
+      } else {
+        prove queue[..gone] == queue_before[..gone_before]
       }
     }
+
+    prove every i in at..end_before { queue[i] == queue_before[i] }
+    proof reading_goes_on(
+      sent,
+      size,
+      slots_before,
+      slots,
+      bursts_before,
+      queue_before,
+      queue,
+      at - 1,
+      end_before,
+      end,
+    )
   }
 
+  proof reading_ends(sent, size, slots, bursts, queue, end)
   gone
 }
 
-spec fn uncancelled_count(bursts: [u16]) -> Int { bursts.count(burst => burst != 0) }
+// Subtracts a burst from each of its sender's places, and queues the senders that this uncovers.
+inline fn cancel_copies<width, has_long>(
+  edit slots: [u32],
+  places: PlaceTable,
+  row: Row,
+  burst: u32,
+  edit queue: [u16],
+  edit end: Size,
+  now: ProofOnly<Cancelling>,
+) {
+  proved require now.has_reached(slots, burst, 0) and end <= queue.size
+  proved require now.sent.is_listed(places, now.sender) and row == places.rows()[now.sender]
+  proved require width == places.width and (has_long == 1) == places.has_long_senders()
+  claim now.sent.is_on_air(slots, now.bursts)
+  claim has_uncovered(now.sent, now.size, old slots, slots, queue, old end, end)
+  claim every at in 0..old end { queue[at] == (old queue)[at] }
+
+  limit = burst & carrier
+  prove limit == if burst == 0 { 0 } else { carrier }
+  var remainders = [u32(0); width]
+  for i in 0..width {
+    invariant now.has_reached(slots, burst, i)
+    invariant every j in 0..i {
+      if remainders[j] < limit { now.sent.may_leave(now.size, remainders[j]) }
+    }
+
+    invariant every slot in 0..slots.size {
+      slots[slot] == (old slots)[slot]
+        or (burst != 0 and any j in 0..i { remainders[j] == slots[slot] })
+    }
+
+    prove row[i] == now.sent.entries[now.sender][i]
+    remainders[i] = subtract(edit slots, row[i], burst, now, proof_only(i))
+  }
+
+  if end + width > queue.size { panic("a slot became lone twice") }
+  for i in 0..width {
+    invariant old end <= end <= old end + i
+    invariant every at in 0..old end { queue[at] == (old queue)[at] }
+    invariant every at in old end..end { now.sent.may_leave(now.size, queue[at]) }
+    invariant every j in 0..i {
+      if remainders[j] < limit { is_queued(queue, old end, end, remainders[j]) }
+    }
+
+    push_if(edit queue, edit end, remainders[i], remainders[i] < limit)
+  }
+
+  prove has_uncovered(now.sent, now.size, old slots, slots, queue, old end, end)
+  if has_long == 1 and place_table.is_long(row) {
+    for i in width..places.most_copies {
+      invariant now.has_reached(slots, burst, i)
+      invariant has_uncovered(now.sent, now.size, old slots, slots, queue, old end, end)
+      invariant every at in 0..old end { queue[at] == (old queue)[at] }
+
+      place = places.extra_place(row, i)
+      prove place == now.sent.entries[now.sender][i]
+      remainder = subtract(edit slots, place, burst, now, proof_only(i))
+      spec (queue_before, end_before) = (queue, end)
+      push_if(edit queue, edit end, remainder, remainder < limit)
+      prove every sender in 0..carrier {
+        if is_queued(queue_before, old end, end_before, sender) {
+          is_queued(queue, old end, end, sender)
+        }
+      }
+
+      prove if remainder < limit { is_queued(queue, old end, end, remainder) }
+    }
+  }
+
+  prove now.has_reached(slots, burst, now.sent.entries[now.sender].size)
+  proof if burst != 0 {
+    now.sent.ends_cancelling(slots, now.bursts, now.sender, now.sent.entries[now.sender].size)
+  }
+}
+
+// Cancels one copy, and returns what's left in its slot.
+inline fn subtract(
+  edit slots: [u32],
+  place: u16,
+  burst: u32,
+  now: ProofOnly<Cancelling>,
+  done: ProofOnly<Int>,
+) -> u32 {
+  proved require now.has_reached(slots, burst, done)
+  proved require 0 <= done < now.sent.entries[now.sender].size
+    and place == now.sent.entries[now.sender][done]
+  claim place < slots.size
+    and result == (old slots)[place] -% burst
+    and slots == (old slots).with_item_at(place, result)
+  claim now.has_reached(slots, burst, done + 1)
+  claim if burst != 0 and result < carrier { now.sent.may_leave(now.size, result) }
+
+  proof now.sent.an_entry_is_proper(now.sender)
+  proof if burst != 0 {
+    now.sent.cancels_a_burst(slots, now.bursts, now.sender, done, place)
+  }
+
+  slots[place] -%= burst
+  prove if burst == 0 { slots == old slots }
+  proof if burst != 0 and slots[place] < carrier {
+    now.sent.an_uncovered_sender_is_heard(slots, now.bursts, now.sender, done + 1, now.size, place)
+  }
+
+  slots[place]
+}
