@@ -58,6 +58,10 @@ pub spec fn Sending.is_in_table(self, places: PlaceTable) -> Bool {
     and every sender in 0..@tags.size { @is_listed(places, sender) }
 }
 
+pub spec fn Sending.has_one_copy_each(self) -> Bool {
+  every entry in @entries { entry.size == 1 }
+}
+
 // The same count for each sender.
 pub spec fn Sending.same_counts(self, count: Int) -> [Int] {
   opaque
@@ -67,13 +71,16 @@ pub spec fn Sending.same_counts(self, count: Int) -> [Int] {
   range_list(0, @tags.size).map(_ => count)
 }
 
-pub spec fn Sending.all_bursts(self) -> [u16] {
+// The bursts when just this flock is on the air.
+pub spec fn Sending.bursts_of(self, size: Int) -> [u16] {
   opaque
 
   claim result.size == @tags.size
-    and every sender in 0..result.size { result[sender] == carrier + sender }
+  claim every sender in 0..result.size {
+    result[sender] == if sender < size { carrier + sender } else { 0 }
+  }
 
-  range_list(0, @tags.size).map(sender => u16(carrier + sender))
+  range_list(0, @tags.size).map(sender => if sender < size { u16(carrier + sender) } else { 0 })
 }
 
 // Slow rescanning of this flock alone would miss this sender.
@@ -508,4 +515,44 @@ pub proof fn Sending.the_missed_have_senders(self, size: Int) {
   } by {
     unfold @misses(size, sender)
   }
+}
+
+pub proof fn Sending.a_single_copy_is_heard_if_alone(self, slots: [u32], size: Int) {
+  require @has_one_copy_each(), 0 <= size <= @tags.size, @is_on_air(slots, @bursts_of(size))
+  claim every sender in 0..size {
+    0 <= @entries[sender][0] < slots.size
+      and @misses(size, sender) == (slots[@entries[sender][0]] != sender)
+  }
+
+  bursts = @bursts_of(size)
+  prove every sender in 0..@tags.size { 0 <= @entries[sender][0] < @scatter.slot_count } by {
+    @an_entry_is_proper(sender)
+  }
+
+  prove every sender in 0..size {
+    (slots[@entries[sender][0]] == sender) == @is_alone(bursts, sender, @entries[sender][0])
+  } by {
+    @a_slot_names_its_lone_sender(slots, bursts, @entries[sender][0])
+  }
+
+  prove every sender in 0..size {
+    if slots[@entries[sender][0]] == sender { not @misses(size, sender) }
+  } by {
+    @a_lone_sender_is_heard(slots, bursts, size, @entries[sender][0])
+  }
+
+  // Those that share a slot are a tangle.
+  sharing = range_list(0, @tags.size)
+    .map(sender => if sender < size and slots[@entries[sender][0]] != sender { u16(1) } else { 0 })
+  prove every sender in 0..@tags.size {
+    (sharing[sender] != 0) == (sender < size and slots[@entries[sender][0]] != sender)
+  }
+
+  prove every sender in 0..size {
+    every slot in 0..@scatter.slot_count { not @is_alone(sharing, sender, slot) }
+  } by {
+    prove not @is_alone(sharing, sender, @entries[sender][0])
+  }
+
+  @the_stuck_are_missed(sharing, size)
 }

@@ -76,7 +76,7 @@ fn SmallFrame.run_flocks(
   send_all(edit slots, places, rows, sent)
   queued = queue_lone(slots, places.slot_count, edit queue)
   if places.most_copies == 1 {
-    read_single(edit slots, rows, edit queue, queued, edit sizes, keeps_order)
+    read_single(edit slots, rows, edit queue, queued, edit sizes, keeps_order, sent)
     return
   }
 
@@ -223,7 +223,7 @@ inline fn send_all(edit slots: [u32], places: PlaceTable, rows: [Row], sent: Pro
   }
 
   proved require sent.is_in_table(places) and rows == places.rows()
-  claim sent.is_on_air(slots, sent.all_bursts())
+  claim sent.is_on_air(slots, sent.bursts_of(rows.size))
 
   slots[..places.slot_count].fill(silence)
 
@@ -279,7 +279,7 @@ fn send<width>(edit slots: [u32], rows: [Row], sent: ProofOnly<Sending>) {
 inline fn send_extra(edit slots: [u32], places: PlaceTable, rows: [Row], sent: ProofOnly<Sending>) {
   proved require sent.is_in_table(places) and rows == places.rows()
   proved require sent.has_sent(slots, sent.same_counts(places.width))
-  claim sent.is_on_air(slots, sent.all_bursts())
+  claim sent.is_on_air(slots, sent.bursts_of(rows.size))
 
   spec var counts = sent.same_counts(places.width)
   for position, sender in places.long_senders() {
@@ -309,7 +309,7 @@ inline fn send_extra(edit slots: [u32], places: PlaceTable, rows: [Row], sent: P
     }
   }
 
-  proof sent.ends_on_air(slots, counts, sent.all_bursts())
+  proof sent.ends_on_air(slots, counts, sent.bursts_of(rows.size))
 }
 
 // With one copy each, a burst that's heard has no others to cancel, so it's left in its slot.
@@ -320,33 +320,100 @@ inline fn read_single(
   queued: Size,
   edit sizes: [Size],
   keeps_order: Bool,
+  sent: ProofOnly<Sending>,
 ) {
+  proved require sent.has_one_copy_each()
+    and rows.size == sent.tags.size
+    and are_nested(sizes, rows.size)
+  proved require every sender, row in rows { row[0] == sent.entries[sender][0] }
+  proved require sent.is_on_air(slots, sent.bursts_of(rows.size))
+    and has_the_lone(queue, queued, slots, sent.scatter.slot_count)
+  proved require queue[..queued].all_distinct(sender => sender)
+  claim are_counted(sent, old sizes, sizes, 0)
+  claim if keeps_order {
+    rows.size <= queue.size and is_leaving_order(sent, old sizes, queue[..rows.size])
+  }
+
+  proof the_lone_have_left(sent, slots, queue, queued)
   var gone = queued, present = rows.size
-  for edit size in reverse sizes {
-    gone = withdraw_single(edit slots, rows[..present], size, edit queue, gone)
+  for i, edit size in reverse sizes {
+    invariant gone <= queue.size
+      and present <= rows.size
+      and (i == 0 or (old sizes)[i - 1] <= present)
+    invariant sent.is_on_air(slots, sent.bursts_of(present))
+      and have_left(sent, present, queue[..gone])
+    invariant are_counted(sent, old sizes, sizes, i)
+      and starts_with_each(sent, old sizes, i, queue[..gone])
+
+    spec before = queue[..gone]
+    gone = withdraw_single(edit slots, rows[..present], size, edit queue, gone, sent)
+    proof the_rest_are_missed(sent, size, queue[..gone])
+    proof one_more_flock_has_left(sent, old sizes, i, before, queue[..gone])
     (present, size) = (size, rows.size - gone)
   }
 
   if keeps_order {
-    _ = withdraw_single(edit slots, rows[..present], 0, edit queue, gone)
+    spec before = queue[..gone]
+    gone = withdraw_single(edit slots, rows[..present], 0, edit queue, gone, sent)
+    proof all_have_left(sent, old sizes, before, queue[..gone])
   }
 }
 
+// Takes the senders beyond `size` off the air. Lists those that hadn't been heard, and those that
+// this uncovers, from `start` on, and returns where that list ends.
 inline fn withdraw_single(
   edit slots: [u32],
   rows: [Row],
   size: Size,
   edit queue: [u16],
   start: Size,
+  sent: ProofOnly<Sending>,
 ) -> Size {
+  proved require sent.has_one_copy_each()
+    and size <= rows.size <= sent.tags.size
+    and start <= queue.size
+  proved require sent.is_on_air(slots, sent.bursts_of(rows.size))
+    and have_left(sent, rows.size, queue[..start])
+
+  // The table may say anything about the flock itself, so it can't give a sheep away.
+  proved require every sender in size..rows.size { rows[sender][0] == sent.entries[sender][0] }
+
+  claim start <= result <= queue.size and queue[..start] == (old queue)[..start]
+  claim sent.is_on_air(slots, sent.bursts_of(size)) and have_left(sent, size, queue[..result])
+
+  spec var bursts = sent.bursts_of(rows.size)
+  proof a_single_copy_leaves_if_alone(sent, rows.size, slots, queue[..start])
   var end: Size = start
   for sender in size..rows.size {
+    invariant start <= end <= queue.size and queue[..start] == (old queue)[..start]
+    invariant sent.is_on_air(slots, bursts)
+      and lists_absent_or_lone(sent, slots, bursts, queue[..end])
+    invariant every s in 0..bursts.size {
+      bursts[s] == if s < size or sender <= s < rows.size { carrier + s } else { 0 }
+    }
+
+    spec (slots_before, before) = (slots, queue[..end])
     edit slot = slots[rows[sender][0]]
     slot -%= burst_of(sender)
     push_if(edit queue, edit end, u32(sender), slot != silence)
+    prove queue[..end] == before + if slot != silence { [u16(sender)] } else { [] }
+    spec between = queue[..end]
     push_if(edit queue, edit end, slot, slot < carrier)
+    prove queue[..end] == between + if slot < carrier { [u16(slot)] } else { [] }
+    proof a_single_copy_is_withdrawn(
+      sent,
+      slots_before,
+      slots,
+      bursts,
+      sender,
+      before,
+      queue[..end],
+    )
+    spec bursts = bursts.with_item_at(sender, 0)
   }
 
+  prove bursts == sent.bursts_of(size)
+  proof a_single_copy_leaves_if_alone(sent, size, slots, queue[..end])
   end
 }
 

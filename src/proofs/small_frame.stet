@@ -159,3 +159,208 @@ proof fn reading_ends(
 
   sent.the_stuck_are_missed(bursts, size)
 }
+
+// The list has the senders that aren't in the flock, and those that rescanning it hears, once each.
+spec fn have_left(sent: Sending, size: Int, list: [u16]) -> Bool {
+  opaque
+  list.all_distinct(sender => sender)
+    and (every sender in list { sent.may_leave(size, sender) })
+    and every sender in 0..sent.tags.size {
+      sent.misses(size, sender) or is_queued(list, 0, list.size, sender)
+    }
+}
+
+spec fn are_nested(sizes: [Size], sender_count: Int) -> Bool {
+  every i in 0..sizes.size {
+    sizes[i] <= sender_count and every j in 0..i { sizes[j] <= sizes[i] }
+  }
+}
+
+// From the `first` flock on, each size has been replaced by the number that rescanning misses.
+spec fn are_counted(sent: Sending, sizes: [Size], counts: [Size], first: Int) -> Bool {
+  counts.size == sizes.size and every i in 0..sizes.size {
+    sizes[i] <= sent.tags.size
+      and counts[i] == if i < first { sizes[i] } else { sent.missed_in(sizes[i]).size }
+  }
+}
+
+// For each flock from the `first` on, the list starts with all but the sheep that it misses.
+spec fn starts_with_each(sent: Sending, sizes: [Size], first: Int, list: [u16]) -> Bool {
+  opaque
+
+  claim if first >= sizes.size { result }
+
+  every i in max(first, 0)..sizes.size { starts_with_leavers(sent, sizes[i], list) }
+}
+
+spec fn starts_with_leavers(sent: Sending, size: Size, list: [u16]) -> Bool {
+  if size > sent.tags.size { return false }
+  count = sent.tags.size - sent.missed_in(size).size
+  0 <= count <= list.size and have_left(sent, size, list[..count])
+}
+
+// The list has every sender once, in an order in which they could leave the air.
+spec fn is_leaving_order(sent: Sending, sizes: [Size], list: [u16]) -> Bool {
+  list.size == sent.tags.size
+    and have_left(sent, 0, list)
+    and starts_with_each(sent, sizes, 0, list)
+}
+
+proof fn the_rest_are_missed(sent: Sending, size: Size, list: [u16]) {
+  require size <= sent.tags.size, have_left(sent, size, list)
+  claim list.size + sent.missed_in(size).size == sent.tags.size
+
+  unfold have_left(sent, size, list)
+  bursts = without_senders(sent.bursts_of(sent.tags.size), list)
+  sent.the_missed_are_counted(bursts, size)
+}
+
+spec fn without_senders(bursts: [u16], list: [u16]) -> [u16] {
+  require list.all_distinct(sender => sender), every sender in list { sender < bursts.size }
+  require every burst in bursts { burst != 0 }
+  decreases list.size
+  claim result.size == bursts.size and uncancelled_count(result) == bursts.size - list.size
+  claim every sender in 0..bursts.size {
+    (result[sender] == 0) == is_queued(list, 0, list.size, sender)
+  }
+
+  last = list.last() else return bursts
+  without_senders(bursts, list[..list.size - 1]).with_item_at(last, 0)
+}
+
+proof fn one_more_flock_has_left(sent: Sending, sizes: [Size], i: Int, before: [u16], list: [u16]) {
+  require 0 <= i < sizes.size,
+    sizes[i] <= sent.tags.size,
+    starts_with_each(sent, sizes, i + 1, before)
+  require before.size <= list.size, list[..before.size] == before, have_left(sent, sizes[i], list)
+  claim starts_with_each(sent, sizes, i, list)
+
+  the_list_grows(sent, sizes, i + 1, before, list)
+  the_rest_are_missed(sent, sizes[i], list)
+  unfold starts_with_each(sent, sizes, i + 1, list)
+  unfold starts_with_each(sent, sizes, i, list)
+  prove list[..list.size] == list
+}
+
+proof fn the_list_grows(sent: Sending, sizes: [Size], first: Size, before: [u16], list: [u16]) {
+  require starts_with_each(sent, sizes, first, before),
+    before.size <= list.size,
+    list[..before.size] == before
+  claim starts_with_each(sent, sizes, first, list)
+
+  unfold starts_with_each(sent, sizes, first, before)
+  unfold starts_with_each(sent, sizes, first, list)
+  prove every count in 0..=before.size { list[..count] == before[..count] }
+}
+
+proof fn all_have_left(sent: Sending, sizes: [Size], before: [u16], list: [u16]) {
+  require starts_with_each(sent, sizes, 0, before), have_left(sent, 0, list)
+  require before.size <= list.size, list[..before.size] == before
+  claim is_leaving_order(sent, sizes, list)
+
+  the_list_grows(sent, sizes, 0, before, list)
+  the_rest_are_missed(sent, 0, list)
+  prove sent.missed_in(0).size == 0 by { sent.the_missed_have_senders(0) }
+}
+
+// With one copy each, the list has the senders that are off the air or alone, once each.
+spec fn lists_absent_or_lone(sent: Sending, slots: [u32], bursts: [u16], list: [u16]) -> Bool {
+  opaque
+  bursts.size == sent.tags.size
+    and sent.has_one_copy_each()
+    and list.all_distinct(sender => sender)
+    and (every sender in list { sender < bursts.size })
+    and every sender in 0..bursts.size {
+      place = sent.entries[sender][0]
+      0 <= place < slots.size
+        and is_queued(list, 0, list.size, sender) == (bursts[sender] == 0 or slots[place] == sender)
+    }
+}
+
+proof fn a_single_copy_leaves_if_alone(sent: Sending, size: Size, slots: [u32], list: [u16]) {
+  require sent.has_one_copy_each(),
+    size <= sent.tags.size,
+    sent.is_on_air(slots, sent.bursts_of(size))
+  claim have_left(sent, size, list) == lists_absent_or_lone(sent, slots, sent.bursts_of(size), list)
+
+  unfold have_left(sent, size, list)
+  unfold lists_absent_or_lone(sent, slots, sent.bursts_of(size), list)
+  sent.a_single_copy_is_heard_if_alone(slots, size)
+  prove every sender in 0..sent.tags.size { 0 <= sent.entries[sender][0] < slots.size } by {
+    sent.an_entry_is_proper(sender)
+  }
+}
+
+proof fn the_lone_have_left(sent: Sending, slots: [u32], queue: [u16], queued: Size) {
+  spec bursts = sent.bursts_of(sent.tags.size)
+
+  require sent.has_one_copy_each(), sent.is_on_air(slots, bursts)
+  require has_the_lone(queue, queued, slots, sent.scatter.slot_count),
+    queue[..queued].all_distinct(sender => sender)
+
+  claim have_left(sent, sent.tags.size, queue[..queued])
+
+  single_copies_are_lone_once(sent, slots)
+  prove every sender in 0..sent.tags.size {
+    0 <= sent.entries[sender][0] < sent.scatter.slot_count
+  } by {
+    sent.an_entry_is_proper(sender)
+  }
+
+  unfold lists_absent_or_lone(sent, slots, sent.bursts_of(sent.tags.size), queue[..queued])
+  a_single_copy_leaves_if_alone(sent, sent.tags.size, slots, queue[..queued])
+}
+
+proof fn single_copies_are_lone_once(sent: Sending, slots: [u32]) {
+  require sent.has_one_copy_each(), sent.is_on_air(slots, sent.bursts_of(sent.tags.size))
+  claim every slot in 0..sent.scatter.slot_count {
+    if slots[slot] < carrier {
+      slots[slot] < sent.tags.size and sent.entries[slots[slot]][0] == slot
+    }
+  } by {
+    sent.a_slot_names_its_lone_sender(slots, sent.bursts_of(sent.tags.size), slot)
+  }
+}
+
+proof fn a_single_copy_is_withdrawn(
+  sent: Sending,
+  slots: [u32],
+  new_slots: [u32],
+  bursts: [u16],
+  sender: Sender,
+  list: [u16],
+  new_list: [u16],
+) {
+  require sent.has_one_copy_each(),
+    sent.is_on_air(slots, bursts),
+    lists_absent_or_lone(sent, slots, bursts, list)
+  require sender < bursts.size, bursts[sender] != 0, 0 <= sent.entries[sender][0] < slots.size
+
+  spec rest = slots[sent.entries[sender][0]] -% burst_of(sender)
+
+  require new_slots == slots.with_item_at(sent.entries[sender][0], rest)
+  require new_list
+    == list
+      + (if rest != silence { [u16(sender)] } else { [] })
+      + (if rest < carrier { [u16(rest)] } else { [] })
+
+  claim sent.is_on_air(new_slots, bursts.with_item_at(sender, 0))
+  claim lists_absent_or_lone(sent, new_slots, bursts.with_item_at(sender, 0), new_list)
+
+  new_bursts = bursts.with_item_at(sender, 0)
+  place = sent.entries[sender][0]
+  sent.an_entry_is_proper(sender)
+  sent.starts_cancelling(slots, bursts, sender)
+  sent.cancels_a_burst(slots, new_bursts, sender, 0, place)
+  sent.ends_cancelling(new_slots, new_bursts, sender, 1)
+  sent.a_slot_names_its_lone_sender(slots, bursts, place)
+  sent.a_slot_names_its_lone_sender(new_slots, new_bursts, place)
+  prove if slots[place] < carrier { slots[place] == sender }
+  prove (new_slots[place] == silence) == (slots[place] == sender)
+  unfold lists_absent_or_lone(sent, slots, bursts, list)
+  unfold lists_absent_or_lone(sent, new_slots, new_bursts, new_list)
+  prove every other in 0..bursts.size {
+    is_queued(new_list, 0, new_list.size, other)
+      == (is_queued(list, 0, list.size, other) or other == sender or other == new_slots[place])
+  }
+}
