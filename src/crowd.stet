@@ -4,6 +4,7 @@
 // stay like that through its retries, as more sheep never undo a tangle.
 import ./channel { Tag, tag_count }
 import ./flock { FlockSize }
+import ./tangle { are_same_sheep, is_distinct }
 
 // A sheep is known by how far its tag is from the crowd's origin, which is one of them.
 pub type Offset = i16
@@ -21,6 +22,21 @@ pub spec fn Crowd.tags(self) -> [Tag] {
   claim every i, offset in @offsets { result[i] == tag_at(@origin, offset) % tag_count }
 
   @offsets.map(offset => Tag(tag_at(@origin, offset) % tag_count))
+}
+
+pub spec fn Crowd.flock(self, i: Int) -> [Tag] {
+  require 0 <= i < @sizes.size, @sizes[i] <= @offsets.size
+
+  @tags()[..@sizes[i]]
+}
+
+// Its sheep are all different, and have real tags. Each flock is a part of the next.
+pub spec fn Crowd.is_sound(self) -> Bool {
+  @sizes.last() == @offsets.size
+    and @offsets.size <= max_size
+    and are_nested(@sizes, @offsets.size)
+    and is_distinct(@tags())
+    and every offset in @offsets { tag_at(@origin, offset) < tag_count }
 }
 
 // Unlike an assignment, this reuses the lists' room.
@@ -60,4 +76,10 @@ inline fn Crowd.add_run(edit self, start: Int, end: Int) {
   at = @offsets.size
   @offsets.grow_by(end - start, 0)
   for i, edit offset in @offsets[at..] { offset = Offset(start + i) }
+}
+
+pub spec fn are_nested(sizes: [Size], sender_count: Int) -> Bool {
+  every i in 0..sizes.size {
+    sizes[i] <= sender_count and every j in 0..i { sizes[j] <= sizes[i] }
+  }
 }

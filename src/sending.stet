@@ -469,8 +469,11 @@ pub proof fn Sending.a_smaller_flock_misses_no_more(self, size: Int, larger: Int
     if @misses(size, sender) { @misses(larger, sender) }
   }
 
+  claim @missed_in(size).size <= @missed_in(larger).size
+
   unfold has_distinct_tags(@tags)
   tangle.more_sheep_never_undo_a_tangle(@scatter, @tags[..size], @tags[..larger])
+  pigeonhole(@missed_in(size), tag => tag, @missed_in(larger))
   prove every sender in 0..size {
     if @misses(size, sender) { @misses(larger, sender) }
   } by {

@@ -3,10 +3,12 @@
 part proofs/small_frame
 
 import masks
-import ./crowd { Crowd, Offset }
+import ./channel { Tag }
+import ./crowd { Crowd, Offset, are_nested }
 import ./place_table { PlaceTable, Row, max_senders, max_width, spare_slot_count }
 import ./sending { Sending }
 import ./small_channel { Sender, burst_of, carrier, silence }
+import ./tangle { are_same_sheep }
 
 // The lists are kept from one frame to the next, to save allocating them.
 pub type SmallFrame {
@@ -25,7 +27,9 @@ pub fn SmallFrame.new() -> SmallFrame { SmallFrame {} }
 // air, and the receiver carries on with whatever that uncovers.
 pub fn SmallFrame.run(edit self, places: PlaceTable, edit crowd: Crowd, sent: ProofOnly<Sending>) {
   require crowd.offsets.size == places.rows().size
-  proved require sent.is_in_table(places)
+  proved require crowd.is_sound() and sent.tags == crowd.tags() and sent.is_in_table(places)
+  claim crowd.is_sound() and crowd.sizes.size == (old crowd).sizes.size
+  claim every i, size in (old crowd).sizes { are_same_sheep(crowd.flock(i), sent.missed_in(size)) }
 
   @run_flocks(places, edit crowd.sizes, sent, keeps_order: true)
 
@@ -35,8 +39,16 @@ pub fn SmallFrame.run(edit self, places: PlaceTable, edit crowd: Crowd, sent: Pr
   @missed.truncate(missed_count)
   @missed.grow_to(missed_count, 0)
   order = @queue[offsets.size - missed_count..offsets.size]
-  for i, edit offset in @missed { offset = offsets[order[order.size - 1 - i]] }
+  for i, edit offset in @missed {
+    invariant every j in 0..i {
+      order[order.size - 1 - j] < offsets.size and @missed[j] == offsets[order[order.size - 1 - j]]
+    }
+
+    offset = offsets[order[order.size - 1 - i]]
+  }
+
   swap(edit crowd.offsets, edit @missed)
+  proof the_last_to_leave_are_carried(sent, old crowd, crowd, @queue[..sent.tags.size])
 }
 
 // The same, when no frame will follow. It only replaces each flock's size with the number missed.
@@ -46,7 +58,8 @@ pub fn SmallFrame.run_last(
   edit sizes: [Size],
   sent: ProofOnly<Sending>,
 ) {
-  proved require sent.is_in_table(places)
+  proved require sent.is_in_table(places) and are_nested(sizes, sent.tags.size)
+  claim every i, size in old sizes { sizes[i] == sent.missed_in(size).size }
 
   @run_flocks(places, edit sizes, sent, keeps_order: false)
 }
@@ -59,7 +72,11 @@ fn SmallFrame.run_flocks(
   sent: ProofOnly<Sending>,
   keeps_order: Bool = false,
 ) {
-  proved require sent.is_in_table(places)
+  proved require sent.is_in_table(places) and are_nested(sizes, sent.tags.size)
+  claim are_counted(sent, old sizes, sizes, 0)
+  claim if keeps_order {
+    sent.tags.size <= @queue.size and is_leaving_order(sent, old sizes, @queue[..sent.tags.size])
+  }
 
   rows = places.rows()
 
@@ -74,19 +91,80 @@ fn SmallFrame.run_flocks(
 
   check_inside(rows, u16(slots.size - 1))
   send_all(edit slots, places, rows, sent)
-  queued = queue_lone(slots, places.slot_count, edit queue)
-  if places.most_copies == 1 {
-    read_single(edit slots, rows, edit queue, queued, edit sizes, keeps_order, sent)
-    return
+  prove every slot in places.slot_count..places.slot_count + spare_slot_count {
+    slots[slot] >= carrier
+  } by {
+    sent.a_slot_names_its_lone_sender(slots, sent.bursts_of(rows.size), slot)
   }
 
-  edit bursts = @bursts[..rows.size]
+  queued = queue_lone(slots, places.slot_count, edit queue)
+  if places.most_copies == 1 {
+    prove every sender in 0..rows.size {
+      sent.is_listed(places, sender)
+        and sent.entries[sender].size == 1
+        and rows[sender][0] == sent.entries[sender][0]
+    }
+
+    proof single_copies_are_lone_once(sent, slots)
+    read_single(edit slots, rows, edit queue, queued, edit sizes, keeps_order, sent)
+  } else {
+    read_repeated(
+      edit slots,
+      places,
+      rows,
+      edit @bursts[..rows.size],
+      edit queue,
+      queued,
+      edit sizes,
+      keeps_order,
+      sent,
+    )
+  }
+}
+
+inline fn read_repeated(
+  edit slots: [u32],
+  places: PlaceTable,
+  rows: [Row],
+  edit bursts: [u16],
+  edit queue: [u16],
+  queued: Size,
+  edit sizes: [Size],
+  keeps_order: Bool,
+  sent: ProofOnly<Sending>,
+) {
+  proved require sent.is_in_table(places) and rows == places.rows() and places.most_copies > 1
+  proved require bursts.size == rows.size and are_nested(sizes, rows.size)
+  proved require sent.is_on_air(slots, sent.bursts_of(rows.size))
+    and has_the_lone(queue, queued, slots, places.slot_count)
+  claim are_counted(sent, old sizes, sizes, 0)
+  claim if keeps_order {
+    rows.size <= queue.size and is_leaving_order(sent, old sizes, queue[..rows.size])
+  }
+
   for sender, edit burst in bursts { burst = u16(burst_of(sender)) }
+  prove bursts == sent.bursts_of(rows.size)
+  proof reading_starts(sent, slots, queue, queued)
 
   var gone: Size = 0, end = queued, present = rows.size
-  for edit size in reverse sizes {
+  for i, edit size in reverse sizes {
+    invariant is_reading(sent, present, slots, bursts, queue, gone, end)
+    invariant every sender in present..rows.size { bursts[sender] == 0 }
+    invariant gone + uncancelled_count(bursts) == rows.size
+      and (i == 0 or (old sizes)[i - 1] <= present)
+    invariant are_counted(sent, old sizes, sizes, i)
+    invariant if keeps_order {
+      lists_cancelled(queue[..gone], bursts) and starts_with_each(sent, old sizes, i, queue[..gone])
+    }
+
+    spec (before, queue_before, end_before) = (queue[..gone], queue, end)
+    proof sent.a_smaller_flock_misses_no_more(size, present)
     if gone < rows.size {
       end = queue_uncancelled(bursts[size..present], edit queue, end, proof_only(size))
+      proof reading_moves_on(
+        sent, size, present, slots, bursts, queue_before, queue, gone, end_before, end,
+      )
+      prove queue[..gone] == before
       gone = if keeps_order {
         cancel_for_shape<1>(
           edit slots,
@@ -114,13 +192,26 @@ fn SmallFrame.run_flocks(
       }
 
       (present, end) = (size, gone)
+    } else {
+      proof count_range(bursts, burst => burst != 0)
+    }
+
+    prove every sender in 0..rows.size { (bursts[sender] != 0) == sent.misses(size, sender) }
+    proof sent.the_missed_are_counted(bursts, size)
+    proof if keeps_order {
+      the_cancelled_have_left(sent, size, bursts, queue[..gone])
+      one_more_flock_has_left(sent, old sizes, i, before, queue[..gone])
     }
 
     size = rows.size - gone
   }
 
-  if keeps_order and gone < rows.size {
-    _ = queue_uncancelled(bursts[..present], edit queue, gone, proof_only(0))
+  if keeps_order {
+    spec (before, start) = (queue[..gone], gone)
+    gone = queue_uncancelled(bursts[..present], edit queue, gone, proof_only(0))
+    prove queue[..start] == before
+    proof the_uncancelled_leave_last(sent, bursts, present, queue, start, gone)
+    proof all_have_left(sent, old sizes, before, queue[..gone])
   }
 }
 

@@ -170,12 +170,6 @@ spec fn have_left(sent: Sending, size: Int, list: [u16]) -> Bool {
     }
 }
 
-spec fn are_nested(sizes: [Size], sender_count: Int) -> Bool {
-  every i in 0..sizes.size {
-    sizes[i] <= sender_count and every j in 0..i { sizes[j] <= sizes[i] }
-  }
-}
-
 // From the `first` flock on, each size has been replaced by the number that rescanning misses.
 spec fn are_counted(sent: Sending, sizes: [Size], counts: [Size], first: Int) -> Bool {
   counts.size == sizes.size and every i in 0..sizes.size {
@@ -363,4 +357,138 @@ proof fn a_single_copy_is_withdrawn(
     is_queued(new_list, 0, new_list.size, other)
       == (is_queued(list, 0, list.size, other) or other == sender or other == new_slots[place])
   }
+}
+
+proof fn reading_starts(sent: Sending, slots: [u32], queue: [u16], queued: Size) {
+  spec count = sent.tags.size
+
+  require sent.is_on_air(slots, sent.bursts_of(count)),
+    has_the_lone(queue, queued, slots, sent.scatter.slot_count)
+
+  claim is_reading(sent, count, slots, sent.bursts_of(count), queue, 0, queued)
+  claim uncancelled_count(sent.bursts_of(count)) == count
+    and lists_cancelled(queue[..0], sent.bursts_of(count))
+
+  bursts = sent.bursts_of(sent.tags.size)
+  unfold lists_cancelled(queue[..0], bursts)
+  prove every slot in 0..sent.scatter.slot_count {
+    if slots[slot] < carrier { sent.may_leave(bursts.size, slots[slot]) }
+  } by {
+    if slots[slot] < carrier {
+      sent.a_lone_sender_is_heard(slots, bursts, bursts.size, slot)
+    }
+  }
+}
+
+// The sheep that the next flock lacks have been queued, to be taken off the air.
+proof fn reading_moves_on(
+  sent: Sending,
+  size: Size,
+  present: Size,
+  slots: [u32],
+  bursts: [u16],
+  queue: [u16],
+  new_queue: [u16],
+  start: Size,
+  end: Size,
+  new_end: Size,
+) {
+  require is_reading(sent, present, slots, bursts, queue, start, end), size <= present
+  require end <= new_end <= new_queue.size, every at in 0..end { new_queue[at] == queue[at] }
+  require every at in end..new_end { size <= new_queue[at] < present }
+  require every sender in size..present {
+    bursts[sender] == 0 or is_queued(new_queue, end, new_end, sender)
+  }
+
+  claim is_reading(sent, size, slots, bursts, new_queue, start, new_end)
+
+  sent.a_smaller_flock_misses_no_more(size, present)
+  prove every sender in 0..bursts.size {
+    if is_due(bursts, queue, start, end, sender) {
+      is_due(bursts, new_queue, start, new_end, sender)
+    }
+  }
+}
+
+proof fn the_cancelled_have_left(sent: Sending, size: Size, bursts: [u16], list: [u16]) {
+  require lists_cancelled(list, bursts), bursts.size == sent.tags.size
+  require every sender in 0..bursts.size { (bursts[sender] != 0) == sent.misses(size, sender) }
+  claim have_left(sent, size, list)
+
+  unfold lists_cancelled(list, bursts)
+  unfold have_left(sent, size, list)
+}
+
+proof fn the_uncancelled_leave_last(
+  sent: Sending,
+  bursts: [u16],
+  present: Size,
+  queue: [u16],
+  start: Size,
+  end: Size,
+) {
+  require start <= end <= queue.size,
+    lists_cancelled(queue[..start], bursts),
+    present <= bursts.size == sent.tags.size
+  require every at in start..end {
+    queue[at] < present
+      and bursts[queue[at]] != 0
+      and every earlier in start..at { queue[earlier] < queue[at] }
+  }
+
+  require every sender in 0..bursts.size {
+    bursts[sender] == 0 or is_queued(queue, start, end, sender)
+  }
+
+  claim have_left(sent, 0, queue[..end])
+
+  unfold lists_cancelled(queue[..start], bursts)
+  unfold have_left(sent, 0, queue[..end])
+}
+
+proof fn the_last_to_leave_are_missed(sent: Sending, size: Size, list: [u16], carried: [Tag]) {
+  require list.size == sent.tags.size,
+    have_left(sent, 0, list),
+    starts_with_leavers(sent, size, list)
+  require carried.size == sent.missed_in(size).size
+  require every i, tag in carried {
+    list[list.size - 1 - i] < list.size and tag == sent.tags[list[list.size - 1 - i]]
+  }
+
+  claim are_same_sheep(carried, sent.missed_in(size))
+
+  count = list.size - carried.size
+  unfold have_left(sent, 0, list)
+  unfold have_left(sent, size, list[..count])
+  sent.the_missed_have_senders(size)
+  prove every at in count..list.size { sent.misses(size, list[at]) }
+  prove tangle.is_distinct(carried) and tangle.is_part(carried, sent.missed_in(size))
+  pigeonhole(carried, tag => tag, sent.missed_in(size))
+}
+
+proof fn the_last_to_leave_are_carried(sent: Sending, before: Crowd, after: Crowd, list: [u16]) {
+  require before.is_sound(), sent.tags == before.tags(), after.origin == before.origin
+  require is_leaving_order(sent, before.sizes, list),
+    are_counted(sent, before.sizes, after.sizes, 0)
+  require after.sizes.last() == after.offsets.size, after.offsets.size <= list.size
+  require every i, offset in after.offsets {
+    list[list.size - 1 - i] < list.size and offset == before.offsets[list[list.size - 1 - i]]
+  }
+
+  claim after.is_sound()
+  claim every i, size in before.sizes { are_same_sheep(after.flock(i), sent.missed_in(size)) }
+
+  unfold starts_with_each(sent, before.sizes, 0, list)
+  prove every i in 0..after.sizes.size {
+    every j in 0..i { after.sizes[j] <= after.sizes[i] }
+  } by {
+    sent.a_smaller_flock_misses_no_more(before.sizes[j], before.sizes[i])
+  }
+
+  prove are_nested(after.sizes, after.offsets.size)
+  prove every i, size in before.sizes { are_same_sheep(after.flock(i), sent.missed_in(size)) } by {
+    the_last_to_leave_are_missed(sent, size, list, after.flock(i))
+  }
+
+  prove after.flock(after.sizes.size - 1) == after.tags()
 }
