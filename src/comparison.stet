@@ -27,13 +27,17 @@ pub fn usual_schemes(slot_count: SlotCount) -> List<Scheme> {
     .filter(each => each.most_copies() <= slot_count)
 }
 
+pub fn Plan.reader(self, scheme: Scheme) -> Reader {
+  Reader { scheme, slot_count: @slot_count, tries: @tries }
+}
+
 pub fn Plan.run(self) -> Comparison {
   Comparison { plan: self, rows: if sweep.fits(self) { sweep.rows(self) } else { @plain_rows() } }
 }
 
 // Runs each scheme on each flock separately, which works at any size.
 pub fn Plan.plain_rows(self) -> List<Row> {
-  readers = @schemes.map(each => Reader { scheme: each, slot_count: @slot_count, tries: @tries })
+  readers = @schemes.map(each => @reader(each))
   @flock_sizes.map(flock_size => Row {
     flock_size,
     tallies: readers.map(reader => reader.measure(flock_size, @stampedes, @seed)),

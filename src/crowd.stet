@@ -39,8 +39,26 @@ pub spec fn Crowd.is_sound(self) -> Bool {
     and every offset in @offsets { tag_at(@origin, offset) < tag_count }
 }
 
+// Its flocks are these, in any order of sheep.
+pub spec fn Crowd.holds(self, flocks: [List<Tag>]) -> Bool {
+  @is_sound()
+    and @sizes.size == flocks.size
+    and every i, tags in flocks { are_same_sheep(@flock(i), tags) }
+}
+
+pub spec fn drawn_flocks(sizes: [FlockSize], seed: u64, stampede_number: Int) -> [List<Tag>] {
+  opaque
+
+  claim result.size == sizes.size
+  claim every i, size in sizes { result[i] == flock.drawn_tags(size, seed, stampede_number) }
+
+  sizes.map(size => flock.drawn_tags(size, seed, stampede_number))
+}
+
 // Unlike an assignment, this reuses the lists' room.
 pub fn Crowd.copy_from(edit self, other: Crowd) {
+  claim self == other
+
   @origin = other.origin
   @offsets.clear()
   @offsets.extend(other.offsets)
@@ -52,6 +70,9 @@ pub fn Crowd.copy_from(edit self, other: Crowd) {
 // long as each holds the one before. That's nearly always all of them.
 pub simd fn Crowd.gather(edit self, sizes: [FlockSize], seed: u64, stampede_number: Int) {
   require sizes.size > 0
+  proved require every size in sizes { size <= max_size }
+  claim 1 <= @sizes.size <= sizes.size
+    and @holds(drawn_flocks(sizes[..@sizes.size], seed, stampede_number))
 
   @origin = flock.draw_first_tag(sizes[0], seed, stampede_number)
   @offsets.clear()
@@ -59,27 +80,100 @@ pub simd fn Crowd.gather(edit self, sizes: [FlockSize], seed: u64, stampede_numb
 
   // The offsets so far are those from `start` up to `end`.
   var start = 0, end = 0
-  for size in sizes {
+  for i, size in sizes {
+    invariant @sizes.size == i
+      and start <= 0 <= end
+      and (i == 0) == (start == end)
+      and @sizes.last() == if i == 0 { none } else { end - start }
+    invariant is_run(@offsets, start, end) and are_nested(@sizes, @offsets.size)
+    invariant every j in 0..i {
+      first_tag = flock.draw_first_tag(sizes[j], seed, stampede_number)
+      @sizes[j] == sizes[j]
+        and is_run(@offsets[..sizes[j]], first_tag - @origin, first_tag - @origin + sizes[j])
+    }
+
     first = Int(flock.draw_first_tag(size, seed, stampede_number)) - Int(@origin)
     if first > start or first + size < end { break }
 
-    @add_run(first, start)
-    @add_run(end, first + size)
+    spec before = @offsets
+    add_run(edit @offsets, first, start)
+    spec between = @offsets
+    add_run(edit @offsets, end, first + size)
+    proof a_run_widens(before, between, @offsets, start, end, first, first + size)
+    prove every count in 0..=before.size { @offsets[..count] == before[..count] }
+    prove @offsets[..size] == @offsets
     (start, end) = (first, first + size)
     @sizes.push(size)
   }
+
+  prove every i in 0..@sizes.size {
+    are_same_sheep(@flock(i), flock.drawn_tags(sizes[i], seed, stampede_number))
+      and every offset in @offsets[..sizes[i]] { tag_at(@origin, offset) < tag_count }
+  } by {
+    a_run_is_a_flock(self, sizes[i], seed, stampede_number)
+  }
+
+  prove @flock(@sizes.size - 1) == @tags() and @offsets[..@sizes[@sizes.size - 1]] == @offsets
 }
 
-inline fn Crowd.add_run(edit self, start: Int, end: Int) {
+inline fn add_run(edit offsets: List<Offset>, start: Int, end: Int) {
   require -max_size <= start <= end <= max_size
+  claim is_extended(old offsets, offsets, start, end)
 
-  at = @offsets.size
-  @offsets.grow_by(end - start, 0)
-  for i, edit offset in @offsets[at..] { offset = Offset(start + i) }
+  at = offsets.size
+  offsets.grow_by(end - start, 0)
+  for i, edit offset in offsets[at..] { offset = Offset(start + i) }
 }
 
 pub spec fn are_nested(sizes: [Size], sender_count: Int) -> Bool {
   every i in 0..sizes.size {
     sizes[i] <= sender_count and every j in 0..i { sizes[j] <= sizes[i] }
   }
+}
+
+spec fn is_extended(before: [Offset], after: [Offset], start: Int, end: Int) -> Bool {
+  start <= end and after.size == before.size + end - start and every i in 0..after.size {
+    after[i] == if i < before.size { Int(before[i]) } else { start + i - before.size }
+  }
+}
+
+// These are the numbers from `start` up to `end`, in any order.
+spec fn is_run(offsets: [Offset], start: Int, end: Int) -> Bool {
+  offsets.size == end - start
+    and offsets.all_distinct(offset => offset)
+    and every offset in offsets { start <= offset < end }
+}
+
+proof fn a_run_widens(
+  before: [Offset],
+  between: [Offset],
+  after: [Offset],
+  start: Int,
+  end: Int,
+  new_start: Int,
+  new_end: Int,
+) {
+  require is_run(before, start, end),
+    is_extended(before, between, new_start, start),
+    is_extended(between, after, end, new_end)
+  claim is_run(after, new_start, new_end)
+}
+
+proof fn a_run_is_a_flock(crowd: Crowd, size: FlockSize, seed: u64, stampede_number: Int) {
+  spec first = flock.draw_first_tag(size, seed, stampede_number) - crowd.origin
+
+  require size <= crowd.offsets.size, is_run(crowd.offsets[..size], first, first + size)
+
+  claim every offset in crowd.offsets[..size] { tag_at(crowd.origin, offset) < tag_count }
+  claim are_same_sheep(crowd.tags()[..size], flock.drawn_tags(size, seed, stampede_number))
+
+  tags = crowd.tags()[..size]
+  drawn = flock.drawn_tags(size, seed, stampede_number)
+  prove every i in 0..size {
+    tag_at(crowd.origin, crowd.offsets[i]) == crowd.origin + crowd.offsets[i] < tag_count
+  }
+
+  prove every i in 0..size { tags[i] == crowd.origin + crowd.offsets[i] }
+  prove is_distinct(tags) and tangle.is_part(tags, drawn)
+  pigeonhole(tags, tag => tag, drawn)
 }

@@ -28,8 +28,8 @@ pub const max_width = 4
 pub type Width = Int where 1 <= it <= max_width
 pub type Row = [u16; max_width]
 
-pub fn fits(scheme: Scheme, slot_count: Int, sender_count: Int) -> Bool {
-  scheme.most_copies() <= max_copies and slot_count <= max_slots and sender_count <= max_senders
+pub fn fits(scheme: Scheme, slot_count: Int) -> Bool {
+  scheme.most_copies() <= max_copies and slot_count <= max_slots
 }
 
 // Every sender has a row with `width` places, so that a loop over them needs no branch. The few

@@ -40,6 +40,22 @@ pub spec fn Reader.frames_used(self, flock: [Tag], frames: Int) -> Int {
   @frames_used(flock, frames - 1) + Int(@left_after(flock, frames - 1).size > 0)
 }
 
+// What some stampedes add up to, with slow rescanning.
+pub spec data Totals { complete: Int = 0, frames: Int = 0, missed: Int = 0 }
+
+pub spec fn Totals.plus(self, other: Totals) -> Totals {
+  Totals {
+    complete: @complete + other.complete,
+    frames: @frames + other.frames,
+    missed: @missed + other.missed,
+  }
+}
+
+pub spec fn Reader.outcome(self, flock: [Tag]) -> Totals {
+  missed = @left_after(flock, @tries).size
+  Totals { complete: Int(missed == 0), frames: @frames_used(flock, @tries), missed }
+}
+
 pub proof fn nothing_happens_once_all_are_heard(
   reader: Reader,
   flock: [Tag],

@@ -1,19 +1,20 @@
 // The fast way to carry out a plan, for frames and flocks that fit a PlaceTable.
 import parallel
+import ./channel { Tag }
 import ./comparison { Plan, Row }
 import ./crowd { Crowd }
 import ./draws { Draws }
 import ./flock { FlockSize }
 import ./place_table { PlaceTable }
-import ./scatter { Scatter }
-import ./scheme { Scheme }
 import ./sending { Sending }
 import ./small_frame { SmallFrame }
-import ./stampede { Tally }
+import ./stampede { Count, Reader, Tally, Totals }
+import ./tangle { are_same_sheep }
+import ./scatter
 
 pub fn fits(plan: Plan) -> Bool {
-  largest = plan.flock_sizes.max() else 0
-  plan.schemes.all(scheme => place_table.fits(scheme, plan.slot_count, largest))
+  plan.flock_sizes.all(size => size <= place_table.max_senders)
+    and plan.schemes.all(scheme => place_table.fits(scheme, plan.slot_count))
 }
 
 const parallel_parts = 64
@@ -28,10 +29,8 @@ pub fn rows(plan: Plan) -> List<Row> {
   for sizes in plan.flock_sizes.chunks(sizes_in_a_batch) {
     counts = count_stampedes(plan, sizes)
     for i, size in sizes {
-      tallies = List.filled_by(
-        plan.schemes.size,
-        column => counts[column * sizes.size + i].tally(size, plan.stampedes),
-      )
+      tallies =
+        List.filled_by(plan.schemes.size, column => counts[column][i].tally(size, plan.stampedes))
       all_rows.push(Row { flock_size: size, tallies })
     }
   }
@@ -41,6 +40,10 @@ pub fn rows(plan: Plan) -> List<Row> {
 
 // The parts of a Tally that can't be worked out from the plan.
 data Counts { complete: Int = 0, frames: Int = 0, missed: Int = 0 }
+
+spec fn Counts.totals(self) -> Totals {
+  Totals { complete: @complete, frames: @frames, missed: @missed }
+}
 
 fn Counts.add(edit self, other: Counts) {
   @complete += other.complete
@@ -53,21 +56,26 @@ fn Counts.tally(self, flock_size: FlockSize, stampedes: Int) -> Tally {
   Tally { stampedes, complete: @complete, frames: @frames, heard, missed: @missed }
 }
 
-// Returns the first scheme's counts for each size, then the second's, and so on.
-fn count_stampedes(plan: Plan, sizes: [FlockSize]) -> List<Counts> {
+// Returns each scheme's counts for each size.
+fn count_stampedes(plan: Plan, sizes: [FlockSize]) -> List<List<Counts>> {
+  proved require every size in sizes { size <= crowd.max_size }
+
+  readers = plan.schemes.map(scheme => plan.reader(scheme))
   parts = min(plan.stampedes, parallel_parts)
   parallel.fold(
     parts,
     parts,
-    List.filled(plan.schemes.size * sizes.size, Counts {}),
+    List.filled(readers.size, List.filled(sizes.size, Counts {})),
     (edit counts, part) => {
       var gate = Gate.new(sizes.max() else 0)
       for number in part..plan.stampedes by parts {
-        gate.run_stampede(plan, sizes, number, edit counts)
+        gate.run_stampede(readers, sizes, plan.seed, number, edit counts)
       }
     },
     (edit counts, take part) => {
-      for i, each in part { counts[i].add(each) }
+      for column, column_counts in part {
+        for i, each in column_counts { counts[column][i].add(each) }
+      }
     },
   )
 }
@@ -91,45 +99,205 @@ fn Gate.new(largest_flock: Size) -> Gate {
   }
 }
 
+// Adds one stampede to each reader's counts for each size.
 fn Gate.run_stampede(
   edit self,
-  plan: Plan,
+  readers: [Reader],
   sizes: [FlockSize],
+  seed: u64,
   number: Int,
-  edit counts: [Counts],
+  edit counts: [List<Counts>],
 ) {
+  proved require every size in sizes { size <= crowd.max_size }
+  proved require has_shape(counts, readers.size, sizes.size)
+  claim has_shape(counts, readers.size, sizes.size)
+  claim every column, reader in readers {
+    every i, size in sizes {
+      counts[column][i].totals() == (old counts)[column][i].totals()
+        .plus(reader.outcome(flock.drawn_tags(size, seed, number)))
+    }
+  }
+
   var done = 0
   while done < sizes.size {
-    @flocks.gather(sizes[done..], plan.seed, number)
-    @first_draws.start(1, @flocks)
-    for column, scheme in plan.schemes {
-      first = column * sizes.size + done
-      @run_frames(plan, scheme, edit counts[first..first + @flocks.sizes.size])
+    invariant 0 <= done <= sizes.size and has_shape(counts, readers.size, sizes.size)
+    invariant every column, reader in readers {
+      every i, size in sizes {
+        counts[column][i].totals() == (old counts)[column][i].totals().plus(
+          if i < done { reader.outcome(flock.drawn_tags(size, seed, number)) } else { Totals {} }
+        )
+      }
     }
 
-    done += @flocks.sizes.size
+    @flocks.gather(sizes[done..], seed, number)
+    @first_draws.start(1, @flocks)
+    end = done + @flocks.sizes.size
+    spec flocks = crowd.drawn_flocks(sizes[done..][..@flocks.sizes.size], seed, number)
+    spec before = counts
+    prove every i in done..end { flocks[i - done] == flock.drawn_tags(sizes[i], seed, number) }
+    for column, reader in readers {
+      invariant @flocks.holds(flocks) and are_drawn_for(@first_draws, 1, @flocks)
+      invariant has_shape(counts, readers.size, sizes.size)
+      invariant every c in 0..readers.size {
+        every i in 0..sizes.size {
+          counts[c][i].totals() == before[c][i].totals().plus(
+            if c < column and done <= i < end {
+              readers[c].outcome(flocks[i - done])
+            } else {
+              Totals {}
+            }
+          )
+        }
+      }
+
+      @run_frames(reader, edit counts[column][done..end], proof_only(flocks))
+    }
+
+    done = end
+  }
+}
+
+spec fn has_shape(counts: [List<Counts>], reader_count: Int, size_count: Int) -> Bool {
+  counts.size == reader_count and every column in counts { column.size == size_count }
+}
+
+spec fn are_drawn_for(draws: Draws, frame_number: u64, senders: Crowd) -> Bool {
+  draws.sender_count == senders.offsets.size and every sender, offset in senders.offsets {
+    draws.state_of(sender)
+      == scatter.first_state(crowd.tag_at(senders.origin, offset), scatter.frame_key(frame_number))
   }
 }
 
 // Runs frames until every sheep is heard or the flocks have gone, and adds to each flock's counts.
-fn Gate.run_frames(edit self, plan: Plan, scheme: Scheme, edit counts: [Counts]) {
-  @waiting.copy_from(@flocks)
-  for frame_number in 1..=plan.tries {
-    if @waiting.offsets.is_empty() { break }
+fn Gate.run_frames(
+  edit self,
+  reader: Reader,
+  edit counts: [Counts],
+  flocks: ProofOnly<List<List<Tag>>>,
+) {
+  proved require @flocks.holds(flocks)
+    and are_drawn_for(@first_draws, 1, @flocks)
+    and counts.size == flocks.size
+  claim @flocks == old @flocks and are_drawn_for(@first_draws, 1, @flocks)
+  claim every i, tags in flocks {
+    counts[i].totals() == (old counts)[i].totals().plus(reader.outcome(tags))
+  }
 
-    for i, size in @waiting.sizes { counts[i].frames += Int(size > 0) }
-    if frame_number > 1 { @retry_draws.start(u64(frame_number), @waiting) }
-    edit draws = if frame_number == 1 { @first_draws } else { @retry_draws }
-    @places.fill(scheme, plan.slot_count, edit draws)
-    sent: ProofOnly<Sending> = proof_only(
-      Sending.of(@places, Scatter.new(scheme, plan.slot_count, u64(frame_number)), @waiting.tags())
-    )
-    if frame_number < plan.tries {
-      @frame.run(@places, edit @waiting, sent)
-    } else {
-      @frame.run_last(@places, edit @waiting.sizes, sent)
+  @waiting.copy_from(@flocks)
+  prove every i, tags in flocks {
+    @waiting.sizes[i] == tags.size and reader.left_after(tags, 0) == tags
+  } by {
+    tangle.the_same_sheep_are_as_many(@waiting.flock(i), flocks[i])
+  }
+
+  var frames = 0
+  while frames < reader.tries and not @waiting.offsets.is_empty() {
+    invariant 0 <= frames <= reader.tries and (frames > 0 or @waiting == @flocks)
+    invariant @flocks == old @flocks and are_drawn_for(@first_draws, 1, @flocks)
+    invariant is_waiting(@waiting, reader, flocks, frames)
+    invariant every i, tags in flocks {
+      counts[i].totals()
+        == (old counts)[i].totals().plus(Totals { frames: reader.frames_used(tags, frames) })
+    }
+
+    count_frame(edit counts, @waiting.sizes)
+    frames += 1
+    if frames > 1 { @retry_draws.start(u64(frames), @waiting) }
+    edit draws = if frames == 1 { @first_draws } else { @retry_draws }
+    run_frame(reader, frames, edit draws, edit @places, edit @frame, edit @waiting, flocks)
+  }
+
+  prove every i, tags in flocks {
+    @waiting.sizes[i] == reader.left_after(tags, reader.tries).size
+      and reader.frames_used(tags, frames) == reader.frames_used(tags, reader.tries)
+  } by {
+    if frames < reader.tries {
+      stampede.nothing_happens_once_all_are_heard(reader, flocks[i], frames, reader.tries)
     }
   }
 
-  for i, missed in @waiting.sizes { counts[i].add(Counts { complete: Int(missed == 0), missed }) }
+  count_missed(edit counts, @waiting.sizes)
+}
+
+// Each flock is down to the sheep that rescanning leaves after this many frames. After the last
+// frame, only the sizes are kept.
+spec fn is_waiting(waiting: Crowd, reader: Reader, flocks: [List<Tag>], frames: Int) -> Bool {
+  frames <= reader.tries
+    and waiting.sizes.size == flocks.size
+    and (every i, tags in flocks { waiting.sizes[i] == reader.left_after(tags, frames).size })
+    and (frames == reader.tries
+      or (waiting.is_sound() and every i, tags in flocks {
+        are_same_sheep(waiting.flock(i), reader.left_after(tags, frames))
+      }))
+}
+
+inline fn run_frame(
+  reader: Reader,
+  frame_number: Count,
+  edit draws: Draws,
+  edit places: PlaceTable,
+  edit frame: SmallFrame,
+  edit waiting: Crowd,
+  flocks: ProofOnly<List<List<Tag>>>,
+) {
+  proved require frame_number <= reader.tries
+    and is_waiting(waiting, reader, flocks, frame_number - 1)
+  proved require are_drawn_for(draws, u64(frame_number), waiting)
+  claim is_waiting(waiting, reader, flocks, frame_number)
+  claim draws.sender_count == old draws.sender_count and draws.states == old draws.states
+
+  places.fill(reader.scheme, reader.slot_count, edit draws)
+  spec announced = reader.scatter(frame_number)
+  proof place_table.a_filled_table_lists_its_tags(places, draws, announced, waiting.tags())
+  sent: ProofOnly<Sending> = proof_only(Sending.of(places, announced, waiting.tags()))
+  prove every i, tags in flocks {
+    are_same_sheep(sent.missed_in(waiting.sizes[i]), reader.left_after(tags, frame_number))
+      and sent.missed_in(waiting.sizes[i]).size == reader.left_after(tags, frame_number).size
+  } by {
+    tangle.the_order_of_sheep_is_ignored(
+      announced,
+      waiting.flock(i),
+      reader.left_after(flocks[i], frame_number - 1),
+    )
+    tangle.the_same_sheep_are_as_many(
+      sent.missed_in(waiting.sizes[i]),
+      reader.left_after(flocks[i], frame_number),
+    )
+  }
+
+  if frame_number < reader.tries {
+    frame.run(places, edit waiting, sent)
+    prove every i, tags in flocks {
+      are_same_sheep(waiting.flock(i), reader.left_after(tags, frame_number))
+    }
+
+    prove every i, tags in flocks {
+      waiting.sizes[i] == reader.left_after(tags, frame_number).size
+    } by {
+      tangle.the_same_sheep_are_as_many(
+        waiting.flock(i),
+        reader.left_after(flocks[i], frame_number),
+      )
+    }
+  } else {
+    frame.run_last(places, edit waiting.sizes, sent)
+  }
+}
+
+// A flock uses a frame if it has any sheep waiting.
+inline fn count_frame(edit counts: [Counts], waiting: [Size]) {
+  claim every i in 0..min(counts.size, waiting.size) {
+    counts[i].totals() == (old counts)[i].totals().plus(Totals { frames: Int(waiting[i] > 0) })
+  }
+
+  for i, size in waiting { counts[i].frames += Int(size > 0) }
+}
+
+inline fn count_missed(edit counts: [Counts], waiting: [Size]) {
+  claim every i in 0..min(counts.size, waiting.size) {
+    counts[i].totals() == (old counts)[i].totals()
+      .plus(Totals { complete: Int(waiting[i] == 0), missed: waiting[i] })
+  }
+
+  for i, missed in waiting { counts[i].add(Counts { complete: Int(missed == 0), missed }) }
 }

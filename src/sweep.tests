@@ -1,4 +1,5 @@
 import sim
+import ./scheme
 
 fn check(plan: Plan) {
   expect fits(plan)
@@ -16,7 +17,7 @@ fn plan_of(schemes: [Str], take flock_sizes: List<flock.FlockSize>, slot_count: 
   }
 }
 
-fn any_scheme(most_copies: Int) -> Scheme {
+fn any_scheme(most_copies: Int) -> scheme.Scheme {
   shares = List.filled_by(1 + Sim.below(3), _ => {
     copies = 1 + Sim.below(min(most_copies, sim.one_of([2, 5, place_table.max_copies])))
     "{copies}:{sim.one_of([1, 2, 9, 4_294_967_295])}"
@@ -73,6 +74,7 @@ test "the largest flock that fits is read in the largest frame, and jams the sma
 
 test "anything larger is left to the plain way" {
   expect not fits(plan_of(["2"], [5, place_table.max_senders + 1], 8))
+  expect not fits(plan_of([], [place_table.max_senders + 1], 8))
   expect not fits(plan_of(["2"], [5], place_table.max_slots + 1))
   expect not fits(plan_of(["2", "2:9,17:1"], [5], 20))
 }
