@@ -27,17 +27,57 @@ pub fn usual_schemes(slot_count: SlotCount) -> List<Scheme> {
     .filter(each => each.most_copies() <= slot_count)
 }
 
-pub fn Plan.reader(self, scheme: Scheme) -> Reader {
-  Reader { scheme, slot_count: @slot_count, tries: @tries }
+// Returns a reader for each scheme.
+pub fn Plan.readers(self) -> List<Reader> {
+  claim result.size == @schemes.size
+  claim every column, reader in result {
+    reader.scheme == @schemes[column]
+      and reader.slot_count == @slot_count
+      and reader.tries == @tries
+  }
+
+  @schemes.map(each => Reader { scheme: each, slot_count: @slot_count, tries: @tries })
+}
+
+// Each tally is what slow rescanning gives for its scheme and its flock size. Nothing else in the
+// plan's lists has any part in it, and nor does the number of cores.
+pub spec fn Plan.is_right(self, row: Row) -> Bool {
+  row.tallies.size == @schemes.size and every column, each in @schemes {
+    each.most_copies() <= @slot_count
+      and row.tallies[column].shows(
+        Reader { scheme: each, slot_count: @slot_count, tries: @tries }.totals(
+          row.flock_size,
+          @seed,
+          0,
+          @stampedes,
+        ),
+        row.flock_size,
+        @stampedes,
+      )
+  }
+}
+
+// These are the right rows for the plan's first flock sizes.
+pub spec fn Plan.starts_with(self, rows: [Row]) -> Bool {
+  rows.size <= @flock_sizes.size
+    and every i, row in rows { row.flock_size == @flock_sizes[i] and @is_right(row) }
+}
+
+pub spec fn Plan.is_answered_by(self, rows: [Row]) -> Bool {
+  rows.size == @flock_sizes.size and @starts_with(rows)
 }
 
 pub fn Plan.run(self) -> Comparison {
+  claim result.plan == self and @is_answered_by(result.rows)
+
   Comparison { plan: self, rows: if sweep.fits(self) { sweep.rows(self) } else { @plain_rows() } }
 }
 
 // Runs each scheme on each flock separately, which works at any size.
 pub fn Plan.plain_rows(self) -> List<Row> {
-  readers = @schemes.map(each => @reader(each))
+  claim @is_answered_by(result)
+
+  readers = @readers()
   @flock_sizes.map(flock_size => Row {
     flock_size,
     tallies: readers.map(reader => reader.measure(flock_size, @stampedes, @seed)),

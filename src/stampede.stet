@@ -2,7 +2,7 @@
 // range for a fixed number of frames. After each frame, the tags that were heard fall silent.
 import parallel
 import ./channel { Tag }
-import ./flock { Flock, FlockSize }
+import ./flock { Flock, FlockSize, drawn_tags }
 import ./frame { Frame }
 import ./receiver { Reading }
 import ./scatter { Scatter, SlotCount }
@@ -54,6 +54,24 @@ pub spec fn Totals.plus(self, other: Totals) -> Totals {
 pub spec fn Reader.outcome(self, flock: [Tag]) -> Totals {
   missed = @left_after(flock, @tries).size
   Totals { complete: Int(missed == 0), frames: @frames_used(flock, @tries), missed }
+}
+
+// The same, for a seed's stampedes from number `start` up to `end`.
+pub spec fn Reader.totals(self, size: FlockSize, seed: u64, start: Int, end: Int) -> Totals {
+  require 0 <= start, end <= Int.max_value()
+  decreases end - start
+
+  if end <= start { return Totals {} }
+  @totals(size, seed, start, end - 1).plus(@outcome(drawn_tags(size, seed, end - 1)))
+}
+
+pub proof fn the_parts_add_up(reader: Reader, size: FlockSize, seed: u64, middle: Int, end: Int) {
+  require 0 <= middle <= end <= Int.max_value()
+  decreases end
+  claim reader.totals(size, seed, 0, end)
+    == reader.totals(size, seed, 0, middle).plus(reader.totals(size, seed, middle, end))
+
+  if middle < end { the_parts_add_up(reader, size, seed, middle, end - 1) }
 }
 
 pub proof fn nothing_happens_once_all_are_heard(
@@ -157,6 +175,13 @@ pub data Tally {
   missed: Int = 0,
 }
 
+// The tally has these totals for so many flocks of this size, and all the other sheep were heard.
+pub spec fn Tally.shows(self, totals: Totals, size: FlockSize, stampedes: Int) -> Bool {
+  Totals { complete: @complete, frames: @frames, missed: @missed } == totals
+    and @stampedes == stampedes
+    and @heard + @missed == size * stampedes
+}
+
 fn Tally.add(edit self, other: Tally) {
   @stampedes += other.stampedes
   @complete += other.complete
@@ -165,22 +190,73 @@ fn Tally.add(edit self, other: Tally) {
   @missed += other.missed
 }
 
-fn Reader.tally_one(self, take flock: Flock) -> Tally {
-  frames = @run(edit flock, _ => {})
-  missed = flock.missed_count()
-  Tally { stampedes: 1, complete: Int(missed == 0), frames, heard: flock.heard_count, missed }
+fn Reader.tally_one(self, flock_size: FlockSize, seed: u64, number: Int) -> Tally {
+  claim result.shows(@outcome(drawn_tags(flock_size, seed, number)), flock_size, 1)
+
+  var sheep = Flock.draw(flock_size, seed, number)
+  frames = @run(edit sheep, _ => {})
+  missed = sheep.missed_count()
+  Tally { stampedes: 1, complete: Int(missed == 0), frames, heard: sheep.heard_count, missed }
 }
 
-const parallel_parts = 64
+fn Reader.tally_part(self, flock_size: FlockSize, seed: u64, start: Int, end: Int) -> Tally {
+  require 0 <= start <= end
+  claim result.shows(@totals(flock_size, seed, start, end), flock_size, end - start)
+
+  var tally = Tally {}
+  for number in start..end {
+    invariant tally.shows(@totals(flock_size, seed, start, number), flock_size, number - start)
+
+    tally.add(@tally_one(flock_size, seed, number))
+  }
+
+  tally
+}
+
+// The cores share out the stampedes in this many parts, of nearly equal size.
+pub const parallel_parts = 64
+
+// Returns the number of a part's first stampede.
+pub fn part_start(part: Int, stampedes: Count) -> Int {
+  require 0 <= part <= parallel_parts
+  claim 0 <= result <= stampedes
+  claim if part == 0 { result == 0 }
+  claim if part == parallel_parts { result == stampedes }
+
+  Int(i128(stampedes) * part / parallel_parts)
+}
 
 // Runs stampedes on all cores. The flocks don't depend on the reader, so that designs are compared
 // on the same sheep.
 pub fn Reader.measure(self, flock_size: FlockSize, stampedes: Count, seed: u64) -> Tally {
-  parallel.fold(
-    stampedes,
+  claim result.shows(@totals(flock_size, seed, 0, stampedes), flock_size, stampedes)
+
+  parts = parallel.filled_by(
     parallel_parts,
-    Tally {},
-    (edit tally, number) => tally.add(@tally_one(Flock.draw(flock_size, seed, number))),
-    (edit tally, take part) => tally.add(part),
+    part => @tally_part(
+      flock_size,
+      seed,
+      part_start(part, stampedes),
+      part_start(part + 1, stampedes),
+    ),
   )
+  var tally = Tally {}
+  for part, each in parts {
+    invariant tally.shows(
+      @totals(flock_size, seed, 0, part_start(part, stampedes)),
+      flock_size,
+      part_start(part, stampedes),
+    )
+
+    proof the_parts_add_up(
+      self,
+      flock_size,
+      seed,
+      part_start(part, stampedes),
+      part_start(part + 1, stampedes),
+    )
+    tally.add(each)
+  }
+
+  tally
 }

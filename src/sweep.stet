@@ -6,31 +6,36 @@ import ./crowd { Crowd }
 import ./draws { Draws }
 import ./flock { FlockSize }
 import ./place_table { PlaceTable }
+import ./scatter
 import ./sending { Sending }
 import ./small_frame { SmallFrame }
-import ./stampede { Count, Reader, Tally, Totals }
+import ./stampede { Count, Reader, Tally, Totals, parallel_parts, part_start }
 import ./tangle { are_same_sheep }
-import ./scatter
 
 pub fn fits(plan: Plan) -> Bool {
   plan.flock_sizes.all(size => size <= place_table.max_senders)
     and plan.schemes.all(scheme => place_table.fits(scheme, plan.slot_count))
 }
 
-const parallel_parts = 64
-
 // Every part keeps counts for each flock size, so a long list of sizes is done in batches.
 const sizes_in_a_batch = 128
 
 pub fn rows(plan: Plan) -> List<Row> {
   require fits(plan)
+  claim plan.is_answered_by(result)
 
+  readers = plan.readers()
   var all_rows = List<Row>()
-  for sizes in plan.flock_sizes.chunks(sizes_in_a_batch) {
-    counts = count_stampedes(plan, sizes)
+  while all_rows.size < plan.flock_sizes.size {
+    invariant plan.starts_with(all_rows)
+
+    sizes = plan.flock_sizes[all_rows.size..].first_items(sizes_in_a_batch)
+    counts = count_stampedes(readers, sizes, plan.seed, plan.stampedes)
+    spec first = all_rows.size
     for i, size in sizes {
-      tallies =
-        List.filled_by(plan.schemes.size, column => counts[column][i].tally(size, plan.stampedes))
+      invariant plan.starts_with(all_rows) and all_rows.size == first + i
+
+      tallies = counts.map(column => column[i].tally(size, plan.stampedes))
       all_rows.push(Row { flock_size: size, tallies })
     }
   }
@@ -56,28 +61,109 @@ fn Counts.tally(self, flock_size: FlockSize, stampedes: Int) -> Tally {
   Tally { stampedes, complete: @complete, frames: @frames, heard, missed: @missed }
 }
 
-// Returns each scheme's counts for each size.
-fn count_stampedes(plan: Plan, sizes: [FlockSize]) -> List<List<Counts>> {
-  proved require every size in sizes { size <= crowd.max_size }
+// These are each reader's counts for each size, in the stampedes from number `start` up to `end`.
+spec fn are_totals(
+  counts: [List<Counts>],
+  readers: [Reader],
+  sizes: [FlockSize],
+  seed: u64,
+  start: Int,
+  end: Int,
+) -> Bool {
+  0 <= start
+    and end <= Int.max_value()
+    and has_shape(counts, readers.size, sizes.size)
+    and every column, reader in readers {
+      every i, size in sizes {
+        counts[column][i].totals() == reader.totals(size, seed, start, end)
+      }
+    }
+}
 
-  readers = plan.schemes.map(scheme => plan.reader(scheme))
-  parts = min(plan.stampedes, parallel_parts)
-  parallel.fold(
-    parts,
-    parts,
-    List.filled(readers.size, List.filled(sizes.size, Counts {})),
-    (edit counts, part) => {
-      var gate = Gate.new(sizes.max() else 0)
-      for number in part..plan.stampedes by parts {
-        gate.run_stampede(readers, sizes, plan.seed, number, edit counts)
-      }
-    },
-    (edit counts, take part) => {
-      for column, column_counts in part {
-        for i, each in column_counts { counts[column][i].add(each) }
-      }
-    },
+fn count_stampedes(
+  readers: [Reader],
+  sizes: [FlockSize],
+  seed: u64,
+  stampedes: Count,
+) -> List<List<Counts>> {
+  require every size in sizes { size <= crowd.max_size }
+  claim are_totals(result, readers, sizes, seed, 0, stampedes)
+
+  parts = parallel.filled_by(
+    parallel_parts,
+    part => count_part(
+      readers,
+      sizes,
+      seed,
+      part_start(part, stampedes),
+      part_start(part + 1, stampedes),
+    ),
   )
+  var counts = no_counts(readers.size, sizes.size)
+  for part, more in parts {
+    invariant are_totals(counts, readers, sizes, seed, 0, part_start(part, stampedes))
+
+    spec (middle, end) = (part_start(part, stampedes), part_start(part + 1, stampedes))
+    prove are_totals(more, readers, sizes, seed, middle, end)
+    add_all(edit counts, more)
+    prove every column in 0..readers.size {
+      every i in 0..sizes.size {
+        counts[column][i].totals() == readers[column].totals(sizes[i], seed, 0, end)
+      }
+    } by {
+      stampede.the_parts_add_up(readers[column], sizes[i], seed, middle, end)
+    }
+  }
+
+  counts
+}
+
+fn count_part(
+  readers: [Reader],
+  sizes: [FlockSize],
+  seed: u64,
+  start: Int,
+  end: Int,
+) -> List<List<Counts>> {
+  require 0 <= start <= end, every size in sizes { size <= crowd.max_size }
+  claim are_totals(result, readers, sizes, seed, start, end)
+
+  var counts = no_counts(readers.size, sizes.size)
+  if start == end { return counts }
+
+  var gate = Gate.new(sizes.max() else 0)
+  for number in start..end {
+    invariant are_totals(counts, readers, sizes, seed, start, number)
+
+    gate.run_stampede(readers, sizes, seed, number, edit counts)
+  }
+
+  counts
+}
+
+fn no_counts(reader_count: Size, size_count: Size) -> List<List<Counts>> {
+  List.filled(reader_count, List.filled(size_count, Counts {}))
+}
+
+fn add_all(edit counts: [List<Counts>], more: [List<Counts>]) {
+  proved require counts.size == more.size
+    and every column, row in more { counts[column].size == row.size }
+  claim every column, row in more {
+    counts[column].size == row.size and every i, each in row {
+      counts[column][i].totals() == (old counts)[column][i].totals().plus(each.totals())
+    }
+  }
+
+  for column, row in more { add_row(edit counts[column], row) }
+}
+
+fn add_row(edit counts: [Counts], more: [Counts]) {
+  require counts.size == more.size
+  claim every i, each in more {
+    counts[i].totals() == (old counts)[i].totals().plus(each.totals())
+  }
+
+  for i, each in more { counts[i].add(each) }
 }
 
 // The room that one core needs to run stampedes.
