@@ -133,7 +133,11 @@ inline fn read_repeated(
   keeps_order: Bool,
   sent: ProofOnly<Sending>,
 ) {
-  proved require sent.is_in_table(places) and rows == places.rows() and places.most_copies > 1
+  // The table may say anything about the sheep that are missed, so it can't give them away.
+  proved require places.has_shape_for(sent.scatter, sent.tags.size)
+  proved require every size in sizes { sent.has_leavers_in(places, size) }
+
+  proved require rows == places.rows() and places.most_copies > 1
   proved require bursts.size == rows.size and are_nested(sizes, rows.size)
   proved require sent.is_on_air(slots, sent.bursts_of(rows.size))
     and has_the_lone(queue, queued, slots, places.slot_count)
@@ -416,7 +420,12 @@ inline fn read_single(
   proved require sent.has_one_copy_each()
     and rows.size == sent.tags.size
     and are_nested(sizes, rows.size)
-  proved require every sender, row in rows { row[0] == sent.entries[sender][0] }
+
+  // The table only has to be true of the sheep that the simulation takes off the air.
+  proved require every sender, row in rows {
+    if keeps_order or any size in sizes { size <= sender } { row[0] == sent.entries[sender][0] }
+  }
+
   proved require sent.is_on_air(slots, sent.bursts_of(rows.size))
     and has_the_lone(queue, queued, slots, sent.scatter.slot_count)
   proved require queue[..queued].all_distinct(sender => sender)
