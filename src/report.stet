@@ -2,6 +2,7 @@
 import csv
 import unicode
 import ./comparison { Comparison, Plan }
+import ./flock { FlockSize }
 import ./stampede { Tally }
 
 pub fn text(results: Comparison) -> Text {
@@ -96,8 +97,21 @@ fn aligned_right(rows: [List<Text>]) -> Text {
   aligned.lines().map(line => "{line.trim_end()}\n").join("")
 }
 
+fn heard_cell(tally: Tally) -> Text { with_one_place(heard_tenths(tally)) }
+
 // This rounds down, so that it only equals the flock's size if no sheep was ever missed.
-fn heard_cell(tally: Tally) -> Text { tenths_below(tally.heard, tally.stampedes) }
+fn heard_tenths(tally: Tally) -> i128 {
+  claim every size: FlockSize {
+    if tally.stampedes > 0
+        and tally.heard >= 0
+        and tally.missed >= 0
+        and tally.heard + tally.missed == size * tally.stampedes {
+      result <= 10 * size and (result == 10 * size) == (tally.missed == 0)
+    }
+  }
+
+  i128(tally.heard) * 10 / tally.stampedes
+}
 
 fn missed_cell(tally: Tally) -> Text {
   if tally.missed == 0 { return "none" }
@@ -105,15 +119,18 @@ fn missed_cell(tally: Tally) -> Text {
   if mean < 0.01 { "<0.01" } else { mean.to_fixed(2) }
 }
 
+fn complete_cell(tally: Tally) -> Text { "{with_one_place(complete_per_thousand(tally))}%" }
+
 // This rounds down too, so 100.0% means every one.
-fn complete_cell(tally: Tally) -> Text {
-  "{tenths_below(i128(tally.complete) * 100, tally.stampedes)}%"
+fn complete_per_thousand(tally: Tally) -> i128 {
+  claim if 0 <= tally.complete <= tally.stampedes {
+    result <= 1000 and (result == 1000) == (tally.complete == tally.stampedes)
+  }
+
+  i128(tally.complete) * 1000 / tally.stampedes
 }
 
-fn tenths_below(numerator: i128, denominator: Int) -> Text {
-  tenths = numerator * 10 / denominator
-  "{tenths / 10}.{tenths % 10}"
-}
+fn with_one_place(tenths: i128) -> Text { "{tenths / 10}.{tenths % 10}" }
 
 const bar_width = 6
 const partial_blocks: List<Text> = ["", "▏", "▎", "▍", "▌", "▋", "▊", "▉"]

@@ -65,6 +65,23 @@ pub spec fn Reader.totals(self, size: FlockSize, seed: u64, start: Int, end: Int
   @totals(size, seed, start, end - 1).plus(@outcome(drawn_tags(size, seed, end - 1)))
 }
 
+// No figure can be negative or count more sheep than came, and one missed sheep is enough to keep
+// the stampedes from all being complete.
+pub proof fn the_totals_are_possible(reader: Reader, size: FlockSize, seed: u64, stampedes: Int) {
+  require 0 <= stampedes <= Int.max_value()
+  decreases stampedes
+
+  spec totals = reader.totals(size, seed, 0, stampedes)
+  claim 0 <= totals.missed <= size * stampedes and 0 <= totals.complete <= stampedes
+  claim (totals.complete == stampedes) == (totals.missed == 0)
+
+  if stampedes > 0 {
+    tags = drawn_tags(size, seed, stampedes - 1)
+    the_totals_are_possible(reader, size, seed, stampedes - 1)
+    pigeonhole(reader.left_after(tags, reader.tries), tag => tag, tags)
+  }
+}
+
 pub proof fn the_parts_add_up(reader: Reader, size: FlockSize, seed: u64, middle: Int, end: Int) {
   require 0 <= middle <= end <= Int.max_value()
   decreases end

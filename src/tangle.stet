@@ -98,3 +98,31 @@ pub proof fn the_order_of_sheep_is_ignored(scatter: Scatter, a: [Tag], b: [Tag])
   more_sheep_never_undo_a_tangle(scatter, a, b)
   more_sheep_never_undo_a_tangle(scatter, b, a)
 }
+
+// The next two don't look at how rescanning works, so they'd catch a slip in `missed` itself.
+pub proof fn a_sheep_with_a_slot_to_itself_is_heard(
+  scatter: Scatter,
+  tags: [Tag],
+  tag: Tag,
+  slot: Int,
+) {
+  require is_distinct(tags), sends_in(scatter, tag, slot)
+  require every other in tags { other == tag or not sends_in(scatter, other, slot) }
+  claim not missed(scatter, tags).has(tag)
+
+  left = missed(scatter, tags)
+  filter_is(left, each => sends_in(scatter, each, slot))
+  prove is_distinct(senders_in(scatter, left, slot))
+  pigeonhole(senders_in(scatter, left, slot), each => each, [tag])
+}
+
+pub proof fn two_sheep_in_the_same_slots_are_missed(scatter: Scatter, tags: [Tag], a: Tag, b: Tag) {
+  require a != b, tags.has(a), tags.has(b)
+  require every slot in 0..scatter.slot_count {
+    sends_in(scatter, a, slot) == sends_in(scatter, b, slot)
+  }
+
+  claim missed(scatter, tags).has(a) and missed(scatter, tags).has(b)
+
+  every_tangle_is_missed(scatter, tags, [a, b])
+}
