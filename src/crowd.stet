@@ -95,13 +95,8 @@ pub simd fn Crowd.gather(edit self, sizes: [FlockSize], seed: u64, stampede_numb
     first = Int(flock.draw_first_tag(size, seed, stampede_number)) - Int(@origin)
     if first > start or first + size < end { break }
 
-    spec before = @offsets
     add_run(edit @offsets, first, start)
-    spec between = @offsets
     add_run(edit @offsets, end, first + size)
-    proof a_run_widens(before, between, @offsets, start, end, first, first + size)
-    prove every count in 0..=before.size { @offsets[..count] == before[..count] }
-    prove @offsets[..size] == @offsets
     (start, end) = (first, first + size)
     @sizes.push(size)
   }
@@ -112,8 +107,6 @@ pub simd fn Crowd.gather(edit self, sizes: [FlockSize], seed: u64, stampede_numb
   } by {
     a_run_is_a_flock(self, sizes[i], seed, stampede_number)
   }
-
-  prove @flock(@sizes.size - 1) == @tags() and @offsets[..@sizes[@sizes.size - 1]] == @offsets
 }
 
 inline fn add_run(edit offsets: List<Offset>, start: Int, end: Int) {
@@ -144,21 +137,6 @@ spec fn is_run(offsets: [Offset], start: Int, end: Int) -> Bool {
     and every offset in offsets { start <= offset < end }
 }
 
-proof fn a_run_widens(
-  before: [Offset],
-  between: [Offset],
-  after: [Offset],
-  start: Int,
-  end: Int,
-  new_start: Int,
-  new_end: Int,
-) {
-  require is_run(before, start, end),
-    is_extended(before, between, new_start, start),
-    is_extended(between, after, end, new_end)
-  claim is_run(after, new_start, new_end)
-}
-
 proof fn a_run_is_a_flock(crowd: Crowd, size: FlockSize, seed: u64, stampede_number: Int) {
   spec first = flock.draw_first_tag(size, seed, stampede_number) - crowd.origin
 
@@ -169,11 +147,6 @@ proof fn a_run_is_a_flock(crowd: Crowd, size: FlockSize, seed: u64, stampede_num
 
   tags = crowd.tags()[..size]
   drawn = flock.drawn_tags(size, seed, stampede_number)
-  prove every i in 0..size {
-    tag_at(crowd.origin, crowd.offsets[i]) == crowd.origin + crowd.offsets[i] < tag_count
-  }
 
-  prove every i in 0..size { tags[i] == crowd.origin + crowd.offsets[i] }
-  prove is_distinct(tags) and tangle.is_part(tags, drawn)
   pigeonhole(tags, tag => tag, drawn)
 }

@@ -85,7 +85,6 @@ pub simd fn Draws.start(edit self, frame_number: u64, senders: Crowd) {
       part[..offsets.size - first].copy_from(offsets[first..])
     }
 
-    prove every k in 0..min(lane_count, offsets.size - first) { part[k] == offsets[first + k] }
     states = first_states(origin, part, key)
   }
 }
@@ -118,10 +117,6 @@ pub fn Draws.start_on(edit self, other: Draws, senders: [u16]) {
 
   @reset(senders.size)
   for i, sender in senders {
-    invariant every j in 0..i {
-      @states[j / lane_count][j % lane_count] == other.state_of(senders[j])
-    }
-
     @states[i / lane_count][i % lane_count] = other.states[sender / lane_count][sender % lane_count]
   }
 }
@@ -144,13 +139,7 @@ pub simd fn Draws.prepare(edit self, copies: Size) {
     invariant @halves.size == copy_number * @states.size
       and are_drawn(@halves, @states, copy_number)
 
-    for block, states in @states {
-      invariant @halves.size == copy_number * @states.size + block
-        and are_drawn(@halves, @states, copy_number)
-      invariant every done in 0..block { has_draws(@halves, @states, copy_number, done) }
-
-      @halves.push(Halves.of(states, copy_number))
-    }
+    for states in @states { @halves.push(Halves.of(states, copy_number)) }
   }
 
   @prepared_copies = max(@prepared_copies, copies)
@@ -161,10 +150,6 @@ inline fn Halves.of(states: States, copy_number: Size) -> Halves {
 
   var high = [u16(0); lane_count], low = [u16(0); lane_count]
   for k in 0..lane_count {
-    invariant every j in 0..k {
-      high[j] * 65_536 + low[j] == scatter.draw(states[j], copy_number) >> 32
-    }
-
     top = scatter.top_of_draw(states[k], copy_number)
     (high[k], low[k]) = (u16(top >> 16), u16.wrap(top))
   }
@@ -186,8 +171,6 @@ pub inline fn Draws.below(self, block: Int, copy_number: Int, bounds: Lanes) -> 
   Halves { high, low } = @halves[copy_number * @states.size + block]
   prove every k in 0..lane_count {
     high[k] * 65_536 + low[k] == scatter.draw(@states[block][k], copy_number) >> 32
-  } by {
-    unfold @halves[copy_number * @states.size + block].are_of(@states[block], copy_number)
   }
 
   var drawn = [u16(0); lane_count], fractions = [u16(0); lane_count]
@@ -200,12 +183,6 @@ pub inline fn Draws.below(self, block: Int, copy_number: Int, bounds: Lanes) -> 
     partial = high[k] *% bounds[k]
     fractions[k] = partial +% high_product(low[k], bounds[k])
     drawn[k] = high_product(high[k], bounds[k]) + (if fractions[k] < partial { 1 } else { 0 })
-    proof the_top_half_nearly_always_decides(
-      scatter.draw(@states[block][k], copy_number),
-      high[k],
-      low[k],
-      bounds[k],
-    )
   }
 
   if masks.bitmask_x32(k => fractions[k] == u16.max_value()) != 0 {
@@ -229,16 +206,3 @@ fn exactly_below(states: States, copy_number: Int, bounds: Lanes) -> Lanes {
 }
 
 inline fn high_product(a: u16, b: u16) -> u16 { u16((u32(a) * u32(b)) >> 16) }
-
-proof fn the_top_half_nearly_always_decides(bits: u64, high: u16, low: u16, bound: u16) {
-  require high * 65_536 + low == bits >> 32
-
-  spec partial = high *% bound
-  spec fraction = partial +% high_product(low, bound)
-  claim fraction == u16.max_value()
-    or bits.mul_high(bound) == high_product(high, bound) + Int(fraction < partial)
-
-  rest = bits % (1 << 32)
-  prove bits * bound == (high * bound) * (1 << 48) + (low * bound) * (1 << 32) + rest * bound
-  prove 0 <= rest * bound < 1 << 48
-}

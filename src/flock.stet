@@ -73,7 +73,6 @@ pub fn Flock.waiting(self) -> List<Tag> {
   var tags = List<Tag>()
   for i, is_heard in @is_heard {
     invariant tags.size + @is_heard[..i].count(each => each) == i
-    invariant is_distinct(tags)
     invariant every tag: Tag { tags.has(tag) == (tag < @first_tag + i and @is_waiting(tag)) }
 
     if not is_heard { tags.push(@first_tag + u64(i)) }

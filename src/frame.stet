@@ -33,20 +33,12 @@ pub fn Frame.new(take scatter: Scatter, tags: [Tag]) -> Frame {
     scatter.place(tag, edit places)
     spec before = slots
     for done, place in places {
-      invariant slots.size == before.size
       invariant every number in 0..slots.size {
         slots[number]
           == if places[..done].has(u32(number)) { before[number].plus(tag) } else { before[number] }
       }
 
       slots[place] = slots[place].plus(tag)
-    }
-
-    prove tags[..i + 1] == tags[..i] + [tag]
-    prove every number in 0..slots.size {
-      slots[number] == sum_in(scatter, tags[..i + 1], number)
-    } by {
-      sending_adds_a_burst(scatter, tags[..i], tag, number)
     }
   }
 
@@ -74,13 +66,11 @@ pub proof fn cancelling_takes_a_tag_off_the_air(
 
   earlier = tags[..tags.size - 1]
   last = tags[tags.size - 1]
-  prove tags == earlier + [last]
   sending_adds_a_burst(scatter, earlier, last, number)
   if last == tag {
     prove except(tags, tag) == earlier by { filter_all(earlier, each => each != tag) }
   } else {
     cancelling_takes_a_tag_off_the_air(scatter, earlier, tag, number)
-    prove except(tags, tag) == except(earlier, tag) + [last]
     sending_adds_a_burst(scatter, except(earlier, tag), last, number)
   }
 }

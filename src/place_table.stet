@@ -332,28 +332,18 @@ fn find_long_senders(
   width = u16(row_width)
   var count = 0
   for block, block_copies in copies[..blocks] {
-    invariant 0 <= count <= block * lane_count
-      and are_long(senders[..count], copies, width, block * lane_count)
-
     for k in 0..lane_count {
       invariant 0 <= count <= block * lane_count + k
         and are_long(senders[..count], copies, width, block * lane_count + k)
 
-      spec before = senders[..count]
       senders[count] = u16(block * lane_count + k)
       count += Int(block_copies[k] > width)
-      prove senders[..count]
-        == if block_copies[k] > width { before + [u16(block * lane_count + k)] } else { before }
     }
   }
 
   // The last block's padding isn't a sender.
   spec var limit = blocks * lane_count
   while count > 0 and senders[count - 1] >= sender_count {
-    invariant 0 <= count <= senders.size
-      and sender_count <= limit
-      and are_long(senders[..count], copies, width, limit)
-
     count -= 1
     spec limit = Int(senders[count])
   }
@@ -411,7 +401,6 @@ simd fn fill_long_places(
 
   long_places.grow_to(draws.states.size, [[0; lane_count]; max_copies])
   for block in 0..draws.states.size {
-    invariant long_places.size >= draws.states.size
     invariant every position in 0..min(block * lane_count, draws.sender_count) {
       every i in 0..most_copies {
         long_places[position / lane_count][i][position % lane_count]
@@ -465,8 +454,6 @@ inline fn place_block<n>(
           == place_or_spare(draws.states[block][k], copies[k], slot_count, spares[k], done)
       }
     }
-
-    invariant every later in count..n { places[later] == (old places)[later] }
 
     var highest = [u16(0); lane_count], bounds = [u16(0); lane_count]
     for k in 0..lane_count {
@@ -527,8 +514,6 @@ fn width_for(scheme: Scheme) -> Width {
   claim result < max_width or scheme.most_copies() == max_width
 
   for width in 1..max_width {
-    invariant width <= scheme.most_copies()
-
     if scheme.usually_sends_at_most(width) { return width }
   }
 

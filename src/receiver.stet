@@ -29,7 +29,6 @@ pub fn read_frame(edit frame: Frame) -> List<Reading> uses nothing {
   var queue = LoneSlots.new(frame.slots.size)
   for number, slot in frame.slots {
     invariant queue.start == 0 and queue.end <= number
-    invariant queue.covers(frame.slots[..number])
 
     queue.push_if(slot.is_lone(), u32(number))
   }
@@ -40,9 +39,11 @@ pub fn read_frame(edit frame: Frame) -> List<Reading> uses nothing {
     invariant queue.start <= queue.end <= queue.numbers.size and queue.covers(frame.slots)
     invariant are_sums(frame.slots, scatter, on_air)
     invariant is_distinct(on_air) and is_part(on_air, senders) and on_air.size <= max_bursts
-    invariant is_part(missed(scatter, senders), on_air)
     invariant is_part(tags_of(readings), senders) and is_distinct(tags_of(readings))
     invariant every tag in senders { tags_of(readings).has(tag) != on_air.has(tag) }
+
+    // It never breaks into the tangle that rescanning leaves.
+    invariant is_part(missed(scatter, senders), on_air)
 
     // The slot is empty by now if its tag has been read from another copy.
     :lone(tag) = frame.slots[number].listen() else continue
@@ -60,10 +61,6 @@ pub fn read_frame(edit frame: Frame) -> List<Reading> uses nothing {
     }
 
     spec on_air = except(on_air, tag)
-  }
-
-  prove every number in 0..scatter.slot_count { senders_in(scatter, on_air, number).size != 1 } by {
-    channel.a_slot_sounds_like_what_it_holds(senders_in(scatter, on_air, number))
   }
 
   proof tangle.every_tangle_is_missed(scatter, senders, on_air)
@@ -96,14 +93,6 @@ inline fn cancel(
 
   for done, place in places {
     invariant queue.start <= queue.end <= queue.numbers.size
-    invariant every number in 0..slots.size {
-      slots[number]
-        == if any each in places[..done] { each == number } {
-          (old slots)[number].minus(tag)
-        } else {
-          (old slots)[number]
-        }
-    }
 
     invariant every number in 0..slots.size {
       if slots[number].is_lone() {

@@ -133,16 +133,10 @@ pub simd fn Scheme.choose_each<n>(self, random_bits: [[u64; n]], edit copies: [[
 
     (quotient, remainder) = weight_so_far.div_wide(0, @total_weight)
     threshold = if remainder == 0 { quotient } else { quotient + 1 }
-    prove every bits: u64 {
-      (bits >= threshold) == (bits.mul_high(@total_weight) >= weight_so_far)
-    } by {
-      a_threshold_stands_for_a_ticket(bits, @total_weight, weight_so_far, quotient, remainder)
-    }
 
     chosen = u16(share.copies)
     spec before = copies
     for block, bits in random_bits {
-      invariant copies.size == before.size
       invariant every b in 0..copies.size {
         every k in 0..n {
           copies[b][k]
@@ -152,10 +146,6 @@ pub simd fn Scheme.choose_each<n>(self, random_bits: [[u64; n]], edit copies: [[
 
       var row = copies[block]
       for k in 0..n {
-        invariant every j in 0..n {
-          row[j] == if j < k and bits[j] >= threshold { chosen } else { copies[block][j] }
-        }
-
         row[k] = if bits[k] >= threshold { chosen } else { row[k] }
       }
 
@@ -164,15 +154,4 @@ pub simd fn Scheme.choose_each<n>(self, random_bits: [[u64; n]], edit copies: [[
 
     weight_so_far += share.weight
   }
-}
-
-proof fn a_threshold_stands_for_a_ticket(
-  bits: u64,
-  total: u64,
-  ticket: u64,
-  quotient: Int,
-  remainder: Int,
-) {
-  require 0 <= remainder < total, quotient * total + remainder == ticket * (1 << 64)
-  claim (bits >= quotient + Int(remainder != 0)) == (bits.mul_high(total) >= ticket)
 }

@@ -197,10 +197,6 @@ pub proof fn Sending.an_entry_is_proper(self, sender: Int) {
   claim every slot in 0..@scatter.slot_count {
     entry.has(slot) == sends_in(@scatter, @tags[sender], slot)
   }
-
-  unfold are_true_entries(@entries, @scatter, @tags)
-  prove is_entry_for(@entries[sender], @scatter, @tags[sender], sender)
-  prove every i, place in @scatter.places_of(@tags[sender]) { @entries[sender][i] == place }
 }
 
 pub proof fn Sending.starts_silent(self, slots: [u32], counts: [Int]) {
@@ -211,9 +207,6 @@ pub proof fn Sending.starts_silent(self, slots: [u32], counts: [Int]) {
   }
 
   claim @has_sent(slots, counts)
-
-  unfold @has_sent(slots, counts)
-  small_channel.an_empty_frame_has_no_bursts(@air_so_far(counts), slots)
 }
 
 pub proof fn Sending.sends_a_burst(self, slots: [u32], counts: [Int], sender: Sender, place: Int) {
@@ -225,11 +218,8 @@ pub proof fn Sending.sends_a_burst(self, slots: [u32], counts: [Int], sender: Se
   )
 
   more = counts.with_item_at(sender, counts[sender] + 1)
-  unfold @has_sent(slots, counts)
-  unfold @has_sent(slots.with_item_at(place, slots[place] +% burst_of(sender)), more)
   air = @air_so_far(counts)
   small_channel.sending_adds_a_burst(air, slots, sender, place)
-  prove @entries[sender][..counts[sender] + 1] == air.places[sender] + [place]
   prove @air_so_far(more).places == air.with_places(sender, air.places[sender] + [place]).places
 }
 
@@ -240,21 +230,11 @@ pub proof fn Sending.ends_on_air(self, slots: [u32], counts: [Int], bursts: [u16
   }
 
   claim @is_on_air(slots, bursts)
-
-  unfold @has_sent(slots, counts)
-  unfold @is_on_air(slots, bursts)
-  unfold @air(bursts).is_in(slots)
-  prove @air_so_far(counts).places == @air(bursts).places
 }
 
 pub proof fn Sending.starts_cancelling(self, slots: [u32], bursts: [u16], sender: Sender) {
   require @is_on_air(slots, bursts), sender < bursts.size, bursts[sender] != 0
   claim @is_cancelling(slots, bursts.with_item_at(sender, 0), sender, 0)
-
-  after = bursts.with_item_at(sender, 0)
-  unfold @is_on_air(slots, bursts)
-  unfold @is_cancelling(slots, after, sender, 0)
-  prove @air(after).with_places(sender, @entries[sender][0..]).places == @air(bursts).places
 }
 
 pub proof fn Sending.cancels_a_burst(
@@ -274,37 +254,19 @@ pub proof fn Sending.cancels_a_burst(
     done + 1,
   )
 
-  unfold @is_cancelling(slots, bursts, sender, done)
-  unfold @is_cancelling(
-    slots.with_item_at(place, slots[place] -% burst_of(sender)),
-    bursts,
-    sender,
-    done + 1,
-  )
   air = @air(bursts).with_places(sender, @entries[sender][done..])
   rest = @entries[sender][done + 1..]
   small_channel.cancelling_removes_a_burst(air, slots, sender, place, rest)
-  prove air.with_places(sender, rest).places == @air(bursts).with_places(sender, rest).places
 }
 
 pub proof fn Sending.ends_cancelling(self, slots: [u32], bursts: [u16], sender: Sender, done: Int) {
   require @is_cancelling(slots, bursts, sender, done), done == @entries[sender].size
   claim @is_on_air(slots, bursts)
-
-  unfold @is_cancelling(slots, bursts, sender, done)
-  unfold @is_on_air(slots, bursts)
-  prove @air(bursts).with_places(sender, @entries[sender][done..]).places == @air(bursts).places
 }
 
 proof fn Sending.the_air_is_proper(self, bursts: [u16]) {
   require bursts.size == @tags.size
   claim @air(bursts).is_proper()
-
-  prove every sender in 0..bursts.size {
-    small_channel.are_proper(@air(bursts).places[sender], @scatter.slot_count, sender)
-  } by {
-    @an_entry_is_proper(sender)
-  }
 }
 
 // This sender is on the air in this slot, and no other is.
@@ -325,12 +287,7 @@ pub proof fn Sending.a_slot_names_its_lone_sender(self, slots: [u32], bursts: [u
     if @is_alone(bursts, sender, slot) { slots[slot] == sender }
   }
 
-  unfold @is_on_air(slots, bursts)
-  @the_air_is_proper(bursts)
   small_channel.a_slot_sounds_lone_just_when_it_is(@air(bursts), slots, slot)
-  prove every sender in 0..bursts.size {
-    if @is_alone(bursts, sender, slot) { @air(bursts).is_alone(sender, slot) }
-  }
 }
 
 // A missed sheep shares each of its slots with another.
@@ -340,8 +297,6 @@ proof fn Sending.the_missed_are_tangled(self, size: Int, sender: Int, slot: Int)
     other != sender and @misses(size, other) and @entries[other].has(slot)
   }
 
-  unfold @misses(size, sender)
-  unfold has_distinct_tags(@tags)
   @an_entry_is_proper(sender)
   flock = @tags[..size]
   left = missed(@scatter, flock)
@@ -350,11 +305,7 @@ proof fn Sending.the_missed_are_tangled(self, size: Int, sender: Int, slot: Int)
   prove sharing.has(@tags[sender]) and sharing.size >= 2 and is_distinct(sharing)
   tag = if sharing[0] == @tags[sender] { sharing[1] } else { sharing[0] }
   prove flock.has(tag)
-  if flock.find(tag) is some(other) {
-    unfold @misses(size, other)
-    @an_entry_is_proper(other)
-    prove other != sender and @misses(size, other) and @entries[other].has(slot)
-  }
+  if flock.find(tag) is some(other) { @an_entry_is_proper(other) }
 }
 
 pub proof fn Sending.a_lone_sender_is_heard(
@@ -385,10 +336,8 @@ pub proof fn Sending.an_uncovered_sender_is_heard(
   require 0 <= slot < @scatter.slot_count + spare_slot_count, slots[slot] < carrier
   claim slots[slot] < bursts.size and not @misses(size, slots[slot])
 
-  unfold @is_cancelling(slots, bursts, sender, done)
   @the_air_is_proper(bursts)
   @an_entry_is_proper(sender)
-  prove small_channel.are_proper(@entries[sender][done..], @scatter.slot_count, sender)
   air = @air(bursts).with_places(sender, @entries[sender][done..])
   small_channel.a_slot_sounds_lone_just_when_it_is(air, slots, slot)
   if @misses(size, slots[slot]) { @the_missed_are_tangled(size, slots[slot], slot) }
@@ -426,19 +375,12 @@ pub proof fn Sending.the_stuck_are_missed(self, bursts: [u16], size: Int) {
     if bursts[sender] != 0 { @misses(size, sender) }
   }
 
-  unfold has_distinct_tags(@tags)
   left = tags_on_air(@tags, bursts)
   prove every slot in 0..@scatter.slot_count { senders_in(@scatter, left, slot).size != 1 } by {
     if senders_in(@scatter, left, slot).size == 1 { @a_lone_tag_is_a_lone_sender(bursts, slot) }
   }
 
-  prove is_part(left, @tags[..size])
   tangle.every_tangle_is_missed(@scatter, @tags[..size], left)
-  prove every sender in 0..size {
-    if bursts[sender] != 0 { @misses(size, sender) }
-  } by {
-    unfold @misses(size, sender)
-  }
 }
 
 proof fn Sending.a_lone_tag_is_a_lone_sender(self, bursts: [u16], slot: Int) {
@@ -446,7 +388,6 @@ proof fn Sending.a_lone_tag_is_a_lone_sender(self, bursts: [u16], slot: Int) {
   require senders_in(@scatter, tags_on_air(@tags, bursts), slot).size == 1
   claim any sender in 0..bursts.size { @is_alone(bursts, sender, slot) }
 
-  unfold has_distinct_tags(@tags)
   left = tags_on_air(@tags, bursts)
   tag = senders_in(@scatter, left, slot)[0]
   filter_is(left, each => sends_in(@scatter, each, slot))
@@ -471,15 +412,8 @@ pub proof fn Sending.a_smaller_flock_misses_no_more(self, size: Int, larger: Int
 
   claim @missed_in(size).size <= @missed_in(larger).size
 
-  unfold has_distinct_tags(@tags)
   tangle.more_sheep_never_undo_a_tangle(@scatter, @tags[..size], @tags[..larger])
   pigeonhole(@missed_in(size), tag => tag, @missed_in(larger))
-  prove every sender in 0..size {
-    if @misses(size, sender) { @misses(larger, sender) }
-  } by {
-    unfold @misses(size, sender)
-    unfold @misses(larger, sender)
-  }
 }
 
 pub spec fn Sending.missed_in(self, size: Int) -> [Tag] {
@@ -493,11 +427,8 @@ pub proof fn Sending.the_missed_are_counted(self, bursts: [u16], size: Int) {
   require every sender in 0..bursts.size { (bursts[sender] != 0) == @misses(size, sender) }
   claim bursts.count(burst => burst != 0) == @missed_in(size).size
 
-  unfold has_distinct_tags(@tags)
   left = tags_on_air(@tags, bursts)
   @the_missed_have_senders(size)
-  prove is_part(left, @missed_in(size))
-  prove is_part(@missed_in(size), left)
   tangle.the_same_sheep_are_as_many(left, @missed_in(size))
 }
 
@@ -511,13 +442,6 @@ pub proof fn Sending.the_missed_have_senders(self, size: Int) {
   claim every tag in @missed_in(size) {
     any sender in 0..size { @misses(size, sender) and @tags[sender] == tag }
   }
-
-  unfold has_distinct_tags(@tags)
-  prove every sender in 0..size {
-    @misses(size, sender) == @missed_in(size).has(@tags[sender])
-  } by {
-    unfold @misses(size, sender)
-  }
 }
 
 pub proof fn Sending.a_single_copy_is_heard_if_alone(self, slots: [u32], size: Int) {
@@ -528,9 +452,6 @@ pub proof fn Sending.a_single_copy_is_heard_if_alone(self, slots: [u32], size: I
   }
 
   bursts = @bursts_of(size)
-  prove every sender in 0..@tags.size { 0 <= @entries[sender][0] < @scatter.slot_count } by {
-    @an_entry_is_proper(sender)
-  }
 
   prove every sender in 0..size {
     (slots[@entries[sender][0]] == sender) == @is_alone(bursts, sender, @entries[sender][0])
@@ -547,15 +468,6 @@ pub proof fn Sending.a_single_copy_is_heard_if_alone(self, slots: [u32], size: I
   // Those that share a slot are a tangle.
   sharing = range_list(0, @tags.size)
     .map(sender => if sender < size and slots[@entries[sender][0]] != sender { u16(1) } else { 0 })
-  prove every sender in 0..@tags.size {
-    (sharing[sender] != 0) == (sender < size and slots[@entries[sender][0]] != sender)
-  }
-
-  prove every sender in 0..size {
-    every slot in 0..@scatter.slot_count { not @is_alone(sharing, sender, slot) }
-  } by {
-    prove not @is_alone(sharing, sender, @entries[sender][0])
-  }
 
   @the_stuck_are_missed(sharing, size)
 }

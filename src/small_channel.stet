@@ -107,11 +107,6 @@ pub proof fn an_empty_frame_has_no_bursts(air: Air, slots: [u32]) {
   }
 
   claim air.is_in(slots)
-
-  unfold air.is_in(slots)
-  prove every slot in 0..slots.size { load(air.places, slot) == 0 } by {
-    silence_has_no_load(air.places, slot)
-  }
 }
 
 pub proof fn sending_adds_a_burst(air: Air, slots: [u32], sender: Sender, place: Int) {
@@ -121,13 +116,10 @@ pub proof fn sending_adds_a_burst(air: Air, slots: [u32], sender: Sender, place:
 
   more = air.places[sender] + [place]
   after = air.with_places(sender, more)
-  unfold air.is_in(slots)
-  unfold after.is_in(slots.with_item_at(place, slots[place] +% burst_of(sender)))
   prove every slot in 0..slots.size {
     load(after.places, slot)
       == load(air.places, slot) + if slot == place { carrier + sender } else { 0 }
   } by {
-    count_of_concat(air.places[sender], [place], slot)
     only_that_senders_load_changes(air.places, sender, more, slot)
   }
 }
@@ -145,13 +137,10 @@ pub proof fn cancelling_removes_a_burst(
     .is_in(slots.with_item_at(place, slots[place] -% burst_of(sender)))
 
   after = air.with_places(sender, rest)
-  unfold air.is_in(slots)
-  unfold after.is_in(slots.with_item_at(place, slots[place] -% burst_of(sender)))
   prove every slot in 0..slots.size {
     load(after.places, slot)
       == load(air.places, slot) - if slot == place { carrier + sender } else { 0 }
   } by {
-    count_of_concat([place], rest, slot)
     only_that_senders_load_changes(air.places, sender, rest, slot)
   }
 }
@@ -160,7 +149,6 @@ pub proof fn a_real_slot_is_the_sum_of_its_bursts(air: Air, slots: [u32], slot: 
   require air.is_in(slots), air.is_proper(), 0 <= slot < air.slot_count
   claim slot < slots.size and slots[slot] == slot_of(senders_in(air.places, slot))
 
-  unfold air.is_in(slots)
   a_real_slots_load(air.places, air.slot_count, slot)
 }
 
@@ -170,7 +158,6 @@ pub proof fn a_spare_slot_never_sounds_lone(air: Air, slots: [u32], slot: Int) {
     air.slot_count <= slot < air.slot_count + spare_slot_count
   claim slot < slots.size and slots[slot] >= carrier
 
-  unfold air.is_in(slots)
   a_spare_slots_load(air.places, air.slot_count, slot - air.slot_count)
 }
 
@@ -193,15 +180,9 @@ pub proof fn a_slot_sounds_lone_just_when_it_is(air: Air, slots: [u32], slot: In
     senders = senders_in(air.places, slot)
     a_real_slot_is_the_sum_of_its_bursts(air, slots, slot)
     a_slot_sounds_like_what_it_holds(senders)
-    prove if senders.size > 1 { senders[0] != senders[1] }
   } else {
     a_spare_slot_never_sounds_lone(air, slots, slot)
   }
-}
-
-proof fn silence_has_no_load(places: [List<Int>], slot: Int) {
-  require every each in places { each.size == 0 }
-  claim load(places, slot) == 0
 }
 
 proof fn only_that_senders_load_changes(places: [List<Int>], sender: Int, new: [Int], slot: Int) {
@@ -213,10 +194,7 @@ proof fn only_that_senders_load_changes(places: [List<Int>], sender: Int, new: [
 
   last = places.size - 1
   if sender < last {
-    prove places.with_item_at(sender, new)[..last] == places[..last].with_item_at(sender, new)
     only_that_senders_load_changes(places[..last], sender, new, slot)
-  } else {
-    prove places.with_item_at(sender, new)[..last] == places[..last]
   }
 }
 
@@ -226,7 +204,6 @@ proof fn a_real_slot_is_used_once(places: [Int], slot_count: Int, sender: Sender
   claim places.count_of(slot) == Int(places.has(slot))
 
   if places.size > 0 {
-    count_of_last(places, slot)
     a_real_slot_is_used_once(places[..places.size - 1], slot_count, sender, slot)
   }
 }
@@ -253,10 +230,6 @@ proof fn a_spare_slots_load(places: [List<Int>], slot_count: Int, spare: Int) {
 
   if places.size > 0 {
     last = places.size - 1
-    times = places[last].count_of(slot_count + spare)
     a_spare_slots_load(places[..last], slot_count, spare)
-    count_of_positive(places[last], slot_count + spare)
-    prove 0 <= times <= max_copies
-    prove (carrier + last) * times <= max_copies * 2 * carrier
   }
 }

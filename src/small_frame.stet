@@ -39,13 +39,7 @@ pub fn SmallFrame.run(edit self, places: PlaceTable, edit crowd: Crowd, sent: Pr
   @missed.truncate(missed_count)
   @missed.grow_to(missed_count, 0)
   order = @queue[offsets.size - missed_count..offsets.size]
-  for i, edit offset in @missed {
-    invariant every j in 0..i {
-      order[order.size - 1 - j] < offsets.size and @missed[j] == offsets[order[order.size - 1 - j]]
-    }
-
-    offset = offsets[order[order.size - 1 - i]]
-  }
+  for i, edit offset in @missed { offset = offsets[order[order.size - 1 - i]] }
 
   swap(edit crowd.offsets, edit @missed)
   proof the_last_to_leave_are_carried(sent, old crowd, crowd, @queue[..sent.tags.size])
@@ -99,12 +93,6 @@ fn SmallFrame.run_flocks(
 
   queued = queue_lone(slots, places.slot_count, edit queue)
   if places.most_copies == 1 {
-    prove every sender in 0..rows.size {
-      sent.is_listed(places, sender)
-        and sent.entries[sender].size == 1
-        and rows[sender][0] == sent.entries[sender][0]
-    }
-
     proof single_copies_are_lone_once(sent, slots)
     read_single(edit slots, rows, edit queue, queued, edit sizes, keeps_order, sent)
   } else {
@@ -147,7 +135,6 @@ inline fn read_repeated(
   }
 
   for sender, edit burst in bursts { burst = u16(burst_of(sender)) }
-  prove bursts == sent.bursts_of(rows.size)
   proof reading_starts(sent, slots, queue, queued)
 
   var gone: Size = 0, end = queued, present = rows.size
@@ -196,11 +183,8 @@ inline fn read_repeated(
       }
 
       (present, end) = (size, gone)
-    } else {
-      proof count_range(bursts, burst => burst != 0)
     }
 
-    prove every sender in 0..rows.size { (bursts[sender] != 0) == sent.misses(size, sender) }
     proof sent.the_missed_are_counted(bursts, size)
     proof if keeps_order {
       the_cancelled_have_left(sent, size, bursts, queue[..gone])
@@ -213,7 +197,6 @@ inline fn read_repeated(
   if keeps_order {
     spec (before, start) = (queue[..gone], gone)
     gone = queue_uncancelled(bursts[..present], edit queue, gone, proof_only(0))
-    prove queue[..start] == before
     proof the_uncancelled_leave_last(sent, bursts, present, queue, start, gone)
     proof all_have_left(sent, old sizes, before, queue[..gone])
   }
@@ -324,7 +307,6 @@ inline fn send_all(edit slots: [u32], places: PlaceTable, rows: [Row], sent: Pro
 
   // The spare slots start with a collision that nothing cancels.
   slots[places.slot_count..places.slot_count + spare_slot_count].fill(carrier)
-  proof sent.starts_silent(slots, sent.same_counts(0))
 
   match places.width {
     1 => send<1>(edit slots, rows, sent)
@@ -351,7 +333,6 @@ fn send<width>(edit slots: [u32], rows: [Row], sent: ProofOnly<Sending>) {
 
   spec var counts = sent.same_counts(0)
   for sender, row in rows {
-    invariant sent.has_sent(slots, counts) and counts.size == rows.size
     invariant every s in 0..rows.size {
       counts[s] == if s < sender { width } else { 0 }
     }
@@ -367,8 +348,6 @@ fn send<width>(edit slots: [u32], rows: [Row], sent: ProofOnly<Sending>) {
       spec counts = counts.with_item_at(sender, i + 1)
     }
   }
-
-  prove counts == sent.same_counts(width)
 }
 
 inline fn send_extra(edit slots: [u32], places: PlaceTable, rows: [Row], sent: ProofOnly<Sending>) {
@@ -391,13 +370,11 @@ inline fn send_extra(edit slots: [u32], places: PlaceTable, rows: [Row], sent: P
     spec before = counts
     prove sent.is_listed(places, sender) and places.is_long_sender(sender)
     for i in places.width..places.most_copies {
-      invariant sent.has_sent(slots, counts) and counts.size == rows.size
       invariant every s in 0..rows.size {
         counts[s] == if s == sender { i } else { before[s] }
       }
 
       place = places.extra_place(rows[sender], i)
-      prove place == sent.entries[sender][i]
       proof if place < slots.size { sent.sends_a_burst(slots, counts, sender, place) }
       slots[place] +%= burst_of(sender)
       spec counts = counts.with_item_at(sender, i + 1)
@@ -437,18 +414,14 @@ inline fn read_single(
   proof the_lone_have_left(sent, slots, queue, queued)
   var gone = queued, present = rows.size
   for i, edit size in reverse sizes {
-    invariant gone <= queue.size
-      and present <= rows.size
-      and (i == 0 or (old sizes)[i - 1] <= present)
+    // The last flock that was read is still on the air, with the sheep that it heard.
     invariant sent.is_on_air(slots, sent.bursts_of(present))
       and have_left(sent, present, queue[..gone])
     invariant are_counted(sent, old sizes, sizes, i)
       and starts_with_each(sent, old sizes, i, queue[..gone])
 
-    spec before = queue[..gone]
     gone = withdraw_single(edit slots, rows[..present], size, edit queue, gone, sent)
     proof the_rest_are_missed(sent, size, queue[..gone])
-    proof one_more_flock_has_left(sent, old sizes, i, before, queue[..gone])
     (present, size) = (size, rows.size - gone)
   }
 
@@ -485,21 +458,14 @@ inline fn withdraw_single(
   proof a_single_copy_leaves_if_alone(sent, rows.size, slots, queue[..start])
   var end: Size = start
   for sender in size..rows.size {
-    invariant start <= end <= queue.size and queue[..start] == (old queue)[..start]
     invariant sent.is_on_air(slots, bursts)
       and lists_absent_or_lone(sent, slots, bursts, queue[..end])
-    invariant every s in 0..bursts.size {
-      bursts[s] == if s < size or sender <= s < rows.size { carrier + s } else { 0 }
-    }
 
     spec (slots_before, before) = (slots, queue[..end])
     edit slot = slots[rows[sender][0]]
     slot -%= burst_of(sender)
     push_if(edit queue, edit end, u32(sender), slot != silence)
-    prove queue[..end] == before + if slot != silence { [u16(sender)] } else { [] }
-    spec between = queue[..end]
     push_if(edit queue, edit end, slot, slot < carrier)
-    prove queue[..end] == between + if slot < carrier { [u16(slot)] } else { [] }
     proof a_single_copy_is_withdrawn(
       sent,
       slots_before,
@@ -512,8 +478,6 @@ inline fn withdraw_single(
     spec bursts = bursts.with_item_at(sender, 0)
   }
 
-  prove bursts == sent.bursts_of(size)
-  proof a_single_copy_leaves_if_alone(sent, size, slots, queue[..end])
   end
 }
 
@@ -536,9 +500,6 @@ simd fn queue_lone(slots: [u32], slot_count: Size, edit queue: [u16]) -> Size {
   var end: Size = 0
   for at in 0..slot_count by 64 {
     invariant has_the_lone(queue, end, slots, min(at, slot_count))
-    invariant if no_sender_is_lone_twice(slots, slot_count) {
-      queue[..end].all_distinct(sender => sender)
-    }
 
     var lone = masks.bitmask_x64(k => slots[at + k] < carrier)
     spec var done = 0
@@ -554,9 +515,6 @@ simd fn queue_lone(slots: [u32], slot_count: Size, edit queue: [u16]) -> Size {
 
       k = masks.first_set_bit(lone)
       prove done <= k < 64 and slots[at + k] < carrier and at + k < slot_count
-      prove every slot in at + done..at + k {
-        not has_bit(lone, slot - at) and slots[slot] >= carrier
-      }
 
       spec before = queue
       queue[end] = u16(slots[at + k])
@@ -566,15 +524,7 @@ simd fn queue_lone(slots: [u32], slot_count: Size, edit queue: [u16]) -> Size {
       prove every sender in 0..carrier {
         if is_queued(before, 0, end - 1, sender) { is_queued(queue, 0, end, sender) }
       }
-
-      prove is_queued(queue, 0, end, slots[at + k])
     }
-
-    prove every slot in at + done..at + 64 {
-      not has_bit(lone, slot - at) and slots[slot] >= carrier
-    }
-
-    prove has_the_lone(queue, end, slots, min(at + 64, slot_count))
   }
 
   end
@@ -605,21 +555,7 @@ inline fn queue_uncancelled(
   }
 
   var end: Size = start
-  for i, burst in bursts {
-    invariant start <= end <= start + i
-    invariant every at in 0..start { queue[at] == (old queue)[at] }
-    invariant every at in start..end {
-      first <= queue[at] < first + i and bursts[queue[at] - first] != 0
-    }
-
-    invariant every at in start..end {
-      every earlier in start..at { queue[earlier] < queue[at] }
-    }
-
-    invariant every sender in first..first + i {
-      if bursts[sender - first] != 0 { is_queued(queue, start, end, sender) }
-    }
-
+  for burst in bursts {
     push_if(edit queue, edit end, u32(burst) -% carrier, burst != 0)
   }
 
@@ -665,13 +601,12 @@ fn cancel<width, has_long, keeps_order>(
   while at < end {
     invariant start <= gone <= at <= end <= queue.size
     invariant is_reading(sent, size, slots, bursts, queue, at, end)
-    invariant gone - start == uncancelled_count(old bursts) - uncancelled_count(bursts)
     invariant every i in 0..bursts.size { bursts[i] == 0 or bursts[i] == (old bursts)[i] }
-    invariant keeps_order == 0 or lists_cancelled(queue[..gone], bursts)
-    invariant queue[..start] == (old queue)[..start]
 
-    spec (slots_before, bursts_before, queue_before, gone_before, end_before) =
-      (slots, bursts, queue, gone, end)
+    // The part of the queue that has been read is reused, to list the cancelled.
+    invariant keeps_order == 0 or lists_cancelled(queue[..gone], bursts)
+
+    spec (slots_before, bursts_before, queue_before, end_before) = (slots, bursts, queue, end)
     sender = queue[at]
     at += 1
 
@@ -685,7 +620,6 @@ fn cancel<width, has_long, keeps_order>(
     gone += Int(burst != 0)
     proof if burst != 0 { sent.starts_cancelling(slots, bursts_before, sender) }
     prove if burst == 0 { bursts == bursts_before }
-    spec queue_between = queue
 
     cancel_copies<width, has_long>(
       edit slots,
@@ -697,17 +631,6 @@ fn cancel<width, has_long, keeps_order>(
       proof_only(Cancelling { sent, size, bursts, sender }),
     )
 
-    prove queue[..gone] == queue_between[..gone]
-    proof if keeps_order == 1 {
-      if burst != 0 {
-        one_more_is_cancelled(queue_before[..gone_before], bursts_before, sender)
-        prove queue[..gone] == queue_before[..gone_before] + [sender]
-      } else {
-        prove queue[..gone] == queue_before[..gone_before]
-      }
-    }
-
-    prove every i in at..end_before { queue[i] == queue_before[i] }
     proof reading_goes_on(
       sent,
       size,
@@ -744,7 +667,6 @@ inline fn cancel_copies<width, has_long>(
   claim every at in 0..old end { queue[at] == (old queue)[at] }
 
   limit = burst & carrier
-  prove limit == if burst == 0 { 0 } else { carrier }
   var remainders = [u32(0); width]
   for i in 0..width {
     invariant now.has_reached(slots, burst, i)
@@ -757,14 +679,12 @@ inline fn cancel_copies<width, has_long>(
         or (burst != 0 and any j in 0..i { remainders[j] == slots[slot] })
     }
 
-    prove row[i] == now.sent.entries[now.sender][i]
     remainders[i] = subtract(edit slots, row[i], burst, now, proof_only(i))
   }
 
   if end + width > queue.size { panic("a slot became lone twice") }
   for i in 0..width {
     invariant old end <= end <= old end + i
-    invariant every at in 0..old end { queue[at] == (old queue)[at] }
     invariant every at in old end..end { now.sent.may_leave(now.size, queue[at]) }
     invariant every j in 0..i {
       if remainders[j] < limit { is_queued(queue, old end, end, remainders[j]) }
@@ -773,31 +693,12 @@ inline fn cancel_copies<width, has_long>(
     push_if(edit queue, edit end, remainders[i], remainders[i] < limit)
   }
 
-  prove has_uncovered(now.sent, now.size, old slots, slots, queue, old end, end)
   if has_long == 1 and place_table.is_long(row) {
     for i in width..places.most_copies {
-      invariant now.has_reached(slots, burst, i)
-      invariant has_uncovered(now.sent, now.size, old slots, slots, queue, old end, end)
-      invariant every at in 0..old end { queue[at] == (old queue)[at] }
-
       place = places.extra_place(row, i)
-      prove place == now.sent.entries[now.sender][i]
       remainder = subtract(edit slots, place, burst, now, proof_only(i))
-      spec (queue_before, end_before) = (queue, end)
       push_if(edit queue, edit end, remainder, remainder < limit)
-      prove every sender in 0..carrier {
-        if is_queued(queue_before, old end, end_before, sender) {
-          is_queued(queue, old end, end, sender)
-        }
-      }
-
-      prove if remainder < limit { is_queued(queue, old end, end, remainder) }
     }
-  }
-
-  prove now.has_reached(slots, burst, now.sent.entries[now.sender].size)
-  proof if burst != 0 {
-    now.sent.ends_cancelling(slots, now.bursts, now.sender, now.sent.entries[now.sender].size)
   }
 }
 
@@ -818,7 +719,6 @@ inline fn subtract(
   claim now.has_reached(slots, burst, done + 1)
   claim if burst != 0 and result < carrier { now.sent.may_leave(now.size, result) }
 
-  proof now.sent.an_entry_is_proper(now.sender)
   proof if burst != 0 {
     now.sent.cancels_a_burst(slots, now.bursts, now.sender, done, place)
   }

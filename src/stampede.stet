@@ -123,7 +123,6 @@ pub fn Reader.run<E>(self, edit flock: Flock, observe: fn(Round) fails E) -> Int
   }
 
   for frames in 0..@tries {
-    invariant flock.size() == (old flock).size()
     invariant every tags: List<Tag> {
       if (old flock).waits_for(tags) {
         flock.waits_for(@left_after(tags, frames)) and frames == @frames_used(tags, frames)
@@ -161,7 +160,6 @@ fn Reader.run_frame(self, frame_number: Count, edit flock: Flock) -> Round {
   readings = receiver.read_frame(edit frame)
   spec heard = receiver.tags_of(readings)
   for i, reading in readings {
-    invariant flock.size() == (old flock).size()
     invariant every tag: Tag {
       flock.is_waiting(tag) == (senders.has(tag) and not heard[..i].has(tag))
     }
@@ -221,11 +219,7 @@ fn Reader.tally_part(self, flock_size: FlockSize, seed: u64, start: Int, end: In
   claim result.shows(@totals(flock_size, seed, start, end), flock_size, end - start)
 
   var tally = Tally {}
-  for number in start..end {
-    invariant tally.shows(@totals(flock_size, seed, start, number), flock_size, number - start)
-
-    tally.add(@tally_one(flock_size, seed, number))
-  }
+  for number in start..end { tally.add(@tally_one(flock_size, seed, number)) }
 
   tally
 }

@@ -206,7 +206,6 @@ fn Gate.run_stampede(
 
   var done = 0
   while done < sizes.size {
-    invariant 0 <= done <= sizes.size and has_shape(counts, readers.size, sizes.size)
     invariant every column, reader in readers {
       every i, size in sizes {
         counts[column][i].totals() == (old counts)[column][i].totals().plus(
@@ -220,10 +219,7 @@ fn Gate.run_stampede(
     end = done + @flocks.sizes.size
     spec flocks = crowd.drawn_flocks(sizes[done..][..@flocks.sizes.size], seed, number)
     spec before = counts
-    prove every i in done..end { flocks[i - done] == flock.drawn_tags(sizes[i], seed, number) }
     for column, reader in readers {
-      invariant @flocks.holds(flocks) and are_drawn_for(@first_draws, 1, @flocks)
-      invariant has_shape(counts, readers.size, sizes.size)
       invariant every c in 0..readers.size {
         every i in 0..sizes.size {
           counts[c][i].totals() == before[c][i].totals().plus(
@@ -278,9 +274,9 @@ fn Gate.run_frames(
 
   var frames = 0
   while frames < reader.tries and not @waiting.offsets.is_empty() {
-    invariant 0 <= frames <= reader.tries and (frames > 0 or @waiting == @flocks)
-    invariant @flocks == old @flocks and are_drawn_for(@first_draws, 1, @flocks)
+    // No sheep drops out of the waiting list unless rescanning would have heard it.
     invariant is_waiting(@waiting, reader, flocks, frames)
+    invariant 0 <= frames <= reader.tries and (frames > 0 or @waiting == @flocks)
     invariant every i, tags in flocks {
       counts[i].totals()
         == (old counts)[i].totals().plus(Totals { frames: reader.frames_used(tags, frames) })

@@ -64,9 +64,6 @@ pub proof fn a_lone_sheep_is_in_no_tangle(scatter: Scatter, tags: [Tag], slot: I
   require is_tangle(scatter, tangle), is_distinct(tangle), is_part(tangle, tags)
   claim not tangle.has(senders_in(scatter, tags, slot)[0])
 
-  filter_is(tags, tag => sends_in(scatter, tag, slot))
-  filter_is(tangle, tag => sends_in(scatter, tag, slot))
-  prove is_distinct(senders_in(scatter, tangle, slot))
   pigeonhole(senders_in(scatter, tangle, slot), tag => tag, senders_in(scatter, tags, slot))
 }
 
@@ -75,7 +72,6 @@ pub proof fn every_tangle_is_missed(scatter: Scatter, tags: [Tag], tangle: [Tag]
   decreases tags.size
   claim is_part(tangle, missed(scatter, tags))
 
-  unfold missed(scatter, tags)
   slots = range_list(0, scatter.slot_count)
   if slots.find_where(slot => senders_in(scatter, tags, slot).size == 1) is some(lone) {
     a_lone_sheep_is_in_no_tangle(scatter, tags, lone, tangle)
@@ -96,7 +92,6 @@ pub proof fn the_order_of_sheep_is_ignored(scatter: Scatter, a: [Tag], b: [Tag])
   claim are_same_sheep(missed(scatter, a), missed(scatter, b))
 
   more_sheep_never_undo_a_tangle(scatter, a, b)
-  more_sheep_never_undo_a_tangle(scatter, b, a)
 }
 
 // The next two don't look at how rescanning works, so they'd catch a slip in `missed` itself.
@@ -112,7 +107,6 @@ pub proof fn a_sheep_with_a_slot_to_itself_is_heard(
 
   left = missed(scatter, tags)
   filter_is(left, each => sends_in(scatter, each, slot))
-  prove is_distinct(senders_in(scatter, left, slot))
   pigeonhole(senders_in(scatter, left, slot), each => each, [tag])
 }
 

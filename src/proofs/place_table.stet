@@ -19,7 +19,6 @@ proof fn the_next_place(first: u64, copies: Int, slot_count: Int, spare: Int, i:
       place_or_spare(first, copies, slot_count, spare, done)
         == scatter.sample(first, slot_count - copies, i)[done]
     } by {
-      unfold place_or_spare(first, copies, slot_count, spare, done)
       scatter.a_sample_only_grows(first, slot_count - copies, i, done)
     }
   }
@@ -55,11 +54,9 @@ proof fn an_entry_has_the_plain_places(entry: [Int], frame: Scatter, tag: Tag, s
   first = frame.first_state_of(tag)
   copies = frame.scheme.copies_for(first)
   spare = frame.slot_count + sender % spare_slot_count
-  unfold frame.places_of(tag)
   prove every i in 0..entry.size {
     entry[i] == if i < copies { Int(frame.places_of(tag)[i]) } else { spare }
   } by {
-    unfold place_or_spare(first, copies, frame.slot_count, spare, i)
     if i < copies {
       scatter.a_sample_only_grows(first, frame.slot_count - copies, copies, i)
     }

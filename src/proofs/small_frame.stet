@@ -100,14 +100,6 @@ spec fn has_uncovered(
     }
 }
 
-proof fn one_more_is_cancelled(list: [u16], bursts: [u16], sender: u16) {
-  require lists_cancelled(list, bursts), sender < bursts.size, bursts[sender] != 0
-  claim lists_cancelled(list + [sender], bursts.with_item_at(sender, 0))
-
-  unfold lists_cancelled(list, bursts)
-  unfold lists_cancelled(list + [sender], bursts.with_item_at(sender, 0))
-}
-
 proof fn reading_goes_on(
   sent: Sending,
   size: Int,
@@ -131,12 +123,6 @@ proof fn reading_goes_on(
   require every i in at + 1..end { new_queue[i] == queue[i] }
 
   claim is_reading(sent, size, new_slots, new_bursts, new_queue, at + 1, new_end)
-
-  prove every sender in 0..bursts.size {
-    if is_due(bursts, queue, at, end, sender) {
-      is_due(bursts.with_item_at(queue[at], 0), new_queue, at + 1, new_end, sender)
-    }
-  }
 }
 
 proof fn reading_ends(
@@ -204,7 +190,6 @@ proof fn the_rest_are_missed(sent: Sending, size: Size, list: [u16]) {
   require size <= sent.tags.size, have_left(sent, size, list)
   claim list.size + sent.missed_in(size).size == sent.tags.size
 
-  unfold have_left(sent, size, list)
   bursts = without_senders(sent.bursts_of(sent.tags.size), list)
   sent.the_missed_are_counted(bursts, size)
 }
@@ -229,22 +214,7 @@ proof fn one_more_flock_has_left(sent: Sending, sizes: [Size], i: Int, before: [
   require before.size <= list.size, list[..before.size] == before, have_left(sent, sizes[i], list)
   claim starts_with_each(sent, sizes, i, list)
 
-  the_list_grows(sent, sizes, i + 1, before, list)
   the_rest_are_missed(sent, sizes[i], list)
-  unfold starts_with_each(sent, sizes, i + 1, list)
-  unfold starts_with_each(sent, sizes, i, list)
-  prove list[..list.size] == list
-}
-
-proof fn the_list_grows(sent: Sending, sizes: [Size], first: Size, before: [u16], list: [u16]) {
-  require starts_with_each(sent, sizes, first, before),
-    before.size <= list.size,
-    list[..before.size] == before
-  claim starts_with_each(sent, sizes, first, list)
-
-  unfold starts_with_each(sent, sizes, first, before)
-  unfold starts_with_each(sent, sizes, first, list)
-  prove every count in 0..=before.size { list[..count] == before[..count] }
 }
 
 proof fn all_have_left(sent: Sending, sizes: [Size], before: [u16], list: [u16]) {
@@ -252,9 +222,7 @@ proof fn all_have_left(sent: Sending, sizes: [Size], before: [u16], list: [u16])
   require before.size <= list.size, list[..before.size] == before
   claim is_leaving_order(sent, sizes, list)
 
-  the_list_grows(sent, sizes, 0, before, list)
   the_rest_are_missed(sent, 0, list)
-  prove sent.missed_in(0).size == 0 by { sent.the_missed_have_senders(0) }
 }
 
 // With one copy each, the list has the senders that are off the air or alone, once each.
@@ -277,12 +245,7 @@ proof fn a_single_copy_leaves_if_alone(sent: Sending, size: Size, slots: [u32], 
     sent.is_on_air(slots, sent.bursts_of(size))
   claim have_left(sent, size, list) == lists_absent_or_lone(sent, slots, sent.bursts_of(size), list)
 
-  unfold have_left(sent, size, list)
-  unfold lists_absent_or_lone(sent, slots, sent.bursts_of(size), list)
   sent.a_single_copy_is_heard_if_alone(slots, size)
-  prove every sender in 0..sent.tags.size { 0 <= sent.entries[sender][0] < slots.size } by {
-    sent.an_entry_is_proper(sender)
-  }
 }
 
 proof fn the_lone_have_left(sent: Sending, slots: [u32], queue: [u16], queued: Size) {
@@ -295,13 +258,7 @@ proof fn the_lone_have_left(sent: Sending, slots: [u32], queue: [u16], queued: S
   claim have_left(sent, sent.tags.size, queue[..queued])
 
   single_copies_are_lone_once(sent, slots)
-  prove every sender in 0..sent.tags.size {
-    0 <= sent.entries[sender][0] < sent.scatter.slot_count
-  } by {
-    sent.an_entry_is_proper(sender)
-  }
 
-  unfold lists_absent_or_lone(sent, slots, sent.bursts_of(sent.tags.size), queue[..queued])
   a_single_copy_leaves_if_alone(sent, sent.tags.size, slots, queue[..queued])
 }
 
@@ -343,20 +300,11 @@ proof fn a_single_copy_is_withdrawn(
 
   new_bursts = bursts.with_item_at(sender, 0)
   place = sent.entries[sender][0]
-  sent.an_entry_is_proper(sender)
   sent.starts_cancelling(slots, bursts, sender)
   sent.cancels_a_burst(slots, new_bursts, sender, 0, place)
   sent.ends_cancelling(new_slots, new_bursts, sender, 1)
   sent.a_slot_names_its_lone_sender(slots, bursts, place)
   sent.a_slot_names_its_lone_sender(new_slots, new_bursts, place)
-  prove if slots[place] < carrier { slots[place] == sender }
-  prove (new_slots[place] == silence) == (slots[place] == sender)
-  unfold lists_absent_or_lone(sent, slots, bursts, list)
-  unfold lists_absent_or_lone(sent, new_slots, new_bursts, new_list)
-  prove every other in 0..bursts.size {
-    is_queued(new_list, 0, new_list.size, other)
-      == (is_queued(list, 0, list.size, other) or other == sender or other == new_slots[place])
-  }
 }
 
 proof fn reading_starts(sent: Sending, slots: [u32], queue: [u16], queued: Size) {
@@ -370,7 +318,6 @@ proof fn reading_starts(sent: Sending, slots: [u32], queue: [u16], queued: Size)
     and lists_cancelled(queue[..0], sent.bursts_of(count))
 
   bursts = sent.bursts_of(sent.tags.size)
-  unfold lists_cancelled(queue[..0], bursts)
   prove every slot in 0..sent.scatter.slot_count {
     if slots[slot] < carrier { sent.may_leave(bursts.size, slots[slot]) }
   } by {
@@ -403,20 +350,12 @@ proof fn reading_moves_on(
   claim is_reading(sent, size, slots, bursts, new_queue, start, new_end)
 
   sent.a_smaller_flock_misses_no_more(size, present)
-  prove every sender in 0..bursts.size {
-    if is_due(bursts, queue, start, end, sender) {
-      is_due(bursts, new_queue, start, new_end, sender)
-    }
-  }
 }
 
 proof fn the_cancelled_have_left(sent: Sending, size: Size, bursts: [u16], list: [u16]) {
   require lists_cancelled(list, bursts), bursts.size == sent.tags.size
   require every sender in 0..bursts.size { (bursts[sender] != 0) == sent.misses(size, sender) }
   claim have_left(sent, size, list)
-
-  unfold lists_cancelled(list, bursts)
-  unfold have_left(sent, size, list)
 }
 
 proof fn the_uncancelled_leave_last(
@@ -441,9 +380,6 @@ proof fn the_uncancelled_leave_last(
   }
 
   claim have_left(sent, 0, queue[..end])
-
-  unfold lists_cancelled(queue[..start], bursts)
-  unfold have_left(sent, 0, queue[..end])
 }
 
 proof fn the_last_to_leave_are_missed(sent: Sending, size: Size, list: [u16], carried: [Tag]) {
@@ -457,12 +393,7 @@ proof fn the_last_to_leave_are_missed(sent: Sending, size: Size, list: [u16], ca
 
   claim are_same_sheep(carried, sent.missed_in(size))
 
-  count = list.size - carried.size
-  unfold have_left(sent, 0, list)
-  unfold have_left(sent, size, list[..count])
   sent.the_missed_have_senders(size)
-  prove every at in count..list.size { sent.misses(size, list[at]) }
-  prove tangle.is_distinct(carried) and tangle.is_part(carried, sent.missed_in(size))
   pigeonhole(carried, tag => tag, sent.missed_in(size))
 }
 
@@ -478,17 +409,13 @@ proof fn the_last_to_leave_are_carried(sent: Sending, before: Crowd, after: Crow
   claim after.is_sound()
   claim every i, size in before.sizes { are_same_sheep(after.flock(i), sent.missed_in(size)) }
 
-  unfold starts_with_each(sent, before.sizes, 0, list)
   prove every i in 0..after.sizes.size {
     every j in 0..i { after.sizes[j] <= after.sizes[i] }
   } by {
     sent.a_smaller_flock_misses_no_more(before.sizes[j], before.sizes[i])
   }
 
-  prove are_nested(after.sizes, after.offsets.size)
   prove every i, size in before.sizes { are_same_sheep(after.flock(i), sent.missed_in(size)) } by {
     the_last_to_leave_are_missed(sent, size, list, after.flock(i))
   }
-
-  prove after.flock(after.sizes.size - 1) == after.tags()
 }
