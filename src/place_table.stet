@@ -159,44 +159,6 @@ pub spec fn are_draws_of(draws: Draws, scatter: Scatter, tags: [Tag]) -> Bool {
     and every sender, tag in tags { draws.state_of(sender) == scatter.first_state_of(tag) }
 }
 
-// A sender's place for one copy, or its spare slot if it sends fewer than that.
-spec fn place_or_spare(
-  first_state: u64,
-  copies: Int,
-  slot_count: Int,
-  spare: Int,
-  copy_number: Int,
-) -> Int {
-  opaque
-  if not (0 <= copy_number < copies <= slot_count <= max_slots) { return spare }
-  scatter.sample(first_state, slot_count - copies, copy_number + 1)[copy_number]
-}
-
-// That, for a sender in the draws that it chose its copies from.
-spec fn chosen_place(
-  scheme: Scheme,
-  slot_count: Int,
-  first_state: u64,
-  sender: Int,
-  copy_number: Int,
-) -> Int {
-  place_or_spare(
-    first_state,
-    scheme.copies_for(first_state),
-    slot_count,
-    slot_count + sender % spare_slot_count,
-    copy_number,
-  )
-}
-
-spec fn are_chosen(copies: [Lanes], scheme: Scheme, draws: Draws) -> Bool {
-  copies.size >= draws.states.size and every block in 0..draws.states.size {
-    every k in 0..lane_count {
-      copies[block][k] == scheme.copies_for(draws.states[block][k])
-    }
-  }
-}
-
 pub fn PlaceTable.fill(edit self, scheme: Scheme, slot_count: Size, edit draws: Draws) {
   require scheme.most_copies() <= slot_count <= max_slots, draws.sender_count <= max_senders
   claim draws.sender_count == old draws.sender_count and draws.states == old draws.states
@@ -350,17 +312,6 @@ fn find_long_senders(
 
   proof pigeonhole_in_range(senders[..count], sender => Int(sender), 0, sender_count)
   count
-}
-
-// These are the long senders among the first `limit`, in order.
-spec fn are_long(senders: [u16], copies: [Lanes], width: Int, limit: Int) -> Bool {
-  limit <= min(copies.size * lane_count, max_senders)
-    and (every j in 0..senders.size {
-      senders[j] < limit and every i in 0..j { senders[i] < senders[j] }
-    })
-    and every sender in 0..limit {
-      senders.has(u16(sender)) == (copies[sender / lane_count][sender % lane_count] > width)
-    }
 }
 
 fn mark_long_senders(edit rows: [Row], senders: [u16]) {

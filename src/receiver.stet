@@ -2,7 +2,7 @@
 import ./channel { Slot, Tag, max_bursts }
 import ./frame { Frame, are_sums, cancelling_takes_a_tag_off_the_air, sum_in }
 import ./scatter { Scatter, SlotNumber }
-import ./tangle { except, is_distinct, is_part, is_tangle, missed, senders_in, sends_in }
+import ./tangle { except, is_distinct, is_part, missed, senders_in, sends_in }
 
 pub data Reading { slot: SlotNumber, tag: Tag }
 
