@@ -160,7 +160,8 @@ pub spec fn are_draws_of(draws: Draws, scatter: Scatter, tags: [Tag]) -> Bool {
 }
 
 pub fn PlaceTable.fill(edit self, scheme: Scheme, slot_count: Size, edit draws: Draws) {
-  require scheme.most_copies() <= slot_count <= max_slots, draws.sender_count <= max_senders
+  require slot_count <= max_slots, draws.sender_count <= max_senders
+  proved require scheme.most_copies() <= slot_count
   claim draws.sender_count == old draws.sender_count and draws.states == old draws.states
   claim @is_filled(scheme, slot_count, draws)
 
