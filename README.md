@@ -68,26 +68,47 @@ cost little. These times are on four cores with AVX-512, and are about 40% longe
 
 ## How far to trust it
 
-**Proved**
-- A slot sounds empty, lone or collided just when it holds no burst, one burst or several, and a lone
-  burst gives its sender. Cancelling a burst that's in a slot leaves it as if that burst had never
-  been sent. Each way has its own kind of slot, and this is proved of the arithmetic of both.
-- In the plain way, a tag's copies go in different slots, all inside the frame.
-- In the fast way, the loop that cancels repeated bursts counts each sheep that it cancels just once.
-  Which sheep it cancels, and the count for a scheme of one copy, are only tested.
+The proofs measure both ways against one short description of slowly rescanning every slot, which is
+`missed` in src/tangle.stet. The main claim is on `Plan.run` in src/comparison.stet.
 
-**Checked on every reading, in the plain way**
-- The sheep is in the flock, and hasn't been counted before. A reading that failed this would stop
-  the run. It's proved that the check lets no other reading through, and that a flock's count is the
-  number of different sheep that passed it.
+**Proved, for both ways**
+- Every total of a comparison is what slow rescanning gives for that scheme and that flock size
+  alone, through all the retries and stampedes. That's the sheep heard and missed, the complete
+  stampedes and the frames used. So the two ways agree, and neither the other flocks and schemes nor
+  the number of cores can change a figure.
+- In each frame, the receiver hears just the sheep that rescanning recovers. It reports none that
+  didn't send, and none twice. Just the others are carried to a retry, so no sheep is lost.
+- A frame's slots are the sums of the bursts that were sent in them. A slot sounds empty, lone or
+  collided just when it holds no burst, one or several, and a lone burst gives its sender.
+  Cancelling a burst leaves no trace of it. The fast way's spare slots never sound lone.
+- A tag sends as many copies as its scheme chose, in different slots, all inside the frame. The fast
+  way's table has those same slots.
+- The receiver works from the slots. The plain one is given only the frame. The fast one's answer
+  for a flock is right whatever the table says of the sheep that it misses, so it can't get them
+  from there.
+- A sheep that's heard in a flock is heard in any part of it. A sheep with a slot to itself is
+  heard, and two that share all their slots are missed.
+- Rounding never brings the sheep heard up to the whole flock, or the complete stampedes up to 100%,
+  if any sheep was missed.
+
+**Where the proofs stop**
+- They start from the plan that the options give, and end at the totals and those two roundings. In
+  `watch` they cover which sheep are heard and missed, and not the telling.
+- The description of rescanning uses the program's own random numbers, for where a flock starts, how
+  many copies a tag chooses and where it puts them. Nothing is proved about how fair those are.
+- They're about runs that finish. That a run does finish, without a panic, is only tested.
+
+**Checked as it runs**
+- The receivers' queues have room, a row of the table stays inside the slots, and no index or total
+  goes out of range. A failure would stop the run before there's a report.
+- The plain way still audits each reading against the flock. It's proved that none fails.
 
 **Only tested**
-- The receiver recovers exactly what slowly rescanning every slot does, and never fails that check.
-  It's compared with a slow receiver on generated frames, on every part of a small flock, and on a
-  thousand sheep.
-- The fast way puts each copy where the plain way does, and misses just the sheep that the slow
-  receiver does, so it reports none that's absent. Its totals equal the plain way's on generated
-  plans, at its largest sizes, and in the built program.
-- A tag sends as many copies as its scheme says, and they're scattered evenly. The results agree with
-  theory for one copy, and collapse where published figures say for three, four and the mixture.
-- Retries, the totals, the options and the reports, and that one core gives the same report as many.
+- Copies are chosen in proportion to their weights and scattered evenly, and each seed and stampede
+  has its own flock. The results agree with theory for one copy, and collapse where published
+  figures say for three, four and the mixture.
+- Reading the options, and refusing a scheme that doesn't fit.
+- The text of the tables, the CSV and `watch`, including "none" and "<0.01" for the sheep missed.
+- That the built program's vector code gives the plain way's totals, and one core the same report as
+  many. The tests also compare both receivers with a second slow one, which shares no code with the
+  description that the proofs use, but for where the copies go.
