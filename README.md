@@ -88,8 +88,8 @@ The proofs measure both ways against one short description of slowly rescanning 
   from there.
 - A sheep that's heard in a flock is heard in any part of it. A sheep with a slot to itself is
   heard, and two that share all their slots are missed.
-- Rounding never brings the sheep heard up to the whole flock, or the complete stampedes up to 100%,
-  if any sheep was missed.
+- The sheep heard and the percentage of complete stampedes are rounded down, by less than 0.1. So
+  neither reaches the whole flock, or 100%, if any sheep was missed.
 
 **Where the proofs stop**
 - They start from the plan that the options give, and end at the totals and those two roundings. In

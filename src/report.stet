@@ -101,6 +101,10 @@ fn heard_cell(tally: Tally) -> Text { with_one_place(heard_tenths(tally)) }
 
 // This rounds down, so that it only equals the flock's size if no sheep was ever missed.
 fn heard_tenths(tally: Tally) -> i128 {
+  claim if tally.stampedes > 0 and tally.heard >= 0 {
+    is_rounded_down(result, 10 * tally.heard, tally.stampedes)
+  }
+
   claim every size: FlockSize {
     if tally.stampedes > 0
         and tally.heard >= 0
@@ -127,7 +131,16 @@ fn complete_per_thousand(tally: Tally) -> i128 {
     result <= 1000 and (result == 1000) == (tally.complete == tally.stampedes)
   }
 
+  claim if tally.stampedes > 0 and tally.complete >= 0 {
+    is_rounded_down(result, 1000 * tally.complete, tally.stampedes)
+  }
+
   i128(tally.complete) * 1000 / tally.stampedes
+}
+
+// The figure is never above the true mean, and is less than one below it.
+spec fn is_rounded_down(figure: Int, total: Int, stampedes: Int) -> Bool {
+  figure * stampedes <= total < (figure + 1) * stampedes
 }
 
 fn with_one_place(tenths: i128) -> Text { "{tenths / 10}.{tenths % 10}" }
