@@ -108,7 +108,8 @@ The proofs measure both ways against one short description of slowly rescanning 
   has its own flock. The results agree with theory for one copy, and collapse where published
   figures say for three, four and the mixture.
 - Reading the options, and refusing a scheme that doesn't fit.
-- The text of the tables, the CSV and `watch`, including "none" and "<0.01" for the sheep missed.
+- The text of the tables and the CSV, including "none" and "<0.01" for the sheep missed.
+- The story that `watch` tells, which is checked line by line against a slow receiver.
 - That the built program's vector code gives the plain way's totals, and one core the same report as
   many. The tests also compare both receivers with a second slow one, which shares no code with the
   description that the proofs use, but for where the copies go.

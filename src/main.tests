@@ -98,6 +98,13 @@ test "with no retry, the tangled sheep are named as missed" with scenarios {
   })
 }
 
+test "a watched scheme may have as many copies as there are slots" with scenarios {
+  with_tool(() => {
+    expect run_command("watch --scheme 3 --slots 3 --sheep 1").stdout
+      .ends_with("Heard 1 of 1 sheep, and missed 0.\n")
+  })
+}
+
 test "watching a wide frame draws nothing, and agrees with a comparison's first stampede"
     with scenarios {
   with_tool(() => {
