@@ -77,6 +77,12 @@ test "the whole report" {
     """
 }
 
+test "the heading gives the plan's own figures" {
+  plan = Plan { ..sample().plan, slot_count: 1200, tries: 3, stampedes: 1, seed: 9 }
+  expect heading(plan).lines()[0]
+    == "Each flock gets 3 frames of 1,200 slots. Each figure is from 1 stampede, with seed 9."
+}
+
 test "the whole CSV" {
   expect csv_text(sample()).lines() == [
     "scheme,sheep,slots,tries,stampedes,heard,missed,complete,frames",
