@@ -7,6 +7,9 @@
 - "The receiver works only from the slots" is taken to mean that it only learns of a sheep by hearing
   it alone in a slot. For speed, `compare` then looks up that sheep's other slots in a table that the
   simulation made, and reuses one frame for a stampede's smaller flocks by taking sheep off the air.
+  So that fast way keeps rule 4 only in its results: its code has a list of the flock, and its bursts
+  carry a position in that list, in place of an identity. Is that enough? If not, `compare` can always
+  go the plain way, which gives the same figures and takes 20 to 30 times as long.
 
 ## What must always hold
 1. The reader never reports a sheep that wasn't there.

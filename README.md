@@ -83,9 +83,8 @@ The proofs measure both ways against one short description of slowly rescanning 
   Cancelling a burst leaves no trace of it. The fast way's spare slots never sound lone.
 - A tag sends as many copies as its scheme chose, in different slots, all inside the frame. The fast
   way's table has those same slots.
-- The receiver works from the slots. The plain one is given only the frame. The fast one's answer
-  for a flock is right whatever the table says of the sheep that it misses, so it can't get them
-  from there.
+- The plain receiver works from the slots, since it's given only the frame. The fast one's
+  cancelling loop is right whatever the table says of the sheep that it misses.
 - A sheep that's heard in a flock is heard in any part of it. A sheep with a slot to itself is
   heard, and two that share all their slots are missed.
 - The sheep heard and the percentage of complete stampedes are rounded down, by less than 0.1. So
@@ -94,6 +93,9 @@ The proofs measure both ways against one short description of slowly rescanning 
 **Where the proofs stop**
 - They start from the plan that the options give, and end at the totals and those two roundings. In
   `watch` they cover which sheep are heard and missed, and not the telling.
+- Outside that loop, nothing keeps the fast way to the slots. It has the table and the flocks'
+  sizes, and with one copy it uses the table to list the missed sheep for a retry. What's proved is
+  that its figures are those of the plain receiver, which has neither.
 - The description of rescanning uses the program's own random numbers, for where a flock starts, how
   many copies a tag chooses and where it puts them. Nothing is proved about how fair those are.
 - They're about runs that finish. That a run does finish, without a panic, is only tested.
