@@ -10,6 +10,8 @@
   So that fast way keeps rule 4 only in its results: its code has a list of the flock, and its bursts
   carry a position in that list, in place of an identity. Is that enough? If not, `compare` can always
   go the plain way, which gives the same figures and takes 20 to 30 times as long.
+- The spec doesn't give the options. Should a second `--sheep` add to the first, as `--scheme` does,
+  or be refused? Today it replaces the first without a word.
 
 ## What must always hold
 1. The reader never reports a sheep that wasn't there.
@@ -27,10 +29,14 @@
   start that the seed and the stampede's number choose. Each stampede's frames count from 1.
 - Every scheme meets the same flocks, and `watch` shows the first of a comparison's stampedes.
 - A flock has at most 67,108,863 sheep, which is as many bursts as a slot can hold, and a frame has at
-  most that many slots. At that size a run needs up to 2 GB for each core.
+  most that many slots. At that size `compare` needs about 2 GB for each core, and `watch` over 3 GB.
 - In a mixture, a tag draws its number of copies again in each frame. Weights are relative.
 - A scheme with more copies than slots is refused, with exit code 2 like any bad option. A default
   scheme that doesn't fit is left out of a comparison.
+- Only `--scheme` in `compare` adds up when it's repeated. Otherwise an option's last value counts.
+- Options need a command before them, so `stampede --runs 10` is refused.
+- A comma in `--sheep` always separates sizes, so `1,200` is two flocks.
+- Every try is run while a sheep is waiting, even in a tangle that no frame could undo.
 - The tables round sheep heard and complete stampedes down. Sheep missed shows "none" only if none
   ever was, and "<0.01" for a smaller mean than that.
 - `watch` draws frames of up to 40 slots, and tells wider ones without pictures.
