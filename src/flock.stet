@@ -7,7 +7,7 @@ import ./tangle { is_distinct }
 pub type FlockSize = Int where 1 <= it <= max_bursts
 
 // A flock's tags have consecutive numbers, as they do when a farm orders them in a batch.
-pub type Flock { first_tag: Tag, is_heard: List<Bool>, pub readonly heard_count: Size }
+pub type Flock { pub readonly first_tag: Tag, is_heard: List<Bool>, pub readonly heard_count: Size }
   claim @first_tag + @is_heard.size <= tag_count
   claim @heard_count == @is_heard.count(is_heard => is_heard)
   claim @is_heard.size <= max_bursts
@@ -61,7 +61,7 @@ pub fn Flock.is_waiting(self, tag: Tag) -> Bool {
   @is_heard.get(Int(tag) - Int(@first_tag)) == false
 }
 
-// Returns the tags that haven't been heard, in order. Only these transmit.
+// Returns the tags that haven't been heard, in order.
 pub fn Flock.waiting(self) -> List<Tag> {
   claim result.size + @heard_count == @size()
   claim every tag in result { @is_waiting(tag) }

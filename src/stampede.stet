@@ -1,9 +1,11 @@
-// A stampede is one flock's rush through the gate. The whole flock arrives at once, and stays in
-// range for a fixed number of frames. After each frame, the tags that were heard fall silent.
+// A stampede is one flock's rush through the gate. It arrives at once or as a stream, and each
+// sheep stays in range for a fixed number of frames. After each frame, the tags that were heard
+// fall silent.
 import parallel
 import ./channel { Tag }
 import ./flock { Flock, FlockSize, drawn_tags }
 import ./frame { Frame }
+import ./gate { Gate, Spread }
 import ./receiver { Reading }
 import ./scatter { Scatter, SlotCount }
 import ./scheme { Scheme }
@@ -11,9 +13,14 @@ import ./tangle { is_distinct, is_part }
 
 pub type Count = Int where it >= 1
 
-// The design that's being tried. A sheep is missed if it isn't heard in `tries` frames.
-pub data Reader { scheme: Scheme, slot_count: SlotCount, tries: Count }
+pub data Stream { spread: Spread = 1 }
+
+// The design that's being tried. A sheep is missed if it isn't heard in `tries` frames. With no
+// stream, the whole flock arrives at once.
+pub data Reader { scheme: Scheme, slot_count: SlotCount, tries: Count, stream: Stream? = none }
   where scheme.most_copies() <= slot_count
+
+fn Reader.spread(self) -> Spread { @stream?.spread else 1 }
 
 // What the reader announces for a frame.
 pub fn Reader.scatter(self, frame_number: Count) -> Scatter {
@@ -108,11 +115,12 @@ pub proof fn nothing_happens_once_all_are_heard(
 }
 
 // What happened in one frame.
-pub data Round { frame_number: Int, scatter: Scatter, senders: List<Tag>, readings: List<Reading> }
+pub data Round { frame_number: Int, scatter: Scatter, senders: [Tag], readings: List<Reading> }
 
 // Runs frames until every sheep is heard or the flock has gone, and shows each to the observer.
 // Returns the number of frames.
 pub fn Reader.run<E>(self, edit flock: Flock, observe: fn(Round) fails E) -> Int {
+  require flock.heard_count == 0
   claim flock.size() == (old flock).size()
   claim if succeeds {
     every tags: List<Tag> {
@@ -122,46 +130,36 @@ pub fn Reader.run<E>(self, edit flock: Flock, observe: fn(Round) fails E) -> Int
     }
   }
 
-  for frames in 0..@tries {
-    invariant every tags: List<Tag> {
-      if (old flock).waits_for(tags) {
-        flock.waits_for(@left_after(tags, frames)) and frames == @frames_used(tags, frames)
-      }
-    }
-
-    if flock.missed_count() == 0 {
-      prove every tags: List<Tag> {
-        if (old flock).waits_for(tags) {
-          @left_after(tags, @tries).size == 0 and frames == @frames_used(tags, @tries)
-        }
-      } by {
-        if (old flock).waits_for(tags) {
-          nothing_happens_once_all_are_heard(self, tags, frames, @tries)
-        }
-      }
-
-      return frames
-    }
-
-    observe(@run_frame(frames + 1, edit flock))
+  var gate = Gate.new(flock, @spread(), @tries)
+  while gate.is_busy() {
+    _ = gate.start_frame()
+    scatter = @scatter(gate.frame_number)
+    readings = run_frame(scatter, gate.waiting, edit flock)
+    observe(Round { frame_number: gate.frame_number, scatter, senders: gate.waiting, readings })
+    gate.end_frame(flock)
   }
 
-  @tries
+  gate.frame_number
 }
 
-fn Reader.run_frame(self, frame_number: Count, edit flock: Flock) -> Round {
+fn run_frame(scatter: Scatter, senders: [Tag], edit flock: Flock) -> List<Reading> {
+  proved require is_distinct(senders) and every tag in senders { flock.is_waiting(tag) }
   claim flock.size() == (old flock).size()
-  claim every tags: List<Tag> {
-    if (old flock).waits_for(tags) { flock.waits_for(tangle.missed(@scatter(frame_number), tags)) }
+  claim every tag: Tag {
+    flock.is_waiting(tag)
+      == if senders.has(tag) {
+        tangle.missed(scatter, senders).has(tag)
+      } else {
+        (old flock).is_waiting(tag)
+      }
   }
 
-  senders = flock.waiting()
-  var frame = Frame.new(@scatter(frame_number), senders)
+  var frame = Frame.new(scatter, senders)
   readings = receiver.read_frame(edit frame)
   spec heard = receiver.tags_of(readings)
   for i, reading in readings {
     invariant every tag: Tag {
-      flock.is_waiting(tag) == (senders.has(tag) and not heard[..i].has(tag))
+      flock.is_waiting(tag) == ((old flock).is_waiting(tag) and not heard[..i].has(tag))
     }
 
     // The audit never stops the run.
@@ -169,16 +167,7 @@ fn Reader.run_frame(self, frame_number: Count, edit flock: Flock) -> Round {
     flock.acknowledge(reading.tag)
   }
 
-  prove every tags: List<Tag> {
-    if (old flock).waits_for(tags) { flock.waits_for(tangle.missed(frame.scatter, tags)) }
-  } by {
-    if (old flock).waits_for(tags) {
-      tangle.the_order_of_sheep_is_ignored(frame.scatter, senders, tags)
-      flock.the_waiting_are_the_missed(tangle.missed(frame.scatter, tags))
-    }
-  }
-
-  Round { frame_number, scatter: take frame.scatter, senders, readings }
+  readings
 }
 
 // Totals over many stampedes. A stampede is complete if no sheep was missed.

@@ -1,4 +1,4 @@
-import ./rescanning
+import ./slow_stampede
 
 fn reader(text: Str, slot_count: SlotCount, tries: Count = 1) -> Reader {
   Reader { scheme: scheme.named(text), slot_count, tries }
@@ -8,17 +8,13 @@ fn reader(text: Str, slot_count: SlotCount, tries: Count = 1) -> Reader {
 fn plain_measure(design: Reader, flock_size: FlockSize, stampedes: Int, seed: u64) -> Tally {
   var tally = Tally { stampedes }
   for number in 0..stampedes {
-    var left = Flock.draw(flock_size, seed, number).waiting(), frames = 0
-    while frames < design.tries and left.size > 0 {
-      frames += 1
-      heard = rescanning.recover(Scatter.new(design.scheme, design.slot_count, u64(frames)), left)
-      left.retain(tag => not heard.has(tag))
-      tally.heard += heard.size
-    }
+    var model = slow_stampede.start(design, Flock.draw(flock_size, seed, number).waiting())
+    while not model.left.is_empty() { _ = model.next_frame() }
 
-    tally.frames += frames
-    tally.missed += left.size
-    if left.is_empty() { tally.complete += 1 }
+    tally.frames += model.frames
+    tally.heard += model.heard
+    tally.missed += model.missed.size
+    if model.missed.is_empty() { tally.complete += 1 }
   }
 
   tally
@@ -40,6 +36,27 @@ test "the totals match a slow run" (
   tally = design.measure(sheep, runs, seed)
   expect tally == plain_measure(design, sheep, runs, seed)
   expect tally.heard + tally.missed == sheep * runs
+}
+
+test "a stream's totals match a slow run" (
+  sheep: Dozens,
+  slots: Dozens,
+  tries: Few,
+  spread: Dozens,
+  seed: u64,
+) {
+  stream = Stream { spread: each(1, 2, spread) }
+  design = Reader { ..reader(each("1", "2:3,3:1"), slots, tries), stream }
+  flock_size = sheep * each(1, 5)
+  tally = design.measure(flock_size, 2, seed)
+  expect tally == plain_measure(design, flock_size, 2, seed)
+  expect tally.heard + tally.missed == flock_size * 2
+}
+
+test "a stream ends with its last sheep, however many tries are left" {
+  design = Reader { ..reader("2", 4, Int.max_value()), stream: Stream { spread: 1000 } }
+  expect design.measure(1, 1, 1).frames == 1
+  expect design.measure(4, 1, 1).frames == 751
 }
 
 test "no stampede is lost or repeated when the cores share them out" {
