@@ -10,6 +10,8 @@ pub data Sheep { tag: Tag, arrival: Int }
 pub data SlowStampede {
   reader: Reader,
   left: List<Sheep>,  // neither heard nor gone
+  groups: Int = 1,
+  turn: Int = 0,
   frames: Int = 0,
   heard: Int = 0,
   missed: List<Tag> = [],
@@ -30,15 +32,31 @@ pub fn SlowStampede.next_frame(edit self) -> SlowFrame {
   now = @frames
   scatter = Scatter.new(@reader.scheme, @reader.slot_count, u64(now))
   arrivals = @left.count(sheep => sheep.arrival == now)
-  senders = @left.filter(sheep => sheep.arrival <= now).map(sheep => sheep.tag)
+  senders = @left
+    .filter(sheep => sheep.arrival <= now)
+    .map(sheep => sheep.tag)
+    .filter(tag => (Int(tag) - @turn) % @groups == 0)
 
   heard = rescanning.recover(scatter, senders)
   @heard += heard.size
   @left.retain(sheep => not heard.has(sheep.tag))
+  if @reader.stream?.backs_off == true { @back_off(scatter, senders, heard) }
 
   tries = @reader.tries
   leavers = @left.filter(sheep => now - sheep.arrival + 1 == tries).map(sheep => sheep.tag)
   @missed.extend(leavers)
   @left.retain(sheep => not leavers.has(sheep.tag))
   SlowFrame { scatter, arrivals, senders, leavers }
+}
+
+fn SlowStampede.back_off(edit self, scatter: Scatter, senders: [Tag], heard: [Tag]) {
+  before = rescanning.senders_by_slot(scatter, senders)
+  after = rescanning.senders_by_slot(scatter, senders.filter(tag => not heard.has(tag)))
+  half = scatter.slot_count / 2
+  if after.count(tags => tags.size > 1) > half {
+    @groups += @groups
+  } else {
+    @turn += 1
+    if before.count(tags => tags.is_empty()) > half { @groups = max(@groups / 2, 1) }
+  }
 }

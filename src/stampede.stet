@@ -2,6 +2,7 @@
 // sheep stays in range for a fixed number of frames. After each frame, the tags that were heard
 // fall silent.
 import parallel
+import ./backoff { Groups }
 import ./channel { Tag }
 import ./flock { Flock, FlockSize, drawn_tags }
 import ./frame { Frame }
@@ -13,14 +14,16 @@ import ./tangle { is_distinct, is_part }
 
 pub type Count = Int where it >= 1
 
-pub data Stream { spread: Spread = 1 }
+pub data Stream { spread: Spread = 1, backs_off: Bool = false }
 
 // The design that's being tried. A sheep is missed if it isn't heard in `tries` frames. With no
-// stream, the whole flock arrives at once.
+// stream, the whole flock arrives at once, and the reader doesn't back off.
 pub data Reader { scheme: Scheme, slot_count: SlotCount, tries: Count, stream: Stream? = none }
   where scheme.most_copies() <= slot_count
 
 fn Reader.spread(self) -> Spread { @stream?.spread else 1 }
+
+pub fn Reader.backs_off(self) -> Bool { @stream?.backs_off else false }
 
 // What the reader announces for a frame.
 pub fn Reader.scatter(self, frame_number: Count) -> Scatter {
@@ -130,19 +133,34 @@ pub fn Reader.run<E>(self, edit flock: Flock, observe: fn(Round) fails E) -> Int
     }
   }
 
-  var gate = Gate.new(flock, @spread(), @tries)
+  var gate = Gate.new(flock, @spread(), @tries), groups = Groups.new()
   while gate.is_busy() {
     _ = gate.start_frame()
+
+    // With one group, this doesn't copy the list, which can be huge.
+    group: List<Tag> = if groups.count > 1 {
+      gate.waiting.filter(tag => groups.calls(tag))
+    } else {
+      []
+    }
+
+    senders = if groups.count > 1 { group[..] } else { gate.waiting[..] }
     scatter = @scatter(gate.frame_number)
-    readings = run_frame(scatter, gate.waiting, edit flock)
-    observe(Round { frame_number: gate.frame_number, scatter, senders: gate.waiting, readings })
+    readings = @run_frame(scatter, senders, edit groups, edit flock)
+    observe(Round { frame_number: gate.frame_number, scatter, senders, readings })
     gate.end_frame(flock)
   }
 
   gate.frame_number
 }
 
-fn run_frame(scatter: Scatter, senders: [Tag], edit flock: Flock) -> List<Reading> {
+fn Reader.run_frame(
+  self,
+  scatter: Scatter,
+  senders: [Tag],
+  edit groups: Groups,
+  edit flock: Flock,
+) -> List<Reading> {
   proved require is_distinct(senders) and every tag in senders { flock.is_waiting(tag) }
   claim flock.size() == (old flock).size()
   claim every tag: Tag {
@@ -155,7 +173,12 @@ fn run_frame(scatter: Scatter, senders: [Tag], edit flock: Flock) -> List<Readin
   }
 
   var frame = Frame.new(scatter, senders)
-  readings = receiver.read_frame(edit frame)
+  readings = if @backs_off() {
+    groups.read_frame(edit frame)
+  } else {
+    receiver.read_frame(edit frame)
+  }
+
   spec heard = receiver.tags_of(readings)
   for i, reading in readings {
     invariant every tag: Tag {

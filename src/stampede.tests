@@ -45,12 +45,23 @@ test "a stream's totals match a slow run" (
   spread: Dozens,
   seed: u64,
 ) {
-  stream = Stream { spread: each(1, 2, spread) }
+  stream = Stream { spread: each(1, 2, spread), backs_off: each(false, true) }
   design = Reader { ..reader(each("1", "2:3,3:1"), slots, tries), stream }
   flock_size = sheep * each(1, 5)
   tally = design.measure(flock_size, 2, seed)
   expect tally == plain_measure(design, flock_size, 2, seed)
   expect tally.heard + tally.missed == flock_size * 2
+}
+
+test "backing off matches a slow run through a deep jam and the lull after it" {
+  stream = Stream { spread: each(1, 30, 400), backs_off: true }
+  design = Reader { ..reader(each("1", "2"), each(2, 3, 8), tries: 120), stream }
+  expect design.measure(150, 2, 1) == plain_measure(design, 150, 2, 1)
+}
+
+test "backing off undoes a tangle that every frame would repeat" {
+  design = Reader { ..reader("2", 2, tries: 5), stream: Stream { backs_off: true } }
+  expect design.measure(2, 3, 1).complete == 3
 }
 
 test "a stream ends with its last sheep, however many tries are left" {
