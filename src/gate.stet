@@ -44,6 +44,8 @@ pub fn Gate.start_frame(edit self) -> Int {
   end - start
 }
 
+pub fn Gate.frames_waited(self, tag: Tag) -> Int { @frame_number - @timetable.arrival(tag) }
+
 // The tags below this one are out of range after this frame.
 fn Gate.first_to_stay(self) -> Int { @timetable.first_after(@frame_number - (@tries - 1)) }
 

@@ -24,7 +24,8 @@ pub fn csv_text(results: Comparison) -> Text {
   ])
   for column, scheme in plan.schemes {
     for row in results.rows {
-      Tally { stampedes, heard, missed, complete, frames } = row.tallies[column]
+      Tally { stampedes, heard, missed, complete, frames, bursts: _, waited: _ } =
+        row.tallies[column]
       out.write_cell("{scheme}")
       for number in [
         row.flock_size,

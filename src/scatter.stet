@@ -59,6 +59,12 @@ pub spec fn sample(first: u64, unused: Int, count: Int) -> [SlotNumber] {
   earlier + [if earlier.has(drawn) { u32(highest) } else { drawn }]
 }
 
+pub fn Scatter.copies_of(self, tag: Tag) -> Int {
+  claim result == @places_of(tag).size
+
+  @scheme.choose(first_state(tag, @key))
+}
+
 // Replaces the places with the slots in which this tag sends.
 pub inline fn Scatter.place(self, tag: Tag, edit places: List<SlotNumber>) {
   claim places == @places_of(tag)

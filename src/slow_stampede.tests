@@ -15,6 +15,8 @@ pub data SlowStampede {
   frames: Int = 0,
   heard: Int = 0,
   missed: List<Tag> = [],
+  bursts: Int = 0,
+  waited: Int = 0,
 }
 
 pub data SlowFrame { scatter: Scatter, arrivals: Int, senders: List<Tag>, leavers: List<Tag> }
@@ -39,6 +41,8 @@ pub fn SlowStampede.next_frame(edit self) -> SlowFrame {
 
   heard = rescanning.recover(scatter, senders)
   @heard += heard.size
+  @bursts += rescanning.senders_by_slot(scatter, senders).sum(tags => tags.size)
+  @waited += @left.filter(sheep => heard.has(sheep.tag)).sum(sheep => now - sheep.arrival)
   @left.retain(sheep => not heard.has(sheep.tag))
   if @reader.stream?.backs_off == true { @back_off(scatter, senders, heard) }
 

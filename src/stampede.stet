@@ -121,19 +121,19 @@ pub proof fn nothing_happens_once_all_are_heard(
 pub data Round { frame_number: Int, scatter: Scatter, senders: [Tag], readings: List<Reading> }
 
 // Runs frames until every sheep is heard or the flock has gone, and shows each to the observer.
-// Returns the number of frames.
-pub fn Reader.run<E>(self, edit flock: Flock, observe: fn(Round) fails E) -> Int {
+pub fn Reader.run<E>(self, edit flock: Flock, observe: fn(Round) fails E) -> Tally {
   require flock.heard_count == 0
   claim flock.size() == (old flock).size()
   claim if succeeds {
     every tags: List<Tag> {
       if (old flock).waits_for(tags) {
-        flock.waits_for(@left_after(tags, @tries)) and result == @frames_used(tags, @tries)
+        flock.waits_for(@left_after(tags, @tries)) and result.frames == @frames_used(tags, @tries)
       }
     }
   }
 
   var gate = Gate.new(flock, @spread(), @tries), groups = Groups.new()
+  var bursts = 0, waited = 0
   while gate.is_busy() {
     _ = gate.start_frame()
 
@@ -147,11 +147,25 @@ pub fn Reader.run<E>(self, edit flock: Flock, observe: fn(Round) fails E) -> Int
     senders = if groups.count > 1 { group[..] } else { gate.waiting[..] }
     scatter = @scatter(gate.frame_number)
     readings = @run_frame(scatter, senders, edit groups, edit flock)
+    if @stream is not none {
+      bursts += senders.sum(tag => scatter.copies_of(tag))
+      waited += readings.sum(reading => gate.frames_waited(reading.tag))
+    }
+
     observe(Round { frame_number: gate.frame_number, scatter, senders, readings })
     gate.end_frame(flock)
   }
 
-  gate.frame_number
+  missed = flock.missed_count()
+  Tally {
+    stampedes: 1,
+    complete: Int(missed == 0),
+    frames: gate.frame_number,
+    heard: flock.heard_count,
+    missed,
+    bursts,
+    waited,
+  }
 }
 
 fn Reader.run_frame(
@@ -200,6 +214,9 @@ pub data Tally {
   frames: Int = 0,
   heard: Int = 0,
   missed: Int = 0,
+  // These two are only counted for a stream.
+  bursts: Int = 0,  // every copy that was sent
+  waited: Int = 0,  // the frames from arriving to being heard, of the sheep that were
 }
 
 // The tally has these totals for so many flocks of this size, and all the other sheep were heard.
@@ -215,15 +232,15 @@ fn Tally.add(edit self, other: Tally) {
   @frames += other.frames
   @heard += other.heard
   @missed += other.missed
+  @bursts += other.bursts
+  @waited += other.waited
 }
 
 fn Reader.tally_one(self, flock_size: FlockSize, seed: u64, number: Int) -> Tally {
   claim result.shows(@outcome(drawn_tags(flock_size, seed, number)), flock_size, 1)
 
   var sheep = Flock.draw(flock_size, seed, number)
-  frames = @run(edit sheep, _ => {})
-  missed = sheep.missed_count()
-  Tally { stampedes: 1, complete: Int(missed == 0), frames, heard: sheep.heard_count, missed }
+  @run(edit sheep, _ => {})
 }
 
 fn Reader.tally_part(self, flock_size: FlockSize, seed: u64, start: Int, end: Int) -> Tally {

@@ -15,6 +15,10 @@ fn plain_measure(design: Reader, flock_size: FlockSize, stampedes: Int, seed: u6
     tally.heard += model.heard
     tally.missed += model.missed.size
     if model.missed.is_empty() { tally.complete += 1 }
+    if design.stream is not none {
+      tally.bursts += model.bursts
+      tally.waited += model.waited
+    }
   }
 
   tally
@@ -68,6 +72,11 @@ test "a stream ends with its last sheep, however many tries are left" {
   design = Reader { ..reader("2", 4, Int.max_value()), stream: Stream { spread: 1000 } }
   expect design.measure(1, 1, 1).frames == 1
   expect design.measure(4, 1, 1).frames == 751
+}
+
+test "missed sheep cost bursts, but their wait isn't counted" {
+  design = Reader { ..reader("2", 2, tries: 5), stream: Stream {} }
+  expect design.measure(2, 3, 1) == Tally { stampedes: 3, frames: 15, missed: 6, bursts: 60 }
 }
 
 test "no stampede is lost or repeated when the cores share them out" {
