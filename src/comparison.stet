@@ -2,7 +2,7 @@
 import ./flock { FlockSize }
 import ./scatter { SlotCount }
 import ./scheme { Scheme }
-import ./stampede { Count, Reader, Tally }
+import ./stampede { Count, Reader, Stream, Tally }
 import ./sweep
 
 pub data Plan {
@@ -12,6 +12,7 @@ pub data Plan {
   tries: Count,
   stampedes: Count,
   seed: u64,
+  stream: Stream? = none,
 }
 
 // There's a tally for each of the plan's schemes, in order.
@@ -34,9 +35,15 @@ pub fn Plan.readers(self) -> List<Reader> {
     reader.scheme == @schemes[column]
       and reader.slot_count == @slot_count
       and reader.tries == @tries
+      and reader.stream == @stream
   }
 
-  @schemes.map(each => Reader { scheme: each, slot_count: @slot_count, tries: @tries })
+  @schemes.map(each => Reader {
+    scheme: each,
+    slot_count: @slot_count,
+    tries: @tries,
+    stream: @stream,
+  })
 }
 
 // Each tally is what slow rescanning gives for its scheme and its flock size. Nothing else in the
@@ -45,7 +52,7 @@ pub spec fn Plan.is_right(self, row: Row) -> Bool {
   row.tallies.size == @schemes.size and every column, each in @schemes {
     each.most_copies() <= @slot_count
       and row.tallies[column].shows(
-        Reader { scheme: each, slot_count: @slot_count, tries: @tries }.totals(
+        Reader { scheme: each, slot_count: @slot_count, tries: @tries, stream: @stream }.totals(
           row.flock_size,
           @seed,
           0,

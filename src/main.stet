@@ -5,10 +5,11 @@ import io
 import ./comparison { Plan }
 import ./flock { Flock, FlockSize }
 import ./flock_sizes { FlockSizes }
+import ./gate { Spread }
 import ./report
 import ./scatter { SlotCount }
 import ./scheme { Scheme }
-import ./stampede { Count, Reader }
+import ./stampede { Count, Reader, Stream }
 import ./watch
 
 // Simulates reading a rushing flock's ear tags. With no command, it runs compare.
@@ -24,6 +25,8 @@ data Compare {
   sheep: FlockSizes?,  // flock sizes, as in 500,800..900:25 (default: 10% to 120% of the slots)
   slots: SlotCount = 1000,  // slots in a frame
   tries: Count = 1,  // frames that a sheep gets before it's missed
+  spread: Spread?,  // frames over which a flock arrives (default: 1)
+  backoff: Bool,  // after a jam, call the tags a group at a time
   runs: Count = 2000,  // stampedes for each scheme and flock size
   seed: u64 = 1,  // chooses the flocks
   csv: Bool,  // print exact totals as CSV, in place of the tables
@@ -43,6 +46,12 @@ data Watch {
 
 fn scheme_or_usual(chosen: Scheme?) -> Scheme { chosen else scheme.named("2") }
 
+// Either option makes a stream, even `--spread 1`.
+fn stream_of(spread: Spread?, backs_off: Bool) -> Stream? {
+  if spread is none and not backs_off { return none }
+  Stream { spread: spread else 1, backs_off }
+}
+
 Options is cli.Cli { command as "COMMAND" }
 Compare is cli.Cli { schemes as "--scheme SCHEME", sheep as "--sheep SIZES" }
 Watch is cli.Cli { scheme as "--scheme SCHEME" }
@@ -55,6 +64,7 @@ fn Compare.plan(self) -> Plan {
     tries: @tries,
     stampedes: @runs,
     seed: @seed,
+    stream: stream_of(@spread, @backoff),
   }
 }
 
@@ -77,7 +87,8 @@ fn run(command: Command) {
 
 fn main() -> u8 {
   options = cli.read<Options>("stampede") catch e { return cli.report(e) }
-  command = options.command else :compare(Compare { schemes: [], sheep: none, csv: false })
+  command = options.command
+    else :compare(Compare { schemes: [], sheep: none, spread: none, backoff: false, csv: false })
   run(command) catch e {
     return io.report(101, "stampede: the output is incomplete: {e}")
   }

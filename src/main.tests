@@ -13,6 +13,8 @@ test "a bad option is refused before anything runs" with scenarios {
     ("compare --seed -1", "--seed"),
     ("compare --scheme 2:0", "--scheme"),
     ("compare --scheme 2:9,8:1 --slots 7", "more copies than there are slots"),
+    ("compare --spread 0", "--spread"),
+    ("compare --spread 1000001", "--spread"),
     ("watch --sheep 0", "--sheep"),
     ("watch --slots 1", "more copies than there are slots"),
   )
@@ -114,5 +116,72 @@ test "watching a wide frame draws nothing, and agrees with a comparison's first 
     expect heard + missed == 50 and not story.contains("#")
     expect run_command("compare --csv --scheme 3 --sheep 50 --slots 41 --seed 4 --runs 1").stdout
       .ends_with(",{heard},{missed},0,1\n")
+  })
+}
+
+fn check_stream_csv(options: Str, rows: [Str]) {
+  heading =
+    "scheme,sheep,slots,tries,stampedes,heard,missed,complete,frames,spread,backoff,bursts,waited"
+  expect run_command("compare --csv {options}")
+    == CommandResult { exit_code: 0, stdout: "{heading}\n{rows.join("\n")}\n" }
+}
+
+test "backing off clears a jam that never clears by itself" with scenarios {
+  options = "--scheme 1 --scheme 3 --sheep 3000 --slots 1000 --tries 10 --runs 2 --seed 1"
+  with_tool(() => {
+    check_stream_csv("{options} --spread 1", [
+      "1,3000,1000,10,2,5028,972,0,20,1,0,41674,26926",
+      "3,3000,1000,10,2,23,5977,0,20,1,0,179691,104",
+    ])
+    check_stream_csv("{options} --backoff", [
+      "1,3000,1000,10,2,5948,52,0,20,1,1,20886,25892",
+      "3,3000,1000,10,2,6000,0,2,12,1,1,44631,20769",
+    ])
+  })
+}
+
+test "light, busy and overcrowded streams" with scenarios {
+  options =
+    "--scheme 3 --scheme 2:50,3:28,8:22 --sheep 7,1000,1700 --slots 100 --tries 4 --runs 3 --seed 5"
+  with_tool(() => {
+    check_stream_csv("{options} --spread 20", [
+      "3,7,100,4,3,21,0,3,54,20,0,63,0",
+      "3,1000,100,4,3,3000,0,3,60,20,0,9000,0",
+      "3,1700,100,4,3,493,4607,0,69,20,0,58200,479",
+      `"2:50,3:28,8:22",7,100,4,3,21,0,3,54,20,0,103,0`,
+      `"2:50,3:28,8:22",1000,100,4,3,3000,0,3,60,20,0,10869,20`,
+      `"2:50,3:28,8:22",1700,100,4,3,657,4443,0,69,20,0,67610,487`,
+    ])
+    check_stream_csv("{options} --spread 20 --backoff", [
+      "3,7,100,4,3,21,0,3,54,20,1,63,0",
+      "3,1000,100,4,3,3000,0,3,60,20,1,9000,0",
+      "3,1700,100,4,3,2890,2210,0,69,20,1,10695,3741",
+      `"2:50,3:28,8:22",7,100,4,3,21,0,3,54,20,1,103,0`,
+      `"2:50,3:28,8:22",1000,100,4,3,3000,0,3,60,20,1,10869,20`,
+      `"2:50,3:28,8:22",1700,100,4,3,3357,1743,0,69,20,1,15130,4045`,
+    ])
+  })
+}
+
+test "a stream through two slots" with scenarios {
+  options = "--scheme 1 --scheme 2 --sheep 1,2,5,9 --slots 2 --tries 9 --runs 4 --seed 1"
+  with_tool(() => {
+    check_stream_csv("{options} --spread 2 --backoff", [
+      "1,1,2,9,4,4,0,4,4,2,1,4,0",
+      "1,2,2,9,4,8,0,4,8,2,1,8,0",
+      "1,5,2,9,4,20,0,4,24,2,1,63,60",
+      "1,9,2,9,4,28,8,1,39,2,1,117,120",
+      "2,1,2,9,4,4,0,4,4,2,1,8,0",
+      "2,2,2,9,4,8,0,4,8,2,1,16,0",
+      "2,5,2,9,4,18,2,2,38,2,1,94,78",
+      "2,9,2,9,4,22,14,0,40,2,1,156,117",
+    ])
+  })
+}
+
+test "a second --sheep replaces the first" with scenarios {
+  with_tool(() => {
+    expect run_command("compare --csv --runs 1 --sheep 5 --sheep 9")
+      == run_command("compare --csv --runs 1 --sheep 9")
   })
 }

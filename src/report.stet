@@ -19,15 +19,15 @@ pub fn text(results: Comparison) -> Text {
 pub fn csv_text(results: Comparison) -> Text {
   plan = results.plan
   var out = csv.Writer.for_programs(',', line_ending: :lf)
-  out.write_row([
+  var names: List<Text> = [
     "scheme", "sheep", "slots", "tries", "stampedes", "heard", "missed", "complete", "frames",
-  ])
+  ]
+  if plan.stream is not none { names.extend(["spread", "backoff", "bursts", "waited"]) }
+  out.write_row(names)
   for column, scheme in plan.schemes {
     for row in results.rows {
-      Tally { stampedes, heard, missed, complete, frames, bursts: _, waited: _ } =
-        row.tallies[column]
-      out.write_cell("{scheme}")
-      for number in [
+      Tally { stampedes, heard, missed, complete, frames, bursts, waited } = row.tallies[column]
+      var numbers: List<Int> = [
         row.flock_size,
         plan.slot_count,
         plan.tries,
@@ -36,10 +36,13 @@ pub fn csv_text(results: Comparison) -> Text {
         missed,
         complete,
         frames,
-      ] {
-        out.write_cell("{number}")
+      ]
+      if plan.stream is some(stream) {
+        numbers.extend([stream.spread, Int(stream.backs_off), bursts, waited])
       }
 
+      out.write_cell("{scheme}")
+      for number in numbers { out.write_cell("{number}") }
       out.end_row()
     }
   }

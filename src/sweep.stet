@@ -12,8 +12,10 @@ import ./small_frame { SmallFrame }
 import ./stampede { Count, Reader, Tally, Totals, parallel_parts, part_start }
 import ./tangle { are_same_sheep }
 
+// A stream's flocks don't share their frames, as each has its own arrivals and groups.
 pub fn fits(plan: Plan) -> Bool {
-  plan.flock_sizes.all(size => size <= place_table.max_senders)
+  plan.stream is none
+    and plan.flock_sizes.all(size => size <= place_table.max_senders)
     and plan.schemes.all(scheme => place_table.fits(scheme, plan.slot_count))
 }
 

@@ -78,3 +78,7 @@ test "anything larger is left to the plain way" {
   expect not fits(plan_of(["2"], [5], place_table.max_slots + 1))
   expect not fits(plan_of(["2", "2:9,17:1"], [5], 20))
 }
+
+test "any stream is left to the plain way, which counts its costs" {
+  expect not fits(Plan { ..plan_of(["2"], [5], 8), stream: stampede.Stream {} })
+}
