@@ -3,16 +3,32 @@ import csv
 import unicode
 import ./comparison { Comparison, Plan }
 import ./flock { FlockSize }
-import ./stampede { Tally }
+import ./stampede { Stream, Tally }
 
 pub fn text(results: Comparison) -> Text {
-  [
+  var sections: List<Text> = [
     heading(results.plan),
     heard_section(results),
     section("Sheep missed, on average", results, tally => missed_cell(tally)),
     section("Stampedes in which every sheep was heard", results, tally => complete_cell(tally)),
-    summary(results),
-  ].join("\n")
+  ]
+  if results.plan.stream is not none {
+    sections.extend([
+      section(
+        "Bursts sent per sheep heard",
+        results,
+        tally => cost_cell(tally.bursts, tally.heard),
+      ),
+      section(
+        "Frames waited per sheep heard",
+        results,
+        tally => cost_cell(tally.waited, tally.heard),
+      ),
+    ])
+  }
+
+  sections.push(summary(results))
+  sections.join("\n")
 }
 
 // The figures are exact totals over all the stampedes.
@@ -51,9 +67,22 @@ pub fn csv_text(results: Comparison) -> Text {
 }
 
 fn heading(plan: Plan) -> Text {
-  "Each flock gets {counted(plan.tries, "frame")} of {counted(plan.slot_count, "slot")}. "
+  who = if plan.stream is some(stream) and stream.spread > 1 { "sheep" } else { "flock" }
+  "Each {who} gets {counted(plan.tries, "frame")} of {counted(plan.slot_count, "slot")}. "
     + "Each figure is from {counted(plan.stampedes, "stampede")}, with seed {plan.seed}.\n"
+    + (plan.stream.map(stream => stream_line(stream)) else "")
     + "A scheme is the number of copies that a tag sends, or a mixture of COPIES:WEIGHT.\n"
+}
+
+fn stream_line(stream: Stream) -> Text {
+  arrives = if stream.spread == 1 {
+    "all at once"
+  } else {
+    "over {counted(stream.spread, "frame")}"
+  }
+
+  reacts = if stream.backs_off { "backs off" } else { "doesn't back off" }
+  "The flock arrives {arrives}, and the reader {reacts}.\n"
 }
 
 fn counted(count: Int, noun: Str) -> Text { count.with_noun(noun, "{noun}s") }
@@ -148,6 +177,21 @@ spec fn is_rounded_down(figure: Int, total: Int, stampedes: Int) -> Bool {
 }
 
 fn with_one_place(tenths: i128) -> Text { "{tenths / 10}.{tenths % 10}" }
+
+fn cost_cell(total: Int, heard: Int) -> Text {
+  if heard == 0 { return "-" }
+  hundredths = cost_hundredths(total, heard)
+  "{hundredths / 100}.{hundredths / 10 % 10}{hundredths % 10}"
+}
+
+// This rounds up, so that a cost is never understated, and only shows as 0.00 if there was none.
+fn cost_hundredths(total: Int, heard: Int) -> i128 {
+  require total >= 0, heard > 0
+  claim (result - 1) * heard < 100 * total <= result * heard
+  claim (result == 0) == (total == 0)
+
+  (i128(total) * 100 + heard - 1) / heard
+}
 
 const bar_width = 6
 const partial_blocks: List<Text> = ["", "▏", "▎", "▍", "▌", "▋", "▊", "▉"]

@@ -92,3 +92,60 @@ test "the whole CSV" {
     `"2:1,3:1",10,12,1,4,10,30,0,4`,
   ]
 }
+
+test "costs are rounded up, to two places" {
+  expect cost_cell(0, 7) == "0.00"
+  expect cost_cell(1, 1_000_000_000_000) == "0.01"
+  expect cost_cell(21, 7) == "3.00"
+  expect cost_cell(7, 100) == "0.07"
+  expect cost_cell(10, 3) == "3.34"
+  expect cost_cell(1999, 1000) == "2.00"
+  expect cost_cell(Int.max_value(), 1) == "{Int.max_value()}.00"
+  expect cost_cell(each(0, 5), 0) == "-"
+}
+
+test "a stream's heading says how the flock arrives, and whether the reader backs off" {
+  (stream, start, line) = each(
+    (
+      Stream {},
+      "Each flock gets",
+      "The flock arrives all at once, and the reader doesn't back off.",
+    ),
+    (
+      Stream { backs_off: true },
+      "Each flock gets",
+      "The flock arrives all at once, and the reader backs off.",
+    ),
+    (
+      Stream { spread: 1200 },
+      "Each sheep gets",
+      "The flock arrives over 1,200 frames, and the reader doesn't back off.",
+    ),
+  )
+  lines = heading(Plan { ..sample().plan, stream }).lines()
+  expect lines[0].starts_with(start) and lines[1] == line
+}
+
+test "a stream's report has two more tables" {
+  var results = sample()
+  results.plan.stream = Stream { spread: 2, backs_off: true }
+  results.rows[0].tallies[0] = Tally { ..tally_of(15, 5, 1), bursts: 20, waited: 1 }
+  results.rows[0].tallies[1] = Tally { ..tally_of(20, 0, 4), bursts: 50 }
+  results.rows[1].tallies[0] = Tally { ..tally_of(18, 22, 0), bursts: 180, waited: 27 }
+  results.rows[1].tallies[1] = Tally { ..tally_of(0, 40, 0), bursts: 100 }
+  expect text(results).contains("""
+       10   0.0%     0.0%
+
+    Bursts sent per sheep heard
+    sheep      1  2:1,3:1
+        5   1.34     2.50
+       10  10.00        -
+
+    Frames waited per sheep heard
+    sheep     1  2:1,3:1
+        5  0.07     0.00
+       10  1.50        -
+
+    Among the flocks that were tried
+    """)
+}
