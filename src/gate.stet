@@ -49,6 +49,12 @@ pub fn Gate.frames_waited(self, tag: Tag) -> Int { @frame_number - @timetable.ar
 // The tags below this one are out of range after this frame.
 fn Gate.first_to_stay(self) -> Int { @timetable.first_after(@frame_number - (@tries - 1)) }
 
+// The sheep for which this frame is the last chance.
+pub fn Gate.on_last_try(self) -> [Tag] {
+  first = @first_to_stay()
+  @waiting[..@waiting.partition_point(tag => tag < first)]
+}
+
 // Drops the sheep that have been heard, and those whose time is up.
 pub fn Gate.end_frame(edit self, flock: Flock) {
   first = @first_to_stay()

@@ -39,6 +39,8 @@ data Watch {
   sheep: FlockSize = 12,  // size of the flock
   slots: SlotCount = 16,  // slots in a frame
   tries: Count = 1,       // frames that a sheep gets before it's missed
+  spread: Spread?,        // frames over which the flock arrives (default: 1)
+  backoff: Bool,          // after a jam, call the tags a group at a time
   seed: u64 = 1,          // chooses the flock
 }
   where scheme_or_usual(scheme).most_copies() <= slots,
@@ -74,7 +76,12 @@ fn Compare.report(self) -> Text {
 }
 
 fn Watch.reader(self) -> Reader {
-  Reader { scheme: scheme_or_usual(@scheme), slot_count: @slots, tries: @tries }
+  Reader {
+    scheme: scheme_or_usual(@scheme),
+    slot_count: @slots,
+    tries: @tries,
+    stream: stream_of(@spread, @backoff),
+  }
 }
 
 fn run(command: Command) {

@@ -16,6 +16,8 @@ test "a bad option is refused before anything runs" with scenarios {
     ("compare --spread 0", "--spread"),
     ("compare --spread 1000001", "--spread"),
     ("watch --sheep 0", "--sheep"),
+    ("watch --spread 0", "--spread"),
+    ("watch --spread 1000001", "--spread"),
     ("watch --slots 1", "more copies than there are slots"),
   )
   with_tool(() => {
@@ -183,5 +185,82 @@ test "a second --sheep replaces the first" with scenarios {
   with_tool(() => {
     expect run_command("compare --csv --runs 1 --sheep 5 --sheep 9")
       == run_command("compare --csv --runs 1 --sheep 9")
+  })
+}
+
+test "watching a stream shows arrivals, groups and a sheep that leaves" with scenarios {
+  with_tool(() => {
+    result =
+      run_command("watch --scheme 2 --sheep 8 --slots 5 --tries 3 --seed 6 --spread 3 --backoff")
+    expect result.exit_code == 0
+    expect result.stdout == """
+      Slots count from 0, and are empty (.), lone (o) or collided (#).
+
+      Frame 1, group 0 of 1
+        3 sheep arrive
+        #.##.  3 tags send
+        210839962215 is tangled in 2 3
+        210839962216 is tangled in 0 3
+        210839962217 is tangled in 0 2
+
+      Frame 2, group 0 of 2
+        3 sheep arrive
+        ##oo.  3 tags send
+        #o.o.  read 210839962216 in slot 2, cancelled from 1 2
+        oo...  read 210839962220 in slot 3, cancelled from 0 3
+        .....  read 210839962218 in slot 1, cancelled from 0 1
+
+      Frame 3, group 1 of 2
+        2 sheep arrive
+        #o#oo  4 tags send
+        #.#.o  read 210839962217 in slot 1, cancelled from 1 3
+        #.#..  read 210839962219 in slot 4, cancelled from 2 4
+        210839962215 is tangled in 0 2
+        210839962221 is tangled in 0 2
+        210839962215 leaves unheard
+
+      Frame 4, group 0 of 2
+        o.o..  1 tag sends
+        .....  read 210839962222 in slot 0, cancelled from 0 2
+
+      Frame 5, group 0 of 1
+        o..o.  1 tag sends
+        .....  read 210839962221 in slot 0, cancelled from 0 3
+
+      Heard 7 of 8 sheep, and missed 1.
+      missed 210839962215
+
+      """
+  })
+}
+
+test "watching a thin stream shows its silent frames" with scenarios {
+  with_tool(() => {
+    result = run_command("watch --scheme 2 --sheep 3 --slots 4 --tries 1 --seed 1 --spread 5")
+    expect result.exit_code == 0
+    expect result.stdout == """
+      Slots count from 0, and are empty (.), lone (o) or collided (#).
+
+      Frame 1
+        1 sheep arrives
+        o..o  1 tag sends
+        ....  read 193217682242 in slot 0, cancelled from 0 3
+
+      Frame 2
+        1 sheep arrives
+        ..oo  1 tag sends
+        ....  read 193217682243 in slot 2, cancelled from 2 3
+
+      Frame 3
+        ....  0 tags send
+
+      Frame 4
+        1 sheep arrives
+        o..o  1 tag sends
+        ....  read 193217682244 in slot 0, cancelled from 0 3
+
+      Heard 3 of 3 sheep, and missed 0.
+
+      """
   })
 }

@@ -19,7 +19,14 @@ pub data SlowStampede {
   waited: Int = 0,
 }
 
-pub data SlowFrame { scatter: Scatter, arrivals: Int, senders: List<Tag>, leavers: List<Tag> }
+pub data SlowFrame {
+  scatter: Scatter,
+  group: Int,
+  groups: Int,
+  arrivals: Int,
+  senders: List<Tag>,
+  leavers: List<Tag>,
+}
 
 pub fn start(reader: Reader, tags: [Tag]) -> SlowStampede {
   spread = reader.stream?.spread else 1
@@ -33,6 +40,7 @@ pub fn SlowStampede.next_frame(edit self) -> SlowFrame {
   @frames += 1
   now = @frames
   scatter = Scatter.new(@reader.scheme, @reader.slot_count, u64(now))
+  (group, groups) = (@turn % @groups, @groups)
   arrivals = @left.count(sheep => sheep.arrival == now)
   senders = @left
     .filter(sheep => sheep.arrival <= now)
@@ -50,7 +58,7 @@ pub fn SlowStampede.next_frame(edit self) -> SlowFrame {
   leavers = @left.filter(sheep => now - sheep.arrival + 1 == tries).map(sheep => sheep.tag)
   @missed.extend(leavers)
   @left.retain(sheep => not leavers.has(sheep.tag))
-  SlowFrame { scatter, arrivals, senders, leavers }
+  SlowFrame { scatter, group, groups, arrivals, senders, leavers }
 }
 
 fn SlowStampede.back_off(edit self, scatter: Scatter, senders: [Tag], heard: [Tag]) {

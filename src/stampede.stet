@@ -118,7 +118,15 @@ pub proof fn nothing_happens_once_all_are_heard(
 }
 
 // What happened in one frame.
-pub data Round { frame_number: Int, scatter: Scatter, senders: [Tag], readings: List<Reading> }
+pub data Round {
+  frame_number: Int,
+  scatter: Scatter,
+  groups: Groups,
+  arrivals: Int,
+  senders: [Tag],
+  readings: List<Reading>,
+  on_last_try: [Tag],  // These leave after the frame, unless it heard them.
+}
 
 // Runs frames until every sheep is heard or the flock has gone, and shows each to the observer.
 pub fn Reader.run<E>(self, edit flock: Flock, observe: fn(Round) fails E) -> Tally {
@@ -135,7 +143,8 @@ pub fn Reader.run<E>(self, edit flock: Flock, observe: fn(Round) fails E) -> Tal
   var gate = Gate.new(flock, @spread(), @tries), groups = Groups.new()
   var bursts = 0, waited = 0
   while gate.is_busy() {
-    _ = gate.start_frame()
+    arrivals = gate.start_frame()
+    announced = groups
 
     // With one group, this doesn't copy the list, which can be huge.
     group: List<Tag> = if groups.count > 1 {
@@ -152,7 +161,16 @@ pub fn Reader.run<E>(self, edit flock: Flock, observe: fn(Round) fails E) -> Tal
       waited += readings.sum(reading => gate.frames_waited(reading.tag))
     }
 
-    observe(Round { frame_number: gate.frame_number, scatter, senders, readings })
+    observe(Round {
+      frame_number: gate.frame_number,
+      scatter,
+      groups: announced,
+      arrivals,
+      senders,
+      readings,
+      on_last_try: gate.on_last_try(),
+    })
+
     gate.end_frame(flock)
   }
 

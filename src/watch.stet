@@ -14,16 +14,25 @@ pub fn narrate(reader: Reader, take flock: Flock, print: fn([u8]) fails io.Error
     print("Slots count from 0, and are empty (.), lone (o) or collided (#).\n\n")
   }
 
-  _ = reader.run(edit flock, round => narrate_round(round, print))
+  _ = reader.run(edit flock, round => narrate_round(reader, round, print))
 
   print("Heard {flock.heard_count} of {flock.size()} sheep, and missed {flock.missed_count()}.\n")
   for tag in flock.waiting() { print("missed {tag_text(tag)}\n") }
 }
 
 // This replays the receiver's readings on a fresh copy of the frame, to draw it after each.
-fn narrate_round(round: Round, print: fn([u8]) fails io.Error) {
+fn narrate_round(reader: Reader, round: Round, print: fn([u8]) fails io.Error) {
   var slots = Frame.new(round.scatter, round.senders).slots
-  print("Frame {round.frame_number}\n")
+  print("Frame {round.frame_number}")
+  if reader.backs_off() {
+    print(", group {round.groups.called()} of {round.groups.count}")
+  }
+
+  print("\n")
+  if reader.stream is not none and round.arrivals > 0 {
+    print("  {round.arrivals.with_noun("sheep arrives", "sheep arrive")}\n")
+  }
+
   print("  {picture(slots)}{round.senders.size.with_noun("tag sends", "tags send")}\n")
 
   for reading in round.readings {
@@ -37,6 +46,12 @@ fn narrate_round(round: Round, print: fn([u8]) fails io.Error) {
   for tag in round.senders {
     if heard.has(tag) { continue }
     print("  {tag_text(tag)} is tangled in {list_text(places_of(round.scatter, tag))}\n")
+  }
+
+  if reader.stream is not none {
+    for tag in round.on_last_try {
+      if not heard.has(tag) { print("  {tag_text(tag)} leaves unheard\n") }
+    }
   }
 
   print("\n")

@@ -2,6 +2,8 @@ import ./flock { FlockSize }
 import ./rescanning
 import ./scatter { SlotCount }
 import ./scheme
+import ./slow_stampede
+import ./stampede { Stream }
 
 // The frame as the slow receiver has it, with a plain list of who is in each slot.
 type Model { slots: List<List<Tag>> }
@@ -17,9 +19,9 @@ fn Model.places_text(self, tag: Tag) -> Text {
   numbers.filter(number => @slots[number].has(tag)).map(number => "{number}").join(" ")
 }
 
-// Checks one frame's lines, and leaves the sheep that it missed. Any lone slot may be read next, so
+// Checks the lines about one frame's senders. Any lone slot may be read next, so
 // the model takes just that choice from the story.
-fn check_frame(edit lines: List<Str>, scatter: Scatter, edit left: List<Tag>) {
+fn check_frame(edit lines: List<Str>, scatter: Scatter, take left: List<Tag>) {
   var model = Model { slots: rescanning.senders_by_slot(scatter, left) }
   sending = if left.size == 1 { "1 tag sends" } else { "{left.size} tags send" }
   expect lines.remove(0) == "  {model.picture()}{sending}"
@@ -40,8 +42,6 @@ fn check_frame(edit lines: List<Str>, scatter: Scatter, edit left: List<Tag>) {
   for tag in left {
     expect lines.remove(0) == "  {tag.zero_pad(12)} is tangled in {model.places_text(tag)}"
   }
-
-  expect lines.remove(0) == ""
 }
 
 fn check_story(reader: Reader, sheep: FlockSize, seed: u64) {
@@ -49,19 +49,38 @@ fn check_story(reader: Reader, sheep: FlockSize, seed: u64) {
   narrate(reader, Flock.draw(sheep, seed, 0), bytes => printed.extend(bytes))
   story = printed.into_text() else panic("the story isn't text")
 
-  var lines = story.lines(), left = Flock.draw(sheep, seed, 0).waiting()
+  var lines = story.lines()
   if reader.slot_count <= 40 {
     expect lines.remove(0).starts_with("Slots count from 0")
     expect lines.remove(0) == ""
   }
 
-  for frame_number in 1..=reader.tries {
-    if left.is_empty() { break }
-    expect lines.remove(0) == "Frame {frame_number}"
-    scatter = Scatter.new(reader.scheme, reader.slot_count, u64(frame_number))
-    check_frame(edit lines, scatter, edit left)
+  var slow = slow_stampede.start(reader, Flock.draw(sheep, seed, 0).waiting())
+  while not slow.left.is_empty() {
+    frame = slow.next_frame()
+    group = if reader.stream?.backs_off == true {
+      ", group {frame.group} of {frame.groups}"
+    } else {
+      ""
+    }
+
+    expect lines.remove(0) == "Frame {slow.frames}{group}"
+    if reader.stream is not none and frame.arrivals > 0 {
+      verb = if frame.arrivals == 1 { "arrives" } else { "arrive" }
+      expect lines.remove(0) == "  {frame.arrivals} sheep {verb}"
+    }
+
+    check_frame(edit lines, frame.scatter, frame.senders)
+    if reader.stream is not none {
+      for tag in frame.leavers {
+        expect lines.remove(0) == "  {tag.zero_pad(12)} leaves unheard"
+      }
+    }
+
+    expect lines.remove(0) == ""
   }
 
+  left = slow.missed
   expect lines.remove(0) == "Heard {sheep - left.size} of {sheep} sheep, and missed {left.size}."
   for tag in left { expect lines.remove(0) == "missed {tag.zero_pad(12)}" }
   expect lines.is_empty()
@@ -73,4 +92,12 @@ test "every line of the story is what happens in a slow receiver" (sheep: Dozens
   slot_count: SlotCount = each(8, 40, 41)
   copies = scheme.named(each("1", "3", "2:50,3:28,8:22"))
   check_story(Reader { scheme: copies, slot_count, tries: 3 }, sheep, seed)
+}
+
+type Few = Int where 1 <= it <= 6
+
+test "so is every line of a stream's story" (sheep: Dozens, tries: Few, seed: u64) {
+  stream = Stream { spread: each(1, 4, 25), backs_off: each(false, true) }
+  (text, slot_count) = each(("1", 2), ("2:3,3:1", 5), ("3", 41))
+  check_story(Reader { scheme: scheme.named(text), slot_count, tries, stream }, sheep, seed)
 }
