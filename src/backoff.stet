@@ -24,6 +24,9 @@ pub fn Groups.read_frame(edit self, edit frame: Frame) -> List<Reading> uses not
   readings
 }
 
+// This does what reading a frame of empty slots would.
+pub fn Groups.hear_silence(edit self, slot_count: Size) { @adapt(slot_count, slot_count, 0) }
+
 fn Groups.adapt(edit self, slot_count: Size, empty_at_first: Size, still_collided: Size) {
   if 2 * still_collided > slot_count {
     @count *= 2

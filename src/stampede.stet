@@ -204,6 +204,12 @@ fn Reader.run_frame(
       }
   }
 
+  // A thin stream is mostly silent frames, so their slots aren't built.
+  if senders.is_empty() {
+    if @backs_off() { groups.hear_silence(scatter.slot_count) }
+    return []
+  }
+
   var frame = Frame.new(scatter, senders)
   readings = if @backs_off() {
     groups.read_frame(edit frame)
