@@ -1,7 +1,8 @@
 // Who is in range of the reader, frame by frame. The flock comes through by rising identity.
-import ./channel { Tag }
+import ./channel { Tag, tag_count }
 import ./flock { Flock }
 import ./stampede { Count }
+import ./tangle { is_distinct }
 
 // The number of frames over which a flock arrives.
 pub type Spread = Int where 1 <= it <= 1_000_000
@@ -9,10 +10,23 @@ pub type Spread = Int where 1 <= it <= 1_000_000
 // When each of a flock's sheep arrives.
 pub data Timetable { first_tag: Tag, size: Size, spread: Spread }
 
-pub fn Timetable.arrival(self, tag: Tag) -> Int { 1 + Int(tag - @first_tag) * @spread / @size }
+pub spec fn Timetable.has(self, tag: Int) -> Bool { @first_tag <= tag < @first_tag + @size }
+
+pub spec fn Timetable.arrival(self, tag: Int) -> Int {
+  opaque
+
+  claim 1 <= result <= @spread
+
+  if @has(tag) { 1 + (tag - @first_tag) * @spread / @size } else { 1 }
+}
 
 // The tags below this one have arrived by the given frame.
 fn Timetable.first_after(self, frame_number: Int) -> Int {
+  claim @first_tag <= result <= @first_tag + @size
+  claim every tag: Tag {
+    if @has(tag) { (tag < result) == (@arrival(tag) <= frame_number) }
+  }
+
   Int(@first_tag) + (frame_number.clamp(0, @spread) * @size).ceil_div(@spread)
 }
 
@@ -20,31 +34,65 @@ fn Timetable.first_after(self, frame_number: Int) -> Int {
 // nothing.
 pub type Gate {
   pub readonly timetable: Timetable,
-  tries: Count,
+  pub readonly tries: Count,
   pub readonly frame_number: Int = 0,
   pub readonly waiting: List<Tag> = [],  // by rising identity
 }
+  claim @timetable.first_tag + @timetable.size <= tag_count and @frame_number >= 0
+  claim is_distinct(@waiting)
+  claim every tag in @waiting {
+    @timetable.has(tag) and @timetable.arrival(tag) <= @frame_number
+  }
 
 pub fn Gate.new(flock: Flock, spread: Spread, tries: Count) -> Gate {
+  claim result.timetable == Timetable { first_tag: flock.first_tag, size: flock.size(), spread }
+  claim result.tries == tries and result.frame_number == 0 and result.waiting.size == 0
+
   Gate { timetable: Timetable { first_tag: flock.first_tag, size: flock.size(), spread }, tries }
 }
 
 // Says whether any sheep is still to be heard or to leave.
 pub fn Gate.is_busy(self) -> Bool {
+  claim result
+    == (@waiting.size > 0 or any tag: Tag {
+      @timetable.has(tag) and @timetable.arrival(tag) > @frame_number
+    })
+
   not @waiting.is_empty()
     or @timetable.first_after(@frame_number) < Int(@timetable.first_tag) + @timetable.size
 }
 
 // Lets in the next frame's arrivals, and returns how many they are.
 pub fn Gate.start_frame(edit self) -> Int {
+  claim @timetable == old @timetable and @tries == old @tries
+  claim @frame_number == old @frame_number + 1
+  claim every tag: Tag {
+    @waiting.has(tag)
+      == ((old @waiting).has(tag)
+        or (@timetable.has(tag) and @timetable.arrival(tag) == @frame_number))
+  }
+
   start = @timetable.first_after(@frame_number)
   @frame_number += 1
   end = @timetable.first_after(@frame_number)
-  for tag in start..end { @waiting.push(Tag(tag)) }
+  for tag in start..end {
+    invariant is_distinct(@waiting)
+    invariant every each: Tag {
+      @waiting.has(each) == ((old @waiting).has(each) or start <= each < tag)
+    }
+
+    @waiting.push(Tag(tag))
+  }
+
   end - start
 }
 
-pub fn Gate.frames_waited(self, tag: Tag) -> Int { @frame_number - @timetable.arrival(tag) }
+pub fn Gate.frames_waited(self, tag: Tag) -> Int {
+  proved require @timetable.has(tag)
+  claim result == @frame_number - @timetable.arrival(tag)
+
+  @frame_number - 1 - Int(tag - @timetable.first_tag) * @timetable.spread / @timetable.size
+}
 
 // The tags below this one are out of range after this frame.
 fn Gate.first_to_stay(self) -> Int { @timetable.first_after(@frame_number - (@tries - 1)) }
@@ -57,6 +105,14 @@ pub fn Gate.on_last_try(self) -> [Tag] {
 
 // Drops the sheep that have been heard, and those whose time is up.
 pub fn Gate.end_frame(edit self, flock: Flock) {
+  claim @timetable == old @timetable and @tries == old @tries and @frame_number == old @frame_number
+  claim every tag: Tag {
+    @waiting.has(tag)
+      == ((old @waiting).has(tag)
+        and flock.is_waiting(tag)
+        and @frame_number + 1 < @timetable.arrival(tag) + @tries)
+  }
+
   first = @first_to_stay()
   @waiting.retain(tag => tag >= first and flock.is_waiting(tag))
 }

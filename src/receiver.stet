@@ -24,7 +24,12 @@ pub fn read_frame(edit frame: Frame) -> List<Reading> uses nothing {
     tags_of(result).has(tag) != missed(scatter, senders).has(tag)
   }
 
-  claim frame.scatter == scatter
+  // The slots that it leaves collided are those of the sheep that rescanning misses.
+  claim frame.scatter == scatter and frame.slots.size == scatter.slot_count
+  claim every number, slot in frame.slots {
+    (slot.listen() is :collided)
+      == (senders_in(scatter, missed(scatter, senders), number).size >= 2)
+  }
 
   var queue = LoneSlots.new(frame.slots.size)
   for number, slot in frame.slots {
@@ -64,6 +69,14 @@ pub fn read_frame(edit frame: Frame) -> List<Reading> uses nothing {
   }
 
   proof tangle.every_tangle_is_missed(scatter, senders, on_air)
+  prove every number in 0..frame.slots.size {
+    (frame.slots[number].listen() is :collided)
+      == (senders_in(scatter, missed(scatter, senders), number).size >= 2)
+  } by {
+    tangle.the_same_sheep_fill_a_slot_alike(scatter, on_air, missed(scatter, senders), number)
+    channel.a_slot_sounds_like_what_it_holds(senders_in(scatter, on_air, number))
+  }
+
   readings
 }
 

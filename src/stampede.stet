@@ -21,7 +21,7 @@ pub data Stream { spread: Spread = 1, backs_off: Bool = false }
 pub data Reader { scheme: Scheme, slot_count: SlotCount, tries: Count, stream: Stream? = none }
   where scheme.most_copies() <= slot_count
 
-fn Reader.spread(self) -> Spread { @stream?.spread else 1 }
+pub fn Reader.spread(self) -> Spread { @stream?.spread else 1 }
 
 pub fn Reader.backs_off(self) -> Bool { @stream?.backs_off else false }
 
@@ -206,7 +206,7 @@ fn Reader.run_frame(
 
   // A thin stream is mostly silent frames, so their slots aren't built.
   if senders.is_empty() {
-    if @backs_off() { groups.hear_silence(scatter.slot_count) }
+    if @backs_off() { groups.hear_silence(scatter) }
     return []
   }
 

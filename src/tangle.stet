@@ -59,6 +59,13 @@ pub proof fn the_same_sheep_are_as_many(a: [Tag], b: [Tag]) {
   pigeonhole(b, tag => tag, a)
 }
 
+pub proof fn the_same_sheep_fill_a_slot_alike(scatter: Scatter, a: [Tag], b: [Tag], slot: Int) {
+  require are_same_sheep(a, b)
+  claim senders_in(scatter, a, slot).size == senders_in(scatter, b, slot).size
+
+  the_same_sheep_are_as_many(senders_in(scatter, a, slot), senders_in(scatter, b, slot))
+}
+
 pub proof fn a_lone_sheep_is_in_no_tangle(scatter: Scatter, tags: [Tag], slot: Int, tangle: [Tag]) {
   require 0 <= slot < scatter.slot_count, senders_in(scatter, tags, slot).size == 1
   require is_tangle(scatter, tangle), is_distinct(tangle), is_part(tangle, tags)

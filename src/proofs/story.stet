@@ -1,0 +1,72 @@
+// The inductions over a story's frames, and why the order of a frame's senders doesn't matter.
+part of story
+
+proof fn a_rush_goes_on_the_same(story: Story) {
+  spec (reader, flock) = (story.reader, story.flock)
+
+  require is_distinct(flock), reader.spread() == 1, not reader.backs_off()
+  require story.choice.groups == 1, story.frames <= reader.tries
+  require are_same_sheep(story.unheard, reader.left_after(flock, story.frames))
+  require story.frames == reader.frames_used(flock, story.frames)
+  decreases reader.tries - story.frames
+
+  claim are_same_sheep(story.end().unheard, reader.left_after(flock, reader.tries))
+  claim story.end().frames == reader.frames_used(flock, reader.tries)
+
+  left = reader.left_after(flock, story.frames)
+  tangle.the_same_sheep_are_as_many(story.unheard, left)
+  unfold story.end()
+  if not story.is_over() {
+    prove story.frames < reader.tries and left.size > 0
+    prove are_same_sheep(story.senders(), left)
+    tangle.the_order_of_sheep_is_ignored(story.scatter(), story.senders(), left)
+    prove story.scatter() == reader.scatter(story.frames + 1)
+    a_rush_goes_on_the_same(story.next())
+  } else if story.frames < reader.tries {
+    prove story.unheard.size == 0 by {
+      if story.unheard.size > 0 { prove story.arrival(story.unheard[0]) >= 1 }
+    }
+
+    stampede.nothing_happens_once_all_are_heard(reader, flock, story.frames, reader.tries)
+  }
+}
+
+proof fn removing_a_part_leaves_the_rest(tags: [Tag], gone: [Tag]) {
+  require is_distinct(tags), is_distinct(gone), is_part(gone, tags)
+  claim without(tags, gone).size == tags.size - gone.size
+
+  unfold without(tags, gone)
+  tangle.the_same_sheep_are_as_many(tags.filter(tag => gone.has(tag)), gone)
+}
+
+proof fn Story.a_frame_has_possible_costs(self) {
+  require is_distinct(@unheard), not @is_over()
+
+  spec heard = @unheard.size - @next().unheard.size
+  claim heard <= @next().bursts - @bursts
+  claim 0 <= @next().waited - @waited <= heard * (@reader.tries - 1)
+
+  unfold @next()
+  removing_a_part_leaves_the_rest(@unheard, @heard())
+  pigeonhole(@heard(), tag => tag, @senders())
+  sum_le(@senders(), _ => 1, tag => @scatter().places_of(tag).size)
+  sum_bounds(@heard(), tag => @frames + 1 - @arrival(tag), 0, @reader.tries - 1)
+}
+
+proof fn the_costs_stay_possible(story: Story) {
+  spec limit = story.reader.spread() + story.reader.tries
+
+  require is_distinct(story.unheard), story.frames < limit
+  decreases limit - story.frames
+
+  spec last = story.end()
+  spec heard = story.unheard.size - last.unheard.size
+  claim last.frames < limit and heard <= last.bursts - story.bursts
+  claim 0 <= last.waited - story.waited <= heard * (story.reader.tries - 1)
+
+  unfold story.end()
+  if not story.is_over() {
+    story.a_frame_has_possible_costs()
+    the_costs_stay_possible(story.next())
+  }
+}
