@@ -10,7 +10,7 @@ pub type FlockSize = Int where 1 <= it <= max_bursts
 pub type Flock { pub readonly first_tag: Tag, is_heard: List<Bool>, pub readonly heard_count: Size }
   claim @first_tag + @is_heard.size <= tag_count
   claim @heard_count == @is_heard.count(is_heard => is_heard)
-  claim @is_heard.size <= max_bursts
+  claim 1 <= @is_heard.size <= max_bursts
 
 // The tags of the flock in one of a seed's stampedes.
 pub spec fn drawn_tags(size: FlockSize, seed: u64, stampede_number: Int) -> [Tag] {
@@ -19,14 +19,25 @@ pub spec fn drawn_tags(size: FlockSize, seed: u64, stampede_number: Int) -> [Tag
   claim result.size == size and is_distinct(result)
   claim every tag: Tag { result.has(tag) == (first <= tag < first + size) }
 
-  start = draw_first_tag(size, seed, stampede_number)
-  tags = range_list(0, size).map(i => Tag(start + i))
+  tags_from(draw_first_tag(size, seed, stampede_number), size)
+}
+
+pub spec fn tags_from(first: Tag, size: Int) -> [Tag] {
+  opaque
+
+  require 0 <= size <= tag_count - first
+  claim result.size == size and is_distinct(result)
+  claim every tag: Tag { result.has(tag) == (first <= tag < first + size) }
+
+  tags = range_list(0, size).map(i => Tag(first + i))
   prove every tag: Tag {
-    if start <= tag < start + size { tags[tag - start] == tag }
+    if first <= tag < first + size { tags[tag - first] == tag }
   }
 
   tags
 }
+
+pub spec fn Flock.tags(self) -> [Tag] { tags_from(@first_tag, @size()) }
 
 // These are the sheep that haven't been heard, once each.
 pub spec fn Flock.waits_for(self, tags: [Tag]) -> Bool {
@@ -39,6 +50,7 @@ pub spec fn Flock.waits_for(self, tags: [Tag]) -> Bool {
 pub fn Flock.draw(size: FlockSize, seed: u64, stampede_number: Int) -> Flock {
   claim result.size() == size and result.heard_count == 0
   claim result.waits_for(drawn_tags(size, seed, stampede_number))
+  claim result.tags() == drawn_tags(size, seed, stampede_number)
 
   first_tag = draw_first_tag(size, seed, stampede_number)
   Flock { first_tag, is_heard: List.filled(size, false), heard_count: 0 }

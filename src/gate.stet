@@ -1,6 +1,7 @@
 // Who is in range of the reader, frame by frame. The flock comes through by rising identity.
 import ./channel { Tag, tag_count }
 import ./flock { Flock }
+import ./receiver { Reading, tags_of }
 import ./stampede { Count }
 import ./tangle { is_distinct }
 
@@ -18,6 +19,13 @@ pub spec fn Timetable.arrival(self, tag: Int) -> Int {
   claim 1 <= result <= @spread
 
   if @has(tag) { 1 + (tag - @first_tag) * @spread / @size } else { 1 }
+}
+
+fn Timetable.arrival_of(self, tag: Tag) -> Int {
+  require @first_tag <= tag < Int(@first_tag) + @size
+  claim result == @arrival(tag)
+
+  1 + Int(tag - @first_tag) * @spread / @size
 }
 
 // The tags below this one have arrived by the given frame.
@@ -87,11 +95,12 @@ pub fn Gate.start_frame(edit self) -> Int {
   end - start
 }
 
-pub fn Gate.frames_waited(self, tag: Tag) -> Int {
-  proved require @timetable.has(tag)
-  claim result == @frame_number - @timetable.arrival(tag)
+// The frames that the sheep who were heard in this frame had waited, in all.
+pub fn Gate.frames_waited(self, readings: [Reading]) -> Int {
+  proved require every reading in readings { @timetable.has(reading.tag) }
+  claim result == tags_of(readings).sum(tag => @frame_number - @timetable.arrival(tag))
 
-  @frame_number - 1 - Int(tag - @timetable.first_tag) * @timetable.spread / @timetable.size
+  readings.sum(reading => @frame_number - @timetable.arrival_of(reading.tag))
 }
 
 // The tags below this one are out of range after this frame.

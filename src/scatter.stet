@@ -59,10 +59,18 @@ pub spec fn sample(first: u64, unused: Int, count: Int) -> [SlotNumber] {
   earlier + [if earlier.has(drawn) { u32(highest) } else { drawn }]
 }
 
-pub fn Scatter.copies_of(self, tag: Tag) -> Int {
-  claim result == @places_of(tag).size
+// The number of copies that these tags send between them.
+pub fn Scatter.count_bursts(self, tags: [Tag]) -> Int {
+  claim result == tags.sum(tag => @places_of(tag).size)
 
-  @scheme.choose(first_state(tag, @key))
+  var bursts = 0
+  for i, tag in tags {
+    invariant bursts == tags[..i].sum(each => @places_of(each).size)
+
+    bursts += @scheme.choose(first_state(tag, @key))
+  }
+
+  bursts
 }
 
 // Replaces the places with the slots in which this tag sends.

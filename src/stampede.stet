@@ -1,16 +1,19 @@
 // A stampede is one flock's rush through the gate. It arrives at once or as a stream, and each
 // sheep stays in range for a fixed number of frames. After each frame, the tags that were heard
 // fall silent.
+part proofs/stampede
+
 import parallel
 import ./backoff { Groups }
 import ./channel { Tag }
-import ./flock { Flock, FlockSize, drawn_tags }
+import ./flock { Flock, FlockSize, drawn_tags, tags_from }
 import ./frame { Frame }
 import ./gate { Gate, Spread }
 import ./receiver { Reading }
 import ./scatter { Scatter, SlotCount }
 import ./scheme { Scheme }
-import ./tangle { is_distinct, is_part }
+import ./story { Story }
+import ./tangle { are_same_sheep, is_distinct, is_part }
 
 pub type Count = Int where it >= 1
 
@@ -30,7 +33,7 @@ pub fn Reader.scatter(self, frame_number: Count) -> Scatter {
   Scatter.new(@scheme, @slot_count, u64(frame_number))
 }
 
-// The sheep that slow rescanning still hasn't heard after this many frames.
+// The sheep that slow rescanning still hasn't heard after this many frames, with no stream.
 pub spec fn Reader.left_after(self, flock: [Tag], frames: Int) -> [Tag] {
   require frames <= @tries
   decreases frames
@@ -51,19 +54,36 @@ pub spec fn Reader.frames_used(self, flock: [Tag], frames: Int) -> Int {
 }
 
 // What some stampedes add up to, with slow rescanning.
-pub spec data Totals { complete: Int = 0, frames: Int = 0, missed: Int = 0 }
+pub spec data Totals {
+  complete: Int = 0,
+  frames: Int = 0,
+  missed: Int = 0,
+  bursts: Int = 0,
+  waited: Int = 0,
+}
 
 pub spec fn Totals.plus(self, other: Totals) -> Totals {
   Totals {
     complete: @complete + other.complete,
     frames: @frames + other.frames,
     missed: @missed + other.missed,
+    bursts: @bursts + other.bursts,
+    waited: @waited + other.waited,
   }
 }
 
 pub spec fn Reader.outcome(self, flock: [Tag]) -> Totals {
+  if @stream is not none { return @stream_outcome(flock) }
+
   missed = @left_after(flock, @tries).size
   Totals { complete: Int(missed == 0), frames: @frames_used(flock, @tries), missed }
+}
+
+pub spec fn Reader.stream_outcome(self, flock: [Tag]) -> Totals {
+  opaque
+
+  Story { unheard, frames, bursts, waited, .. } = Story.start(self, flock).end()
+  Totals { complete: Int(unheard.size == 0), frames, missed: unheard.size, bursts, waited }
 }
 
 // The same, for a seed's stampedes from number `start` up to `end`.
@@ -89,6 +109,7 @@ pub proof fn the_totals_are_possible(reader: Reader, size: FlockSize, seed: u64,
     tags = drawn_tags(size, seed, stampedes - 1)
     the_totals_are_possible(reader, size, seed, stampedes - 1)
     pigeonhole(reader.left_after(tags, reader.tries), tag => tag, tags)
+    pigeonhole(Story.start(reader, tags).end().unheard, tag => tag, tags)
   }
 }
 
@@ -132,17 +153,25 @@ pub data Round {
 pub fn Reader.run<E>(self, edit flock: Flock, observe: fn(Round) fails E) -> Tally {
   require flock.heard_count == 0
   claim flock.size() == (old flock).size()
-  claim if succeeds {
-    every tags: List<Tag> {
-      if (old flock).waits_for(tags) {
-        flock.waits_for(@left_after(tags, @tries)) and result.frames == @frames_used(tags, @tries)
-      }
-    }
-  }
+
+  spec tags = (old flock).tags()
+  claim if succeeds { result.shows(@outcome(tags), flock.size(), 1) }
+  claim if succeeds { flock.waits_for(Story.start(self, tags).end().unheard) }
+  claim if succeeds and @stream is none { flock.waits_for(@left_after(tags, @tries)) }
 
   var gate = Gate.new(flock, @spread(), @tries), groups = Groups.new()
   var bursts = 0, waited = 0
+  spec var told = Story.start(self, tags)
+  proof a_story_starts_at_the_gate(self, flock, gate)
   while gate.is_busy() {
+    invariant told.reader == self and told.end() == Story.start(self, tags).end()
+    invariant is_between_frames(told, gate, flock) and groups.choice() == told.choice
+    invariant bursts == if @stream is none { 0 } else { told.bursts }
+    invariant waited == if @stream is none { 0 } else { told.waited }
+    invariant flock.size() == (old flock).size()
+
+    spec (gate_before, flock_before) = (gate, flock)
+    proof the_gate_is_busy_until_the_end(told, gate, flock)
     arrivals = gate.start_frame()
     announced = groups
 
@@ -154,11 +183,14 @@ pub fn Reader.run<E>(self, edit flock: Flock, observe: fn(Round) fails E) -> Tal
     }
 
     senders = if groups.count > 1 { group[..] } else { gate.waiting[..] }
+    proof the_called_are_the_senders(told, gate_before, flock, gate, senders)
+
     scatter = @scatter(gate.frame_number)
-    readings = @run_frame(scatter, senders, edit groups, edit flock)
+    readings = @run_frame(scatter, senders, edit groups, edit flock, proof_only(told))
+    proof the_costs_are_the_storys(told, gate, senders, receiver.tags_of(readings))
     if @stream is not none {
-      bursts += senders.sum(tag => scatter.copies_of(tag))
-      waited += readings.sum(reading => gate.frames_waited(reading.tag))
+      bursts += scatter.count_bursts(senders)
+      waited += gate.frames_waited(readings)
     }
 
     observe(Round {
@@ -171,9 +203,14 @@ pub fn Reader.run<E>(self, edit flock: Flock, observe: fn(Round) fails E) -> Tal
       on_last_try: gate.on_last_try(),
     })
 
+    spec gate_during = gate
     gate.end_frame(flock)
+    proof a_frame_ends_as_told(told, gate_before, flock_before, gate_during, gate, flock)
+    spec told = told.next()
   }
 
+  proof the_gate_is_busy_until_the_end(told, gate, flock)
+  proof a_story_ends_as_told(told, gate, flock, tags)
   missed = flock.missed_count()
   Tally {
     stampedes: 1,
@@ -192,21 +229,27 @@ fn Reader.run_frame(
   senders: [Tag],
   edit groups: Groups,
   edit flock: Flock,
+  told: ProofOnly<Story>,
 ) -> List<Reading> {
-  proved require is_distinct(senders) and every tag in senders { flock.is_waiting(tag) }
-  claim flock.size() == (old flock).size()
-  claim every tag: Tag {
-    flock.is_waiting(tag)
-      == if senders.has(tag) {
-        tangle.missed(scatter, senders).has(tag)
-      } else {
-        (old flock).is_waiting(tag)
-      }
-  }
+  proved require told.reader == self and not told.is_over() and scatter == told.scatter()
+  proved require groups.choice() == told.choice and flock.waits_for(told.unheard)
+  proved require are_same_sheep(senders, told.senders())
+
+  // No sheep sends or is heard outside its time in range.
+  proved require every tag in senders { told.is_in_range(tag, told.frames + 1) }
+  claim is_part(receiver.tags_of(result), senders)
+
+  // It hears the senders that rescanning would, each once, and no other sheep is counted.
+  claim are_same_sheep(receiver.tags_of(result), told.heard())
+  claim flock.size() == (old flock).size() and flock.waits_for(told.next().unheard)
+  claim groups.choice() == told.next().choice
+
+  proof told.the_order_of_senders_is_ignored(senders)
 
   // A thin stream is mostly silent frames, so their slots aren't built.
   if senders.is_empty() {
     if @backs_off() { groups.hear_silence(scatter) }
+    proof flock.the_waiting_are_the_missed(told.next().unheard)
     return []
   }
 
@@ -228,6 +271,7 @@ fn Reader.run_frame(
     flock.acknowledge(reading.tag)
   }
 
+  proof flock.the_waiting_are_the_missed(told.next().unheard)
   readings
 }
 
@@ -245,7 +289,8 @@ pub data Tally {
 
 // The tally has these totals for so many flocks of this size, and all the other sheep were heard.
 pub spec fn Tally.shows(self, totals: Totals, size: FlockSize, stampedes: Int) -> Bool {
-  Totals { complete: @complete, frames: @frames, missed: @missed } == totals
+  Totals { complete: @complete, frames: @frames, missed: @missed, bursts: @bursts, waited: @waited }
+      == totals
     and @stampedes == stampedes
     and @heard + @missed == size * stampedes
 }

@@ -82,6 +82,10 @@ spec fn are_totals(
     }
 }
 
+spec fn have_no_stream(readers: [Reader]) -> Bool {
+  every reader in readers { reader.stream is none }
+}
+
 fn count_stampedes(
   readers: [Reader],
   sizes: [FlockSize],
@@ -89,6 +93,7 @@ fn count_stampedes(
   stampedes: Count,
 ) -> List<List<Counts>> {
   require every size in sizes { size <= crowd.max_size }
+  proved require have_no_stream(readers)
   claim are_totals(result, readers, sizes, seed, 0, stampedes)
 
   parts = parallel.filled_by(
@@ -128,6 +133,7 @@ fn count_part(
   end: Int,
 ) -> List<List<Counts>> {
   require 0 <= start <= end, every size in sizes { size <= crowd.max_size }
+  proved require have_no_stream(readers)
   claim are_totals(result, readers, sizes, seed, start, end)
 
   var counts = no_counts(readers.size, sizes.size)
@@ -197,7 +203,7 @@ fn Gate.run_stampede(
   edit counts: [List<Counts>],
 ) {
   proved require every size in sizes { size <= crowd.max_size }
-  proved require has_shape(counts, readers.size, sizes.size)
+  proved require has_shape(counts, readers.size, sizes.size) and have_no_stream(readers)
   claim has_shape(counts, readers.size, sizes.size)
   claim every column, reader in readers {
     every i, size in sizes {
@@ -259,6 +265,7 @@ fn Gate.run_frames(
   edit counts: [Counts],
   flocks: ProofOnly<List<List<Tag>>>,
 ) {
+  proved require reader.stream is none
   proved require @flocks.holds(flocks)
     and are_drawn_for(@first_draws, 1, @flocks)
     and counts.size == flocks.size

@@ -70,3 +70,50 @@ proof fn the_costs_stay_possible(story: Story) {
     the_costs_stay_possible(story.next())
   }
 }
+
+proof fn the_same_sheep_are_a_permutation(a: [Tag], b: [Tag]) {
+  require are_same_sheep(a, b)
+  claim is_permutation(a, b)
+}
+
+proof fn the_same_sheep_sound_alike(scatter: Scatter, a: [Tag], b: [Tag]) {
+  require are_same_sheep(a, b)
+  claim empty_slots(scatter, a) == empty_slots(scatter, b)
+  claim collided_slots(scatter, a) == collided_slots(scatter, b)
+
+  prove every slot in 0..scatter.slot_count {
+    senders_in(scatter, a, slot).size == senders_in(scatter, b, slot).size
+  } by {
+    tangle.the_same_sheep_fill_a_slot_alike(scatter, a, b, slot)
+  }
+}
+
+pub proof fn Story.the_order_of_senders_is_ignored(self, senders: [Tag]) {
+  require not @is_over(), are_same_sheep(senders, @senders())
+  claim are_same_sheep(missed(@scatter(), senders), missed(@scatter(), @senders()))
+  claim @next().choice
+    == if @reader.backs_off() { @choice.after(@scatter(), senders) } else { @choice }
+
+  tangle.the_order_of_sheep_is_ignored(@scatter(), senders, @senders())
+  the_same_sheep_sound_alike(@scatter(), senders, @senders())
+  the_same_sheep_sound_alike(
+    @scatter(),
+    missed(@scatter(), senders),
+    missed(@scatter(), @senders()),
+  )
+  unfold @next()
+  unfold @choice.after(@scatter(), senders)
+  unfold @choice.after(@scatter(), @senders())
+}
+
+pub proof fn Story.the_costs_ignore_the_order(self, senders: [Tag], heard: [Tag]) {
+  require not @is_over(), are_same_sheep(senders, @senders()), are_same_sheep(heard, @heard())
+  claim @next().bursts == @bursts + bursts_of(@scatter(), senders)
+  claim @next().waited == @waited + @waits_of(heard)
+
+  the_same_sheep_are_a_permutation(senders, @senders())
+  the_same_sheep_are_a_permutation(heard, @heard())
+  permutation_sum(senders, @senders(), tag => @scatter().places_of(tag).size)
+  permutation_sum(heard, @heard(), tag => @frames + 1 - @arrival(tag))
+  unfold @next()
+}

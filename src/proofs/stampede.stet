@@ -1,0 +1,160 @@
+// How the gate's short list of sheep keeps step with the story, which looks at them all.
+part of stampede
+
+spec fn has_arrivals_of(told: Story, gate: Gate) -> Bool {
+  gate.tries == told.reader.tries and every tag in told.unheard {
+    gate.timetable.has(tag) and gate.timetable.arrival(tag) == told.arrival(tag)
+  }
+}
+
+// The gate lists the unheard sheep that have arrived and still have a try. None is heard early.
+spec fn is_between_frames(told: Story, gate: Gate, flock: Flock) -> Bool {
+  gate.frame_number == told.frames
+    and has_arrivals_of(told, gate)
+    and flock.waits_for(told.unheard)
+    and (every tag: Tag {
+      gate.waiting.has(tag)
+        == (told.unheard.has(tag)
+          and told.arrival(tag) <= told.frames
+          and told.is_in_range(tag, told.frames + 1))
+    })
+    and every tag: Tag {
+      if gate.timetable.has(tag) and gate.timetable.arrival(tag) > told.frames {
+        told.unheard.has(tag)
+      }
+    }
+}
+
+// This is what `start_frame` does.
+spec fn has_let_in(before: Gate, gate: Gate) -> Bool {
+  gate.timetable == before.timetable
+    and gate.tries == before.tries
+    and gate.frame_number == before.frame_number + 1
+    and every tag: Tag {
+      gate.waiting.has(tag)
+        == (before.waiting.has(tag)
+          or (gate.timetable.has(tag) and gate.timetable.arrival(tag) == gate.frame_number))
+    }
+}
+
+proof fn a_sheeps_number_is_its_place(flock: Flock, gate: Gate, tag: Tag) {
+  require gate.timetable.first_tag == flock.first_tag,
+    gate.timetable.size == flock.size(),
+    gate.timetable.has(tag)
+  claim gate.timetable.arrival(tag) == story.arrival(flock.tags(), gate.timetable.spread, tag)
+
+  lower = flock.tags().filter(other => other < tag)
+  tangle.the_same_sheep_are_as_many(lower, tags_from(flock.first_tag, tag - flock.first_tag))
+  prove flock.tags().count(other => other < tag) == tag - flock.first_tag
+  unfold gate.timetable.arrival(tag)
+  unfold story.arrival(flock.tags(), gate.timetable.spread, tag)
+}
+
+proof fn a_story_starts_at_the_gate(reader: Reader, flock: Flock, gate: Gate) {
+  require flock.heard_count == 0,
+    gate.frame_number == 0,
+    gate.waiting.size == 0,
+    gate.tries == reader.tries
+  require gate.timetable.first_tag == flock.first_tag,
+    gate.timetable.size == flock.size(),
+    gate.timetable.spread == reader.spread()
+  claim is_between_frames(Story.start(reader, flock.tags()), gate, flock)
+
+  prove every tag in flock.tags() {
+    gate.timetable.arrival(tag) == story.arrival(flock.tags(), reader.spread(), tag)
+  } by {
+    a_sheeps_number_is_its_place(flock, gate, tag)
+  }
+}
+
+proof fn the_gate_is_busy_until_the_end(told: Story, gate: Gate, flock: Flock) {
+  require is_between_frames(told, gate, flock)
+  claim told.is_over()
+    == (gate.waiting.size == 0 and not any tag: Tag {
+      gate.timetable.has(tag) and gate.timetable.arrival(tag) > gate.frame_number
+    })
+
+  claim told.end() == if told.is_over() { told } else { told.next().end() }
+
+  unfold told.end()
+  if gate.waiting.size > 0 { prove gate.waiting.has(gate.waiting[0]) }
+}
+
+proof fn the_called_are_the_senders(
+  told: Story,
+  before: Gate,
+  flock: Flock,
+  gate: Gate,
+  senders: [Tag],
+) {
+  require is_between_frames(told, before, flock), has_let_in(before, gate), is_distinct(senders)
+  require every tag: Tag {
+    senders.has(tag) == (gate.waiting.has(tag) and told.choice.calls(tag))
+  }
+
+  claim are_same_sheep(senders, told.senders()) and has_arrivals_of(told, gate)
+}
+
+proof fn the_costs_are_the_storys(told: Story, gate: Gate, senders: [Tag], heard: [Tag]) {
+  require not told.is_over(), has_arrivals_of(told, gate), gate.frame_number == told.frames + 1
+  require are_same_sheep(senders, told.senders()), are_same_sheep(heard, told.heard())
+  claim every tag in heard { gate.timetable.has(tag) }
+  claim told.next().bursts == told.bursts + story.bursts_of(told.scatter(), senders)
+  claim told.next().waited
+    == told.waited + heard.sum(tag => gate.frame_number - gate.timetable.arrival(tag))
+
+  told.the_costs_ignore_the_order(senders, heard)
+  sum_same(
+    heard,
+    tag => gate.frame_number - gate.timetable.arrival(tag),
+    tag => told.frames + 1 - told.arrival(tag),
+  )
+}
+
+proof fn a_frame_ends_as_told(
+  told: Story,
+  before: Gate,
+  flock_before: Flock,
+  during: Gate,
+  gate: Gate,
+  flock: Flock,
+) {
+  require not told.is_over(),
+    is_between_frames(told, before, flock_before),
+    has_let_in(before, during)
+  require flock.waits_for(told.next().unheard)
+  require gate.timetable == during.timetable,
+    gate.tries == during.tries,
+    gate.frame_number == during.frame_number
+  require every tag: Tag {
+    gate.waiting.has(tag)
+      == (during.waiting.has(tag)
+        and flock.is_waiting(tag)
+        and gate.frame_number + 1 < gate.timetable.arrival(tag) + gate.tries)
+  }
+
+  claim is_between_frames(told.next(), gate, flock)
+}
+
+proof fn a_story_ends_as_told(told: Story, gate: Gate, flock: Flock, tags: [Tag]) {
+  spec reader = told.reader
+
+  require is_distinct(tags),
+    told == Story.start(reader, tags).end(),
+    is_between_frames(told, gate, flock)
+
+  claim if reader.stream is none { flock.waits_for(reader.left_after(tags, reader.tries)) }
+  claim reader.outcome(tags) == Totals {
+    complete: Int(flock.missed_count() == 0),
+    frames: gate.frame_number,
+    missed: flock.missed_count(),
+    bursts: if reader.stream is none { 0 } else { told.bursts },
+    waited: if reader.stream is none { 0 } else { told.waited },
+  }
+
+  unfold reader.stream_outcome(tags)
+  if reader.stream is none {
+    story.a_rush_is_told_the_same(reader, tags)
+    flock.the_waiting_are_the_missed(reader.left_after(tags, reader.tries))
+  }
+}
