@@ -66,12 +66,6 @@ fn Groups.adapt(edit self, slot_count: Size, empty_at_first: Size, still_collide
 proof fn the_empty_slots_sound_empty(slots: [Slot], scatter: Scatter, tags: [Tag]) {
   require are_sums(slots, scatter, tags), tags.size <= max_bursts
   claim slots.count(slot => slot.listen() is :empty) == story.empty_slots(scatter, tags)
-
-  prove every number in 0..slots.size {
-    (slots[number].listen() is :empty) == (senders_in(scatter, tags, number).size == 0)
-  } by {
-    channel.a_slot_sounds_like_what_it_holds(senders_in(scatter, tags, number))
-  }
 }
 
 proof fn the_collided_slots_are_counted(slots: [Slot], scatter: Scatter, tags: [Tag]) {

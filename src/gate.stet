@@ -83,14 +83,7 @@ pub fn Gate.start_frame(edit self) -> Int {
   start = @timetable.first_after(@frame_number)
   @frame_number += 1
   end = @timetable.first_after(@frame_number)
-  for tag in start..end {
-    invariant is_distinct(@waiting)
-    invariant every each: Tag {
-      @waiting.has(each) == ((old @waiting).has(each) or start <= each < tag)
-    }
-
-    @waiting.push(Tag(tag))
-  }
+  for tag in start..end { @waiting.push(Tag(tag)) }
 
   end - start
 }

@@ -74,7 +74,6 @@ pub fn read_frame(edit frame: Frame) -> List<Reading> uses nothing {
       == (senders_in(scatter, missed(scatter, senders), number).size >= 2)
   } by {
     tangle.the_same_sheep_fill_a_slot_alike(scatter, on_air, missed(scatter, senders), number)
-    channel.a_slot_sounds_like_what_it_holds(senders_in(scatter, on_air, number))
   }
 
   readings

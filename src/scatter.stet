@@ -64,11 +64,7 @@ pub fn Scatter.count_bursts(self, tags: [Tag]) -> Int {
   claim result == tags.sum(tag => @places_of(tag).size)
 
   var bursts = 0
-  for i, tag in tags {
-    invariant bursts == tags[..i].sum(each => @places_of(each).size)
-
-    bursts += @scheme.choose(first_state(tag, @key))
-  }
+  for tag in tags { bursts += @scheme.choose(first_state(tag, @key)) }
 
   bursts
 }

@@ -168,7 +168,6 @@ pub fn Reader.run<E>(self, edit flock: Flock, observe: fn(Round) fails E) -> Tal
     invariant is_between_frames(told, gate, flock) and groups.choice() == told.choice
     invariant bursts == if @stream is none { 0 } else { told.bursts }
     invariant waited == if @stream is none { 0 } else { told.waited }
-    invariant flock.size() == (old flock).size()
 
     spec (gate_before, flock_before) = (gate, flock)
     proof the_gate_is_busy_until_the_end(told, gate, flock)

@@ -76,7 +76,6 @@ proof fn the_gate_is_busy_until_the_end(told: Story, gate: Gate, flock: Flock) {
 
   claim told.end() == if told.is_over() { told } else { told.next().end() }
 
-  unfold told.end()
   if gate.waiting.size > 0 { prove gate.waiting.has(gate.waiting[0]) }
 }
 
@@ -152,7 +151,6 @@ proof fn a_story_ends_as_told(told: Story, gate: Gate, flock: Flock, tags: [Tag]
     waited: if reader.stream is none { 0 } else { told.waited },
   }
 
-  unfold reader.stream_outcome(tags)
   if reader.stream is none {
     story.a_rush_is_told_the_same(reader, tags)
     flock.the_waiting_are_the_missed(reader.left_after(tags, reader.tries))

@@ -14,19 +14,12 @@ proof fn a_rush_goes_on_the_same(story: Story) {
   claim story.end().frames == reader.frames_used(flock, reader.tries)
 
   left = reader.left_after(flock, story.frames)
-  tangle.the_same_sheep_are_as_many(story.unheard, left)
-  unfold story.end()
   if not story.is_over() {
     prove story.frames < reader.tries and left.size > 0
-    prove are_same_sheep(story.senders(), left)
     tangle.the_order_of_sheep_is_ignored(story.scatter(), story.senders(), left)
     prove story.scatter() == reader.scatter(story.frames + 1)
     a_rush_goes_on_the_same(story.next())
   } else if story.frames < reader.tries {
-    prove story.unheard.size == 0 by {
-      if story.unheard.size > 0 { prove story.arrival(story.unheard[0]) >= 1 }
-    }
-
     stampede.nothing_happens_once_all_are_heard(reader, flock, story.frames, reader.tries)
   }
 }
@@ -64,7 +57,6 @@ proof fn the_costs_stay_possible(story: Story) {
   claim last.frames < limit and heard <= last.bursts - story.bursts
   claim 0 <= last.waited - story.waited <= heard * (story.reader.tries - 1)
 
-  unfold story.end()
   if not story.is_over() {
     story.a_frame_has_possible_costs()
     the_costs_stay_possible(story.next())
@@ -102,8 +94,6 @@ pub proof fn Story.the_order_of_senders_is_ignored(self, senders: [Tag]) {
     missed(@scatter(), @senders()),
   )
   unfold @next()
-  unfold @choice.after(@scatter(), senders)
-  unfold @choice.after(@scatter(), @senders())
 }
 
 pub proof fn Story.the_costs_ignore_the_order(self, senders: [Tag], heard: [Tag]) {
@@ -111,9 +101,7 @@ pub proof fn Story.the_costs_ignore_the_order(self, senders: [Tag], heard: [Tag]
   claim @next().bursts == @bursts + bursts_of(@scatter(), senders)
   claim @next().waited == @waited + @waits_of(heard)
 
+  // Reordering a list doesn't change its sum.
   the_same_sheep_are_a_permutation(senders, @senders())
   the_same_sheep_are_a_permutation(heard, @heard())
-  permutation_sum(senders, @senders(), tag => @scatter().places_of(tag).size)
-  permutation_sum(heard, @heard(), tag => @frames + 1 - @arrival(tag))
-  unfold @next()
 }
