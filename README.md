@@ -28,9 +28,9 @@ A scheme is the number of copies that a tag sends, or a mixture of COPIES:WEIGHT
     tmp/stampede compare --sheep 1000 --slots 1200 --tries 3 --runs 10000 --csv
     tmp/stampede compare --help
 
-The whole flock arrives at once, and gets `--tries` frames, one by default. Tags that have been heard
-fall silent, and the rest try again in new slots. `--csv` gives exact totals over all the stampedes.
-There `complete` counts the stampedes with no sheep missed, and `frames` the frames that were used.
+By default the whole flock arrives at once, and gets one frame, or `--tries` frames. Tags that have been
+heard fall silent, and the rest try again in new slots. `--csv` gives exact totals over all the
+stampedes. There `complete` counts those with no sheep missed, and `frames` the frames that were used.
 
 `watch` follows one stampede. Each picture is the frame after that line's cancelling.
 
@@ -51,10 +51,79 @@ There `complete` counts the stampedes with no sheep missed, and `frames` the fra
     missed 189841209016
     missed 189841209017
 
+## Streams and backing off
+
+`compare` and `watch` have two more options, which work alone or together.
+
+- `--spread N` has the flock arrive evenly over N frames, by rising identity. Each sheep is in range for
+  `--tries` frames, whether or not it sends, and is missed if it leaves unheard.
+- `--backoff` has the reader split the tags into groups by their identities' remainders, and call one
+  group in each frame. It doubles the groups when more than half of the slots stay collided. Otherwise
+  it goes on to its next turn, and halves them if more than half were empty to begin with.
+
+A flock here has consecutive identities, which split into groups more evenly than a mixed flock's
+would. So backing off may do less well at a real gate.
+
+    tmp/stampede compare --scheme 1 --scheme 3 --sheep 1000,1400,1700 --slots 100 --tries 4 \
+      --spread 20 --backoff
+
+Either option adds two tables of costs, in battery and in delay, which are rounded up. Here they are,
+after the first table. Without `--backoff`, three copies hear only 99.5 of the 1,700.
+
+    Sheep heard, on average
+    sheep             1              3
+     1000  774.4 ███▍     999.9 ████▍
+     1400  804.9 ███▌    1342.8 ██████
+     1700  774.5 ███▍     925.3 ████▏
+
+    Bursts sent per sheep heard
+    sheep     1     3
+     1000  3.21  3.01
+     1400  3.18  3.36
+     1700  3.92  3.86
+
+    Frames waited per sheep heard
+    sheep     1     3
+     1000  1.05  0.01
+     1400  1.28  0.67
+     1700  1.36  1.39
+
+The CSV gains `spread`, `backoff`, `bursts` and `waited`. `bursts` counts every copy that was sent, by
+missed sheep too. `waited` adds up the frames from arriving to being heard, for the sheep that were.
+Use `--spread 1` to see those costs for a flock that arrives at once.
+
+`watch` then tells who arrives and who leaves. These are the first three frames of five.
+
+    tmp/stampede watch --sheep 8 --slots 5 --tries 3 --seed 6 --spread 3 --backoff
+
+    Frame 1, group 0 of 1
+      3 sheep arrive
+      #.##.  3 tags send
+      210839962215 is tangled in 2 3
+      210839962216 is tangled in 0 3
+      210839962217 is tangled in 0 2
+
+    Frame 2, group 0 of 2
+      3 sheep arrive
+      ##oo.  3 tags send
+      #o.o.  read 210839962216 in slot 2, cancelled from 1 2
+      oo...  read 210839962220 in slot 3, cancelled from 0 3
+      .....  read 210839962218 in slot 1, cancelled from 0 1
+
+    Frame 3, group 1 of 2
+      2 sheep arrive
+      #o#oo  4 tags send
+      #.#.o  read 210839962217 in slot 1, cancelled from 1 3
+      #.#..  read 210839962219 in slot 4, cancelled from 2 4
+      210839962215 is tangled in 0 2
+      210839962221 is tangled in 0 2
+      210839962215 leaves unheard
+
 ## Speed
 
 A comparison goes the *fast way* if it has at most 32,768 sheep, 65,280 slots and 16 copies. Anything
-larger, and `watch`, goes the *plain way*, which runs each flock alone. Both give the same figures.
+larger goes the *plain way*, which runs each flock alone. Both give the same figures. `watch`,
+`--spread` and `--backoff` always go the plain way.
 
 A stampede's smaller flocks are parts of its larger ones, and a sheep that's heard in a flock is heard
 in any part of it. So the fast way has only the largest flock send. Whenever the receiver is stuck, the
@@ -66,10 +135,14 @@ cost little. These times are on four cores with AVX-512, and are about 40% longe
 | `--runs 20000` | 6.5 s, 1.8 MB | 0.22 s, 2.4 MB |
 | `--sheep 700..1300:50 --slots 1200 --tries 3 --runs 10000` | 8.1 s, 1.9 MB | 0.37 s, 2.4 MB |
 
+In a stream, a frame's work goes by its slots and the unheard sheep in range, and a silent frame skips
+its slots. `compare --spread 1`, with its 140,000 frames, takes about 1.5 s.
+
 ## How far to trust it
 
 The proofs measure both ways against one short description of slowly rescanning every slot, which is
-`missed` in src/tangle.stet. The main claim is on `Plan.run` in src/comparison.stet.
+`missed` in src/tangle.stet. src/story.stet builds a stream on that, frame by frame. The main claim is
+on `Plan.run` in src/comparison.stet.
 
 **Proved, for both ways**
 - Every total of a comparison is what slow rescanning gives for that scheme and that flock size
@@ -90,9 +163,22 @@ The proofs measure both ways against one short description of slowly rescanning 
 - The sheep heard and the percentage of complete stampedes are rounded down, by less than 0.1. So
   neither reaches the whole flock, or 100%, if any sheep was missed.
 
+**Proved, with `--spread` or `--backoff`**
+- Every total, with the bursts and the waits, is what the rules in NOTES.md give when each frame is slowly
+  rescanned. In each frame, the reader hears just the senders that rescanning would.
+- No sheep sends or is heard outside its time in range, and each is counted once, as heard or missed.
+- The reader's next groups follow from its last ones and from how many slots were empty and collided.
+  The code that chooses them is given only the frame, or just its size and scheme if it's silent.
+- With `--spread 1` and no backing off, a stampede misses the same sheep and uses the same frames as
+  it does with neither option.
+- A stampede is over by the time that a sheep from the last frame of the spread would leave. It has at
+  least one burst for each sheep heard, and their mean wait is less than `--tries`.
+- Bursts and waits per sheep heard are rounded up, by less than 0.01, so only no cost shows as 0.00.
+
 **Where the proofs stop**
-- They start from the plan that the options give, and end at the totals and those two roundings. In
-  `watch` they cover which sheep are heard and missed, and not the telling.
+- They start from the plan that the options give, and end at the totals and those roundings. In
+  `watch` they cover which sheep are heard and missed, and not the telling, which includes the groups,
+  arrivals and departures that it prints.
 - Outside that loop, nothing keeps the fast way to the slots. It has the table and the flocks'
   sizes, and with one copy it uses the table to list the missed sheep for a retry. What's proved is
   that its figures are those of the plain receiver, which has neither.
@@ -110,7 +196,9 @@ The proofs measure both ways against one short description of slowly rescanning 
   has its own flock. The results agree with theory for one copy, and collapse where published
   figures say for three, four and the mixture.
 - Reading the options, and refusing a scheme that doesn't fit.
-- The text of the tables and the CSV, including "none" and "<0.01" for the sheep missed.
+- The text of the tables and the CSV, including "none" and "<0.01" for the sheep missed, and "-" for
+  a cost where none was heard.
+- That a frame's cost doesn't grow with the sheep that haven't arrived or have gone.
 - The story that `watch` tells, which is checked line by line against a slow receiver.
 - That the built program's vector code gives the plain way's totals, and one core the same report as
   many. The tests also compare both receivers with a second slow one, which shares no code with the
