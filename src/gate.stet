@@ -44,17 +44,17 @@ pub type Gate {
   pub readonly timetable: Timetable,
   pub readonly tries: Count,
   pub readonly frame_number: Int = 0,
-  pub readonly waiting: List<Tag> = [],  // by rising identity
+  pub readonly active: List<Tag> = [],  // by rising identity
 }
   claim @timetable.first_tag + @timetable.size <= tag_count and @frame_number >= 0
-  claim is_distinct(@waiting)
-  claim every tag in @waiting {
+  claim is_distinct(@active)
+  claim every tag in @active {
     @timetable.has(tag) and @timetable.arrival(tag) <= @frame_number
   }
 
 pub fn Gate.new(flock: Flock, spread: Spread, tries: Count) -> Gate {
   claim result.timetable == Timetable { first_tag: flock.first_tag, size: flock.size(), spread }
-  claim result.tries == tries and result.frame_number == 0 and result.waiting.size == 0
+  claim result.tries == tries and result.frame_number == 0 and result.active.size == 0
 
   Gate { timetable: Timetable { first_tag: flock.first_tag, size: flock.size(), spread }, tries }
 }
@@ -62,11 +62,11 @@ pub fn Gate.new(flock: Flock, spread: Spread, tries: Count) -> Gate {
 // Says whether any sheep is still to be heard or to leave.
 pub fn Gate.is_busy(self) -> Bool {
   claim result
-    == (@waiting.size > 0 or any tag: Tag {
+    == (@active.size > 0 or any tag: Tag {
       @timetable.has(tag) and @timetable.arrival(tag) > @frame_number
     })
 
-  not @waiting.is_empty()
+  not @active.is_empty()
     or @timetable.first_after(@frame_number) < Int(@timetable.first_tag) + @timetable.size
 }
 
@@ -75,15 +75,15 @@ pub fn Gate.start_frame(edit self) -> Int {
   claim @timetable == old @timetable and @tries == old @tries
   claim @frame_number == old @frame_number + 1
   claim every tag: Tag {
-    @waiting.has(tag)
-      == ((old @waiting).has(tag)
+    @active.has(tag)
+      == ((old @active).has(tag)
         or (@timetable.has(tag) and @timetable.arrival(tag) == @frame_number))
   }
 
   start = @timetable.first_after(@frame_number)
   @frame_number += 1
   end = @timetable.first_after(@frame_number)
-  for tag in start..end { @waiting.push(Tag(tag)) }
+  for tag in start..end { @active.push(Tag(tag)) }
 
   end - start
 }
@@ -102,19 +102,19 @@ fn Gate.first_to_stay(self) -> Int { @timetable.first_after(@frame_number - (@tr
 // The sheep for which this frame is the last chance.
 pub fn Gate.on_last_try(self) -> [Tag] {
   first = @first_to_stay()
-  @waiting[..@waiting.partition_point(tag => tag < first)]
+  @active[..@active.partition_point(tag => tag < first)]
 }
 
 // Drops the sheep that have been heard, and those whose time is up.
 pub fn Gate.end_frame(edit self, flock: Flock) {
   claim @timetable == old @timetable and @tries == old @tries and @frame_number == old @frame_number
   claim every tag: Tag {
-    @waiting.has(tag)
-      == ((old @waiting).has(tag)
+    @active.has(tag)
+      == ((old @active).has(tag)
         and flock.is_waiting(tag)
         and @frame_number + 1 < @timetable.arrival(tag) + @tries)
   }
 
   first = @first_to_stay()
-  @waiting.retain(tag => tag >= first and flock.is_waiting(tag))
+  @active.retain(tag => tag >= first and flock.is_waiting(tag))
 }

@@ -176,22 +176,23 @@ pub fn Reader.run<E>(self, edit flock: Flock, observe: fn(Round) fails E) -> Tal
 
     // With one group, this doesn't copy the list, which can be huge.
     group: List<Tag> = if groups.count > 1 {
-      gate.waiting.filter(tag => groups.calls(tag))
+      gate.active.filter(tag => groups.calls(tag))
     } else {
       []
     }
 
-    senders = if groups.count > 1 { group[..] } else { gate.waiting[..] }
+    senders = if groups.count > 1 { group[..] } else { gate.active[..] }
     proof the_called_are_the_senders(told, gate_before, flock, gate, senders)
 
     scatter = @scatter(gate.frame_number)
-    readings = @run_frame(scatter, senders, edit groups, edit flock, proof_only(told))
+    readings = @run_frame(scatter, senders, edit groups, proof_only(told))
     proof the_costs_are_the_storys(told, gate, senders, receiver.tags_of(readings))
     if @stream is not none {
       bursts += scatter.count_bursts(senders)
       waited += gate.frames_waited(readings)
     }
 
+    count_heard(readings, edit flock, proof_only(told))
     observe(Round {
       frame_number: gate.frame_number,
       scatter,
@@ -227,20 +228,18 @@ fn Reader.run_frame(
   scatter: Scatter,
   senders: [Tag],
   edit groups: Groups,
-  edit flock: Flock,
   told: ProofOnly<Story>,
 ) -> List<Reading> {
   proved require told.reader == self and not told.is_over() and scatter == told.scatter()
-  proved require groups.choice() == told.choice and flock.waits_for(told.unheard)
+  proved require groups.choice() == told.choice
   proved require are_same_sheep(senders, told.senders())
 
   // No sheep sends or is heard outside its time in range.
   proved require every tag in senders { told.is_in_range(tag, told.frames + 1) }
   claim is_part(receiver.tags_of(result), senders)
 
-  // It hears the senders that rescanning would, each once, and no other sheep is counted.
+  // It hears the senders that rescanning would, each once.
   claim are_same_sheep(receiver.tags_of(result), told.heard())
-  claim flock.size() == (old flock).size() and flock.waits_for(told.next().unheard)
   claim groups.choice() == told.next().choice
 
   proof told.the_order_of_senders_is_ignored(senders)
@@ -248,16 +247,18 @@ fn Reader.run_frame(
   // A thin stream is mostly silent frames, so their slots aren't built.
   if senders.is_empty() {
     if @backs_off() { groups.hear_silence(scatter) }
-    proof flock.the_waiting_are_the_missed(told.next().unheard)
     return []
   }
 
   var frame = Frame.new(scatter, senders)
-  readings = if @backs_off() {
-    groups.read_frame(edit frame)
-  } else {
-    receiver.read_frame(edit frame)
-  }
+  if @backs_off() { groups.read_frame(edit frame) } else { receiver.read_frame(edit frame) }
+}
+
+// Counts the sheep that a frame has heard, and no others.
+fn count_heard(readings: [Reading], edit flock: Flock, told: ProofOnly<Story>) {
+  proved require not told.is_over() and flock.waits_for(told.unheard)
+  proved require are_same_sheep(receiver.tags_of(readings), told.heard())
+  claim flock.size() == (old flock).size() and flock.waits_for(told.next().unheard)
 
   spec heard = receiver.tags_of(readings)
   for i, reading in readings {
@@ -271,7 +272,6 @@ fn Reader.run_frame(
   }
 
   proof flock.the_waiting_are_the_missed(told.next().unheard)
-  readings
 }
 
 // Totals over many stampedes. A stampede is complete if no sheep was missed.

@@ -13,7 +13,7 @@ spec fn is_between_frames(told: Story, gate: Gate, flock: Flock) -> Bool {
     and has_arrivals_of(told, gate)
     and flock.waits_for(told.unheard)
     and (every tag: Tag {
-      gate.waiting.has(tag)
+      gate.active.has(tag)
         == (told.unheard.has(tag)
           and told.arrival(tag) <= told.frames
           and told.is_in_range(tag, told.frames + 1))
@@ -31,8 +31,8 @@ spec fn has_let_in(before: Gate, gate: Gate) -> Bool {
     and gate.tries == before.tries
     and gate.frame_number == before.frame_number + 1
     and every tag: Tag {
-      gate.waiting.has(tag)
-        == (before.waiting.has(tag)
+      gate.active.has(tag)
+        == (before.active.has(tag)
           or (gate.timetable.has(tag) and gate.timetable.arrival(tag) == gate.frame_number))
     }
 }
@@ -53,7 +53,7 @@ proof fn a_sheeps_number_is_its_place(flock: Flock, gate: Gate, tag: Tag) {
 proof fn a_story_starts_at_the_gate(reader: Reader, flock: Flock, gate: Gate) {
   require flock.heard_count == 0,
     gate.frame_number == 0,
-    gate.waiting.size == 0,
+    gate.active.size == 0,
     gate.tries == reader.tries
   require gate.timetable.first_tag == flock.first_tag,
     gate.timetable.size == flock.size(),
@@ -70,13 +70,13 @@ proof fn a_story_starts_at_the_gate(reader: Reader, flock: Flock, gate: Gate) {
 proof fn the_gate_is_busy_until_the_end(told: Story, gate: Gate, flock: Flock) {
   require is_between_frames(told, gate, flock)
   claim told.is_over()
-    == (gate.waiting.size == 0 and not any tag: Tag {
+    == (gate.active.size == 0 and not any tag: Tag {
       gate.timetable.has(tag) and gate.timetable.arrival(tag) > gate.frame_number
     })
 
   claim told.end() == if told.is_over() { told } else { told.next().end() }
 
-  if gate.waiting.size > 0 { prove gate.waiting.has(gate.waiting[0]) }
+  if gate.active.size > 0 { prove gate.active.has(gate.active[0]) }
 }
 
 proof fn the_called_are_the_senders(
@@ -88,7 +88,7 @@ proof fn the_called_are_the_senders(
 ) {
   require is_between_frames(told, before, flock), has_let_in(before, gate), is_distinct(senders)
   require every tag: Tag {
-    senders.has(tag) == (gate.waiting.has(tag) and told.choice.calls(tag))
+    senders.has(tag) == (gate.active.has(tag) and told.choice.calls(tag))
   }
 
   claim are_same_sheep(senders, told.senders()) and has_arrivals_of(told, gate)
@@ -126,8 +126,8 @@ proof fn a_frame_ends_as_told(
     gate.tries == during.tries,
     gate.frame_number == during.frame_number
   require every tag: Tag {
-    gate.waiting.has(tag)
-      == (during.waiting.has(tag)
+    gate.active.has(tag)
+      == (during.active.has(tag)
         and flock.is_waiting(tag)
         and gate.frame_number + 1 < gate.timetable.arrival(tag) + gate.tries)
   }
