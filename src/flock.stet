@@ -73,6 +73,12 @@ pub fn Flock.is_waiting(self, tag: Tag) -> Bool {
   @is_heard.get(Int(tag) - Int(@first_tag)) == false
 }
 
+pub fn Flock.has_heard(self, tag: Tag) -> Bool {
+  claim result == (@first_tag <= tag < @first_tag + @size() and not @is_waiting(tag))
+
+  @is_heard.get(Int(tag) - Int(@first_tag)) == true
+}
+
 // Returns the tags that haven't been heard, in order.
 pub fn Flock.waiting(self) -> List<Tag> {
   claim result.size + @heard_count == @size()
@@ -93,8 +99,8 @@ pub fn Flock.waiting(self) -> List<Tag> {
   tags
 }
 
-// Counts a sheep as heard, and silences its tag. A false reading could only be a bug in the
-// receiver, so it stops the run before it can reach a report.
+// Counts a sheep as heard. A false reading could only be a bug in the receiver, so it stops the run
+// before it can reach a report.
 pub fn Flock.acknowledge(edit self, tag: Tag) {
   claim (old self).is_waiting(tag) and not @is_waiting(tag)
   claim every other: Tag {

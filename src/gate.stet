@@ -8,6 +8,11 @@ import ./tangle { is_distinct }
 // The number of frames over which a flock arrives.
 pub type Spread = Int where 1 <= it <= 1_000_000
 
+// One tag in this many is chatty, and doesn't fall silent when it's heard.
+pub type OneIn = Int where 1 <= it <= 1_000_000
+
+fn is_chatty(tag: Tag, chatty: OneIn?) -> Bool { chatty is some(one_in) and Int(tag) % one_in == 0 }
+
 // When each of a flock's sheep arrives.
 pub data Timetable { first_tag: Tag, size: Size, spread: Spread }
 
@@ -38,11 +43,12 @@ fn Timetable.first_after(self, frame_number: Int) -> Int {
   Int(@first_tag) + (frame_number.clamp(0, @spread) * @size).ceil_div(@spread)
 }
 
-// It lists only the unheard sheep that are in range, so the rest of the flock costs a frame
-// nothing.
+// It lists only the active tags, which are in range and haven't fallen silent, so the rest of the
+// flock costs a frame nothing.
 pub type Gate {
   pub readonly timetable: Timetable,
   pub readonly tries: Count,
+  pub readonly chatty: OneIn?,
   pub readonly frame_number: Int = 0,
   pub readonly active: List<Tag> = [],  // by rising identity
 }
@@ -52,21 +58,28 @@ pub type Gate {
     @timetable.has(tag) and @timetable.arrival(tag) <= @frame_number
   }
 
-pub fn Gate.new(flock: Flock, spread: Spread, tries: Count) -> Gate {
+pub fn Gate.new(flock: Flock, spread: Spread, tries: Count, chatty: OneIn?) -> Gate {
   claim result.timetable == Timetable { first_tag: flock.first_tag, size: flock.size(), spread }
-  claim result.tries == tries and result.frame_number == 0 and result.active.size == 0
+  claim result.tries == tries and result.chatty == chatty
+  claim result.frame_number == 0 and result.active.size == 0
 
-  Gate { timetable: Timetable { first_tag: flock.first_tag, size: flock.size(), spread }, tries }
+  timetable = Timetable { first_tag: flock.first_tag, size: flock.size(), spread }
+  Gate { timetable, tries, chatty }
 }
 
-// Says whether any sheep is still to be heard or to leave.
-pub fn Gate.is_busy(self) -> Bool {
+// Says whether this is a chatty tag whose sheep has been counted already.
+pub fn Gate.is_repeat(self, tag: Tag, flock: Flock) -> Bool {
+  is_chatty(tag, @chatty) and flock.has_heard(tag)
+}
+
+// Says whether any unheard sheep is in range or yet to come.
+pub fn Gate.is_busy(self, flock: Flock) -> Bool {
   claim result
-    == (@active.size > 0 or any tag: Tag {
+    == ((any tag in @active { flock.is_waiting(tag) }) or any tag: Tag {
       @timetable.has(tag) and @timetable.arrival(tag) > @frame_number
     })
 
-  not @active.is_empty()
+  @active.any(tag => flock.is_waiting(tag))
     or @timetable.first_after(@frame_number) < Int(@timetable.first_tag) + @timetable.size
 }
 
@@ -88,33 +101,41 @@ pub fn Gate.start_frame(edit self) -> Int {
   end - start
 }
 
-// The frames that the sheep who were heard in this frame had waited, in all.
-pub fn Gate.frames_waited(self, readings: [Reading]) -> Int {
+// The frames that the sheep who were first heard in this frame had waited, in all. The flock
+// mustn't have counted them yet.
+pub fn Gate.frames_waited(self, readings: [Reading], flock: Flock) -> Int {
   proved require every reading in readings { @timetable.has(reading.tag) }
-  claim result == tags_of(readings).sum(tag => @frame_number - @timetable.arrival(tag))
+  claim result == tags_of(readings).sum(tag => @wait_of(tag, flock))
 
-  readings.sum(reading => @frame_number - @timetable.arrival_of(reading.tag))
+  readings.sum(reading => {
+    if @is_repeat(reading.tag, flock) { return 0 }
+    @frame_number - @timetable.arrival_of(reading.tag)
+  })
+}
+
+pub spec fn Gate.wait_of(self, tag: Tag, flock: Flock) -> Int {
+  if @is_repeat(tag, flock) { 0 } else { @frame_number - @timetable.arrival(tag) }
 }
 
 // The tags below this one are out of range after this frame.
 fn Gate.first_to_stay(self) -> Int { @timetable.first_after(@frame_number - (@tries - 1)) }
 
-// The sheep for which this frame is the last chance.
+// The active tags for which this is the last frame in range.
 pub fn Gate.on_last_try(self) -> [Tag] {
   first = @first_to_stay()
   @active[..@active.partition_point(tag => tag < first)]
 }
 
-// Drops the sheep that have been heard, and those whose time is up.
+// Drops the tags that have fallen silent, and those whose time is up.
 pub fn Gate.end_frame(edit self, flock: Flock) {
   claim @timetable == old @timetable and @tries == old @tries and @frame_number == old @frame_number
   claim every tag: Tag {
     @active.has(tag)
       == ((old @active).has(tag)
-        and flock.is_waiting(tag)
+        and (flock.is_waiting(tag) or is_chatty(tag, @chatty))
         and @frame_number + 1 < @timetable.arrival(tag) + @tries)
   }
 
   first = @first_to_stay()
-  @active.retain(tag => tag >= first and flock.is_waiting(tag))
+  @active.retain(tag => tag >= first and (flock.is_waiting(tag) or is_chatty(tag, @chatty)))
 }

@@ -9,7 +9,8 @@ pub data Sheep { tag: Tag, arrival: Int }
 
 pub data SlowStampede {
   reader: Reader,
-  left: List<Sheep>,  // neither heard nor gone
+  left: List<Sheep>,             // neither heard nor gone
+  chattering: List<Sheep> = [],  // heard and chatty, in range or not
   groups: Int = 1,
   turn: Int = 0,
   frames: Int = 0,
@@ -42,15 +43,21 @@ pub fn SlowStampede.next_frame(edit self) -> SlowFrame {
   scatter = Scatter.new(@reader.scheme, @reader.slot_count, u64(now))
   (group, groups) = (@turn % @groups, @groups)
   arrivals = @left.count(sheep => sheep.arrival == now)
-  senders = @left
-    .filter(sheep => sheep.arrival <= now)
+  senders = (@left + @chattering)
+    .filter(sheep => 0 <= now - sheep.arrival < @reader.tries)
     .map(sheep => sheep.tag)
     .filter(tag => (Int(tag) - @turn) % @groups == 0)
+    .sorted()
 
   heard = rescanning.recover(scatter, senders)
-  @heard += heard.size
+  newly_heard = @left.filter(sheep => heard.has(sheep.tag))
+  @heard += newly_heard.size
   @bursts += rescanning.senders_by_slot(scatter, senders).sum(tags => tags.size)
-  @waited += @left.filter(sheep => heard.has(sheep.tag)).sum(sheep => now - sheep.arrival)
+  @waited += newly_heard.sum(sheep => now - sheep.arrival)
+  if @reader.stream?.chatty is some(divisor) {
+    @chattering.extend(newly_heard.filter(sheep => Int(sheep.tag) % divisor == 0))
+  }
+
   @left.retain(sheep => not heard.has(sheep.tag))
   if @reader.stream?.backs_off == true { @back_off(scatter, senders, heard) }
 

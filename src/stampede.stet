@@ -1,6 +1,6 @@
 // A stampede is one flock's rush through the gate. It arrives at once or as a stream, and each
 // sheep stays in range for a fixed number of frames. After each frame, the tags that were heard
-// fall silent.
+// fall silent, unless they're chatty.
 part proofs/stampede
 
 import parallel
@@ -8,7 +8,7 @@ import ./backoff { Groups }
 import ./channel { Tag }
 import ./flock { Flock, FlockSize, drawn_tags, tags_from }
 import ./frame { Frame }
-import ./gate { Gate, Spread }
+import ./gate { Gate, OneIn, Spread }
 import ./receiver { Reading }
 import ./scatter { Scatter, SlotCount }
 import ./scheme { Scheme }
@@ -17,16 +17,18 @@ import ./tangle { are_same_sheep, is_distinct, is_part }
 
 pub type Count = Int where it >= 1
 
-pub data Stream { spread: Spread = 1, backs_off: Bool = false }
+pub data Stream { spread: Spread = 1, backs_off: Bool = false, chatty: OneIn? = none }
 
 // The design that's being tried. A sheep is missed if it isn't heard in `tries` frames. With no
-// stream, the whole flock arrives at once, and the reader doesn't back off.
+// stream, the whole flock arrives at once, the reader doesn't back off, and no tag is chatty.
 pub data Reader { scheme: Scheme, slot_count: SlotCount, tries: Count, stream: Stream? = none }
   where scheme.most_copies() <= slot_count
 
 pub fn Reader.spread(self) -> Spread { @stream?.spread else 1 }
 
 pub fn Reader.backs_off(self) -> Bool { @stream?.backs_off else false }
+
+pub fn Reader.chatty(self) -> OneIn? { @stream?.chatty }
 
 // What the reader announces for a frame.
 pub fn Reader.scatter(self, frame_number: Count) -> Scatter {
@@ -146,7 +148,7 @@ pub data Round {
   arrivals: Int,
   senders: [Tag],
   readings: List<Reading>,
-  on_last_try: [Tag],  // These leave after the frame, unless it heard them.
+  on_last_try: [Tag],  // These leave after the frame.
 }
 
 // Runs frames until every sheep is heard or the flock has gone, and shows each to the observer.
@@ -159,11 +161,11 @@ pub fn Reader.run<E>(self, edit flock: Flock, observe: fn(Round) fails E) -> Tal
   claim if succeeds { flock.waits_for(Story.start(self, tags).end().unheard) }
   claim if succeeds and @stream is none { flock.waits_for(@left_after(tags, @tries)) }
 
-  var gate = Gate.new(flock, @spread(), @tries), groups = Groups.new()
+  var gate = Gate.new(flock, @spread(), @tries, @chatty()), groups = Groups.new()
   var bursts = 0, waited = 0
   spec var told = Story.start(self, tags)
   proof a_story_starts_at_the_gate(self, flock, gate)
-  while gate.is_busy() {
+  while gate.is_busy(flock) {
     invariant told.reader == self and told.end() == Story.start(self, tags).end()
     invariant is_between_frames(told, gate, flock) and groups.choice() == told.choice
     invariant bursts == if @stream is none { 0 } else { told.bursts }
@@ -189,10 +191,10 @@ pub fn Reader.run<E>(self, edit flock: Flock, observe: fn(Round) fails E) -> Tal
     proof the_costs_are_the_storys(told, gate, senders, receiver.tags_of(readings))
     if @stream is not none {
       bursts += scatter.count_bursts(senders)
-      waited += gate.frames_waited(readings)
+      waited += gate.frames_waited(readings, flock)
     }
 
-    count_heard(readings, edit flock, proof_only(told))
+    count_heard(gate, readings, edit flock, proof_only(told))
     observe(Round {
       frame_number: gate.frame_number,
       scatter,
@@ -254,8 +256,8 @@ fn Reader.run_frame(
   if @backs_off() { groups.read_frame(edit frame) } else { receiver.read_frame(edit frame) }
 }
 
-// Counts the sheep that a frame has heard, and no others.
-fn count_heard(readings: [Reading], edit flock: Flock, told: ProofOnly<Story>) {
+// Counts the sheep that a frame has heard for the first time, and no others.
+fn count_heard(gate: Gate, readings: [Reading], edit flock: Flock, told: ProofOnly<Story>) {
   proved require not told.is_over() and flock.waits_for(told.unheard)
   proved require are_same_sheep(receiver.tags_of(readings), told.heard())
   claim flock.size() == (old flock).size() and flock.waits_for(told.next().unheard)
@@ -265,6 +267,8 @@ fn count_heard(readings: [Reading], edit flock: Flock, told: ProofOnly<Story>) {
     invariant every tag: Tag {
       flock.is_waiting(tag) == ((old flock).is_waiting(tag) and not heard[..i].has(tag))
     }
+
+    if gate.is_repeat(reading.tag, flock) { continue }
 
     // The audit never stops the run.
     prove reading.tag == heard[i] and flock.is_waiting(reading.tag)

@@ -79,6 +79,53 @@ test "missed sheep cost bursts, but their wait isn't counted" {
   expect design.measure(2, 3, 1) == Tally { stampedes: 3, frames: 15, missed: 6, bursts: 60 }
 }
 
+test "the totals with chatty tags match a slow run" (
+  sheep: Dozens,
+  slots: Dozens,
+  tries: Few,
+  spread: Dozens,
+  chatty: Dozens,
+  seed: u64,
+) {
+  stream = Stream {
+    spread: each(1, spread),
+    backs_off: each(false, true),
+    chatty: each(1, 2, chatty),
+  }
+
+  design = Reader { ..reader(each("1", "2:3,3:1"), slots, tries), stream }
+  tally = design.measure(sheep, 2, seed)
+  expect tally == plain_measure(design, sheep, 2, seed)
+  expect tally.heard + tally.missed == sheep * 2
+}
+
+test "backing off matches a slow run through a jam that chatty tags keep up" {
+  stream = Stream { spread: each(1, 30), backs_off: true, chatty: each(1, 3, 4) }
+  design = Reader { ..reader("2", each(2, 8), tries: 120), stream }
+  expect design.measure(150, 2, 1) == plain_measure(design, 150, 2, 1)
+}
+
+// The sheep arrive in frames 1 and 6. The first is read three times, and the second ends the
+// stampede.
+test "a chatty tag costs bursts until it leaves, but its sheep and its wait count once" {
+  design = Reader { ..reader("2", 4, tries: 3), stream: Stream { spread: 10, chatty: 1 } }
+  expect design.measure(2, 1, 1)
+    == Tally { stampedes: 1, complete: 1, frames: 6, heard: 2, bursts: 8, waited: 0 }
+}
+
+// The sheep arrive in frames 1 and 2, and share both slots until the first has left.
+test "a chatty tag tangles like any other, though the reader has heard it before" {
+  design = Reader { ..reader("2", 2, tries: 5), stream: Stream { spread: 2, chatty: 1 } }
+  expect design.measure(2, 1, 1)
+    == Tally { stampedes: 1, complete: 1, frames: 6, heard: 2, bursts: 20, waited: 4 }
+}
+
+test "chatty tags don't prolong a stampede" {
+  design = Reader { ..reader("2", 4, Int.max_value()), stream: Stream { chatty: 1 } }
+  expect design.measure(1, 1, 1)
+    == Tally { stampedes: 1, complete: 1, frames: 1, heard: 1, bursts: 2 }
+}
+
 test "no stampede is lost or repeated when the cores share them out" {
   runs = each(parallel_parts - 1, parallel_parts, 3 * parallel_parts + 1)
   expect reader("2", 8, tries: 2).measure(7, runs, 1)
