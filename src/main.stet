@@ -5,7 +5,7 @@ import io
 import ./comparison { Plan }
 import ./flock { Flock, FlockSize }
 import ./flock_sizes { FlockSizes }
-import ./gate { Spread }
+import ./gate { OneIn, Spread }
 import ./report
 import ./scatter { SlotCount }
 import ./scheme { Scheme }
@@ -27,6 +27,7 @@ data Compare {
   tries: Count = 1,  // frames that a sheep gets before it's missed
   spread: Spread?,  // frames over which a flock arrives (default: 1)
   backoff: Bool,  // after a jam, call the tags a group at a time
+  chatty: OneIn?,  // one tag in N goes on sending after it's heard (default: none does)
   runs: Count = 2000,  // stampedes for each scheme and flock size
   seed: u64 = 1,  // chooses the flocks
   csv: Bool,  // print exact totals as CSV, in place of the tables
@@ -48,10 +49,10 @@ data Watch {
 
 fn scheme_or_usual(chosen: Scheme?) -> Scheme { chosen else scheme.named("2") }
 
-// Either option makes a stream, even `--spread 1`.
-fn stream_of(spread: Spread?, backs_off: Bool) -> Stream? {
-  if spread is none and not backs_off { return none }
-  Stream { spread: spread else 1, backs_off }
+// Any of these options makes a stream, even `--spread 1`.
+fn stream_of(spread: Spread?, backs_off: Bool, chatty: OneIn?) -> Stream? {
+  if spread is none and not backs_off and chatty is none { return none }
+  Stream { spread: spread else 1, backs_off, chatty }
 }
 
 Options is cli.Cli { command as "COMMAND" }
@@ -66,7 +67,7 @@ fn Compare.plan(self) -> Plan {
     tries: @tries,
     stampedes: @runs,
     seed: @seed,
-    stream: stream_of(@spread, @backoff),
+    stream: stream_of(@spread, @backoff, @chatty),
   }
 }
 
@@ -80,7 +81,7 @@ fn Watch.reader(self) -> Reader {
     scheme: scheme_or_usual(@scheme),
     slot_count: @slots,
     tries: @tries,
-    stream: stream_of(@spread, @backoff),
+    stream: stream_of(@spread, @backoff, none),
   }
 }
 
@@ -94,8 +95,15 @@ fn run(command: Command) {
 
 fn main() -> u8 {
   options = cli.read<Options>("stampede") catch e { return cli.report(e) }
-  command = options.command
-    else :compare(Compare { schemes: [], sheep: none, spread: none, backoff: false, csv: false })
+  command = options.command else :compare(Compare {
+    schemes: [],
+    sheep: none,
+    spread: none,
+    backoff: false,
+    chatty: none,
+    csv: false,
+  })
+
   run(command) catch e {
     return io.report(101, "stampede: the output is incomplete: {e}")
   }

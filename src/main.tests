@@ -15,6 +15,8 @@ test "a bad option is refused before anything runs" with scenarios {
     ("compare --scheme 2:9,8:1 --slots 7", "more copies than there are slots"),
     ("compare --spread 0", "--spread"),
     ("compare --spread 1000001", "--spread"),
+    ("compare --chatty 0", "--chatty"),
+    ("compare --chatty 1000001", "--chatty"),
     ("watch --sheep 0", "--sheep"),
     ("watch --spread 0", "--spread"),
     ("watch --spread 1000001", "--spread"),
@@ -262,5 +264,55 @@ test "watching a thin stream shows its silent frames" with scenarios {
       Heard 3 of 3 sheep, and missed 0.
 
       """
+  })
+}
+
+fn check_chatty_csv(options: Str, rows: [Str]) {
+  heading = "scheme,sheep,slots,tries,stampedes,heard,missed,complete,frames,"
+    + "spread,backoff,bursts,waited,chatty"
+  expect run_command("compare --csv {options}")
+    == CommandResult { exit_code: 0, stdout: "{heading}\n{rows.join("\n")}\n" }
+}
+
+test "chatty tags alone, in a stream and with backing off" with scenarios {
+  with_tool(() => {
+    check_chatty_csv(
+      "--scheme 3 --sheep 150 --runs 2 --slots 100 --tries 3 --seed 12 --chatty 10",
+      ["3,150,100,3,2,39,261,0,6,1,0,2595,33,10"],
+    )
+    check_chatty_csv(
+      "--scheme 1 --sheep 1,12 --runs 1 --slots 5 --tries 3 --seed 1 --spread 2 --chatty 1",
+      ["1,1,5,3,1,1,0,1,1,2,0,1,0,1", "1,12,5,3,1,7,5,0,4,2,0,36,5,1"],
+    )
+    check_chatty_csv(
+      "--scheme 2:50,3:28,8:22 --sheep 90 --runs 2 --slots 20 --tries 3 --seed 11 "
+        + "--spread 4 --backoff --chatty 7",
+      [`"2:50,3:28,8:22",90,20,3,2,41,139,0,12,4,1,576,44,7`],
+    )
+    check_chatty_csv(
+      "--scheme 1 --scheme 3 --sheep 1400 --runs 3 --slots 100 --tries 4 --seed 5 "
+        + "--spread 20 --backoff --chatty 1000000",
+      [
+        "1,1400,100,4,3,2440,1760,0,69,20,1,7717,3122,1000000",
+        "3,1400,100,4,3,4008,192,1,67,20,1,13509,3228,1000000",
+      ],
+    )
+  })
+}
+
+test "--chatty alone gives the tables of --spread 1, with one more line in the heading"
+    with scenarios {
+  (one_in, line) = each(
+    (1, "No tag falls silent."),
+    (2, "One tag in 2 doesn't fall silent."),
+    (1000, "One tag in 1,000 doesn't fall silent."),
+  )
+  command = "compare --slots 10 --sheep 9 --tries 3 --runs 2 --chatty {one_in}"
+  with_tool(() => {
+    result = run_command(command)
+    expect result == run_command("{command} --spread 1")
+    lines = result.stdout.lines()
+    expect lines[1].starts_with("The flock arrives all at once") and lines[2] == line
+    expect lines[3].starts_with("A scheme is") and lines.has("Bursts sent per sheep heard")
   })
 }

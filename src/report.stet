@@ -3,6 +3,7 @@ import csv
 import unicode
 import ./comparison { Comparison, Plan }
 import ./flock { FlockSize }
+import ./gate { OneIn }
 import ./stampede { Stream, Tally }
 
 pub fn text(results: Comparison) -> Text {
@@ -39,6 +40,7 @@ pub fn csv_text(results: Comparison) -> Text {
     "scheme", "sheep", "slots", "tries", "stampedes", "heard", "missed", "complete", "frames",
   ]
   if plan.stream is not none { names.extend(["spread", "backoff", "bursts", "waited"]) }
+  if plan.stream?.chatty is not none { names.push("chatty") }
   out.write_row(names)
   for column, scheme in plan.schemes {
     for row in results.rows {
@@ -57,6 +59,8 @@ pub fn csv_text(results: Comparison) -> Text {
         numbers.extend([stream.spread, Int(stream.backs_off), bursts, waited])
       }
 
+      if plan.stream?.chatty is some(one_in) { numbers.push(one_in) }
+
       out.write_cell("{scheme}")
       for number in numbers { out.write_cell("{number}") }
       out.end_row()
@@ -71,6 +75,7 @@ fn heading(plan: Plan) -> Text {
   "Each {who} gets {counted(plan.tries, "frame")} of {counted(plan.slot_count, "slot")}. "
     + "Each figure is from {counted(plan.stampedes, "stampede")}, with seed {plan.seed}.\n"
     + (plan.stream.map(stream => stream_line(stream)) else "")
+    + (plan.stream?.chatty.map(one_in => chatty_line(one_in)) else "")
     + "A scheme is the number of copies that a tag sends, or a mixture of COPIES:WEIGHT.\n"
 }
 
@@ -83,6 +88,11 @@ fn stream_line(stream: Stream) -> Text {
 
   reacts = if stream.backs_off { "backs off" } else { "doesn't back off" }
   "The flock arrives {arrives}, and the reader {reacts}.\n"
+}
+
+fn chatty_line(one_in: OneIn) -> Text {
+  if one_in == 1 { return "No tag falls silent.\n" }
+  "One tag in {one_in.with_commas()} doesn't fall silent.\n"
 }
 
 fn counted(count: Int, noun: Str) -> Text { count.with_noun(noun, "{noun}s") }
