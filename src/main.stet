@@ -42,6 +42,7 @@ data Watch {
   tries: Count = 1,       // frames that a sheep gets before it's missed
   spread: Spread?,        // frames over which the flock arrives (default: 1)
   backoff: Bool,          // after a jam, call the tags a group at a time
+  chatty: OneIn?,         // one tag in N goes on sending after it's heard (default: none does)
   seed: u64 = 1,          // chooses the flock
 }
   where scheme_or_usual(scheme).most_copies() <= slots,
@@ -81,7 +82,7 @@ fn Watch.reader(self) -> Reader {
     scheme: scheme_or_usual(@scheme),
     slot_count: @slots,
     tries: @tries,
-    stream: stream_of(@spread, @backoff, none),
+    stream: stream_of(@spread, @backoff, @chatty),
   }
 }
 

@@ -20,6 +20,8 @@ test "a bad option is refused before anything runs" with scenarios {
     ("watch --sheep 0", "--sheep"),
     ("watch --spread 0", "--spread"),
     ("watch --spread 1000001", "--spread"),
+    ("watch --chatty 0", "--chatty"),
+    ("watch --chatty 1000001", "--chatty"),
     ("watch --slots 1", "more copies than there are slots"),
   )
   with_tool(() => {
@@ -314,5 +316,99 @@ test "--chatty alone gives the tables of --spread 1, with one more line in the h
     lines = result.stdout.lines()
     expect lines[1].starts_with("The flock arrives all at once") and lines[2] == line
     expect lines[3].starts_with("A scheme is") and lines.has("Bursts sent per sheep heard")
+  })
+}
+
+test "a chatty tag is shown tangled among the rest, and doesn't leave unheard" with scenarios {
+  with_tool(() => {
+    result = run_command("watch --scheme 2 --sheep 5 --slots 5 --tries 2 --seed 9 --chatty 2")
+    expect result.exit_code == 0
+    expect result.stdout == """
+      Slots count from 0, and are empty (.), lone (o) or collided (#).
+
+      Frame 1
+        5 sheep arrive
+        .o###  5 tags send
+        ..###  read 000710130496 in slot 1, cancelled from 1 4
+        000710130493 is tangled in 3 4
+        000710130494 is tangled in 2 3
+        000710130495 is tangled in 2 4
+        000710130497 is tangled in 3 4
+
+      Frame 2
+        .####  5 tags send
+        000710130493 is tangled in 1 2
+        000710130494 is tangled in 2 4
+        000710130495 is tangled in 2 3
+        000710130496 is tangled in 3 4
+        000710130497 is tangled in 1 3
+        000710130493 leaves unheard
+        000710130494 leaves unheard
+        000710130495 leaves unheard
+        000710130497 leaves unheard
+
+      Heard 1 of 5 sheep, and missed 4.
+      missed 000710130493
+      missed 000710130494
+      missed 000710130495
+      missed 000710130497
+
+      """
+  })
+}
+
+test "a chatty tag only sends while it's in range and its group is called" with scenarios {
+  with_tool(() => {
+    result = run_command(
+      "watch --scheme 2 --sheep 8 --slots 5 --tries 3 --seed 34 --spread 3 --backoff --chatty 3"
+    )
+    expect result.exit_code == 0
+    expect result.stdout == """
+      Slots count from 0, and are empty (.), lone (o) or collided (#).
+
+      Frame 1, group 0 of 1
+        3 sheep arrive
+        .#ooo  3 tags send
+        .#.oo  read 198859654510 in slot 2, cancelled from 1 2
+        .o..o  read 198859654512 in slot 3, cancelled from 1 3
+        .....  read 198859654511 in slot 4, cancelled from 1 4
+
+      Frame 2, group 0 of 1
+        3 sheep arrive
+        .#.##  4 tags send
+        198859654512 is tangled in 3 4
+        198859654513 is tangled in 1 4
+        198859654514 is tangled in 1 3
+        198859654515 is tangled in 1 3
+
+      Frame 3, group 1 of 2
+        2 sheep arrive
+        #o#o.  3 tags send
+        #.oo.  read 198859654517 in slot 1, cancelled from 1 2
+        o.o..  read 198859654513 in slot 3, cancelled from 0 3
+        .....  read 198859654515 in slot 2, cancelled from 0 2
+
+      Frame 4, group 0 of 2
+        ...##  2 tags send
+        198859654514 is tangled in 3 4
+        198859654516 is tangled in 3 4
+        198859654514 leaves unheard
+
+      Frame 5, group 0 of 1
+        ..o.o  1 tag sends
+        .....  read 198859654516 in slot 2, cancelled from 2 4
+
+      Heard 7 of 8 sheep, and missed 1.
+      missed 198859654514
+
+      """
+  })
+}
+
+test "each reading of a chatty tag is shown, but its sheep is counted once" with scenarios {
+  with_tool(() => {
+    story = run_command("watch --sheep 2 --slots 4 --tries 3 --spread 10 --chatty 1").stdout
+    expect story.count("  read ") == 4 and not story.contains("leaves unheard")
+    expect story.ends_with("Heard 2 of 2 sheep, and missed 0.\n")
   })
 }

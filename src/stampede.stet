@@ -149,6 +149,7 @@ pub data Round {
   senders: [Tag],
   readings: List<Reading>,
   on_last_try: [Tag],  // These leave after the frame.
+  flock: read Flock,   // It has counted the frame's readings.
 }
 
 // Runs frames until every sheep is heard or the flock has gone, and shows each to the observer.
@@ -203,6 +204,7 @@ pub fn Reader.run<E>(self, edit flock: Flock, observe: fn(Round) fails E) -> Tal
       senders,
       readings,
       on_last_try: gate.on_last_try(),
+      flock,
     })
 
     spec gate_during = gate

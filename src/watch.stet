@@ -50,7 +50,7 @@ fn narrate_round(reader: Reader, round: Round, print: fn([u8]) fails io.Error) {
 
   if reader.stream is not none {
     for tag in round.on_last_try {
-      if not heard.has(tag) { print("  {tag_text(tag)} leaves unheard\n") }
+      if round.flock.is_waiting(tag) { print("  {tag_text(tag)} leaves unheard\n") }
     }
   }
 
