@@ -3,6 +3,7 @@ import ./channel { Tag, tag_count }
 import ./flock { Flock }
 import ./receiver { Reading, tags_of }
 import ./stampede { Count }
+import ./story
 import ./tangle { is_distinct }
 
 // The number of frames over which a flock arrives.
@@ -11,7 +12,11 @@ pub type Spread = Int where 1 <= it <= 1_000_000
 // One tag in this many is chatty, and doesn't fall silent when it's heard.
 pub type OneIn = Int where 1 <= it <= 1_000_000
 
-fn is_chatty(tag: Tag, chatty: OneIn?) -> Bool { chatty is some(one_in) and Int(tag) % one_in == 0 }
+fn is_chatty(tag: Tag, chatty: OneIn?) -> Bool {
+  claim result == story.is_chatty(tag, chatty)
+
+  chatty is some(one_in) and Int(tag) % one_in == 0
+}
 
 // When each of a flock's sheep arrives.
 pub data Timetable { first_tag: Tag, size: Size, spread: Spread }
@@ -85,7 +90,7 @@ pub fn Gate.is_busy(self, flock: Flock) -> Bool {
 
 // Lets in the next frame's arrivals, and returns how many they are.
 pub fn Gate.start_frame(edit self) -> Int {
-  claim @timetable == old @timetable and @tries == old @tries
+  claim @timetable == old @timetable and @tries == old @tries and @chatty == old @chatty
   claim @frame_number == old @frame_number + 1
   claim every tag: Tag {
     @active.has(tag)
@@ -128,11 +133,12 @@ pub fn Gate.on_last_try(self) -> [Tag] {
 
 // Drops the tags that have fallen silent, and those whose time is up.
 pub fn Gate.end_frame(edit self, flock: Flock) {
-  claim @timetable == old @timetable and @tries == old @tries and @frame_number == old @frame_number
+  claim @timetable == old @timetable and @tries == old @tries and @chatty == old @chatty
+  claim @frame_number == old @frame_number
   claim every tag: Tag {
     @active.has(tag)
       == ((old @active).has(tag)
-        and (flock.is_waiting(tag) or is_chatty(tag, @chatty))
+        and (flock.is_waiting(tag) or story.is_chatty(tag, @chatty))
         and @frame_number + 1 < @timetable.arrival(tag) + @tries)
   }
 

@@ -189,7 +189,7 @@ pub fn Reader.run<E>(self, edit flock: Flock, observe: fn(Round) fails E) -> Tal
 
     scatter = @scatter(gate.frame_number)
     readings = @run_frame(scatter, senders, edit groups, proof_only(told))
-    proof the_costs_are_the_storys(told, gate, senders, receiver.tags_of(readings))
+    proof the_costs_are_the_storys(told, gate, flock, senders, receiver.tags_of(readings))
     if @stream is not none {
       bursts += scatter.count_bursts(senders)
       waited += gate.frames_waited(readings, flock)
@@ -242,8 +242,11 @@ fn Reader.run_frame(
   proved require every tag in senders { told.is_in_range(tag, told.frames + 1) }
   claim is_part(receiver.tags_of(result), senders)
 
-  // It hears the senders that rescanning would, each once.
-  claim are_same_sheep(receiver.tags_of(result), told.heard())
+  // Only chatty tags send after being heard.
+  proved require every tag in senders { told.unheard.has(tag) or story.is_chatty(tag, @chatty()) }
+
+  // It reads the senders that rescanning would, each once.
+  claim are_same_sheep(receiver.tags_of(result), told.recovered())
   claim groups.choice() == told.next().choice
 
   proof told.the_order_of_senders_is_ignored(senders)
@@ -260,8 +263,8 @@ fn Reader.run_frame(
 
 // Counts the sheep that a frame has heard for the first time, and no others.
 fn count_heard(gate: Gate, readings: [Reading], edit flock: Flock, told: ProofOnly<Story>) {
-  proved require not told.is_over() and flock.waits_for(told.unheard)
-  proved require are_same_sheep(receiver.tags_of(readings), told.heard())
+  proved require not told.is_over() and has_sheep_of(told, gate, flock)
+  proved require are_same_sheep(receiver.tags_of(readings), told.recovered())
   claim flock.size() == (old flock).size() and flock.waits_for(told.next().unheard)
 
   spec heard = receiver.tags_of(readings)

@@ -1,10 +1,10 @@
 // What a stream should come to, in terms for claims to use. None of this is built.
 //
-// Each frame looks at every unheard sheep to see whether it sends, and slowly rescans the slots.
+// Each frame looks at every sheep to see whether it sends, and slowly rescans the slots.
 part proofs/story
 
 import ./channel { Tag }
-import ./gate { Spread }
+import ./gate { OneIn, Spread }
 import ./scatter { Scatter }
 import ./stampede { Reader }
 import ./tangle { are_same_sheep, is_distinct, is_part, missed, senders_in }
@@ -17,6 +17,10 @@ pub spec fn arrival(flock: [Tag], spread: Spread, tag: Tag) -> Int {
 
   if not flock.has(tag) { return 1 }
   1 + flock.count(other => other < tag) * spread / flock.size
+}
+
+pub spec fn is_chatty(tag: Tag, chatty: OneIn?) -> Bool {
+  chatty is some(divisor) and tag % divisor == 0
 }
 
 // The reader's number of groups, and its turn.
@@ -56,7 +60,7 @@ pub spec data Story {
   frames: Int = 0,
   bursts: Int = 0,
   waited: Int = 0,
-} where frames >= 0
+} where frames >= 0, is_part(unheard, flock)
 
 pub spec fn Story.start(reader: Reader, flock: [Tag]) -> Story {
   Story { reader, flock, unheard: flock }
@@ -68,12 +72,16 @@ pub spec fn Story.is_in_range(self, tag: Tag, frame_number: Int) -> Bool {
   @arrival(tag) <= frame_number < @arrival(tag) + @reader.tries
 }
 
+pub spec fn Story.has_fallen_silent(self, tag: Tag) -> Bool {
+  not @unheard.has(tag) and not is_chatty(tag, @reader.chatty())
+}
+
 // Every sheep has been heard or has left.
 pub spec fn Story.is_over(self) -> Bool {
   every tag in @unheard { @arrival(tag) + @reader.tries - 1 <= @frames }
 }
 
-// These three are about the next frame.
+// These four are about the next frame.
 pub spec fn Story.scatter(self) -> Scatter {
   require not @is_over()
 
@@ -84,18 +92,38 @@ pub spec fn Story.senders(self) -> [Tag] {
   opaque
 
   claim every tag: Tag {
-    result.has(tag) == (@unheard.has(tag) and @is_in_range(tag, @frames + 1) and @choice.calls(tag))
+    result.has(tag)
+      == (@flock.has(tag)
+        and not @has_fallen_silent(tag)
+        and @is_in_range(tag, @frames + 1)
+        and @choice.calls(tag))
   }
 
-  claim if is_distinct(@unheard) { is_distinct(result) }
+  claim if is_distinct(@flock) { is_distinct(result) }
 
-  @unheard.filter(tag => @is_in_range(tag, @frames + 1) and @choice.calls(tag))
+  @flock.filter(
+    tag => not @has_fallen_silent(tag) and @is_in_range(tag, @frames + 1) and @choice.calls(tag)
+  )
 }
 
-pub spec fn Story.heard(self) -> [Tag] {
+pub spec fn Story.recovered(self) -> [Tag] {
   require not @is_over()
 
   without(@senders(), missed(@scatter(), @senders()))
+}
+
+// A sheep is only heard the first time that its tag is recovered.
+pub spec fn Story.heard(self) -> [Tag] {
+  opaque
+
+  require not @is_over()
+  claim every tag: Tag {
+    result.has(tag) == (@recovered().has(tag) and @unheard.has(tag))
+  }
+
+  claim if is_distinct(@flock) { is_distinct(result) }
+
+  @recovered().filter(tag => @unheard.has(tag))
 }
 
 pub spec fn without(tags: [Tag], gone: [Tag]) -> [Tag] {
@@ -158,13 +186,26 @@ pub proof fn the_costs_are_possible(reader: Reader, flock: [Tag]) {
   the_costs_stay_possible(Story.start(reader, flock))
 }
 
-// A flock that arrives at once, at a reader that doesn't back off, fares as it does with no stream.
+// A flock that arrives at once, at a reader that doesn't back off, fares as it does with no stream
+// if none of its tags is chatty.
 pub proof fn a_rush_is_told_the_same(reader: Reader, flock: [Tag]) {
   require is_distinct(flock), reader.spread() == 1, not reader.backs_off()
+  require every tag in flock { not is_chatty(tag, reader.chatty()) }
 
   spec last = Story.start(reader, flock).end()
   claim are_same_sheep(last.unheard, reader.left_after(flock, reader.tries))
   claim last.frames == reader.frames_used(flock, reader.tries)
 
   a_rush_goes_on_the_same(Story.start(reader, flock))
+}
+
+// If some are chatty, it never fares better. So reading them again can't flatter a design.
+pub proof fn chatty_tags_never_help_a_rush(reader: Reader, flock: [Tag]) {
+  require is_distinct(flock), reader.spread() == 1, not reader.backs_off()
+
+  spec last = Story.start(reader, flock).end()
+  claim is_part(reader.left_after(flock, reader.tries), last.unheard)
+  claim last.frames >= reader.frames_used(flock, reader.tries)
+
+  a_rush_goes_on_no_better(Story.start(reader, flock))
 }

@@ -1,20 +1,27 @@
 // How the gate's short list of sheep keeps step with the story, which looks at them all.
 part of stampede
 
-spec fn has_arrivals_of(told: Story, gate: Gate) -> Bool {
-  gate.tries == told.reader.tries and every tag in told.unheard {
-    gate.timetable.has(tag) and gate.timetable.arrival(tag) == told.arrival(tag)
-  }
+// They agree on who the sheep are, when each is in range, and which are chatty or unheard.
+spec fn has_sheep_of(told: Story, gate: Gate, flock: Flock) -> Bool {
+  gate.tries == told.reader.tries
+    and gate.chatty == told.reader.chatty()
+    and gate.timetable.first_tag == flock.first_tag
+    and gate.timetable.size == flock.size()
+    and is_distinct(told.flock)
+    and flock.waits_for(told.unheard)
+    and (every tag: Tag { gate.timetable.has(tag) == told.flock.has(tag) })
+    and every tag in told.flock { gate.timetable.arrival(tag) == told.arrival(tag) }
 }
 
-// The gate lists the unheard sheep that have arrived and still have a try. None is heard early.
+// The gate lists the tags that have arrived, haven't fallen silent and still have a try. None is
+// heard early.
 spec fn is_between_frames(told: Story, gate: Gate, flock: Flock) -> Bool {
   gate.frame_number == told.frames
-    and has_arrivals_of(told, gate)
-    and flock.waits_for(told.unheard)
+    and has_sheep_of(told, gate, flock)
     and (every tag: Tag {
       gate.active.has(tag)
-        == (told.unheard.has(tag)
+        == (told.flock.has(tag)
+          and not told.has_fallen_silent(tag)
           and told.arrival(tag) <= told.frames
           and told.is_in_range(tag, told.frames + 1))
     })
@@ -29,6 +36,7 @@ spec fn is_between_frames(told: Story, gate: Gate, flock: Flock) -> Bool {
 spec fn has_let_in(before: Gate, gate: Gate) -> Bool {
   gate.timetable == before.timetable
     and gate.tries == before.tries
+    and gate.chatty == before.chatty
     and gate.frame_number == before.frame_number + 1
     and every tag: Tag {
       gate.active.has(tag)
@@ -54,7 +62,8 @@ proof fn a_story_starts_at_the_gate(reader: Reader, flock: Flock, gate: Gate) {
   require flock.heard_count == 0,
     gate.frame_number == 0,
     gate.active.size == 0,
-    gate.tries == reader.tries
+    gate.tries == reader.tries,
+    gate.chatty == reader.chatty()
   require gate.timetable.first_tag == flock.first_tag,
     gate.timetable.size == flock.size(),
     gate.timetable.spread == reader.spread()
@@ -70,13 +79,11 @@ proof fn a_story_starts_at_the_gate(reader: Reader, flock: Flock, gate: Gate) {
 proof fn the_gate_is_busy_until_the_end(told: Story, gate: Gate, flock: Flock) {
   require is_between_frames(told, gate, flock)
   claim told.is_over()
-    == (gate.active.size == 0 and not any tag: Tag {
+    == (not (any tag in gate.active { flock.is_waiting(tag) }) and not any tag: Tag {
       gate.timetable.has(tag) and gate.timetable.arrival(tag) > gate.frame_number
     })
 
   claim told.end() == if told.is_over() { told } else { told.next().end() }
-
-  if gate.active.size > 0 { prove gate.active.has(gate.active[0]) }
 }
 
 proof fn the_called_are_the_senders(
@@ -91,23 +98,26 @@ proof fn the_called_are_the_senders(
     senders.has(tag) == (gate.active.has(tag) and told.choice.calls(tag))
   }
 
-  claim are_same_sheep(senders, told.senders()) and has_arrivals_of(told, gate)
+  claim are_same_sheep(senders, told.senders()) and has_sheep_of(told, gate, flock)
 }
 
-proof fn the_costs_are_the_storys(told: Story, gate: Gate, senders: [Tag], heard: [Tag]) {
-  require not told.is_over(), has_arrivals_of(told, gate), gate.frame_number == told.frames + 1
-  require are_same_sheep(senders, told.senders()), are_same_sheep(heard, told.heard())
-  claim every tag in heard { gate.timetable.has(tag) }
+proof fn the_costs_are_the_storys(
+  told: Story,
+  gate: Gate,
+  flock: Flock,
+  senders: [Tag],
+  recovered: [Tag],
+) {
+  require not told.is_over(), has_sheep_of(told, gate, flock), gate.frame_number == told.frames + 1
+  require are_same_sheep(senders, told.senders()), are_same_sheep(recovered, told.recovered())
+  claim every tag in recovered { gate.timetable.has(tag) }
   claim told.next().bursts == told.bursts + story.bursts_of(told.scatter(), senders)
-  claim told.next().waited
-    == told.waited + heard.sum(tag => gate.frame_number - gate.timetable.arrival(tag))
+  claim told.next().waited == told.waited + recovered.sum(tag => gate.wait_of(tag, flock))
 
+  heard = recovered.filter(tag => told.unheard.has(tag))
+  prove recovered.sum(tag => gate.wait_of(tag, flock)) == heard.sum(tag => gate.wait_of(tag, flock))
   told.the_costs_ignore_the_order(senders, heard)
-  sum_same(
-    heard,
-    tag => gate.frame_number - gate.timetable.arrival(tag),
-    tag => told.frames + 1 - told.arrival(tag),
-  )
+  sum_same(heard, tag => gate.wait_of(tag, flock), tag => told.frames + 1 - told.arrival(tag))
 }
 
 proof fn a_frame_ends_as_told(
@@ -121,14 +131,17 @@ proof fn a_frame_ends_as_told(
   require not told.is_over(),
     is_between_frames(told, before, flock_before),
     has_let_in(before, during)
-  require flock.waits_for(told.next().unheard)
+  require flock.waits_for(told.next().unheard),
+    flock.first_tag == flock_before.first_tag,
+    flock.size() == flock_before.size()
   require gate.timetable == during.timetable,
     gate.tries == during.tries,
+    gate.chatty == during.chatty,
     gate.frame_number == during.frame_number
   require every tag: Tag {
     gate.active.has(tag)
       == (during.active.has(tag)
-        and flock.is_waiting(tag)
+        and (flock.is_waiting(tag) or story.is_chatty(tag, gate.chatty))
         and gate.frame_number + 1 < gate.timetable.arrival(tag) + gate.tries)
   }
 

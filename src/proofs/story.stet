@@ -5,6 +5,7 @@ proof fn a_rush_goes_on_the_same(story: Story) {
   spec (reader, flock) = (story.reader, story.flock)
 
   require is_distinct(flock), reader.spread() == 1, not reader.backs_off()
+  require every tag in flock { not is_chatty(tag, reader.chatty()) }
   require story.choice.groups == 1, story.frames <= reader.tries
   require are_same_sheep(story.unheard, reader.left_after(flock, story.frames))
   require story.frames == reader.frames_used(flock, story.frames)
@@ -24,6 +25,29 @@ proof fn a_rush_goes_on_the_same(story: Story) {
   }
 }
 
+proof fn a_rush_goes_on_no_better(story: Story) {
+  spec (reader, flock) = (story.reader, story.flock)
+
+  require is_distinct(flock), reader.spread() == 1, not reader.backs_off()
+  require story.choice.groups == 1, story.frames <= reader.tries
+  require is_part(reader.left_after(flock, story.frames), story.unheard)
+  require story.frames >= reader.frames_used(flock, story.frames)
+  decreases reader.tries - story.frames
+
+  claim is_part(reader.left_after(flock, reader.tries), story.end().unheard)
+  claim story.end().frames >= reader.frames_used(flock, reader.tries)
+
+  left = reader.left_after(flock, story.frames)
+  if not story.is_over() {
+    prove story.frames < reader.tries
+    tangle.more_sheep_never_undo_a_tangle(story.scatter(), left, story.senders())
+    prove story.scatter() == reader.scatter(story.frames + 1)
+    a_rush_goes_on_no_better(story.next())
+  } else if story.frames < reader.tries {
+    stampede.nothing_happens_once_all_are_heard(reader, flock, story.frames, reader.tries)
+  }
+}
+
 proof fn removing_a_part_leaves_the_rest(tags: [Tag], gone: [Tag]) {
   require is_distinct(tags), is_distinct(gone), is_part(gone, tags)
   claim without(tags, gone).size == tags.size - gone.size
@@ -33,7 +57,7 @@ proof fn removing_a_part_leaves_the_rest(tags: [Tag], gone: [Tag]) {
 }
 
 proof fn Story.a_frame_has_possible_costs(self) {
-  require is_distinct(@unheard), not @is_over()
+  require is_distinct(@flock), is_distinct(@unheard), not @is_over()
 
   spec heard = @unheard.size - @next().unheard.size
   claim heard <= @next().bursts - @bursts
@@ -49,7 +73,7 @@ proof fn Story.a_frame_has_possible_costs(self) {
 proof fn the_costs_stay_possible(story: Story) {
   spec limit = story.reader.spread() + story.reader.tries
 
-  require is_distinct(story.unheard), story.frames < limit
+  require is_distinct(story.flock), is_distinct(story.unheard), story.frames < limit
   decreases limit - story.frames
 
   spec last = story.end()
