@@ -24,3 +24,10 @@ totals --scheme 1 --sheep 5000000 --slots 30 --spread 1000000 --tries 9223372036
 # Ten sheep, with 99,999 silent frames between each and the next.
 test "$(totals --scheme 3 --sheep 10 --slots 1000000 --spread 1000000 --backoff)" \
   = "3,10,1000000,1,1,10,0,1,900001,1000000,1,30,0"
+
+# Chatty tags cost nothing once they've gone, even when the largest flock has no others.
+totals --scheme 3 --sheep 67108863 --slots 200 --spread 1000000 --tries 2 --chatty 1 | check 1000000
+
+# Five chatty tags stay in range for good, and the millions that fall silent around them cost nothing.
+totals --scheme 1 --sheep 5000000 --slots 30 --spread 1000000 --tries 9223372036854775807 \
+  --chatty 1000000 | check 1000000
