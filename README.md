@@ -119,11 +119,35 @@ Use `--spread 1` to see those costs for a flock that arrives at once.
       210839962221 is tangled in 0 2
       210839962215 leaves unheard
 
+## Tags that don't fall silent
+
+With `--chatty N`, in `compare` or `watch`, a tag whose identity is divisible by N never takes in its
+acknowledgement. Once heard, it goes on sending as an unheard one would, until its sheep is out of
+range. The reader isn't told which tags those are, and has to untangle their bursts again in each frame.
+The option works with `--spread` and `--backoff`, and alone it implies `--spread 1`.
+
+    tmp/stampede compare --scheme 1 --scheme 3 --sheep 1000,1200,1400 --slots 100 --tries 4 \
+      --spread 20 --chatty 10
+
+Without `--chatty`, three copies hear 1183.0 of the 1,200.
+
+    Sheep heard, on average
+    sheep             1             3
+     1000  723.9 ████▌   950.1 ██████
+     1200  651.1 ████    351.2 ██▏
+     1400  549.7 ███▍    231.8 █▍
+
+The CSV ends with one more column, `chatty`, which holds N. A chatty tag's bursts all count, but its
+sheep and its wait count only the first time that it's read. `watch` shows every reading.
+
+Chatty tags don't prolong a stampede. It ends as soon as no unheard sheep is in range or yet to come,
+and bursts stop being counted there, even if chatty tags are still in range.
+
 ## Speed
 
 A comparison goes the *fast way* if it has at most 32,768 sheep, 65,280 slots and 16 copies. Anything
 larger goes the *plain way*, which runs each flock alone. Both give the same figures. `watch`,
-`--spread` and `--backoff` always go the plain way.
+`--spread`, `--backoff` and `--chatty` always go the plain way.
 
 A stampede's smaller flocks are parts of its larger ones, and a sheep that's heard in a flock is heard
 in any part of it. So the fast way has only the largest flock send. Whenever the receiver is stuck, the
@@ -135,8 +159,8 @@ cost little. These times are on four cores with AVX-512, and are about 40% longe
 | `--runs 20000` | 6.5 s, 1.8 MB | 0.22 s, 2.4 MB |
 | `--sheep 700..1300:50 --slots 1200 --tries 3 --runs 10000` | 8.1 s, 1.9 MB | 0.37 s, 2.4 MB |
 
-In a stream, a frame's work goes by its slots and the unheard sheep in range, and a silent frame skips
-its slots. `compare --spread 1`, with its 140,000 frames, takes about 1.5 s.
+In a stream, a frame's work goes by its slots and the unheard or chatty tags in range, and a silent
+frame skips its slots. `compare --spread 1`, with its 140,000 frames, takes about 1.5 s.
 
 ## How far to trust it
 
@@ -163,14 +187,16 @@ on `Plan.run` in src/comparison.stet.
 - The sheep heard and the percentage of complete stampedes are rounded down, by less than 0.1. So
   neither reaches the whole flock, or 100%, if any sheep was missed.
 
-**Proved, with `--spread` or `--backoff`**
+**Proved, with `--spread`, `--backoff` or `--chatty`**
 - Every total, with the bursts and the waits, is what the rules in NOTES.md give when each frame is slowly
-  rescanned. In each frame, the reader hears just the senders that rescanning would.
-- No sheep sends or is heard outside its time in range, and each is counted once, as heard or missed.
+  rescanned. In each frame, the reader recovers just the senders that rescanning would.
+- No sheep sends or is heard outside its time in range, and each is counted once, as heard or missed,
+  however often its tag is read. Only chatty tags send after being heard.
 - The reader's next groups follow from its last ones and from how many slots were empty and collided.
   The code that chooses them is given only the frame, or just its size and scheme if it's silent.
 - With `--spread 1` and no backing off, a stampede misses the same sheep and uses the same frames as
-  it does with neither option.
+  it does with none of these options, if no tag is chatty. If some are, it misses at least those sheep,
+  and uses at least as many frames.
 - A stampede is over by the time that a sheep from the last frame of the spread would leave. It has at
   least one burst for each sheep heard, and their mean wait is less than `--tries`.
 - Bursts and waits per sheep heard are rounded up, by less than 0.01, so only no cost shows as 0.00.
@@ -198,7 +224,7 @@ on `Plan.run` in src/comparison.stet.
 - Reading the options, and refusing a scheme that doesn't fit.
 - The text of the tables and the CSV, including "none" and "<0.01" for the sheep missed, and "-" for
   a cost where none was heard.
-- That a frame's cost doesn't grow with the sheep that haven't arrived or have gone.
+- That a frame's cost doesn't grow with the sheep that haven't arrived, have fallen silent or have gone.
 - The story that `watch` tells, which is checked line by line against a slow receiver.
 - That the built program's vector code gives the plain way's totals, and one core the same report as
   many. The tests also compare both receivers with a second slow one, which shares no code with the
