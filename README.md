@@ -166,7 +166,8 @@ frame skips its slots. `compare --spread 1`, with its 140,000 frames, takes abou
 
 The proofs measure both ways against one short description of slowly rescanning every slot, which is
 `missed` in src/tangle.stet. src/story.stet builds a stream on that, frame by frame. The main claim is
-on `Plan.run` in src/comparison.stet.
+on `Plan.run` in src/comparison.stet. The *place table* below is the fast way's list of the slots in
+which each tag sends.
 
 **Proved, for both ways**
 - Every total of a comparison is what slow rescanning gives for that scheme and that flock size
@@ -174,22 +175,22 @@ on `Plan.run` in src/comparison.stet.
   stampedes and the frames used. So the two ways agree, and neither the other flocks and schemes nor
   the number of cores can change a figure.
 - In each frame, the receiver hears just the sheep that rescanning recovers. It reports none that
-  didn't send, and none twice. Just the others are carried to a retry, so no sheep is lost.
+  didn't send, and none twice. The others wait for their next try, or are counted as missed.
 - A frame's slots are the sums of the bursts that were sent in them. A slot sounds empty, lone or
   collided just when it holds no burst, one or several, and a lone burst gives its sender.
-  Cancelling a burst leaves no trace of it. The fast way's spare slots never sound lone.
-- A tag sends as many copies as its scheme chose, in different slots, all inside the frame. The fast
-  way's table has those same slots.
+  Cancelling a burst leaves no trace of it.
+- A tag sends as many copies as its scheme chose, in different slots, all inside the frame. The place
+  table has those same slots.
 - The plain receiver works from the slots, since it's given only the frame. The fast one's
-  cancelling loop is right whatever the table says of the sheep that it misses.
-- A sheep that's heard in a flock is heard in any part of it. A sheep with a slot to itself is
-  heard, and two that share all their slots are missed.
+  cancelling loop needs nothing from the place table about the sheep that it misses.
+- Within one frame, a tag with a slot to itself is read, and two that share all their slots aren't.
+  A tag that's read would still be read in that frame if fewer of the others sent.
 - The sheep heard and the percentage of complete stampedes are rounded down, by less than 0.1. So
   neither reaches the whole flock, or 100%, if any sheep was missed.
 
 **Proved, with `--spread`, `--backoff` or `--chatty`**
-- Every total, with the bursts and the waits, is what the rules in NOTES.md give when each frame is slowly
-  rescanned. In each frame, the reader recovers just the senders that rescanning would.
+- Every total, with the bursts and the waits, is what the rules above for arriving, backing off and
+  chatty tags give when each frame is slowly rescanned.
 - No sheep sends or is heard outside its time in range, and each is counted once, as heard or missed,
   however often its tag is read. Only chatty tags send after being heard.
 - The reader's next groups follow from its last ones and from how many slots were empty and collided.
@@ -197,23 +198,24 @@ on `Plan.run` in src/comparison.stet.
 - With `--spread 1` and no backing off, a stampede misses the same sheep and uses the same frames as
   it does with none of these options, if no tag is chatty. If some are, it misses at least those sheep,
   and uses at least as many frames.
-- A stampede is over by the time that a sheep from the last frame of the spread would leave. It has at
-  least one burst for each sheep heard, and their mean wait is less than `--tries`.
+- A stampede uses fewer frames than `--spread` plus `--tries`. It has at least one burst for each sheep
+  heard, and their mean wait is less than `--tries`.
 - Bursts and waits per sheep heard are rounded up, by less than 0.01, so only no cost shows as 0.00.
 
 **Where the proofs stop**
-- They start from the plan that the options give, and end at the totals and those roundings. In
-  `watch` they cover which sheep are heard and missed, and not the telling, which includes the groups,
-  arrivals and departures that it prints.
-- Outside that loop, nothing keeps the fast way to the slots. It has the table and the flocks'
-  sizes, and with one copy it uses the table to list the missed sheep for a retry. What's proved is
-  that its figures are those of the plain receiver, which has neither.
+- They start once the options have been read, and end at the totals and those roundings. In `watch`
+  they cover which sheep are heard and missed, and not the lines that it prints.
+- It isn't proved that the fast way as a whole works only from the slots. It has the place table and
+  the flocks' sizes, and with one copy it uses that table to list the missed sheep for a retry. What's
+  proved is that its figures are those of the plain receiver, which has neither.
+- They don't say that a smaller flock does better in a stream, where its size changes who arrives
+  when, and which groups are called.
 - The description of rescanning uses the program's own random numbers, for where a flock starts, how
   many copies a tag chooses and where it puts them. Nothing is proved about how fair those are.
 - They're about runs that finish. That a run does finish, without a panic, is only tested.
 
 **Checked as it runs**
-- The receivers' queues have room, a row of the table stays inside the slots, and no index or total
+- The receivers' queues have room, the place table stays inside the slots, and no index or total
   goes out of range. A failure would stop the run before there's a report.
 - The plain way still audits each reading against the flock. It's proved that none fails.
 
@@ -224,6 +226,8 @@ on `Plan.run` in src/comparison.stet.
 - Reading the options, and refusing a scheme that doesn't fit.
 - The text of the tables and the CSV, including "none" and "<0.01" for the sheep missed, and "-" for
   a cost where none was heard.
+- The mean of the sheep missed, and the last table, with each scheme's mean copies, most heard and
+  largest flock 99% heard.
 - That a frame's cost doesn't grow with the sheep that haven't arrived, have fallen silent or have gone.
 - The story that `watch` tells, which is checked line by line against a slow receiver.
 - That the built program's vector code gives the plain way's totals, and one core the same report as
