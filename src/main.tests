@@ -412,3 +412,129 @@ test "each reading of a chatty tag is shown, but its sheep is counted once" with
     expect story.ends_with("Heard 2 of 2 sheep, and missed 0.\n")
   })
 }
+
+test "a capacity stops at a dip, though a larger flock is 99% heard" with scenarios {
+  with_tool(() => {
+    result = run_command(
+      "compare --scheme 1 --scheme 3 --scheme 2:50,3:28,8:22 --sheep 260,140,180,100 "
+        + "--slots 100 --tries 6 --runs 20 --seed 1 --backoff"
+    )
+    expect result.exit_code == 0
+    expect result.stdout == """
+      Each flock gets 6 frames of 100 slots. Each figure is from 20 stampedes, with seed 1.
+      The flock arrives all at once, and the reader backs off.
+      A scheme is the number of copies that a tag sends, or a mixture of COPIES:WEIGHT.
+
+      Sheep heard, on average
+      sheep             1             3  2:50,3:28,8:22
+        100  100.0 ██▎     100.0 ██▎       100.0 ██▎
+        140  140.0 ███▏    140.0 ███▏      140.0 ███▏
+        180  175.5 ████    176.3 ████      176.3 ████
+        260  192.0 ████▍   259.8 ██████    256.0 █████▉
+
+      Sheep missed, on average
+      sheep      1     3  2:50,3:28,8:22
+        100   none  none            none
+        140   none  none            none
+        180   4.50  3.70            3.65
+        260  68.00  0.15            4.00
+
+      Stampedes in which every sheep was heard
+      sheep       1       3  2:50,3:28,8:22
+        100  100.0%  100.0%          100.0%
+        140  100.0%  100.0%          100.0%
+        180   20.0%   85.0%           70.0%
+        260    0.0%   95.0%           25.0%
+
+      Bursts sent per sheep heard
+      sheep     1     3  2:50,3:28,8:22
+        100  2.01  5.43            6.65
+        140  2.56  5.99            7.22
+        180  2.68  7.16            8.68
+        260  3.72  7.41            9.00
+
+      Frames waited per sheep heard
+      sheep     1     3  2:50,3:28,8:22
+        100  1.01  1.21            1.25
+        140  1.56  1.51            1.51
+        180  2.22  3.03            2.83
+        260  2.60  3.44            3.46
+
+      Among the flocks that were tried
+              scheme  mean copies    most heard  99% heard up to
+                   1         1.00  192.0 of 260              140
+                   3         3.00  259.8 of 260              140
+      2:50,3:28,8:22         3.60  256.0 of 260              140
+
+      """
+  })
+}
+
+test "a flock that's exactly 99% heard is within the capacity" with scenarios {
+  with_tool(() => {
+    result =
+      run_command("compare --scheme 3 --sheep 10,20,25 --slots 40 --tries 1 --runs 10 --seed 27")
+    expect result.exit_code == 0
+    expect result.stdout == """
+      Each flock gets 1 frame of 40 slots. Each figure is from 10 stampedes, with seed 27.
+      A scheme is the number of copies that a tag sends, or a mixture of COPIES:WEIGHT.
+
+      Sheep heard, on average
+      sheep            3
+         10  10.0 ██▍
+         20  19.8 ████▊
+         25  24.6 ██████
+
+      Sheep missed, on average
+      sheep     3
+         10  none
+         20  0.20
+         25  0.40
+
+      Stampedes in which every sheep was heard
+      sheep       3
+         10  100.0%
+         20   90.0%
+         25   80.0%
+
+      Among the flocks that were tried
+      scheme  mean copies  most heard  99% heard up to
+           3         3.00  24.6 of 25               20
+
+      """
+  })
+}
+
+test "there's no capacity if the smallest flock falls short" with scenarios {
+  with_tool(() => {
+    result = run_command(
+      "compare --scheme 2 --scheme 3 --sheep 4,12 --slots 60 --tries 1 --runs 30 --seed 105"
+    )
+    expect result.exit_code == 0
+    expect result.stdout == """
+      Each flock gets 1 frame of 60 slots. Each figure is from 30 stampedes, with seed 105.
+      A scheme is the number of copies that a tag sends, or a mixture of COPIES:WEIGHT.
+
+      Sheep heard, on average
+      sheep            2            3
+          4   3.9 █▉       4.0 ██
+         12  11.9 █████▉  12.0 ██████
+
+      Sheep missed, on average
+      sheep     2     3
+          4  0.07  none
+         12  0.07  none
+
+      Stampedes in which every sheep was heard
+      sheep      2       3
+          4  96.6%  100.0%
+         12  96.6%  100.0%
+
+      Among the flocks that were tried
+      scheme  mean copies  most heard  99% heard up to
+           2         2.00  11.9 of 12             none
+           3         3.00  12.0 of 12               12
+
+      """
+  })
+}
