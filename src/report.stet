@@ -1,7 +1,7 @@
 // The comparison as tables for a person to read, or as CSV.
 import csv
 import unicode
-import ./comparison { Comparison, Plan }
+import ./comparison { Comparison, Plan, Row }
 import ./flock { FlockSize }
 import ./gate { OneIn }
 import ./stampede { Stream, Tally }
@@ -121,19 +121,51 @@ fn summary(results: Comparison) -> Text {
   var rows: List<List<Text>> = [["scheme", "mean copies", "most heard", "largest flock 99% heard"]]
   for column, scheme in results.plan.schemes {
     best = results.rows.max_by(row => row.tallies[column].heard) else panic("no flock was tried")
-    largest = results.rows.last_where(row => is_nearly_all_heard(row.tallies[column]))
     rows.push([
       "{scheme}",
       scheme.mean_copies().to_fixed(2),
       "{heard_cell(best.tallies[column])} of {best.flock_size}",
-      if largest is some(row) { "{row.flock_size}" } else { "none" },
+      if capacity(results.rows, column) is some(size) { "{size}" } else { "none" },
     ])
   }
 
   "Among the flocks that were tried\n{aligned_right(rows)}"
 }
 
-fn is_nearly_all_heard(tally: Tally) -> Bool { tally.missed <= tally.heard / 99 }
+// Returns the size up to which one scheme hears 99% of every flock that was tried.
+fn capacity(rows: [Row], column: Size) -> FlockSize? {
+  require every row in rows { column < row.tallies.size }
+
+  // It's a size that was tried, and no flock up to it falls short.
+  claim if result is some(size) {
+    (any row in rows { row.flock_size == size }) and is_heard_up_to(rows, column, size)
+  }
+
+  // That's true of no larger size that was tried, or of any if there's no result.
+  claim every row in rows {
+    if is_heard_up_to(rows, column, row.flock_size) {
+      result is some(size) and row.flock_size <= size
+    }
+  }
+
+  rows.last_where(row => is_nearly_all_heard(row.tallies[column]))?.flock_size
+}
+
+spec fn is_heard_up_to(rows: [Row], column: Size, size: Int) -> Bool {
+  require every row in rows { column < row.tallies.size }
+
+  every row in rows {
+    if row.flock_size <= size { is_nearly_all_heard(row.tallies[column]) }
+  }
+}
+
+fn is_nearly_all_heard(tally: Tally) -> Bool {
+  claim if tally.heard >= 0 {
+    result == (100 * tally.heard >= 99 * (tally.heard + tally.missed))
+  }
+
+  tally.missed <= tally.heard / 99
+}
 
 fn aligned_right(rows: [List<Text>]) -> Text {
   aligned = unicode.format_table(rows, List.filled(rows[0].size, unicode.Align.right))

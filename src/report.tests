@@ -1,4 +1,3 @@
-import ./comparison { Row }
 import ./scheme
 
 test "rounding never hides a missed sheep" {
