@@ -19,6 +19,8 @@
 8. A flock's figures don't depend on which other flocks and schemes are compared with it.
 9. No sheep sends or is heard outside its time in range, and only chatty tags send after being heard.
 10. A frame's cost doesn't grow with the sheep that haven't arrived, have fallen silent or have left.
+11. Every size tried, up to the one under "99% heard up to", is at least 99% heard. The next size tried,
+    if there is one, falls short.
 
 ## Other rules
 - The receiver only learns whether a slot is empty, lone or collided. It isn't told how many bursts

@@ -21,6 +21,12 @@ were missed, how often the whole flock was heard, and each scheme's best.
       850  363.8 ██▌     444.3 ███▏    383.9 ██▋     180.7 █▎        841.8 ██████
      1000  368.0 ██▌     364.3 ██▌     215.8 █▌       93.1 ▋         188.1 █▎
 
+The last table ends with each scheme's capacity, `99% heard up to`. That's the largest size tried such
+that it, and every smaller size tried, is at least 99% heard. It goes by the exact totals, so exactly
+99% passes. If the smallest size falls short it's `none`, whatever the larger ones do. It knows nothing
+of sizes that weren't tried, and one of those may fall short. With `--backoff` above all, a flock can do
+worse than a larger one, so try sizes that are close together.
+
 A scheme is the number of copies that a tag sends, or a mixture of COPIES:WEIGHT. With
 `2:50,3:28,8:22`, a tag sends two copies half of the time, three 28% and eight 22%.
 
@@ -187,6 +193,8 @@ which each tag sends.
   A tag that's read would still be read in that frame if fewer of the others sent.
 - The sheep heard and the percentage of complete stampedes are rounded down, by less than 0.1. So
   neither reaches the whole flock, or 100%, if any sheep was missed.
+- A scheme's capacity is a size that was tried. Every size tried up to it is at least 99% heard, and
+  the next one tried falls short. There's no capacity just when the smallest falls short.
 
 **Proved, with `--spread`, `--backoff` or `--chatty`**
 - Every total, with the bursts and the waits, is what the rules above for arriving, backing off and
@@ -203,8 +211,8 @@ which each tag sends.
 - Bursts and waits per sheep heard are rounded up, by less than 0.01, so only no cost shows as 0.00.
 
 **Where the proofs stop**
-- They start once the options have been read, and end at the totals and those roundings. In `watch`
-  they cover which sheep are heard and missed, and not the lines that it prints.
+- They start once the options have been read, and end at the totals, the capacities and those
+  roundings. In `watch` they cover which sheep are heard and missed, and not the lines that it prints.
 - It isn't proved that the fast way as a whole works only from the slots. It has the place table and
   the flocks' sizes, and with one copy it uses that table to list the missed sheep for a retry. What's
   proved is that its figures are those of the plain receiver, which has neither.
@@ -226,8 +234,8 @@ which each tag sends.
 - Reading the options, and refusing a scheme that doesn't fit.
 - The text of the tables and the CSV, including "none" and "<0.01" for the sheep missed, and "-" for
   a cost where none was heard.
-- The mean of the sheep missed, and the last table, with each scheme's mean copies, most heard and
-  largest flock 99% heard.
+- The mean of the sheep missed. In the last table, each scheme's mean copies and most heard, and that
+  its capacity is printed beside them.
 - That a frame's cost doesn't grow with the sheep that haven't arrived, have fallen silent or have gone.
 - The story that `watch` tells, which is checked line by line against a slow receiver.
 - That the built program's vector code gives the plain way's totals, and one core the same report as

@@ -118,7 +118,7 @@ fn heard_section(results: Comparison) -> Text {
 }
 
 fn summary(results: Comparison) -> Text {
-  var rows: List<List<Text>> = [["scheme", "mean copies", "most heard", "largest flock 99% heard"]]
+  var rows: List<List<Text>> = [["scheme", "mean copies", "most heard", "99% heard up to"]]
   for column, scheme in results.plan.schemes {
     best = results.rows.max_by(row => row.tallies[column].heard) else panic("no flock was tried")
     rows.push([
@@ -148,7 +148,10 @@ fn capacity(rows: [Row], column: Size) -> FlockSize? {
     }
   }
 
-  rows.last_where(row => is_nearly_all_heard(row.tallies[column]))?.flock_size
+  falling_short = rows.filter(row => not is_nearly_all_heard(row.tallies[column]))
+  sizes = rows.map(row => row.flock_size)
+  first_short = falling_short.map(row => row.flock_size).min() else return sizes.max()
+  sizes.filter(size => size < first_short).max()
 }
 
 spec fn is_heard_up_to(rows: [Row], column: Size, size: Int) -> Bool {

@@ -69,9 +69,9 @@ test "the whole report" {
        10   0.0%     0.0%
 
     Among the flocks that were tried
-     scheme  mean copies  most heard  largest flock 99% heard
-          1         1.00   4.5 of 10                     none
-    2:1,3:1         2.50    5.0 of 5                        5
+     scheme  mean copies  most heard  99% heard up to
+          1         1.00   4.5 of 10             none
+    2:1,3:1         2.50    5.0 of 5                5
 
     """
 }

@@ -18,3 +18,7 @@ if command -v taskset > /dev/null; then
   timeout 120 taskset -c "$first_core" "$PROGRAM" > one_core
   cmp report one_core
 fi
+
+# Backing off hears 99% of 260 sheep, but not of 180, so the capacity is the size before 180.
+timeout 120 "$PROGRAM" compare --scheme 3 --slots 100 --sheep 20..1000:20 --tries 6 --backoff > dip
+tail -n 1 dip | grep -q ' 160$'
