@@ -538,3 +538,49 @@ test "there's no capacity if the smallest flock falls short" with scenarios {
       """
   })
 }
+
+test "flocks on both sides of the fast way's limit keep their order and figures" with scenarios {
+  with_tool(() => {
+    result = run_command(
+      "compare --scheme 3 --scheme 1 --sheep 32769,500,32768 --slots 40000 --tries 2 --runs 1 "
+        + "--seed 3 --csv"
+    )
+    expect result.exit_code == 0
+    expect result.stdout == """
+      scheme,sheep,slots,tries,stampedes,heard,missed,complete,frames
+      3,500,40000,2,1,500,0,1,1
+      3,32768,40000,2,1,32768,0,1,2
+      3,32769,40000,2,1,32769,0,1,2
+      1,500,40000,2,1,500,0,1,2
+      1,32768,40000,2,1,26115,6653,0,2
+      1,32769,40000,2,1,26113,6656,0,2
+
+      """
+  })
+}
+
+test "so do schemes on both sides of it" with scenarios {
+  with_tool(() => {
+    result = run_command(
+      "compare --scheme 3 --scheme 2:90,17:10 --scheme 1 --scheme 2:90,16:10 --sheep 40,70,95 "
+        + "--slots 100 --tries 2 --runs 5 --seed 4 --csv"
+    )
+    expect result.exit_code == 0
+    expect result.stdout == """
+      scheme,sheep,slots,tries,stampedes,heard,missed,complete,frames
+      3,40,100,2,5,200,0,5,5
+      3,70,100,2,5,350,0,5,5
+      3,95,100,2,5,356,119,1,10
+      "2:90,17:10",40,100,2,5,200,0,5,6
+      "2:90,17:10",70,100,2,5,348,2,4,10
+      "2:90,17:10",95,100,2,5,473,2,4,10
+      1,40,100,2,5,196,4,4,10
+      1,70,100,2,5,304,46,0,10
+      1,95,100,2,5,358,117,0,10
+      "2:90,16:10",40,100,2,5,200,0,5,6
+      "2:90,16:10",70,100,2,5,348,2,4,10
+      "2:90,16:10",95,100,2,5,470,5,3,10
+
+      """
+  })
+}
