@@ -74,8 +74,20 @@ pub spec fn Plan.is_answered_by(self, rows: [Row]) -> Bool {
   rows.size == @flock_sizes.size and @starts_with(rows)
 }
 
+// These are the limits that README.md gives.
+spec fn is_beyond_the_fast_way(reader: Reader, flock_size: FlockSize) -> Bool {
+  reader.stream is not none
+    or flock_size > 32_768
+    or reader.slot_count > 65_280
+    or reader.scheme.most_copies() > 16
+}
+
 pub fn Plan.run(self) -> Comparison {
   claim result.plan == self and @is_answered_by(result.rows)
+
+  // A scheme is only run alone on a flock if those two need it. All the rest share one sweep.
+  claim before Reader.measure(reader, flock_size) { is_beyond_the_fast_way(reader, flock_size) }
+  claim sweep.rows.calls.size <= 1
 
   Comparison { plan: self, rows: if sweep.fits(self) { sweep.rows(self) } else { @plain_rows() } }
 }
