@@ -151,9 +151,10 @@ and bursts stop being counted there, even if chatty tags are still in range.
 
 ## Speed
 
-A comparison goes the *fast way* if it has at most 32,768 sheep, 65,280 slots and 16 copies. Anything
-larger goes the *plain way*, which runs each flock alone. Both give the same figures. `watch`,
-`--spread`, `--backoff` and `--chatty` always go the plain way.
+A row of the CSV, which is one scheme on one flock size, goes the *fast way* if it has at most 32,768
+sheep, 65,280 slots and 16 copies. Any other goes the *plain way*, which runs it alone. So a comparison
+takes about as long as its quick rows together, plus each slow row alone. Both ways give the same
+figures. `watch`, `--spread`, `--backoff` and `--chatty` always go the plain way.
 
 A stampede's smaller flocks are parts of its larger ones, and a sheep that's heard in a flock is heard
 in any part of it. So the fast way has only the largest flock send. Whenever the receiver is stuck, the
@@ -180,6 +181,8 @@ which each tag sends.
   alone, through all the retries and stampedes. That's the sheep heard and missed, the complete
   stampedes and the frames used. So the two ways agree, and neither the other flocks and schemes nor
   the number of cores can change a figure.
+- A row only goes the plain way if it has to, by the rules under "Speed". The rest are handed to the
+  fast way together. How long that takes is only tested.
 - In each frame, the receiver hears just the sheep that rescanning recovers. It reports none that
   didn't send, and none twice. The others wait for their next try, or are counted as missed.
 - A frame's slots are the sums of the bursts that were sent in them. A slot sounds empty, lone or

@@ -1,5 +1,6 @@
 // Tries each scheme on each size of flock.
 import ./flock { FlockSize }
+import ./place_table
 import ./scatter { SlotCount }
 import ./scheme { Scheme }
 import ./stampede { Count, Reader, Stream, Tally }
@@ -38,12 +39,11 @@ pub fn Plan.readers(self) -> List<Reader> {
       and reader.stream == @stream
   }
 
-  @schemes.map(each => Reader {
-    scheme: each,
-    slot_count: @slot_count,
-    tries: @tries,
-    stream: @stream,
-  })
+  @schemes.map(each => @reader(each))
+}
+
+fn Plan.reader(self, chosen: Scheme) -> Reader {
+  Reader { scheme: chosen, slot_count: @slot_count, tries: @tries, stream: @stream }
 }
 
 // Each tally is what slow rescanning gives for its scheme and its flock size. Nothing else in the
@@ -89,16 +89,81 @@ pub fn Plan.run(self) -> Comparison {
   claim before Reader.measure(reader, flock_size) { is_beyond_the_fast_way(reader, flock_size) }
   claim sweep.rows.calls.size <= 1
 
-  Comparison { plan: self, rows: if sweep.fits(self) { sweep.rows(self) } else { @plain_rows() } }
+  Comparison { plan: self, rows: @complete_rows(sweep.rows(@quick_part())) }
 }
 
-// Runs each scheme on each flock separately, which works at any size.
+// Returns the part of the plan that can go the fast way. For a stream, that's empty.
+fn Plan.quick_part(self) -> Plan {
+  Plan {
+    ..self,
+    schemes: @schemes.filter(each => @is_quick_scheme(each)),
+    flock_sizes: @flock_sizes.filter(size => @is_quick_flock(size)),
+    stream: none,
+  }
+}
+
+fn Plan.is_quick_scheme(self, chosen: Scheme) -> Bool {
+  @stream is none and place_table.fits(chosen, @slot_count)
+}
+
+// With no scheme to try on a flock, the fast way would draw it for nothing.
+fn Plan.is_quick_flock(self, size: FlockSize) -> Bool {
+  size <= place_table.max_senders and @schemes.any(each => @is_quick_scheme(each))
+}
+
+// Takes the quick part's rows, and fills in what they lack the plain way.
+fn Plan.complete_rows(self, quick_rows: [Row]) -> List<Row> {
+  proved require @quick_part().is_answered_by(quick_rows)
+  claim @is_answered_by(result)
+
+  var rows = List<Row>(), used = 0
+  for i, flock_size in @flock_sizes {
+    invariant rows.size == i and @starts_with(rows)
+    invariant used == @flock_sizes[..i].filter(size => @is_quick_flock(size)).size
+
+    if @is_quick_flock(flock_size) {
+      rows.push(@complete_row(quick_rows[used]))
+      used += 1
+    } else {
+      rows.push(@plain_row(flock_size))
+    }
+  }
+
+  rows
+}
+
+fn Plan.complete_row(self, quick_row: Row) -> Row {
+  proved require @quick_part().is_right(quick_row)
+  claim result.flock_size == quick_row.flock_size and @is_right(result)
+
+  var tallies = List<Tally>(), used = 0
+  for column, each in @schemes {
+    invariant used == @schemes[..column].filter(other => @is_quick_scheme(other)).size
+
+    if @is_quick_scheme(each) {
+      tallies.push(quick_row.tallies[used])
+      used += 1
+    } else {
+      tallies.push(@plain_tally(each, quick_row.flock_size))
+    }
+  }
+
+  Row { flock_size: quick_row.flock_size, tallies }
+}
+
+// Runs each scheme on each flock separately. Tests check the fast way against this.
 pub fn Plan.plain_rows(self) -> List<Row> {
   claim @is_answered_by(result)
 
-  readers = @readers()
-  @flock_sizes.map(flock_size => Row {
-    flock_size,
-    tallies: readers.map(reader => reader.measure(flock_size, @stampedes, @seed)),
-  })
+  @flock_sizes.map(flock_size => @plain_row(flock_size))
+}
+
+fn Plan.plain_row(self, flock_size: FlockSize) -> Row {
+  claim result.flock_size == flock_size and @is_right(result)
+
+  Row { flock_size, tallies: @schemes.map(each => @plain_tally(each, flock_size)) }
+}
+
+fn Plan.plain_tally(self, chosen: Scheme, flock_size: FlockSize) -> Tally {
+  @reader(chosen).measure(flock_size, @stampedes, @seed)
 }

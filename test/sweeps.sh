@@ -3,12 +3,12 @@
 # time.
 set -eu
 
-# A scheme with more than 16 copies sends the whole comparison the plain way.
+# --spread 1 sends the whole comparison the plain way, and adds four columns.
 compare_both_ways() {
   schemes="--scheme 1 --scheme 2 --scheme 3 --scheme 4 --scheme 2:50,3:28,8:22 --scheme 1:9,5:1,16:1"
   "$PROGRAM" compare --csv $schemes "$@" > fast
-  "$PROGRAM" compare --csv $schemes --scheme 1:999,17:1 "$@" > plain
-  grep -v '^"1:999,17:1"' plain | cmp - fast
+  "$PROGRAM" compare --csv $schemes --spread 1 "$@" > plain
+  sed -E 's/(,[^,]*){4}$//' plain | cmp - fast
 }
 
 compare_both_ways --runs 200

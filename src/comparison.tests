@@ -1,0 +1,15 @@
+test "slow schemes and a slow flock, in any order among quick ones, give the plain rows" {
+  too_large = FlockSize(place_table.max_senders + 1)
+  texts = each("17 2 1", "2 1:99,17:1 2", "1:99,17:1").words()
+  var plan = Plan {
+    schemes: texts.map(text => scheme.named(text)),
+    flock_sizes: [12, 20],
+    slot_count: 24,
+    tries: 2,
+    stampedes: 1,
+    seed: 1,
+  }
+
+  plan.flock_sizes.insert(each(0, 1, 2), too_large)
+  expect plan.run().rows == plan.plain_rows()
+}
