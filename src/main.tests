@@ -584,3 +584,46 @@ test "so do schemes on both sides of it" with scenarios {
       """
   })
 }
+
+test "watching a thin stream in a wide frame tells its silent frames without pictures"
+    with scenarios {
+  with_tool(() => {
+    result = run_command(
+      "watch --scheme 3 --sheep 3 --slots 1000000 --tries 2 --seed 2 --spread 9 --backoff "
+        + "--chatty 2"
+    )
+    expect result.exit_code == 0
+    expect result.stdout == """
+      Frame 1, group 0 of 1
+        1 sheep arrives
+        1 tag sends
+        read 028086780777 in slot 75082, cancelled from 75082 262811 667672
+
+      Frame 2, group 0 of 1
+        0 tags send
+
+      Frame 3, group 0 of 1
+        0 tags send
+
+      Frame 4, group 0 of 1
+        1 sheep arrives
+        1 tag sends
+        read 028086780778 in slot 272218, cancelled from 272218 480340 560491
+
+      Frame 5, group 0 of 1
+        1 tag sends
+        read 028086780778 in slot 126873, cancelled from 126873 528213 552584
+
+      Frame 6, group 0 of 1
+        0 tags send
+
+      Frame 7, group 0 of 1
+        1 sheep arrives
+        1 tag sends
+        read 028086780779 in slot 290913, cancelled from 290913 873767 919106
+
+      Heard 3 of 3 sheep, and missed 0.
+
+      """
+  })
+}
