@@ -3,6 +3,9 @@ import ./channel { Slot, Tag, max_bursts }
 import ./scatter { Scatter, SlotNumber }
 import ./tangle { except, is_distinct, senders_in, sends_in }
 
+// A wider frame wouldn't fit on a line, so `watch` tells it without pictures.
+pub const max_drawn_slots = 40
+
 // Only proofs can read `senders`. It isn't in the built program.
 pub data Frame {
   scatter: Scatter,
@@ -23,6 +26,10 @@ pub spec fn sum_in(scatter: Scatter, tags: [Tag], number: Int) -> Slot {
 // Returns the frame in which all of these tags transmit at once.
 pub fn Frame.new(take scatter: Scatter, tags: [Tag]) -> Frame {
   require tags.size <= max_bursts
+
+  // A thin stream is mostly silent frames, so their slots may only be built for a picture.
+  proved require tags.size > 0 or scatter.slot_count <= max_drawn_slots
+
   claim result.scatter == scatter and result.senders == tags
   claim are_sums(result.slots, scatter, tags)
 

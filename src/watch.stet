@@ -2,12 +2,9 @@
 import io
 import ./channel { Slot, Tag }
 import ./flock { Flock }
-import ./frame { Frame }
+import ./frame { Frame, max_drawn_slots }
 import ./scatter { Scatter, SlotNumber }
 import ./stampede { Reader, Round }
-
-// A wider frame wouldn't fit on a line, so it's told without pictures.
-const max_drawn_slots = 40
 
 pub fn narrate(reader: Reader, take flock: Flock, print: fn([u8]) fails io.Error) {
   if reader.slot_count <= max_drawn_slots {
