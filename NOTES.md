@@ -21,6 +21,7 @@
 10. A frame's cost doesn't grow with the sheep that haven't arrived, have fallen silent or have left.
 11. Every size tried, up to the one under "99% heard up to", is at least 99% heard. The next size tried,
     if there is one, falls short.
+12. A silent frame's cost doesn't grow with its slots, in `compare` or `watch`, but for its picture.
 
 ## Other rules
 - The receiver only learns whether a slot is empty, lone or collided. It isn't told how many bursts

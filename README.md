@@ -167,7 +167,8 @@ cost little. These times are on four cores with AVX-512, and are about 40% longe
 | `--sheep 700..1300:50 --slots 1200 --tries 3 --runs 10000` | 8.1 s, 1.9 MB | 0.37 s, 2.4 MB |
 
 In a stream, a frame's work goes by its slots and the unheard or chatty tags in range, and a silent
-frame skips its slots. `compare --spread 1`, with its 140,000 frames, takes about 1.5 s.
+frame skips its slots, unless `watch` draws it. `compare --spread 1`, with its 140,000 frames, takes
+about 1.5 s.
 
 ## How far to trust it
 
@@ -206,6 +207,7 @@ which each tag sends.
   however often its tag is read. Only chatty tags send after being heard.
 - The reader's next groups follow from its last ones and from how many slots were empty and collided.
   The code that chooses them is given only the frame, or just its size and scheme if it's silent.
+- A silent frame of more than 40 slots is never built, in `compare` or `watch`.
 - With `--spread 1` and no backing off, a stampede misses the same sheep and uses the same frames as
   it does with none of these options, if no tag is chatty. If some are, it misses at least those sheep,
   and uses at least as many frames.
@@ -239,7 +241,8 @@ which each tag sends.
   a cost where none was heard.
 - The mean of the sheep missed. In the last table, each scheme's mean copies and most heard, and that
   its capacity is printed beside them.
-- That a frame's cost doesn't grow with the sheep that haven't arrived, have fallen silent or have gone.
+- That a frame's cost doesn't grow with the sheep that haven't arrived, have fallen silent or have gone,
+  nor a silent frame's with its slots.
 - The story that `watch` tells, which is checked line by line against a slow receiver.
 - That the built program's vector code gives the plain way's totals, and one core the same report as
   many. The tests also compare both receivers with a second slow one, which shares no code with the

@@ -17,9 +17,14 @@ pub fn narrate(reader: Reader, take flock: Flock, print: fn([u8]) fails io.Error
   for tag in flock.waiting() { print("missed {tag_text(tag)}\n") }
 }
 
-// This replays the receiver's readings on a fresh copy of the frame, to draw it after each.
+// This replays the receiver's readings on a fresh copy of the frame, to draw it after each. A
+// frame that's too wide to draw needs no copy.
 fn narrate_round(reader: Reader, round: Round, print: fn([u8]) fails io.Error) {
-  var slots = Frame.new(round.scatter, round.senders).slots
+  var slots: List<Slot>? = none
+  if round.scatter.slot_count <= max_drawn_slots {
+    slots = Frame.new(round.scatter, round.senders).slots
+  }
+
   print("Frame {round.frame_number}")
   if reader.backs_off() {
     print(", group {round.groups.called()} of {round.groups.count}")
@@ -34,7 +39,10 @@ fn narrate_round(reader: Reader, round: Round, print: fn([u8]) fails io.Error) {
 
   for reading in round.readings {
     places = places_of(round.scatter, reading.tag)
-    for place in places { slots[place] = slots[place].minus(reading.tag) }
+    if edit slots is some(drawn) {
+      for place in places { drawn[place] = drawn[place].minus(reading.tag) }
+    }
+
     print("  {picture(slots)}read {tag_text(reading.tag)} in slot {reading.slot}, ")
     print("cancelled from {list_text(places)}\n")
   }
@@ -54,9 +62,9 @@ fn narrate_round(reader: Reader, round: Round, print: fn([u8]) fails io.Error) {
   print("\n")
 }
 
-fn picture(slots: [Slot]) -> Text {
-  if slots.size > max_drawn_slots { return "" }
-  slots.map(slot => symbol(slot.listen())).join("") + "  "
+fn picture(slots: List<Slot>?) -> Text {
+  drawn = slots else return ""
+  drawn.map(slot => symbol(slot.listen())).join("") + "  "
 }
 
 table symbol(sound: channel.Sound) -> Str {
