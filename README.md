@@ -149,6 +149,14 @@ sheep and its wait count only the first time that it's read. `watch` shows every
 Chatty tags don't prolong a stampede. It ends as soon as no unheard sheep is in range or yet to come,
 and bursts stop being counted there, even if chatty tags are still in range.
 
+With `--backoff`, an even N bunches the chatty tags into some of the groups, and an odd N spreads them
+over all. That's because both go by an identity's remainder, and the number of groups is a power of two.
+It comes from the simulation, and says nothing about real tags. This misses 3,021 sheep, against 1,061
+with `--chatty 15` and 946 with `--chatty 17`.
+
+    tmp/stampede compare --csv --scheme 3 --sheep 1000 --slots 50 --tries 48 --backoff --runs 500 \
+      --chatty 16
+
 ## Speed
 
 A row of the CSV, which is one scheme on one flock size, goes the *fast way* if it has at most 32,768
