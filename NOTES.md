@@ -38,7 +38,6 @@
 - Only `--scheme` in `compare` adds up when it's repeated. Otherwise an option's last value counts, so
   a second `--sheep` replaces the first.
 - Options need a command before them, so `stampede --runs 10` is refused.
-- A comma in `--sheep` always separates sizes, so `1,200` is two flocks.
 - Every try is run while a sheep is waiting, even in a tangle that no frame could undo.
 - The tables round sheep heard and complete stampedes down. Sheep missed shows "none" only if none
   ever was, and "<0.01" for a smaller mean than that.

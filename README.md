@@ -34,6 +34,9 @@ A scheme is the number of copies that a tag sends, or a mixture of COPIES:WEIGHT
     tmp/stampede compare --sheep 1000 --slots 1200 --tries 3 --runs 10000 --csv
     tmp/stampede compare --help
 
+A comma in `--sheep` always separates sizes, though the report writes thousands with one. So
+`--sheep 10,500` is two flocks, of 10 and 500. For one flock, write `--sheep 10500`.
+
 By default the whole flock arrives at once, and gets one frame, or `--tries` frames. Tags that have been
 heard fall silent, and the rest try again in new slots. `--csv` gives exact totals over all the
 stampedes. There `complete` counts those with no sheep missed, and `frames` the frames that were used.

@@ -627,3 +627,18 @@ test "watching a thin stream in a wide frame tells its silent frames without pic
       """
   })
 }
+
+test "a comma in --sheep separates sizes, even where it could mark thousands" with scenarios {
+  with_tool(() => {
+    result = run_command(
+      "compare --scheme 3 --sheep 10,500 --slots 1000 --tries 1 --runs 2 --seed 1 --csv"
+    )
+    expect result.exit_code == 0
+    expect result.stdout == """
+      scheme,sheep,slots,tries,stampedes,heard,missed,complete,frames
+      3,10,1000,1,2,20,0,2,2
+      3,500,1000,1,2,1000,0,2,2
+
+      """
+  })
+}
