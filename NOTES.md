@@ -1,8 +1,7 @@
 # Notes
 
 ## Open questions about the spec
-- Should `watch` mark a chatty tag that's read again? The ticket gives no wording, so it gets the usual
-  "read" line, which explains the next picture. A story can then have more such lines than sheep heard.
+None.
 
 ## What must always hold
 1. The reader never reports a sheep that wasn't there.

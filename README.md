@@ -147,7 +147,8 @@ Without `--chatty`, three copies hear 1183.0 of the 1,200.
      1400  549.7 ███▍    231.8 █▍
 
 The CSV ends with one more column, `chatty`, which holds N. A chatty tag's bursts all count, but its
-sheep and its wait count only the first time that it's read. `watch` shows every reading.
+sheep and its wait count only the first time that it's read. `watch` gives every reading the usual
+`read` line, so a story can have more of those than sheep heard.
 
 Chatty tags don't prolong a stampede. It ends as soon as no unheard sheep is in range or yet to come,
 and bursts stop being counted there, even if chatty tags are still in range.

@@ -642,3 +642,31 @@ test "a comma in --sheep separates sizes, even where it could mark thousands" wi
       """
   })
 }
+
+test "a chatty tag that's read again gets the usual line" with scenarios {
+  with_tool(() => {
+    result = run_command("watch --scheme 2 --sheep 4 --slots 5 --tries 2 --seed 8 --chatty 1")
+    expect result.exit_code == 0
+    expect result.stdout == """
+      Slots count from 0, and are empty (.), lone (o) or collided (#).
+
+      Frame 1
+        4 sheep arrive
+        o##.#  4 tags send
+        .##.o  read 225684230688 in slot 0, cancelled from 0 4
+        .##..  read 225684230690 in slot 4, cancelled from 2 4
+        225684230687 is tangled in 1 2
+        225684230689 is tangled in 1 2
+
+      Frame 2
+        oo#o#  4 tags send
+        .o#o#  read 225684230690 in slot 0, cancelled from 0 2
+        ..#oo  read 225684230688 in slot 1, cancelled from 1 4
+        ..o.o  read 225684230687 in slot 3, cancelled from 2 3
+        .....  read 225684230689 in slot 4, cancelled from 2 4
+
+      Heard 4 of 4 sheep, and missed 0.
+
+      """
+  })
+}
