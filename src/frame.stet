@@ -75,7 +75,7 @@ pub proof fn cancelling_takes_a_tag_off_the_air(
   last = tags[tags.size - 1]
   sending_adds_a_burst(scatter, earlier, last, number)
   if last == tag {
-    prove except(tags, tag) == earlier by { filter_all(earlier, each => each != tag) }
+    prove except(tags, tag) == earlier
   } else {
     cancelling_takes_a_tag_off_the_air(scatter, earlier, tag, number)
     sending_adds_a_burst(scatter, except(earlier, tag), last, number)

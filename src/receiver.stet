@@ -104,8 +104,6 @@ inline fn cancel(
   }
 
   for done, place in places {
-    invariant queue.start <= queue.end <= queue.numbers.size
-
     invariant every number in 0..slots.size {
       if slots[number].is_lone() {
         queue.has(number) or (number == heard_in and not places[..done].has(heard_in))

@@ -128,6 +128,7 @@ simd fn queue_lone(slots: [u32], slot_count: Size, edit queue: [u16]) -> Size {
   // This reads on into the spare slots, which are never lone.
   var end: Size = 0
   for at in 0..slot_count by 64 {
+    // The lone slots of the earlier blocks are all queued.
     invariant has_the_lone(queue, end, slots, min(at, slot_count))
 
     var lone = masks.bitmask_x64(k => slots[at + k] < carrier)
@@ -136,9 +137,6 @@ simd fn queue_lone(slots: [u32], slot_count: Size, edit queue: [u16]) -> Size {
       invariant 0 <= done <= 64
         and at + done <= slot_count
         and has_the_lone(queue, end, slots, at + done)
-      invariant if no_sender_is_lone_twice(slots, slot_count) {
-        queue[..end].all_distinct(sender => sender)
-      }
 
       invariant every k in 0..64 { has_bit(lone, k) == (k >= done and slots[at + k] < carrier) }
 

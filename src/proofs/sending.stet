@@ -97,7 +97,6 @@ proof fn Sending.the_missed_are_tangled(self, size: Int, sender: Int, slot: Int)
   filter_is(left, tag => sends_in(@scatter, tag, slot))
   prove sharing.has(@tags[sender]) and sharing.size >= 2 and is_distinct(sharing)
   tag = if sharing[0] == @tags[sender] { sharing[1] } else { sharing[0] }
-  prove flock.has(tag)
   if flock.find(tag) is some(other) { @an_entry_is_proper(other) }
 }
 

@@ -63,10 +63,12 @@ proof fn Story.a_frame_has_possible_costs(self) {
   claim heard <= @next().bursts - @bursts
   claim 0 <= @next().waited - @waited <= heard * (@reader.tries - 1)
 
-  unfold @next()
   removing_a_part_leaves_the_rest(@unheard, @heard())
   pigeonhole(@heard(), tag => tag, @senders())
+
+  // Each sender sends at least one copy.
   sum_le(@senders(), _ => 1, tag => @scatter().places_of(tag).size)
+
   sum_bounds(@heard(), tag => @frames + 1 - @arrival(tag), 0, @reader.tries - 1)
 }
 

@@ -43,6 +43,8 @@ inline fn read_repeated(
     proof sent.a_smaller_flock_misses_no_more(size, present)
     if gone < rows.size {
       end = queue_uncancelled(bursts[size..present], edit queue, end, proof_only(size))
+
+      // With the sheep that it lacks in the queue, this is now a reading of the smaller flock.
       proof reading_moves_on(
         sent, size, present, slots, bursts, queue_before, queue, gone, end_before, end,
       )
@@ -79,6 +81,8 @@ inline fn read_repeated(
     proof sent.the_missed_are_counted(bursts, size)
     proof if keeps_order {
       the_cancelled_have_left(sent, size, bursts, queue[..gone])
+
+      // The list has only grown, so it still starts with those that left each larger flock.
       one_more_flock_has_left(sent, old sizes, i, before, queue[..gone])
     }
 
@@ -191,7 +195,6 @@ fn cancel<width, has_long, keeps_order>(
   while at < end {
     invariant start <= gone <= at <= end <= queue.size
     invariant is_reading(sent, size, slots, bursts, queue, at, end)
-    invariant every i in 0..bursts.size { bursts[i] == 0 or bursts[i] == (old bursts)[i] }
 
     // The part of the queue that has been read is reused, to list the cancelled.
     invariant keeps_order == 0 or lists_cancelled(queue[..gone], bursts)
@@ -274,7 +277,6 @@ inline fn cancel_copies<width, has_long>(
 
   if end + width > queue.size { panic("a slot became lone twice") }
   for i in 0..width {
-    invariant old end <= end <= old end + i
     invariant every at in old end..end { now.sent.may_leave(now.size, queue[at]) }
     invariant every j in 0..i {
       if remainders[j] < limit { is_queued(queue, old end, end, remainders[j]) }
@@ -314,7 +316,6 @@ inline fn subtract(
   }
 
   slots[place] -%= burst
-  prove if burst == 0 { slots == old slots }
   proof if burst != 0 and slots[place] < carrier {
     now.sent.an_uncovered_sender_is_heard(slots, now.bursts, now.sender, done + 1, now.size, place)
   }

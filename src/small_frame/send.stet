@@ -56,7 +56,6 @@ fn send<width>(edit slots: [u32], rows: [Row], sent: ProofOnly<Sending>) {
     }
 
     for i in 0..width {
-      invariant sent.has_sent(slots, counts) and counts.size == rows.size
       invariant every s in 0..rows.size {
         counts[s] == if s < sender { width } else if s == sender { i } else { 0 }
       }
@@ -86,7 +85,6 @@ inline fn send_extra(edit slots: [u32], places: PlaceTable, rows: [Row], sent: P
     }
 
     spec before = counts
-    prove sent.is_listed(places, sender) and places.is_long_sender(sender)
     for i in places.width..places.most_copies {
       invariant every s in 0..rows.size {
         counts[s] == if s == sender { i } else { before[s] }
