@@ -1,5 +1,5 @@
-// A stampede as NOTES.md tells it, with the slow receiver. Each frame looks at every sheep that's
-// left.
+// A stampede as README.md and NOTES.md tell it, with the slow receiver. Each frame looks at every
+// sheep that's left.
 import ./channel { Tag }
 import ./rescanning
 import ./scatter { Scatter }
