@@ -23,7 +23,7 @@ test "a draw is scaled as if all its bits were kept" (
   check_draws(Crowd { origin, offsets }, bound, copy_number % 16)
 }
 
-test "that holds when the top half alone would give a smaller number" {
+test "a draw is scaled exactly when its top half alone would give a smaller number" {
   (tag, bound) = (Tag(29_856), u16(65_001))
   bits = scatter.draw(scatter.first_state(tag, scatter.frame_key(1)), 0)
   expect bits.mul_high(bound) == (((bits >> 32) * bound) >> 32) + 1

@@ -10,7 +10,7 @@ test "numbers and ranges are merged in order" {
   expect sizes_in("67108863") == [channel.max_bursts]
 }
 
-test "anything else is refused" {
+test "text that isn't a list of flock sizes is refused" {
   text = each("", "0", "-5", "5,", "x", "67108864", "1..9", "9..1:1", "1..9:0", "..9:1", "1:2")
   expect sizes_in(text) is none
 }

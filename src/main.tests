@@ -1,4 +1,5 @@
-// These tests run the real main on a simulated machine.
+// Runs the real main on a simulated machine. Refused options are tested here, and the rest
+// in compare_command.tests and watch_command.tests.
 import server/scenarios { CommandResult, run_command }
 
 with scenarios
@@ -10,18 +11,10 @@ fn result_of(arguments: Str) -> CommandResult {
 }
 
 // Returns what a command prints. It has to succeed, and complain of nothing.
-fn output_of(arguments: Str) -> Text {
+pub fn output_of(arguments: Str) -> Text {
   result = result_of(arguments)
   expect result.exit_code == 0 and result.stderr == ""
   result.stdout
-}
-
-const rush_heading = "scheme,sheep,slots,tries,stampedes,heard,missed,complete,frames"
-const stream_heading = "{rush_heading},spread,backoff,bursts,waited"
-const chatty_heading = "{stream_heading},chatty"
-
-fn check_csv(options: Str, heading: Str, lines: [Str]) {
-  expect output_of("compare --csv {options}") == "{heading}\n{lines.join("\n")}\n"
 }
 
 test "a bad option is refused before anything runs" {
@@ -47,554 +40,4 @@ test "a bad option is refused before anything runs" {
   )
   result = result_of(arguments)
   expect result.exit_code == 2 and result.stdout == "" and result.stderr.contains(complaint)
-}
-
-// In two slots, one sheep is always heard. Two that each send two copies are always tangled.
-test "a comparison whose answers are certain" {
-  report_text = output_of("compare --slots 2 --scheme 2 --sheep 1,2 --runs 3")
-  expect report_text.contains("Sheep missed, on average\nsheep     2\n    1  none\n    2  2.00\n")
-}
-
-test "the usual schemes are those that fit the frame" {
-  expect output_of("compare --slots 3 --runs 1")
-    .lines()
-    .any(line => line.words().list() == ["sheep", "1", "2", "3"])
-}
-
-test "a seed repeats its report, and another seed has other flocks" {
-  first = output_of("compare --slots 20 --runs 5 --seed 1")
-  expect output_of("compare --slots 20 --runs 5 --seed 1") == first
-  other = output_of("compare --slots 20 --runs 5 --seed 2")
-  expect other.lines()[1..] != first.lines()[1..]
-}
-
-test "each option reaches the simulation" {
-  reader = stampede.Reader { scheme: scheme.named("3"), slot_count: 11, tries: 2 }
-  tally = reader.measure(12, 30, 9)
-  printed = output_of(
-    "compare --csv --scheme 1 --scheme 3 --sheep 4,12 --slots 11 --tries 2 --runs 30 --seed 9"
-  )
-  expect printed.lines().size == 5
-  expect printed.ends_with(
-    "\n3,12,11,2,30,{tally.heard},{tally.missed},{tally.complete},{tally.frames}\n"
-  )
-}
-
-// In the first frame, three sheep share slots 1, 3 and 5 in a ring.
-test "watching shows a tangle, and the retry that undoes it" {
-  expect output_of("watch --sheep 5 --slots 6 --tries 9 --seed 3") == """
-    Slots count from 0, and are empty (.), lone (o) or collided (#).
-
-    Frame 1
-      ##.#o#  5 tags send
-      o#.#.#  read 189841209018 in slot 4, cancelled from 0 4
-      .#.#.#  read 189841209015 in slot 0, cancelled from 0 3
-      189841209014 is tangled in 3 5
-      189841209016 is tangled in 1 3
-      189841209017 is tangled in 1 5
-
-    Frame 2
-      #oo.oo  3 tags send
-      #.o.o.  read 189841209017 in slot 1, cancelled from 1 5
-      o...o.  read 189841209014 in slot 2, cancelled from 0 2
-      ......  read 189841209016 in slot 4, cancelled from 0 4
-
-    Heard 5 of 5 sheep, and missed 0.
-
-    """
-}
-
-test "with no retry, the tangled sheep are named as missed" {
-  expect output_of("watch --sheep 5 --slots 6 --seed 3").lines().last_items(4) == [
-    "Heard 2 of 5 sheep, and missed 3.",
-    "missed 189841209014",
-    "missed 189841209016",
-    "missed 189841209017",
-  ]
-}
-
-test "a watched scheme may have as many copies as there are slots" {
-  expect output_of("watch --scheme 3 --slots 3 --sheep 1")
-    .ends_with("Heard 1 of 1 sheep, and missed 0.\n")
-}
-
-test "watching a wide frame draws nothing, and agrees with a comparison's first stampede" {
-  story = output_of("watch --scheme 3 --sheep 50 --slots 41 --seed 4")
-  heard = story.count("  read ")
-  missed = story.count("\nmissed ")
-  expect heard + missed == 50 and not story.contains("#")
-  expect output_of("compare --csv --scheme 3 --sheep 50 --slots 41 --seed 4 --runs 1")
-    .ends_with(",{heard},{missed},0,1\n")
-}
-
-test "backing off clears a jam that never clears by itself" {
-  options = "--scheme 1 --scheme 3 --sheep 3000 --slots 1000 --tries 10 --runs 2 --seed 1"
-  check_csv("{options} --spread 1", stream_heading, [
-    "1,3000,1000,10,2,5028,972,0,20,1,0,41674,26926",
-    "3,3000,1000,10,2,23,5977,0,20,1,0,179691,104",
-  ])
-  check_csv("{options} --backoff", stream_heading, [
-    "1,3000,1000,10,2,5948,52,0,20,1,1,20886,25892",
-    "3,3000,1000,10,2,6000,0,2,12,1,1,44631,20769",
-  ])
-}
-
-test "light, busy and overcrowded streams" {
-  options =
-    "--scheme 3 --scheme 2:50,3:28,8:22 --sheep 7,1000,1700 --slots 100 --tries 4 --runs 3 --seed 5"
-  check_csv("{options} --spread 20", stream_heading, [
-    "3,7,100,4,3,21,0,3,54,20,0,63,0",
-    "3,1000,100,4,3,3000,0,3,60,20,0,9000,0",
-    "3,1700,100,4,3,493,4607,0,69,20,0,58200,479",
-    `"2:50,3:28,8:22",7,100,4,3,21,0,3,54,20,0,103,0`,
-    `"2:50,3:28,8:22",1000,100,4,3,3000,0,3,60,20,0,10869,20`,
-    `"2:50,3:28,8:22",1700,100,4,3,657,4443,0,69,20,0,67610,487`,
-  ])
-  check_csv("{options} --spread 20 --backoff", stream_heading, [
-    "3,7,100,4,3,21,0,3,54,20,1,63,0",
-    "3,1000,100,4,3,3000,0,3,60,20,1,9000,0",
-    "3,1700,100,4,3,2890,2210,0,69,20,1,10695,3741",
-    `"2:50,3:28,8:22",7,100,4,3,21,0,3,54,20,1,103,0`,
-    `"2:50,3:28,8:22",1000,100,4,3,3000,0,3,60,20,1,10869,20`,
-    `"2:50,3:28,8:22",1700,100,4,3,3357,1743,0,69,20,1,15130,4045`,
-  ])
-}
-
-test "a stream through two slots" {
-  options = "--scheme 1 --scheme 2 --sheep 1,2,5,9 --slots 2 --tries 9 --runs 4 --seed 1"
-  check_csv("{options} --spread 2 --backoff", stream_heading, [
-    "1,1,2,9,4,4,0,4,4,2,1,4,0",
-    "1,2,2,9,4,8,0,4,8,2,1,8,0",
-    "1,5,2,9,4,20,0,4,24,2,1,63,60",
-    "1,9,2,9,4,28,8,1,39,2,1,117,120",
-    "2,1,2,9,4,4,0,4,4,2,1,8,0",
-    "2,2,2,9,4,8,0,4,8,2,1,16,0",
-    "2,5,2,9,4,18,2,2,38,2,1,94,78",
-    "2,9,2,9,4,22,14,0,40,2,1,156,117",
-  ])
-}
-
-test "a second --sheep replaces the first" {
-  expect output_of("compare --csv --runs 1 --sheep 5 --sheep 9")
-    == output_of("compare --csv --runs 1 --sheep 9")
-}
-
-test "watching a stream shows arrivals, groups and a sheep that leaves" {
-  expect output_of("watch --scheme 2 --sheep 8 --slots 5 --tries 3 --seed 6 --spread 3 --backoff")
-    == """
-      Slots count from 0, and are empty (.), lone (o) or collided (#).
-
-      Frame 1, group 0 of 1
-        3 sheep arrive
-        #.##.  3 tags send
-        210839962215 is tangled in 2 3
-        210839962216 is tangled in 0 3
-        210839962217 is tangled in 0 2
-
-      Frame 2, group 0 of 2
-        3 sheep arrive
-        ##oo.  3 tags send
-        #o.o.  read 210839962216 in slot 2, cancelled from 1 2
-        oo...  read 210839962220 in slot 3, cancelled from 0 3
-        .....  read 210839962218 in slot 1, cancelled from 0 1
-
-      Frame 3, group 1 of 2
-        2 sheep arrive
-        #o#oo  4 tags send
-        #.#.o  read 210839962217 in slot 1, cancelled from 1 3
-        #.#..  read 210839962219 in slot 4, cancelled from 2 4
-        210839962215 is tangled in 0 2
-        210839962221 is tangled in 0 2
-        210839962215 leaves unheard
-
-      Frame 4, group 0 of 2
-        o.o..  1 tag sends
-        .....  read 210839962222 in slot 0, cancelled from 0 2
-
-      Frame 5, group 0 of 1
-        o..o.  1 tag sends
-        .....  read 210839962221 in slot 0, cancelled from 0 3
-
-      Heard 7 of 8 sheep, and missed 1.
-      missed 210839962215
-
-      """
-}
-
-test "watching a thin stream shows its silent frames" {
-  expect output_of("watch --scheme 2 --sheep 3 --slots 4 --tries 1 --seed 1 --spread 5") == """
-    Slots count from 0, and are empty (.), lone (o) or collided (#).
-
-    Frame 1
-      1 sheep arrives
-      o..o  1 tag sends
-      ....  read 193217682242 in slot 0, cancelled from 0 3
-
-    Frame 2
-      1 sheep arrives
-      ..oo  1 tag sends
-      ....  read 193217682243 in slot 2, cancelled from 2 3
-
-    Frame 3
-      ....  0 tags send
-
-    Frame 4
-      1 sheep arrives
-      o..o  1 tag sends
-      ....  read 193217682244 in slot 0, cancelled from 0 3
-
-    Heard 3 of 3 sheep, and missed 0.
-
-    """
-}
-
-test "chatty tags alone, in a stream and with backing off" {
-  check_csv(
-    "--scheme 3 --sheep 150 --runs 2 --slots 100 --tries 3 --seed 12 --chatty 10",
-    chatty_heading,
-    ["3,150,100,3,2,39,261,0,6,1,0,2595,33,10"],
-  )
-  check_csv(
-    "--scheme 1 --sheep 1,12 --runs 1 --slots 5 --tries 3 --seed 1 --spread 2 --chatty 1",
-    chatty_heading,
-    ["1,1,5,3,1,1,0,1,1,2,0,1,0,1", "1,12,5,3,1,7,5,0,4,2,0,36,5,1"],
-  )
-  check_csv(
-    "--scheme 2:50,3:28,8:22 --sheep 90 --runs 2 --slots 20 --tries 3 --seed 11 "
-      + "--spread 4 --backoff --chatty 7",
-    chatty_heading,
-    [`"2:50,3:28,8:22",90,20,3,2,41,139,0,12,4,1,576,44,7`],
-  )
-  check_csv(
-    "--scheme 1 --scheme 3 --sheep 1400 --runs 3 --slots 100 --tries 4 --seed 5 "
-      + "--spread 20 --backoff --chatty 1000000",
-    chatty_heading,
-    [
-      "1,1400,100,4,3,2440,1760,0,69,20,1,7717,3122,1000000",
-      "3,1400,100,4,3,4008,192,1,67,20,1,13509,3228,1000000",
-    ],
-  )
-}
-
-test "--chatty alone gives the tables of --spread 1, with one more line in the heading" {
-  (one_in, line) = each(
-    (1, "No tag falls silent."),
-    (2, "One tag in 2 doesn't fall silent."),
-    (1000, "One tag in 1,000 doesn't fall silent."),
-  )
-  command = "compare --slots 10 --sheep 9 --tries 3 --runs 2 --chatty {one_in}"
-  printed = output_of(command)
-  expect printed == output_of("{command} --spread 1")
-  lines = printed.lines()
-  expect lines[1].starts_with("The flock arrives all at once") and lines[2] == line
-  expect lines[3].starts_with("A scheme is") and lines.has("Bursts sent per sheep heard")
-}
-
-test "a chatty tag is shown tangled among the rest, and doesn't leave unheard" {
-  expect output_of("watch --scheme 2 --sheep 5 --slots 5 --tries 2 --seed 9 --chatty 2") == """
-    Slots count from 0, and are empty (.), lone (o) or collided (#).
-
-    Frame 1
-      5 sheep arrive
-      .o###  5 tags send
-      ..###  read 000710130496 in slot 1, cancelled from 1 4
-      000710130493 is tangled in 3 4
-      000710130494 is tangled in 2 3
-      000710130495 is tangled in 2 4
-      000710130497 is tangled in 3 4
-
-    Frame 2
-      .####  5 tags send
-      000710130493 is tangled in 1 2
-      000710130494 is tangled in 2 4
-      000710130495 is tangled in 2 3
-      000710130496 is tangled in 3 4
-      000710130497 is tangled in 1 3
-      000710130493 leaves unheard
-      000710130494 leaves unheard
-      000710130495 leaves unheard
-      000710130497 leaves unheard
-
-    Heard 1 of 5 sheep, and missed 4.
-    missed 000710130493
-    missed 000710130494
-    missed 000710130495
-    missed 000710130497
-
-    """
-}
-
-test "a chatty tag only sends while it's in range and its group is called" {
-  expect output_of(
-    "watch --scheme 2 --sheep 8 --slots 5 --tries 3 --seed 34 --spread 3 --backoff --chatty 3"
-  ) == """
-    Slots count from 0, and are empty (.), lone (o) or collided (#).
-
-    Frame 1, group 0 of 1
-      3 sheep arrive
-      .#ooo  3 tags send
-      .#.oo  read 198859654510 in slot 2, cancelled from 1 2
-      .o..o  read 198859654512 in slot 3, cancelled from 1 3
-      .....  read 198859654511 in slot 4, cancelled from 1 4
-
-    Frame 2, group 0 of 1
-      3 sheep arrive
-      .#.##  4 tags send
-      198859654512 is tangled in 3 4
-      198859654513 is tangled in 1 4
-      198859654514 is tangled in 1 3
-      198859654515 is tangled in 1 3
-
-    Frame 3, group 1 of 2
-      2 sheep arrive
-      #o#o.  3 tags send
-      #.oo.  read 198859654517 in slot 1, cancelled from 1 2
-      o.o..  read 198859654513 in slot 3, cancelled from 0 3
-      .....  read 198859654515 in slot 2, cancelled from 0 2
-
-    Frame 4, group 0 of 2
-      ...##  2 tags send
-      198859654514 is tangled in 3 4
-      198859654516 is tangled in 3 4
-      198859654514 leaves unheard
-
-    Frame 5, group 0 of 1
-      ..o.o  1 tag sends
-      .....  read 198859654516 in slot 2, cancelled from 2 4
-
-    Heard 7 of 8 sheep, and missed 1.
-    missed 198859654514
-
-    """
-}
-
-test "each reading of a chatty tag is shown, but its sheep is counted once" {
-  story = output_of("watch --sheep 2 --slots 4 --tries 3 --spread 10 --chatty 1")
-  expect story.count("  read ") == 4 and not story.contains("leaves unheard")
-  expect story.ends_with("Heard 2 of 2 sheep, and missed 0.\n")
-}
-
-test "a capacity stops at a dip, though a larger flock is 99% heard" {
-  expect output_of(
-    "compare --scheme 1 --scheme 3 --scheme 2:50,3:28,8:22 --sheep 260,140,180,100 "
-      + "--slots 100 --tries 6 --runs 20 --seed 1 --backoff"
-  ) == """
-    Each flock gets 6 frames of 100 slots. Each figure is from 20 stampedes, with seed 1.
-    The flock arrives all at once, and the reader backs off.
-    A scheme is the number of copies that a tag sends, or a mixture of COPIES:WEIGHT.
-
-    Sheep heard, on average
-    sheep             1             3  2:50,3:28,8:22
-      100  100.0 ██▎     100.0 ██▎       100.0 ██▎
-      140  140.0 ███▏    140.0 ███▏      140.0 ███▏
-      180  175.5 ████    176.3 ████      176.3 ████
-      260  192.0 ████▍   259.8 ██████    256.0 █████▉
-
-    Sheep missed, on average
-    sheep      1     3  2:50,3:28,8:22
-      100   none  none            none
-      140   none  none            none
-      180   4.50  3.70            3.65
-      260  68.00  0.15            4.00
-
-    Stampedes in which every sheep was heard
-    sheep       1       3  2:50,3:28,8:22
-      100  100.0%  100.0%          100.0%
-      140  100.0%  100.0%          100.0%
-      180   20.0%   85.0%           70.0%
-      260    0.0%   95.0%           25.0%
-
-    Bursts sent per sheep heard
-    sheep     1     3  2:50,3:28,8:22
-      100  2.01  5.43            6.65
-      140  2.56  5.99            7.22
-      180  2.68  7.16            8.68
-      260  3.72  7.41            9.00
-
-    Frames waited per sheep heard
-    sheep     1     3  2:50,3:28,8:22
-      100  1.01  1.21            1.25
-      140  1.56  1.51            1.51
-      180  2.22  3.03            2.83
-      260  2.60  3.44            3.46
-
-    Among the flocks that were tried
-            scheme  mean copies    most heard  99% heard up to
-                 1         1.00  192.0 of 260              140
-                 3         3.00  259.8 of 260              140
-    2:50,3:28,8:22         3.60  256.0 of 260              140
-
-    """
-}
-
-test "a flock that's exactly 99% heard is within the capacity" {
-  expect output_of("compare --scheme 3 --sheep 10,20,25 --slots 40 --tries 1 --runs 10 --seed 27")
-    == """
-      Each flock gets 1 frame of 40 slots. Each figure is from 10 stampedes, with seed 27.
-      A scheme is the number of copies that a tag sends, or a mixture of COPIES:WEIGHT.
-
-      Sheep heard, on average
-      sheep            3
-         10  10.0 ██▍
-         20  19.8 ████▊
-         25  24.6 ██████
-
-      Sheep missed, on average
-      sheep     3
-         10  none
-         20  0.20
-         25  0.40
-
-      Stampedes in which every sheep was heard
-      sheep       3
-         10  100.0%
-         20   90.0%
-         25   80.0%
-
-      Among the flocks that were tried
-      scheme  mean copies  most heard  99% heard up to
-           3         3.00  24.6 of 25               20
-
-      """
-}
-
-test "there's no capacity if the smallest flock falls short" {
-  expect output_of(
-    "compare --scheme 2 --scheme 3 --sheep 4,12 --slots 60 --tries 1 --runs 30 --seed 105"
-  ) == """
-    Each flock gets 1 frame of 60 slots. Each figure is from 30 stampedes, with seed 105.
-    A scheme is the number of copies that a tag sends, or a mixture of COPIES:WEIGHT.
-
-    Sheep heard, on average
-    sheep            2            3
-        4   3.9 █▉       4.0 ██
-       12  11.9 █████▉  12.0 ██████
-
-    Sheep missed, on average
-    sheep     2     3
-        4  0.07  none
-       12  0.07  none
-
-    Stampedes in which every sheep was heard
-    sheep      2       3
-        4  96.6%  100.0%
-       12  96.6%  100.0%
-
-    Among the flocks that were tried
-    scheme  mean copies  most heard  99% heard up to
-         2         2.00  11.9 of 12             none
-         3         3.00  12.0 of 12               12
-
-    """
-}
-
-test "flocks on both sides of the fast way's limit keep their order and figures" {
-  expect output_of(
-    "compare --scheme 3 --scheme 1 --sheep 32769,500,32768 --slots 40000 --tries 2 --runs 1 "
-      + "--seed 3 --csv"
-  ) == """
-    scheme,sheep,slots,tries,stampedes,heard,missed,complete,frames
-    3,500,40000,2,1,500,0,1,1
-    3,32768,40000,2,1,32768,0,1,2
-    3,32769,40000,2,1,32769,0,1,2
-    1,500,40000,2,1,500,0,1,2
-    1,32768,40000,2,1,26115,6653,0,2
-    1,32769,40000,2,1,26113,6656,0,2
-
-    """
-}
-
-test "so do schemes on both sides of it" {
-  expect output_of(
-    "compare --scheme 3 --scheme 2:90,17:10 --scheme 1 --scheme 2:90,16:10 --sheep 40,70,95 "
-      + "--slots 100 --tries 2 --runs 5 --seed 4 --csv"
-  ) == """
-    scheme,sheep,slots,tries,stampedes,heard,missed,complete,frames
-    3,40,100,2,5,200,0,5,5
-    3,70,100,2,5,350,0,5,5
-    3,95,100,2,5,356,119,1,10
-    "2:90,17:10",40,100,2,5,200,0,5,6
-    "2:90,17:10",70,100,2,5,348,2,4,10
-    "2:90,17:10",95,100,2,5,473,2,4,10
-    1,40,100,2,5,196,4,4,10
-    1,70,100,2,5,304,46,0,10
-    1,95,100,2,5,358,117,0,10
-    "2:90,16:10",40,100,2,5,200,0,5,6
-    "2:90,16:10",70,100,2,5,348,2,4,10
-    "2:90,16:10",95,100,2,5,470,5,3,10
-
-    """
-}
-
-test "watching a thin stream in a wide frame tells its silent frames without pictures" {
-  expect output_of(
-    "watch --scheme 3 --sheep 3 --slots 1000000 --tries 2 --seed 2 --spread 9 --backoff "
-      + "--chatty 2"
-  ) == """
-    Frame 1, group 0 of 1
-      1 sheep arrives
-      1 tag sends
-      read 028086780777 in slot 75082, cancelled from 75082 262811 667672
-
-    Frame 2, group 0 of 1
-      0 tags send
-
-    Frame 3, group 0 of 1
-      0 tags send
-
-    Frame 4, group 0 of 1
-      1 sheep arrives
-      1 tag sends
-      read 028086780778 in slot 272218, cancelled from 272218 480340 560491
-
-    Frame 5, group 0 of 1
-      1 tag sends
-      read 028086780778 in slot 126873, cancelled from 126873 528213 552584
-
-    Frame 6, group 0 of 1
-      0 tags send
-
-    Frame 7, group 0 of 1
-      1 sheep arrives
-      1 tag sends
-      read 028086780779 in slot 290913, cancelled from 290913 873767 919106
-
-    Heard 3 of 3 sheep, and missed 0.
-
-    """
-}
-
-test "a comma in --sheep separates sizes, even where it could mark thousands" {
-  expect output_of(
-    "compare --scheme 3 --sheep 10,500 --slots 1000 --tries 1 --runs 2 --seed 1 --csv"
-  ) == """
-    scheme,sheep,slots,tries,stampedes,heard,missed,complete,frames
-    3,10,1000,1,2,20,0,2,2
-    3,500,1000,1,2,1000,0,2,2
-
-    """
-}
-
-test "a chatty tag that's read again gets the usual line" {
-  expect output_of("watch --scheme 2 --sheep 4 --slots 5 --tries 2 --seed 8 --chatty 1") == """
-    Slots count from 0, and are empty (.), lone (o) or collided (#).
-
-    Frame 1
-      4 sheep arrive
-      o##.#  4 tags send
-      .##.o  read 225684230688 in slot 0, cancelled from 0 4
-      .##..  read 225684230690 in slot 4, cancelled from 2 4
-      225684230687 is tangled in 1 2
-      225684230689 is tangled in 1 2
-
-    Frame 2
-      oo#o#  4 tags send
-      .o#o#  read 225684230690 in slot 0, cancelled from 0 2
-      ..#oo  read 225684230688 in slot 1, cancelled from 1 4
-      ..o.o  read 225684230687 in slot 3, cancelled from 2 3
-      .....  read 225684230689 in slot 4, cancelled from 2 4
-
-    Heard 4 of 4 sheep, and missed 0.
-
-    """
 }

@@ -51,7 +51,7 @@ test "a table has the places that each tag chooses, whatever it held before" (
   }
 }
 
-test "it does so in the fullest and emptiest frames, for whole blocks and for parts" {
+test "a table has each tag's places in the fullest and emptiest frames, in whole and part blocks" {
   (text, count) = (samples[each(0..samples.size)], each(0, 31, 32, 33, 300))
   var places = PlaceTable.new()
   for slot_count in [scheme.named(text).most_copies(), 1000, max_slots] {

@@ -24,7 +24,7 @@ fn check_frame(scatter: Scatter, tags: [Tag]) -> Int {
 }
 
 // The generated lists often repeat a tag, as a cloned one would. The two then jam each other.
-test "it recovers what rescanning does, from any tags" (
+test "the receiver recovers what rescanning does, from any tags" (
   tags: List<Tag>,
   sample: Sample,
   spare_slots: u8,
@@ -34,7 +34,7 @@ test "it recovers what rescanning does, from any tags" (
   _ = check_frame(Scatter.new(copies, copies.most_copies() + spare_slots % 32, frame_number), tags)
 }
 
-test "it recovers what rescanning does, for every part of a small flock" {
+test "the receiver recovers what rescanning does, for every part of a small flock" {
   (text, slot_count) = each(("1", 4), ("2", 5), ("3", 7), ("1:1,2:2,4:1", 6))
   scatter = Scatter.new(scheme.named(text), slot_count, u64(each(1..=3)))
   for members in 0..256 {
@@ -43,7 +43,7 @@ test "it recovers what rescanning does, for every part of a small flock" {
   }
 }
 
-test "it recovers what rescanning does from a thousand sheep, on both sides of the collapse" {
+test "the receiver recovers what rescanning does from 1,000 sheep, on both sides of the collapse" {
   tags = List.filled_by(1000, i => Tag(channel.tag_count - 1 - i))
   irregular = scheme.named("2:50,3:28,8:22")
   expect check_frame(Scatter.new(irregular, 1300, 1), tags) > 990

@@ -48,7 +48,7 @@ fn sample() -> Comparison {
   }
 }
 
-test "the whole report" {
+test "a report has its heading, three tables and a summary" {
   expect text(sample()) == """
     Each flock gets 1 frame of 12 slots. Each figure is from 4 stampedes, with seed 7.
     A scheme is the number of copies that a tag sends, or a mixture of COPIES:WEIGHT.
@@ -82,7 +82,7 @@ test "the heading gives the plan's own figures" {
     == "Each flock gets 3 frames of 1,200 slots. Each figure is from 1 stampede, with seed 9."
 }
 
-test "the whole CSV" {
+test "the CSV has a heading, and a line for each scheme on each flock size" {
   expect csv_text(sample()).lines() == [
     "scheme,sheep,slots,tries,stampedes,heard,missed,complete,frames",
     "1,5,12,1,4,15,5,1,4",

@@ -3,7 +3,7 @@ test "a scheme prints as it was written" {
   expect "{named(text)}" == text
 }
 
-test "anything else is refused" {
+test "text that isn't a scheme is refused" {
   text = each("", "0", "-1", "x", "2,3", "2:", ":1", "2:0", "0:1", "2:1,", "2:1:1", "4294967296")
   expect Scheme.read(text) is none
 }

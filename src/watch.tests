@@ -96,13 +96,22 @@ test "every line of the story is what happens in a slow receiver" (sheep: Dozens
 
 type Few = Int where 1 <= it <= 6
 
-test "so is every line of a stream's story" (sheep: Dozens, tries: Few, seed: u64) {
+test "every line of a stream's story is what happens in a slow receiver" (
+  sheep: Dozens,
+  tries: Few,
+  seed: u64,
+) {
   stream = Stream { spread: each(1, 4, 25), backs_off: each(false, true) }
   (text, slot_count) = each(("1", 2), ("2:3,3:1", 5), ("3", 41))
   check_story(Reader { scheme: scheme.named(text), slot_count, tries, stream }, sheep, seed)
 }
 
-test "and of a story with chatty tags" (sheep: Dozens, tries: Few, chatty: Few, seed: u64) {
+test "every line of a story with chatty tags is what happens in a slow receiver" (
+  sheep: Dozens,
+  tries: Few,
+  chatty: Few,
+  seed: u64,
+) {
   stream = Stream { spread: each(1, 4, 25), backs_off: each(false, true), chatty }
   (text, slot_count) = each(("1", 2), ("2:3,3:1", 5), ("3", 41))
   check_story(Reader { scheme: scheme.named(text), slot_count, tries, stream }, sheep, seed)
