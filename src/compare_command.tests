@@ -34,9 +34,39 @@ test "the usual schemes are those that fit the frame" {
     .any(line => line.words().list() == ["sheep", "1", "2", "3"])
 }
 
+test "the usual flocks in three slots are tried once each" {
+  options = "--slots 3 --runs 4"
+  check_csv(options, rush_heading, [
+    "1,1,3,1,4,4,0,4,4",
+    "1,2,3,1,4,6,2,3,4",
+    "1,3,3,1,4,3,9,0,4",
+    "2,1,3,1,4,4,0,4,4",
+    "2,2,3,1,4,4,4,2,4",
+    "2,3,3,1,4,2,10,0,4",
+    "3,1,3,1,4,4,0,4,4",
+    "3,2,3,1,4,0,8,0,4",
+    "3,3,3,1,4,0,12,0,4",
+  ])
+}
+
 test "a second --sheep replaces the first" {
   expect output_of("compare --csv --runs 1 --sheep 5 --sheep 9")
     == output_of("compare --csv --runs 1 --sheep 9")
+}
+
+test "overlapping sizes are tried once and in order, even with the largest seed" {
+  options = "--scheme 2:7 --scheme 1 --sheep 99 --sheep 9,3..10:3,4 --slots 8 --tries 2 "
+    + "--runs 65 --seed 18446744073709551615"
+  check_csv(options, rush_heading, [
+    "2,3,8,2,65,195,0,65,73",
+    "2,4,8,2,65,260,0,65,81",
+    "2,6,8,2,65,366,24,55,112",
+    "2,9,8,2,65,365,220,13,130",
+    "1,3,8,2,65,185,10,60,91",
+    "1,4,8,2,65,242,18,56,104",
+    "1,6,8,2,65,340,50,41,127",
+    "1,9,8,2,65,398,187,13,130",
+  ])
 }
 
 test "a comma in --sheep separates sizes, even where it could mark thousands" {
@@ -59,6 +89,36 @@ test "a seed repeats its report, and another seed has other flocks" {
 test "two slots never miss one sheep, and always miss two that send two copies" {
   report_text = output_of("compare --slots 2 --scheme 2 --sheep 1,2 --runs 3")
   expect report_text.contains("Sheep missed, on average\nsheep     2\n    1  none\n    2  2.00\n")
+}
+
+test "a rare miss shows as <0.01, and keeps the other tables from looking perfect" {
+  expect output_of(
+    "compare --scheme 2 --scheme 3 --sheep 2,6 --slots 20 --tries 1 --runs 300 --seed 1"
+  ) == """
+    Each flock gets 1 frame of 20 slots. Each figure is from 300 stampedes, with seed 1.
+    A scheme is the number of copies that a tag sends, or a mixture of COPIES:WEIGHT.
+
+    Sheep heard, on average
+    sheep           2           3
+        2  1.9 ██      1.9 ██
+        6  5.7 █████▊  5.9 ██████
+
+    Sheep missed, on average
+    sheep      2      3
+        2  <0.01  <0.01
+        6   0.21   0.04
+
+    Stampedes in which every sheep was heard
+    sheep      2      3
+        2  99.6%  99.6%
+        6  91.0%  98.6%
+
+    Among the flocks that were tried
+    scheme  mean copies  most heard  99% heard up to
+         2         2.00    5.7 of 6                2
+         3         3.00    5.9 of 6                6
+
+    """
 }
 
 test "a flock that's exactly 99% heard is within the capacity" {
@@ -300,4 +360,47 @@ test "--chatty alone gives the tables of --spread 1, with one more line in the h
   lines = printed.lines()
   expect lines[1].starts_with("The flock arrives all at once") and lines[2] == line
   expect lines[3].starts_with("A scheme is") and lines.has("Bursts sent per sheep heard")
+}
+
+test "a chatty stream's tables show no costs where no sheep was heard" {
+  expect output_of(
+    "compare --scheme 1 --scheme 2 --sheep 3,60 --slots 2 --tries 3 --runs 5 "
+      + "--seed 4 --spread 2 --chatty 1000"
+  ) == """
+    Each sheep gets 3 frames of 2 slots. Each figure is from 5 stampedes, with seed 4.
+    The flock arrives over 2 frames, and the reader doesn't back off.
+    One tag in 1,000 doesn't fall silent.
+    A scheme is the number of copies that a tag sends, or a mixture of COPIES:WEIGHT.
+
+    Sheep heard, on average
+    sheep           1           2
+        3  3.0 ██████  1.0 ██
+       60  0.0         0.0
+
+    Sheep missed, on average
+    sheep      1      2
+        3   none   2.00
+       60  60.00  60.00
+
+    Stampedes in which every sheep was heard
+    sheep       1     2
+        3  100.0%  0.0%
+       60    0.0%  0.0%
+
+    Bursts sent per sheep heard
+    sheep     1      2
+        3  1.27  18.00
+       60     -      -
+
+    Frames waited per sheep heard
+    sheep     1     2
+        3  0.27  2.00
+       60     -     -
+
+    Among the flocks that were tried
+    scheme  mean copies  most heard  99% heard up to
+         1         1.00    3.0 of 3                3
+         2         2.00    1.0 of 3             none
+
+    """
 }

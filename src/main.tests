@@ -19,6 +19,7 @@ pub fn output_of(arguments: Str) -> Text {
 
 test "a bad option is refused before anything runs" {
   (arguments, complaint) = each(
+    ("--runs 10", "--runs"),
     ("compare --slots 0", "--slots"),
     ("compare --slots 67108864", "--slots"),
     ("compare --sheep 0", "--sheep"),
@@ -27,6 +28,7 @@ test "a bad option is refused before anything runs" {
     ("compare --seed -1", "--seed"),
     ("compare --scheme 2:0", "--scheme"),
     ("compare --scheme 2:9,8:1 --slots 7", "more copies than there are slots"),
+    ("compare --scheme 3 --scheme 2:9,8:1 --slots 7", "more copies than there are slots"),
     ("compare --spread 0", "--spread"),
     ("compare --spread 1000001", "--spread"),
     ("compare --chatty 0", "--chatty"),

@@ -6,6 +6,33 @@ with scenarios
 
 // A flock that arrives at once.
 
+test "by default, watching follows 12 sheep that send two copies in 16 slots" {
+  expect output_of("watch") == """
+    Slots count from 0, and are empty (.), lone (o) or collided (#).
+
+    Frame 1
+      #o#o.##.###ooo#.  12 tags send
+      #.#o.##.###ooo#.  read 193217682240 in slot 1, cancelled from 1 5
+      #.#..##.o##ooo#.  read 193217682245 in slot 3, cancelled from 3 8
+      #.#..o#.o##.oo#.  read 193217682236 in slot 11, cancelled from 5 11
+      #.o..o#.o##..o#.  read 193217682247 in slot 12, cancelled from 2 12
+      #.o..o#.o##...#.  read 193217682244 in slot 13, cancelled from 0 13
+      #.o..o#..##...o.  read 193217682238 in slot 8, cancelled from 8 14
+      #.o...#..##...o.  read 193217682239 in slot 5, cancelled from 5 10
+      o.....#..##...o.  read 193217682242 in slot 2, cancelled from 0 2
+      ......#..##.....  read 193217682243 in slot 14, cancelled from 0 14
+      193217682237 is tangled in 9 10
+      193217682241 is tangled in 6 10
+      193217682246 is tangled in 6 9
+
+    Heard 9 of 12 sheep, and missed 3.
+    missed 193217682237
+    missed 193217682241
+    missed 193217682246
+
+    """
+}
+
 // In the first frame, three sheep share slots 1, 3 and 5 in a ring.
 test "watching shows a tangle, and the retry that undoes it" {
   expect output_of("watch --sheep 5 --slots 6 --tries 9 --seed 3") == """
@@ -42,6 +69,30 @@ test "with no retry, the tangled sheep are named as missed" {
 test "a watched scheme may have as many copies as there are slots" {
   expect output_of("watch --scheme 3 --slots 3 --sheep 1")
     .ends_with("Heard 1 of 1 sheep, and missed 0.\n")
+}
+
+test "watching draws a frame of 40 slots, and a mixture's different numbers of copies" {
+  expect output_of("watch --scheme 1:1,3:1 --sheep 7 --slots 40 --tries 2 --seed 3") == """
+    Slots count from 0, and are empty (.), lone (o) or collided (#).
+
+    Frame 1
+      ........o.o.o.............o.oo#...#..o..  7 tags send
+      ..........o...............o.oo#...#.....  read 189841209017 in slot 8, cancelled from 8 12 37
+      ..........................o.o.#...o.....  read 189841209019 in slot 10, cancelled from 10 29 34
+      ............................o.#...o.....  read 189841209014 in slot 26, cancelled from 26
+      ..............................#...o.....  read 189841209016 in slot 28, cancelled from 28
+      ..............................#.........  read 189841209018 in slot 34, cancelled from 34
+      189841209013 is tangled in 30
+      189841209015 is tangled in 30
+
+    Frame 2
+      ..o.....oo.........................o....  2 tags send
+      ........oo.........................o....  read 189841209013 in slot 2, cancelled from 2
+      ........................................  read 189841209015 in slot 8, cancelled from 8 9 35
+
+    Heard 7 of 7 sheep, and missed 0.
+
+    """
 }
 
 test "watching a wide frame draws nothing, and agrees with a comparison's first stampede" {
