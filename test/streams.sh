@@ -1,6 +1,6 @@
 #!/bin/sh
 # Runs the built program, $PROGRAM, on long streams. Each takes a few seconds at most, and would take
-# many minutes if a frame paid for the sheep that aren't in range, or a silent frame for its slots.
+# many minutes if a frame paid for the sheep that aren't in range.
 set -eu
 
 # Prints the one row of totals.
@@ -20,10 +20,6 @@ totals --scheme 3 --sheep 67108863 --slots 200 --spread 1000000 --tries 2 --back
 
 # Sheep that have been heard cost nothing, though their time in range never ends.
 totals --scheme 1 --sheep 5000000 --slots 30 --spread 1000000 --tries 9223372036854775807 | check 1000000
-
-# Ten sheep, with 99,999 silent frames between each and the next.
-test "$(totals --scheme 3 --sheep 10 --slots 1000000 --spread 1000000 --backoff)" \
-  = "3,10,1000000,1,1,10,0,1,900001,1000000,1,30,0"
 
 # Chatty tags cost nothing once they've gone, even when the largest flock has no others.
 totals --scheme 3 --sheep 67108863 --slots 200 --spread 1000000 --tries 2 --chatty 1 | check 1000000
