@@ -17,8 +17,8 @@ fn check_csv(options: Str, heading: Str, lines: [Str]) {
 // Choosing what to compare.
 
 test "each option reaches the simulation" {
-  reader = stampede.Reader { scheme: scheme.named("3"), slot_count: 11, tries: 2 }
-  tally = reader.measure(12, 30, 9)
+  setup = stampede.Setup { scheme: scheme.named("3"), slot_count: 11, tries: 2 }
+  tally = setup.measure(12, 30, 9)
   printed = output_of(
     "compare --csv --scheme 1 --scheme 3 --sheep 4,12 --slots 11 --tries 2 --runs 30 --seed 9"
   )

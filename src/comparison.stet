@@ -3,7 +3,7 @@ import ./flock { FlockSize }
 import ./place_table
 import ./scatter { SlotCount }
 import ./scheme { Scheme }
-import ./stampede { Count, Reader, Stream, Tally }
+import ./stampede { Count, Setup, Stream, Tally }
 import ./sweep
 
 pub data Plan {
@@ -17,9 +17,9 @@ pub data Plan {
 }
 
 // There's a tally for each of the plan's schemes, in order.
-pub data Row { flock_size: FlockSize, tallies: List<Tally> }
+pub data SizeTallies { flock_size: FlockSize, tallies: List<Tally> }
 
-pub data Comparison { plan: Plan, rows: List<Row> }
+pub data Comparison { plan: Plan, by_size: List<SizeTallies> }
 
 // Returns those of the well-known schemes that fit the frame: plain slotted ALOHA, regular
 // repetition, and Liva's irregular mixture.
@@ -29,67 +29,67 @@ pub fn usual_schemes(slot_count: SlotCount) -> List<Scheme> {
     .filter(each => each.most_copies() <= slot_count)
 }
 
-// Returns a reader for each scheme.
-pub fn Plan.readers(self) -> List<Reader> {
+// Returns a setup for each scheme.
+pub fn Plan.setups(self) -> List<Setup> {
   claim result.size == @schemes.size
-  claim every column, reader in result {
-    reader.scheme == @schemes[column]
-      and reader.slot_count == @slot_count
-      and reader.tries == @tries
-      and reader.stream == @stream
+  claim every column, setup in result {
+    setup.scheme == @schemes[column]
+      and setup.slot_count == @slot_count
+      and setup.tries == @tries
+      and setup.stream == @stream
   }
 
-  @schemes.map(each => @reader(each))
+  @schemes.map(each => @setup(each))
 }
 
-fn Plan.reader(self, chosen: Scheme) -> Reader {
-  Reader { scheme: chosen, slot_count: @slot_count, tries: @tries, stream: @stream }
+fn Plan.setup(self, chosen: Scheme) -> Setup {
+  Setup { scheme: chosen, slot_count: @slot_count, tries: @tries, stream: @stream }
 }
 
 // Each tally is what slow rescanning gives for its scheme and its flock size. Nothing else in the
 // plan's lists has any part in it, and nor does the number of cores.
-pub spec fn Plan.is_right(self, row: Row) -> Bool {
-  row.tallies.size == @schemes.size and every column, each in @schemes {
+pub spec fn Plan.is_right(self, tried: SizeTallies) -> Bool {
+  tried.tallies.size == @schemes.size and every column, each in @schemes {
     each.most_copies() <= @slot_count
-      and row.tallies[column].shows(
-        Reader { scheme: each, slot_count: @slot_count, tries: @tries, stream: @stream }.totals(
-          row.flock_size,
+      and tried.tallies[column].shows(
+        Setup { scheme: each, slot_count: @slot_count, tries: @tries, stream: @stream }.totals(
+          tried.flock_size,
           @seed,
           0,
           @stampedes,
         ),
-        row.flock_size,
+        tried.flock_size,
         @stampedes,
       )
   }
 }
 
-// These are the right rows for the plan's first flock sizes.
-pub spec fn Plan.starts_with(self, rows: [Row]) -> Bool {
-  rows.size <= @flock_sizes.size
-    and every i, row in rows { row.flock_size == @flock_sizes[i] and @is_right(row) }
+// These are the right tallies for the plan's first flock sizes.
+pub spec fn Plan.starts_with(self, by_size: [SizeTallies]) -> Bool {
+  by_size.size <= @flock_sizes.size
+    and every i, tried in by_size { tried.flock_size == @flock_sizes[i] and @is_right(tried) }
 }
 
-pub spec fn Plan.is_answered_by(self, rows: [Row]) -> Bool {
-  rows.size == @flock_sizes.size and @starts_with(rows)
+pub spec fn Plan.is_answered_by(self, by_size: [SizeTallies]) -> Bool {
+  by_size.size == @flock_sizes.size and @starts_with(by_size)
 }
 
 // These are the limits that README.md gives.
-spec fn is_beyond_the_fast_way(reader: Reader, flock_size: FlockSize) -> Bool {
-  reader.stream is not none
+spec fn is_beyond_the_fast_way(setup: Setup, flock_size: FlockSize) -> Bool {
+  setup.stream is not none
     or flock_size > 32_768
-    or reader.slot_count > 65_280
-    or reader.scheme.most_copies() > 16
+    or setup.slot_count > 65_280
+    or setup.scheme.most_copies() > 16
 }
 
 pub fn Plan.run(self) -> Comparison {
-  claim result.plan == self and @is_answered_by(result.rows)
+  claim result.plan == self and @is_answered_by(result.by_size)
 
   // A scheme is only run alone on a flock if those two need it. All the rest share one sweep.
-  claim before Reader.measure(reader, flock_size) { is_beyond_the_fast_way(reader, flock_size) }
-  claim sweep.rows.calls.size <= 1
+  claim before Setup.measure(setup, flock_size) { is_beyond_the_fast_way(setup, flock_size) }
+  claim sweep.run.calls.size <= 1
 
-  Comparison { plan: self, rows: @complete_rows(sweep.rows(@quick_part())) }
+  Comparison { plan: self, by_size: @fill_in_sizes(sweep.run(@quick_part())) }
 }
 
 // Returns the part of the plan that can go the fast way. For a stream, that's empty.
@@ -111,59 +111,59 @@ fn Plan.is_quick_flock(self, size: FlockSize) -> Bool {
   size <= place_table.max_senders and @schemes.any(each => @is_quick_scheme(each))
 }
 
-// Takes the quick part's rows, and fills in what they lack the plain way.
-fn Plan.complete_rows(self, quick_rows: [Row]) -> List<Row> {
-  proved require @quick_part().is_answered_by(quick_rows)
+// Takes the quick part's tallies, and fills in what they lack the plain way.
+fn Plan.fill_in_sizes(self, quick_by_size: [SizeTallies]) -> List<SizeTallies> {
+  proved require @quick_part().is_answered_by(quick_by_size)
   claim @is_answered_by(result)
 
-  var rows = List<Row>(), used = 0
+  var by_size = List<SizeTallies>(), used = 0
   for i, flock_size in @flock_sizes {
-    invariant rows.size == i and @starts_with(rows)
+    invariant by_size.size == i and @starts_with(by_size)
     invariant used == @flock_sizes[..i].filter(size => @is_quick_flock(size)).size
 
     if @is_quick_flock(flock_size) {
-      rows.push(@complete_row(quick_rows[used]))
+      by_size.push(@fill_in_schemes(quick_by_size[used]))
       used += 1
     } else {
-      rows.push(@plain_row(flock_size))
+      by_size.push(@plain_tallies(flock_size))
     }
   }
 
-  rows
+  by_size
 }
 
-fn Plan.complete_row(self, quick_row: Row) -> Row {
-  proved require @quick_part().is_right(quick_row)
-  claim result.flock_size == quick_row.flock_size and @is_right(result)
+fn Plan.fill_in_schemes(self, quick: SizeTallies) -> SizeTallies {
+  proved require @quick_part().is_right(quick)
+  claim result.flock_size == quick.flock_size and @is_right(result)
 
   var tallies = List<Tally>(), used = 0
   for column, each in @schemes {
     invariant used == @schemes[..column].filter(other => @is_quick_scheme(other)).size
 
     if @is_quick_scheme(each) {
-      tallies.push(quick_row.tallies[used])
+      tallies.push(quick.tallies[used])
       used += 1
     } else {
-      tallies.push(@plain_tally(each, quick_row.flock_size))
+      tallies.push(@plain_tally(each, quick.flock_size))
     }
   }
 
-  Row { flock_size: quick_row.flock_size, tallies }
+  SizeTallies { flock_size: quick.flock_size, tallies }
 }
 
 // Runs each scheme on each flock separately. Tests check the fast way against this.
-pub fn Plan.plain_rows(self) -> List<Row> {
+pub fn Plan.plain_by_size(self) -> List<SizeTallies> {
   claim @is_answered_by(result)
 
-  @flock_sizes.map(flock_size => @plain_row(flock_size))
+  @flock_sizes.map(flock_size => @plain_tallies(flock_size))
 }
 
-fn Plan.plain_row(self, flock_size: FlockSize) -> Row {
+fn Plan.plain_tallies(self, flock_size: FlockSize) -> SizeTallies {
   claim result.flock_size == flock_size and @is_right(result)
 
-  Row { flock_size, tallies: @schemes.map(each => @plain_tally(each, flock_size)) }
+  SizeTallies { flock_size, tallies: @schemes.map(each => @plain_tally(each, flock_size)) }
 }
 
 fn Plan.plain_tally(self, chosen: Scheme, flock_size: FlockSize) -> Tally {
-  @reader(chosen).measure(flock_size, @stampedes, @seed)
+  @setup(chosen).measure(flock_size, @stampedes, @seed)
 }

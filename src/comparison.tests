@@ -1,4 +1,4 @@
-test "slow schemes and a slow flock, in any order among quick ones, give the plain rows" {
+test "slow schemes and a slow flock, in any order among quick ones, give the plain tallies" {
   too_large = FlockSize(place_table.max_senders + 1)
   texts = each("17 2 1", "2 1:99,17:1 2", "1:99,17:1").words()
   var plan = Plan {
@@ -11,5 +11,5 @@ test "slow schemes and a slow flock, in any order among quick ones, give the pla
   }
 
   plan.flock_sizes.insert(each(0, 1, 2), too_large)
-  expect plan.run().rows == plan.plain_rows()
+  expect plan.run().by_size == plan.plain_by_size()
 }

@@ -9,7 +9,7 @@ import ./gate { OneIn, Spread }
 import ./report
 import ./scatter { SlotCount }
 import ./scheme { Scheme }
-import ./stampede { Count, Reader, Stream }
+import ./stampede { Count, Setup, Stream }
 import ./watch
 
 // Simulates reading a rushing flock's ear tags. With no command, it runs compare.
@@ -77,8 +77,8 @@ fn Compare.report(self) -> Text {
   if @csv { report.csv_text(results) } else { report.text(results) }
 }
 
-fn Watch.reader(self) -> Reader {
-  Reader {
+fn Watch.setup(self) -> Setup {
+  Setup {
     scheme: scheme_or_usual(@scheme),
     slot_count: @slots,
     tries: @tries,
@@ -90,7 +90,7 @@ fn run(command: Command) {
   io.with_stdout(print => match command {
     :compare(options) => print(options.report())
     :watch(options) =>
-      watch.narrate(options.reader(), Flock.draw(options.sheep, options.seed, 0), print)
+      watch.narrate(options.setup(), Flock.draw(options.sheep, options.seed, 0), print)
   })
 }
 

@@ -26,7 +26,7 @@ pub inline fn spare_slot(slot_count: u16, sender: u16) -> u16 {
 
 pub const max_width = 4
 pub type Width = Int where 1 <= it <= max_width
-pub type Row = [u16; max_width]
+pub type PlaceRow = [u16; max_width]
 
 pub fn fits(scheme: Scheme, slot_count: Int) -> Bool {
   scheme.most_copies() <= max_copies and slot_count <= max_slots
@@ -42,7 +42,7 @@ pub type PlaceTable {
   pub readonly width: Width = 1,
   pub readonly most_copies: CopyCount = 1,
   sender_count: SenderCount = 0,
-  all_rows: List<Row> = [],
+  all_rows: List<PlaceRow> = [],
   copies: List<Lanes> = [],
   long_count: Size = 0,
   all_long_senders: List<u16> = [],
@@ -58,7 +58,7 @@ type Block = [Lanes; max_copies]
 
 pub fn PlaceTable.new() -> PlaceTable { PlaceTable { long_draws: Draws.with_room(0, 0) } }
 
-pub inline fn PlaceTable.rows(self) -> [Row] { @all_rows[..@sender_count] }
+pub inline fn PlaceTable.rows(self) -> [PlaceRow] { @all_rows[..@sender_count] }
 
 pub inline fn PlaceTable.long_senders(self) -> [u16] { @all_long_senders[..@long_count] }
 
@@ -70,10 +70,10 @@ pub inline fn PlaceTable.row_bound(self) -> Size {
 pub inline fn PlaceTable.has_long_senders(self) -> Bool { @most_copies > @width }
 
 // Only ask this if the table has long senders.
-pub inline fn is_long(row: Row) -> Bool { row[max_width - 1] != 0 }
+pub inline fn is_long(row: PlaceRow) -> Bool { row[max_width - 1] != 0 }
 
 // A long sender's place for a copy that didn't fit in its row.
-pub inline fn PlaceTable.extra_place(self, row: Row, copy_number: Int) -> u16 {
+pub inline fn PlaceTable.extra_place(self, row: PlaceRow, copy_number: Int) -> u16 {
   position = row[max_width - 1] - 1
   @long_places[position / lane_count][copy_number][position % lane_count]
 }
@@ -222,7 +222,7 @@ fn choose_copies(edit copies: List<Lanes>, scheme: Scheme, draws: Draws) {
 }
 
 simd fn fill_rows<width>(
-  edit rows: List<Row>,
+  edit rows: List<PlaceRow>,
   draws: Draws,
   copies: [Lanes],
   slot_count: u16,
@@ -315,7 +315,7 @@ fn find_long_senders(
   count
 }
 
-fn mark_long_senders(edit rows: [Row], senders: [u16]) {
+fn mark_long_senders(edit rows: [PlaceRow], senders: [u16]) {
   proved require senders.all_distinct(sender => sender)
   claim every position, sender in senders {
     sender < rows.size and rows[sender][max_width - 1] == position + 1

@@ -1,7 +1,7 @@
 // The comparison as tables for a person to read, or as CSV.
 import csv
 import unicode
-import ./comparison { Comparison, Plan, Row }
+import ./comparison { Comparison, Plan, SizeTallies }
 import ./flock { FlockSize }
 import ./gate { OneIn }
 import ./stampede { Stream, Tally }
@@ -43,10 +43,10 @@ pub fn csv_text(results: Comparison) -> Text {
   if plan.stream?.chatty is not none { names.push("chatty") }
   out.write_row(names)
   for column, scheme in plan.schemes {
-    for row in results.rows {
-      Tally { stampedes, heard, missed, complete, frames, bursts, waited } = row.tallies[column]
+    for tried in results.by_size {
+      Tally { stampedes, heard, missed, complete, frames, bursts, waited } = tried.tallies[column]
       var numbers: List<Int> = [
-        row.flock_size,
+        tried.flock_size,
         plan.slot_count,
         plan.tries,
         stampedes,
@@ -100,8 +100,8 @@ fn counted(count: Int, noun: Str) -> Text { count.with_noun(noun, "{noun}s") }
 // A table with a row for each flock size, and a column for each scheme.
 fn section(title: Str, results: Comparison, cell: fn(Tally) -> Text) -> Text {
   var rows: List<List<Text>> = [["sheep"] + results.plan.schemes.map(scheme => "{scheme}")]
-  for row in results.rows {
-    rows.push(["{row.flock_size}"] + row.tallies.map(tally => cell(tally)))
+  for tried in results.by_size {
+    rows.push(["{tried.flock_size}"] + tried.tallies.map(tally => cell(tally)))
   }
 
   "{title}\n{aligned_right(rows)}"
@@ -109,7 +109,7 @@ fn section(title: Str, results: Comparison, cell: fn(Tally) -> Text) -> Text {
 
 // The bars share one scale, so each column draws its scheme's rise and collapse.
 fn heard_section(results: Comparison) -> Text {
-  most = results.rows.flat_map(row => row.tallies.map(tally => tally.heard)).max() else 0
+  most = results.by_size.flat_map(tried => tried.tallies.map(tally => tally.heard)).max() else 0
   section(
     "Sheep heard, on average",
     results,
@@ -120,12 +120,13 @@ fn heard_section(results: Comparison) -> Text {
 fn summary(results: Comparison) -> Text {
   var rows: List<List<Text>> = [["scheme", "mean copies", "most heard", "99% heard up to"]]
   for column, scheme in results.plan.schemes {
-    best = results.rows.max_by(row => row.tallies[column].heard) else panic("no flock was tried")
+    best =
+      results.by_size.max_by(tried => tried.tallies[column].heard) else panic("no flock was tried")
     rows.push([
       "{scheme}",
       scheme.mean_copies().to_fixed(2),
       "{heard_cell(best.tallies[column])} of {best.flock_size}",
-      if capacity(results.rows, column) is some(size) { "{size}" } else { "none" },
+      if capacity(results.by_size, column) is some(size) { "{size}" } else { "none" },
     ])
   }
 
@@ -133,32 +134,32 @@ fn summary(results: Comparison) -> Text {
 }
 
 // Returns the size up to which one scheme hears 99% of every flock that was tried.
-fn capacity(rows: [Row], column: Size) -> FlockSize? {
-  require every row in rows { column < row.tallies.size }
+fn capacity(by_size: [SizeTallies], column: Size) -> FlockSize? {
+  require every tried in by_size { column < tried.tallies.size }
 
   // It's a size that was tried, and no flock up to it falls short.
   claim if result is some(size) {
-    (any row in rows { row.flock_size == size }) and is_heard_up_to(rows, column, size)
+    (any tried in by_size { tried.flock_size == size }) and is_heard_up_to(by_size, column, size)
   }
 
   // That's true of no larger size that was tried, or of any if there's no result.
-  claim every row in rows {
-    if is_heard_up_to(rows, column, row.flock_size) {
-      result is some(size) and row.flock_size <= size
+  claim every tried in by_size {
+    if is_heard_up_to(by_size, column, tried.flock_size) {
+      result is some(size) and tried.flock_size <= size
     }
   }
 
-  falling_short = rows.filter(row => not is_nearly_all_heard(row.tallies[column]))
-  sizes = rows.map(row => row.flock_size)
-  first_short = falling_short.map(row => row.flock_size).min() else return sizes.max()
+  falling_short = by_size.filter(tried => not is_nearly_all_heard(tried.tallies[column]))
+  sizes = by_size.map(tried => tried.flock_size)
+  first_short = falling_short.map(tried => tried.flock_size).min() else return sizes.max()
   sizes.filter(size => size < first_short).max()
 }
 
-spec fn is_heard_up_to(rows: [Row], column: Size, size: Int) -> Bool {
-  require every row in rows { column < row.tallies.size }
+spec fn is_heard_up_to(by_size: [SizeTallies], column: Size, size: Int) -> Bool {
+  require every tried in by_size { column < tried.tallies.size }
 
-  every row in rows {
-    if row.flock_size <= size { is_nearly_all_heard(row.tallies[column]) }
+  every tried in by_size {
+    if tried.flock_size <= size { is_nearly_all_heard(tried.tallies[column]) }
   }
 }
 

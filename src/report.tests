@@ -41,9 +41,9 @@ fn sample() -> Comparison {
   schemes: List<scheme.Scheme> = [scheme.named("1"), scheme.named("2:1,3:1")]
   Comparison {
     plan: Plan { schemes, flock_sizes: [5, 10], slot_count: 12, tries: 1, stampedes: 4, seed: 7 },
-    rows: [
-      Row { flock_size: 5, tallies: [tally_of(15, 5, 1), tally_of(20, 0, 4)] },
-      Row { flock_size: 10, tallies: [tally_of(18, 22, 0), tally_of(10, 30, 0)] },
+    by_size: [
+      SizeTallies { flock_size: 5, tallies: [tally_of(15, 5, 1), tally_of(20, 0, 4)] },
+      SizeTallies { flock_size: 10, tallies: [tally_of(18, 22, 0), tally_of(10, 30, 0)] },
     ],
   }
 }
@@ -128,10 +128,10 @@ test "a stream's heading says how the flock arrives, and whether the reader back
 test "a stream's report has two more tables" {
   var results = sample()
   results.plan.stream = Stream { spread: 2, backs_off: true }
-  results.rows[0].tallies[0] = Tally { ..tally_of(15, 5, 1), bursts: 20, waited: 1 }
-  results.rows[0].tallies[1] = Tally { ..tally_of(20, 0, 4), bursts: 50 }
-  results.rows[1].tallies[0] = Tally { ..tally_of(18, 22, 0), bursts: 180, waited: 27 }
-  results.rows[1].tallies[1] = Tally { ..tally_of(0, 40, 0), bursts: 100 }
+  results.by_size[0].tallies[0] = Tally { ..tally_of(15, 5, 1), bursts: 20, waited: 1 }
+  results.by_size[0].tallies[1] = Tally { ..tally_of(20, 0, 4), bursts: 50 }
+  results.by_size[1].tallies[0] = Tally { ..tally_of(18, 22, 0), bursts: 180, waited: 27 }
+  results.by_size[1].tallies[1] = Tally { ..tally_of(0, 40, 0), bursts: 100 }
   expect text(results).contains("""
        10   0.0%     0.0%
 

@@ -3,12 +3,12 @@
 import ./channel { Tag }
 import ./rescanning
 import ./scatter { Scatter }
-import ./stampede { Reader }
+import ./stampede { Setup }
 
 pub data Sheep { tag: Tag, arrival: Int }
 
 pub data SlowStampede {
-  reader: Reader,
+  setup: Setup,
   left: List<Sheep>,             // neither heard nor gone
   chattering: List<Sheep> = [],  // heard and chatty, in range or not
   groups: Int = 1,
@@ -29,22 +29,22 @@ pub data SlowFrame {
   leavers: List<Tag>,
 }
 
-pub fn start(reader: Reader, tags: [Tag]) -> SlowStampede {
-  spread = reader.stream?.spread else 1
+pub fn start(setup: Setup, tags: [Tag]) -> SlowStampede {
+  spread = setup.stream?.spread else 1
   rising = tags.sorted()
   left =
     List.filled_by(tags.size, i => Sheep { tag: rising[i], arrival: 1 + i * spread / tags.size })
-  SlowStampede { reader, left }
+  SlowStampede { setup, left }
 }
 
 pub fn SlowStampede.next_frame(edit self) -> SlowFrame {
   @frames += 1
   now = @frames
-  scatter = Scatter.new(@reader.scheme, @reader.slot_count, u64(now))
+  scatter = Scatter.new(@setup.scheme, @setup.slot_count, u64(now))
   (group, groups) = (@turn % @groups, @groups)
   arrivals = @left.count(sheep => sheep.arrival == now)
   senders = (@left + @chattering)
-    .filter(sheep => 0 <= now - sheep.arrival < @reader.tries)
+    .filter(sheep => 0 <= now - sheep.arrival < @setup.tries)
     .map(sheep => sheep.tag)
     .filter(tag => (Int(tag) - @turn) % @groups == 0)
     .sorted()
@@ -54,14 +54,14 @@ pub fn SlowStampede.next_frame(edit self) -> SlowFrame {
   @heard += newly_heard.size
   @bursts += rescanning.senders_by_slot(scatter, senders).sum(tags => tags.size)
   @waited += newly_heard.sum(sheep => now - sheep.arrival)
-  if @reader.stream?.chatty is some(divisor) {
+  if @setup.stream?.chatty is some(divisor) {
     @chattering.extend(newly_heard.filter(sheep => Int(sheep.tag) % divisor == 0))
   }
 
   @left.retain(sheep => not heard.has(sheep.tag))
-  if @reader.stream?.backs_off == true { @back_off(scatter, senders, heard) }
+  if @setup.stream?.backs_off == true { @back_off(scatter, senders, heard) }
 
-  tries = @reader.tries
+  tries = @setup.tries
   leavers = @left.filter(sheep => now - sheep.arrival + 1 == tries).map(sheep => sheep.tag)
   @missed.extend(leavers)
   @left.retain(sheep => not leavers.has(sheep.tag))

@@ -5,7 +5,7 @@ part small_frame/send, small_frame/single, small_frame/repeated, proofs/small_fr
 import masks
 import ./channel { Tag }
 import ./crowd { Crowd, Offset, are_nested }
-import ./place_table { PlaceTable, Row, max_senders, max_width, spare_slot_count }
+import ./place_table { PlaceTable, PlaceRow, max_senders, max_width, spare_slot_count }
 import ./sending { Sending }
 import ./small_channel { Sender, burst_of, carrier, silence }
 import ./tangle { are_same_sheep }

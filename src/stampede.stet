@@ -19,24 +19,25 @@ pub type Count = Int where it >= 1
 
 pub data Stream { spread: Spread = 1, backs_off: Bool = false, chatty: OneIn? = none }
 
-// The design that's being tried. A sheep is missed if it isn't heard in `tries` frames. With no
-// stream, the whole flock arrives at once, the reader doesn't back off, and no tag is chatty.
-pub data Reader { scheme: Scheme, slot_count: SlotCount, tries: Count, stream: Stream? = none }
+// The rules of a simulated stampede: the reader's design, and how the flock arrives and behaves. A
+// sheep is missed if it isn't heard in `tries` frames. With no stream, the whole flock arrives at
+// once, the reader doesn't back off, and no tag is chatty.
+pub data Setup { scheme: Scheme, slot_count: SlotCount, tries: Count, stream: Stream? = none }
   where scheme.most_copies() <= slot_count
 
-pub fn Reader.spread(self) -> Spread { @stream?.spread else 1 }
+pub fn Setup.spread(self) -> Spread { @stream?.spread else 1 }
 
-pub fn Reader.backs_off(self) -> Bool { @stream?.backs_off else false }
+pub fn Setup.backs_off(self) -> Bool { @stream?.backs_off else false }
 
-pub fn Reader.chatty(self) -> OneIn? { @stream?.chatty }
+pub fn Setup.chatty(self) -> OneIn? { @stream?.chatty }
 
 // What the reader announces for a frame.
-pub fn Reader.scatter(self, frame_number: Count) -> Scatter {
+pub fn Setup.scatter(self, frame_number: Count) -> Scatter {
   Scatter.new(@scheme, @slot_count, u64(frame_number))
 }
 
 // The sheep that slow rescanning still hasn't heard after this many frames, with no stream.
-pub spec fn Reader.left_after(self, flock: [Tag], frames: Int) -> [Tag] {
+pub spec fn Setup.left_after(self, flock: [Tag], frames: Int) -> [Tag] {
   require frames <= @tries
   decreases frames
   claim is_part(result, flock)
@@ -47,7 +48,7 @@ pub spec fn Reader.left_after(self, flock: [Tag], frames: Int) -> [Tag] {
 }
 
 // How many of the first frames have a sheep that's still sending.
-pub spec fn Reader.frames_used(self, flock: [Tag], frames: Int) -> Int {
+pub spec fn Setup.frames_used(self, flock: [Tag], frames: Int) -> Int {
   require frames <= @tries
   decreases frames
 
@@ -74,14 +75,14 @@ pub spec fn Totals.plus(self, other: Totals) -> Totals {
   }
 }
 
-pub spec fn Reader.outcome(self, flock: [Tag]) -> Totals {
+pub spec fn Setup.outcome(self, flock: [Tag]) -> Totals {
   if @stream is not none { return @stream_outcome(flock) }
 
   missed = @left_after(flock, @tries).size
   Totals { complete: Int(missed == 0), frames: @frames_used(flock, @tries), missed }
 }
 
-pub spec fn Reader.stream_outcome(self, flock: [Tag]) -> Totals {
+pub spec fn Setup.stream_outcome(self, flock: [Tag]) -> Totals {
   opaque
 
   Story { unheard, frames, bursts, waited, .. } = Story.start(self, flock).end()
@@ -89,7 +90,7 @@ pub spec fn Reader.stream_outcome(self, flock: [Tag]) -> Totals {
 }
 
 // The same, for a seed's stampedes from number `start` up to `end`.
-pub spec fn Reader.totals(self, size: FlockSize, seed: u64, start: Int, end: Int) -> Totals {
+pub spec fn Setup.totals(self, size: FlockSize, seed: u64, start: Int, end: Int) -> Totals {
   require 0 <= start, end <= Int.max_value()
   decreases end - start
 
@@ -99,44 +100,44 @@ pub spec fn Reader.totals(self, size: FlockSize, seed: u64, start: Int, end: Int
 
 // No figure can be negative or count more sheep than came, and one missed sheep is enough to keep
 // the stampedes from all being complete.
-pub proof fn the_totals_are_possible(reader: Reader, size: FlockSize, seed: u64, stampedes: Int) {
+pub proof fn the_totals_are_possible(setup: Setup, size: FlockSize, seed: u64, stampedes: Int) {
   require 0 <= stampedes <= Int.max_value()
   decreases stampedes
 
-  spec totals = reader.totals(size, seed, 0, stampedes)
+  spec totals = setup.totals(size, seed, 0, stampedes)
   claim 0 <= totals.missed <= size * stampedes and 0 <= totals.complete <= stampedes
   claim (totals.complete == stampedes) == (totals.missed == 0)
 
   if stampedes > 0 {
     tags = drawn_tags(size, seed, stampedes - 1)
-    the_totals_are_possible(reader, size, seed, stampedes - 1)
-    pigeonhole(reader.left_after(tags, reader.tries), tag => tag, tags)
-    pigeonhole(Story.start(reader, tags).end().unheard, tag => tag, tags)
+    the_totals_are_possible(setup, size, seed, stampedes - 1)
+    pigeonhole(setup.left_after(tags, setup.tries), tag => tag, tags)
+    pigeonhole(Story.start(setup, tags).end().unheard, tag => tag, tags)
   }
 }
 
-pub proof fn the_parts_add_up(reader: Reader, size: FlockSize, seed: u64, middle: Int, end: Int) {
+pub proof fn the_parts_add_up(setup: Setup, size: FlockSize, seed: u64, middle: Int, end: Int) {
   require 0 <= middle <= end <= Int.max_value()
   decreases end
-  claim reader.totals(size, seed, 0, end)
-    == reader.totals(size, seed, 0, middle).plus(reader.totals(size, seed, middle, end))
+  claim setup.totals(size, seed, 0, end)
+    == setup.totals(size, seed, 0, middle).plus(setup.totals(size, seed, middle, end))
 
-  if middle < end { the_parts_add_up(reader, size, seed, middle, end - 1) }
+  if middle < end { the_parts_add_up(setup, size, seed, middle, end - 1) }
 }
 
 pub proof fn nothing_happens_once_all_are_heard(
-  reader: Reader,
+  setup: Setup,
   flock: [Tag],
   frames: Int,
   later: Int,
 ) {
-  require 0 <= frames <= later <= reader.tries, reader.left_after(flock, frames).size == 0
+  require 0 <= frames <= later <= setup.tries, setup.left_after(flock, frames).size == 0
   decreases later
-  claim reader.left_after(flock, later).size == 0
-  claim reader.frames_used(flock, later) == reader.frames_used(flock, frames)
+  claim setup.left_after(flock, later).size == 0
+  claim setup.frames_used(flock, later) == setup.frames_used(flock, frames)
 
   if frames < later {
-    nothing_happens_once_all_are_heard(reader, flock, frames, later - 1)
+    nothing_happens_once_all_are_heard(setup, flock, frames, later - 1)
   }
 }
 
@@ -153,7 +154,7 @@ pub data Round {
 }
 
 // Runs frames until every sheep is heard or the flock has gone, and shows each to the observer.
-pub fn Reader.run<E>(self, edit flock: Flock, observe: fn(Round) fails E) -> Tally {
+pub fn Setup.run<E>(self, edit flock: Flock, observe: fn(Round) fails E) -> Tally {
   require flock.heard_count == 0
   claim flock.size() == (old flock).size()
 
@@ -167,7 +168,7 @@ pub fn Reader.run<E>(self, edit flock: Flock, observe: fn(Round) fails E) -> Tal
   spec var told = Story.start(self, tags)
   proof a_story_starts_at_the_gate(self, flock, gate)
   while gate.is_busy(flock) {
-    invariant told.reader == self and told.end() == Story.start(self, tags).end()
+    invariant told.setup == self and told.end() == Story.start(self, tags).end()
     invariant is_between_frames(told, gate, flock) and groups.choice() == told.choice
     invariant bursts == if @stream is none { 0 } else { told.bursts }
     invariant waited == if @stream is none { 0 } else { told.waited }
@@ -227,14 +228,14 @@ pub fn Reader.run<E>(self, edit flock: Flock, observe: fn(Round) fails E) -> Tal
   }
 }
 
-fn Reader.run_frame(
+fn Setup.run_frame(
   self,
   scatter: Scatter,
   senders: [Tag],
   edit groups: Groups,
   told: ProofOnly<Story>,
 ) -> List<Reading> {
-  proved require told.reader == self and not told.is_over() and scatter == told.scatter()
+  proved require told.setup == self and not told.is_over() and scatter == told.scatter()
   proved require groups.choice() == told.choice
   proved require are_same_sheep(senders, told.senders())
 
@@ -313,14 +314,14 @@ fn Tally.add(edit self, other: Tally) {
   @waited += other.waited
 }
 
-fn Reader.tally_one(self, flock_size: FlockSize, seed: u64, number: Int) -> Tally {
+fn Setup.tally_one(self, flock_size: FlockSize, seed: u64, number: Int) -> Tally {
   claim result.shows(@outcome(drawn_tags(flock_size, seed, number)), flock_size, 1)
 
   var sheep = Flock.draw(flock_size, seed, number)
   @run(edit sheep, _ => {})
 }
 
-fn Reader.tally_part(self, flock_size: FlockSize, seed: u64, start: Int, end: Int) -> Tally {
+fn Setup.tally_part(self, flock_size: FlockSize, seed: u64, start: Int, end: Int) -> Tally {
   require 0 <= start <= end
   claim result.shows(@totals(flock_size, seed, start, end), flock_size, end - start)
 
@@ -343,9 +344,9 @@ pub fn part_start(part: Int, stampedes: Count) -> Int {
   Int(i128(stampedes) * part / parallel_parts)
 }
 
-// Runs stampedes on all cores. The flocks don't depend on the reader, so that designs are compared
+// Runs stampedes on all cores. The flocks don't depend on the setup, so that designs are compared
 // on the same sheep.
-pub fn Reader.measure(self, flock_size: FlockSize, stampedes: Count, seed: u64) -> Tally {
+pub fn Setup.measure(self, flock_size: FlockSize, stampedes: Count, seed: u64) -> Tally {
   claim result.shows(@totals(flock_size, seed, 0, stampedes), flock_size, stampedes)
 
   parts = parallel.filled_by(

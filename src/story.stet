@@ -6,7 +6,7 @@ part proofs/story
 import ./channel { Tag }
 import ./gate { OneIn, Spread }
 import ./scatter { Scatter }
-import ./stampede { Reader }
+import ./stampede { Setup }
 import ./tangle { are_same_sheep, is_distinct, is_part, missed, senders_in }
 
 // The frame in which a sheep arrives. Its number is that of the sheep with lower identities.
@@ -53,7 +53,7 @@ pub spec fn Choice.after(self, scatter: Scatter, senders: [Tag]) -> Choice {
 // A stampede so far. The unheard sheep include those that are yet to come, and those that have
 // left.
 pub spec data Story {
-  reader: Reader,
+  setup: Setup,
   flock: List<Tag>,
   unheard: List<Tag>,
   choice: Choice = Choice {},
@@ -62,30 +62,30 @@ pub spec data Story {
   waited: Int = 0,
 } where frames >= 0, is_part(unheard, flock)
 
-pub spec fn Story.start(reader: Reader, flock: [Tag]) -> Story {
-  Story { reader, flock, unheard: flock }
+pub spec fn Story.start(setup: Setup, flock: [Tag]) -> Story {
+  Story { setup: setup, flock, unheard: flock }
 }
 
-pub spec fn Story.arrival(self, tag: Tag) -> Int { arrival(@flock, @reader.spread(), tag) }
+pub spec fn Story.arrival(self, tag: Tag) -> Int { arrival(@flock, @setup.spread(), tag) }
 
 pub spec fn Story.is_in_range(self, tag: Tag, frame_number: Int) -> Bool {
-  @arrival(tag) <= frame_number < @arrival(tag) + @reader.tries
+  @arrival(tag) <= frame_number < @arrival(tag) + @setup.tries
 }
 
 pub spec fn Story.has_fallen_silent(self, tag: Tag) -> Bool {
-  not @unheard.has(tag) and not is_chatty(tag, @reader.chatty())
+  not @unheard.has(tag) and not is_chatty(tag, @setup.chatty())
 }
 
 // Every sheep has been heard or has left.
 pub spec fn Story.is_over(self) -> Bool {
-  every tag in @unheard { @arrival(tag) + @reader.tries - 1 <= @frames }
+  every tag in @unheard { @arrival(tag) + @setup.tries - 1 <= @frames }
 }
 
 // These four are about the next frame.
 pub spec fn Story.scatter(self) -> Scatter {
   require not @is_over()
 
-  Scatter.new(@reader.scheme, @reader.slot_count, u64(@frames + 1))
+  Scatter.new(@setup.scheme, @setup.slot_count, u64(@frames + 1))
 }
 
 pub spec fn Story.senders(self) -> [Tag] {
@@ -147,13 +147,13 @@ pub spec fn Story.next(self) -> Story {
   opaque
 
   require not @is_over()
-  claim result.reader == @reader and result.flock == @flock and result.frames == @frames + 1
+  claim result.setup == @setup and result.flock == @flock and result.frames == @frames + 1
   claim result.unheard == without(@unheard, @heard())
 
   Story {
     ..self,
     unheard: without(@unheard, @heard()),
-    choice: if @reader.backs_off() { @choice.after(@scatter(), @senders()) } else { @choice },
+    choice: if @setup.backs_off() { @choice.after(@scatter(), @senders()) } else { @choice },
     frames: @frames + 1,
     bursts: @bursts + bursts_of(@scatter(), @senders()),
     waited: @waited + @waits_of(@heard()),
@@ -164,7 +164,7 @@ pub spec fn Story.next(self) -> Story {
 pub spec fn Story.end(self) -> Story {
   opaque
 
-  decreases @reader.spread() + @reader.tries - @frames
+  decreases @setup.spread() + @setup.tries - @frames
   claim is_part(result.unheard, @unheard)
   claim if is_distinct(@unheard) { is_distinct(result.unheard) }
 
@@ -175,37 +175,37 @@ pub spec fn Story.end(self) -> Story {
 
 // No stampede runs on after the last sheep could have left. A sheep that's heard has sent a burst,
 // and has waited for less than its time in range.
-pub proof fn the_costs_are_possible(reader: Reader, flock: [Tag]) {
+pub proof fn the_costs_are_possible(setup: Setup, flock: [Tag]) {
   require is_distinct(flock)
 
-  spec last = Story.start(reader, flock).end()
+  spec last = Story.start(setup, flock).end()
   spec heard = flock.size - last.unheard.size
-  claim last.frames < reader.spread() + reader.tries
-  claim heard <= last.bursts and 0 <= last.waited <= heard * (reader.tries - 1)
+  claim last.frames < setup.spread() + setup.tries
+  claim heard <= last.bursts and 0 <= last.waited <= heard * (setup.tries - 1)
 
-  the_costs_stay_possible(Story.start(reader, flock))
+  the_costs_stay_possible(Story.start(setup, flock))
 }
 
 // A flock that arrives at once, at a reader that doesn't back off, fares as it does with no stream
 // if none of its tags is chatty.
-pub proof fn a_rush_is_told_the_same(reader: Reader, flock: [Tag]) {
-  require is_distinct(flock), reader.spread() == 1, not reader.backs_off()
-  require every tag in flock { not is_chatty(tag, reader.chatty()) }
+pub proof fn a_rush_is_told_the_same(setup: Setup, flock: [Tag]) {
+  require is_distinct(flock), setup.spread() == 1, not setup.backs_off()
+  require every tag in flock { not is_chatty(tag, setup.chatty()) }
 
-  spec last = Story.start(reader, flock).end()
-  claim are_same_sheep(last.unheard, reader.left_after(flock, reader.tries))
-  claim last.frames == reader.frames_used(flock, reader.tries)
+  spec last = Story.start(setup, flock).end()
+  claim are_same_sheep(last.unheard, setup.left_after(flock, setup.tries))
+  claim last.frames == setup.frames_used(flock, setup.tries)
 
-  a_rush_goes_on_the_same(Story.start(reader, flock))
+  a_rush_goes_on_the_same(Story.start(setup, flock))
 }
 
 // If some are chatty, it never fares better. So reading them again can't flatter a design.
-pub proof fn chatty_tags_never_help_a_rush(reader: Reader, flock: [Tag]) {
-  require is_distinct(flock), reader.spread() == 1, not reader.backs_off()
+pub proof fn chatty_tags_never_help_a_rush(setup: Setup, flock: [Tag]) {
+  require is_distinct(flock), setup.spread() == 1, not setup.backs_off()
 
-  spec last = Story.start(reader, flock).end()
-  claim is_part(reader.left_after(flock, reader.tries), last.unheard)
-  claim last.frames >= reader.frames_used(flock, reader.tries)
+  spec last = Story.start(setup, flock).end()
+  claim is_part(setup.left_after(flock, setup.tries), last.unheard)
+  claim last.frames >= setup.frames_used(flock, setup.tries)
 
-  a_rush_goes_on_no_better(Story.start(reader, flock))
+  a_rush_goes_on_no_better(Story.start(setup, flock))
 }

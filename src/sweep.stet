@@ -1,7 +1,7 @@
 // The fast way to carry out a plan, for frames and flocks that fit a PlaceTable.
 import parallel
 import ./channel { Tag }
-import ./comparison { Plan, Row }
+import ./comparison { Plan, SizeTallies }
 import ./crowd { Crowd }
 import ./draws { Draws }
 import ./flock { FlockSize }
@@ -9,7 +9,7 @@ import ./place_table { PlaceTable }
 import ./scatter
 import ./sending { Sending }
 import ./small_frame { SmallFrame }
-import ./stampede { Count, Reader, Tally, Totals, parallel_parts, part_start }
+import ./stampede { Count, Setup, Tally, Totals, parallel_parts, part_start }
 import ./tangle { are_same_sheep }
 
 // A stream's flocks don't share their frames, as each has its own arrivals and groups.
@@ -22,27 +22,27 @@ pub fn fits(plan: Plan) -> Bool {
 // Every part keeps counts for each flock size, so a long list of sizes is done in batches.
 const sizes_in_a_batch = 128
 
-pub fn rows(plan: Plan) -> List<Row> {
+pub fn run(plan: Plan) -> List<SizeTallies> {
   require fits(plan)
   claim plan.is_answered_by(result)
 
-  readers = plan.readers()
-  var all_rows = List<Row>()
-  while all_rows.size < plan.flock_sizes.size {
-    invariant plan.starts_with(all_rows)
+  setups = plan.setups()
+  var by_size = List<SizeTallies>()
+  while by_size.size < plan.flock_sizes.size {
+    invariant plan.starts_with(by_size)
 
-    sizes = plan.flock_sizes[all_rows.size..].first_items(sizes_in_a_batch)
-    counts = count_stampedes(readers, sizes, plan.seed, plan.stampedes)
-    spec first = all_rows.size
+    sizes = plan.flock_sizes[by_size.size..].first_items(sizes_in_a_batch)
+    counts = count_stampedes(setups, sizes, plan.seed, plan.stampedes)
+    spec first = by_size.size
     for i, size in sizes {
-      invariant plan.starts_with(all_rows) and all_rows.size == first + i
+      invariant plan.starts_with(by_size) and by_size.size == first + i
 
       tallies = counts.map(column => column[i].tally(size, plan.stampedes))
-      all_rows.push(Row { flock_size: size, tallies })
+      by_size.push(SizeTallies { flock_size: size, tallies })
     }
   }
 
-  all_rows
+  by_size
 }
 
 // The parts of a Tally that can't be worked out from the plan.
@@ -63,10 +63,10 @@ fn Counts.tally(self, flock_size: FlockSize, stampedes: Int) -> Tally {
   Tally { stampedes, complete: @complete, frames: @frames, heard, missed: @missed }
 }
 
-// These are each reader's counts for each size, in the stampedes from number `start` up to `end`.
+// These are each setup's counts for each size, in the stampedes from number `start` up to `end`.
 spec fn are_totals(
   counts: [List<Counts>],
-  readers: [Reader],
+  setups: [Setup],
   sizes: [FlockSize],
   seed: u64,
   start: Int,
@@ -74,51 +74,51 @@ spec fn are_totals(
 ) -> Bool {
   0 <= start
     and end <= Int.max_value()
-    and has_shape(counts, readers.size, sizes.size)
-    and every column, reader in readers {
+    and has_shape(counts, setups.size, sizes.size)
+    and every column, setup in setups {
       every i, size in sizes {
-        counts[column][i].totals() == reader.totals(size, seed, start, end)
+        counts[column][i].totals() == setup.totals(size, seed, start, end)
       }
     }
 }
 
-spec fn have_no_stream(readers: [Reader]) -> Bool {
-  every reader in readers { reader.stream is none }
+spec fn have_no_stream(setups: [Setup]) -> Bool {
+  every setup in setups { setup.stream is none }
 }
 
 fn count_stampedes(
-  readers: [Reader],
+  setups: [Setup],
   sizes: [FlockSize],
   seed: u64,
   stampedes: Count,
 ) -> List<List<Counts>> {
   require every size in sizes { size <= crowd.max_size }
-  proved require have_no_stream(readers)
-  claim are_totals(result, readers, sizes, seed, 0, stampedes)
+  proved require have_no_stream(setups)
+  claim are_totals(result, setups, sizes, seed, 0, stampedes)
 
   parts = parallel.filled_by(
     parallel_parts,
     part => count_part(
-      readers,
+      setups,
       sizes,
       seed,
       part_start(part, stampedes),
       part_start(part + 1, stampedes),
     ),
   )
-  var counts = no_counts(readers.size, sizes.size)
+  var counts = no_counts(setups.size, sizes.size)
   for part, more in parts {
-    invariant are_totals(counts, readers, sizes, seed, 0, part_start(part, stampedes))
+    invariant are_totals(counts, setups, sizes, seed, 0, part_start(part, stampedes))
 
     spec (middle, end) = (part_start(part, stampedes), part_start(part + 1, stampedes))
-    prove are_totals(more, readers, sizes, seed, middle, end)
+    prove are_totals(more, setups, sizes, seed, middle, end)
     add_all(edit counts, more)
-    prove every column in 0..readers.size {
+    prove every column in 0..setups.size {
       every i in 0..sizes.size {
-        counts[column][i].totals() == readers[column].totals(sizes[i], seed, 0, end)
+        counts[column][i].totals() == setups[column].totals(sizes[i], seed, 0, end)
       }
     } by {
-      stampede.the_parts_add_up(readers[column], sizes[i], seed, middle, end)
+      stampede.the_parts_add_up(setups[column], sizes[i], seed, middle, end)
     }
   }
 
@@ -126,46 +126,46 @@ fn count_stampedes(
 }
 
 fn count_part(
-  readers: [Reader],
+  setups: [Setup],
   sizes: [FlockSize],
   seed: u64,
   start: Int,
   end: Int,
 ) -> List<List<Counts>> {
   require 0 <= start <= end, every size in sizes { size <= crowd.max_size }
-  proved require have_no_stream(readers)
-  claim are_totals(result, readers, sizes, seed, start, end)
+  proved require have_no_stream(setups)
+  claim are_totals(result, setups, sizes, seed, start, end)
 
-  var counts = no_counts(readers.size, sizes.size)
+  var counts = no_counts(setups.size, sizes.size)
   if start == end { return counts }
 
-  var gate = Gate.new(sizes.max() else 0)
+  var workspace = Workspace.new(sizes.max() else 0)
   for number in start..end {
-    invariant are_totals(counts, readers, sizes, seed, start, number)
+    invariant are_totals(counts, setups, sizes, seed, start, number)
 
-    gate.run_stampede(readers, sizes, seed, number, edit counts)
+    workspace.run_stampede(setups, sizes, seed, number, edit counts)
   }
 
   counts
 }
 
-fn no_counts(reader_count: Size, size_count: Size) -> List<List<Counts>> {
-  List.filled(reader_count, List.filled(size_count, Counts {}))
+fn no_counts(setup_count: Size, size_count: Size) -> List<List<Counts>> {
+  List.filled(setup_count, List.filled(size_count, Counts {}))
 }
 
 fn add_all(edit counts: [List<Counts>], more: [List<Counts>]) {
   proved require counts.size == more.size
-    and every column, row in more { counts[column].size == row.size }
-  claim every column, row in more {
-    counts[column].size == row.size and every i, each in row {
+    and every column, by_size in more { counts[column].size == by_size.size }
+  claim every column, by_size in more {
+    counts[column].size == by_size.size and every i, each in by_size {
       counts[column][i].totals() == (old counts)[column][i].totals().plus(each.totals())
     }
   }
 
-  for column, row in more { add_row(edit counts[column], row) }
+  for column, by_size in more { add_each(edit counts[column], by_size) }
 }
 
-fn add_row(edit counts: [Counts], more: [Counts]) {
+fn add_each(edit counts: [Counts], more: [Counts]) {
   require counts.size == more.size
   claim every i, each in more {
     counts[i].totals() == (old counts)[i].totals().plus(each.totals())
@@ -175,7 +175,7 @@ fn add_row(edit counts: [Counts], more: [Counts]) {
 }
 
 // The room that one core needs to run stampedes.
-type Gate {
+type Workspace {
   flocks: Crowd = Crowd {},
   waiting: Crowd = Crowd {},
   first_draws: Draws,  // Every scheme's first frame has the same senders, so they share these.
@@ -184,8 +184,8 @@ type Gate {
   frame: SmallFrame,
 }
 
-fn Gate.new(largest_flock: Size) -> Gate {
-  Gate {
+fn Workspace.new(largest_flock: Size) -> Workspace {
+  Workspace {
     first_draws: Draws.with_room(largest_flock, place_table.max_width),
     retry_draws: Draws.with_room(largest_flock, place_table.max_width),
     places: PlaceTable.new(),
@@ -193,31 +193,31 @@ fn Gate.new(largest_flock: Size) -> Gate {
   }
 }
 
-// Adds one stampede to each reader's counts for each size.
-fn Gate.run_stampede(
+// Adds one stampede to each setup's counts for each size.
+fn Workspace.run_stampede(
   edit self,
-  readers: [Reader],
+  setups: [Setup],
   sizes: [FlockSize],
   seed: u64,
   number: Int,
   edit counts: [List<Counts>],
 ) {
   proved require every size in sizes { size <= crowd.max_size }
-  proved require has_shape(counts, readers.size, sizes.size) and have_no_stream(readers)
-  claim has_shape(counts, readers.size, sizes.size)
-  claim every column, reader in readers {
+  proved require has_shape(counts, setups.size, sizes.size) and have_no_stream(setups)
+  claim has_shape(counts, setups.size, sizes.size)
+  claim every column, setup in setups {
     every i, size in sizes {
       counts[column][i].totals() == (old counts)[column][i].totals()
-        .plus(reader.outcome(flock.drawn_tags(size, seed, number)))
+        .plus(setup.outcome(flock.drawn_tags(size, seed, number)))
     }
   }
 
   var done = 0
   while done < sizes.size {
-    invariant every column, reader in readers {
+    invariant every column, setup in setups {
       every i, size in sizes {
         counts[column][i].totals() == (old counts)[column][i].totals().plus(
-          if i < done { reader.outcome(flock.drawn_tags(size, seed, number)) } else { Totals {} }
+          if i < done { setup.outcome(flock.drawn_tags(size, seed, number)) } else { Totals {} }
         )
       }
     }
@@ -227,12 +227,12 @@ fn Gate.run_stampede(
     end = done + @flocks.sizes.size
     spec flocks = crowd.drawn_flocks(sizes[done..][..@flocks.sizes.size], seed, number)
     spec before = counts
-    for column, reader in readers {
-      invariant every c in 0..readers.size {
+    for column, setup in setups {
+      invariant every c in 0..setups.size {
         every i in 0..sizes.size {
           counts[c][i].totals() == before[c][i].totals().plus(
             if c < column and done <= i < end {
-              readers[c].outcome(flocks[i - done])
+              setups[c].outcome(flocks[i - done])
             } else {
               Totals {}
             }
@@ -240,15 +240,15 @@ fn Gate.run_stampede(
         }
       }
 
-      @run_frames(reader, edit counts[column][done..end], proof_only(flocks))
+      @run_frames(setup, edit counts[column][done..end], proof_only(flocks))
     }
 
     done = end
   }
 }
 
-spec fn has_shape(counts: [List<Counts>], reader_count: Int, size_count: Int) -> Bool {
-  counts.size == reader_count and every column in counts { column.size == size_count }
+spec fn has_shape(counts: [List<Counts>], setup_count: Int, size_count: Int) -> Bool {
+  counts.size == setup_count and every column in counts { column.size == size_count }
 }
 
 spec fn are_drawn_for(draws: Draws, frame_number: u64, senders: Crowd) -> Bool {
@@ -259,51 +259,51 @@ spec fn are_drawn_for(draws: Draws, frame_number: u64, senders: Crowd) -> Bool {
 }
 
 // Runs frames until every sheep is heard or the flocks have gone, and adds to each flock's counts.
-fn Gate.run_frames(
+fn Workspace.run_frames(
   edit self,
-  reader: Reader,
+  setup: Setup,
   edit counts: [Counts],
   flocks: ProofOnly<List<List<Tag>>>,
 ) {
-  proved require reader.stream is none
+  proved require setup.stream is none
   proved require @flocks.holds(flocks)
     and are_drawn_for(@first_draws, 1, @flocks)
     and counts.size == flocks.size
   claim @flocks == old @flocks and are_drawn_for(@first_draws, 1, @flocks)
   claim every i, tags in flocks {
-    counts[i].totals() == (old counts)[i].totals().plus(reader.outcome(tags))
+    counts[i].totals() == (old counts)[i].totals().plus(setup.outcome(tags))
   }
 
   @waiting.copy_from(@flocks)
   prove every i, tags in flocks {
-    @waiting.sizes[i] == tags.size and reader.left_after(tags, 0) == tags
+    @waiting.sizes[i] == tags.size and setup.left_after(tags, 0) == tags
   } by {
     tangle.the_same_sheep_are_as_many(@waiting.flock(i), flocks[i])
   }
 
   var frames = 0
-  while frames < reader.tries and not @waiting.offsets.is_empty() {
+  while frames < setup.tries and not @waiting.offsets.is_empty() {
     // No sheep drops out of the waiting list unless rescanning would have heard it.
-    invariant is_waiting(@waiting, reader, flocks, frames)
-    invariant 0 <= frames <= reader.tries and (frames > 0 or @waiting == @flocks)
+    invariant is_waiting(@waiting, setup, flocks, frames)
+    invariant 0 <= frames <= setup.tries and (frames > 0 or @waiting == @flocks)
     invariant every i, tags in flocks {
       counts[i].totals()
-        == (old counts)[i].totals().plus(Totals { frames: reader.frames_used(tags, frames) })
+        == (old counts)[i].totals().plus(Totals { frames: setup.frames_used(tags, frames) })
     }
 
     count_frame(edit counts, @waiting.sizes)
     frames += 1
     if frames > 1 { @retry_draws.start(u64(frames), @waiting) }
     edit draws = if frames == 1 { @first_draws } else { @retry_draws }
-    run_frame(reader, frames, edit draws, edit @places, edit @frame, edit @waiting, flocks)
+    run_frame(setup, frames, edit draws, edit @places, edit @frame, edit @waiting, flocks)
   }
 
   prove every i, tags in flocks {
-    @waiting.sizes[i] == reader.left_after(tags, reader.tries).size
-      and reader.frames_used(tags, frames) == reader.frames_used(tags, reader.tries)
+    @waiting.sizes[i] == setup.left_after(tags, setup.tries).size
+      and setup.frames_used(tags, frames) == setup.frames_used(tags, setup.tries)
   } by {
-    if frames < reader.tries {
-      stampede.nothing_happens_once_all_are_heard(reader, flocks[i], frames, reader.tries)
+    if frames < setup.tries {
+      stampede.nothing_happens_once_all_are_heard(setup, flocks[i], frames, setup.tries)
     }
   }
 
@@ -312,18 +312,18 @@ fn Gate.run_frames(
 
 // Each flock is down to the sheep that rescanning leaves after this many frames. After the last
 // frame, only the sizes are kept.
-spec fn is_waiting(waiting: Crowd, reader: Reader, flocks: [List<Tag>], frames: Int) -> Bool {
-  frames <= reader.tries
+spec fn is_waiting(waiting: Crowd, setup: Setup, flocks: [List<Tag>], frames: Int) -> Bool {
+  frames <= setup.tries
     and waiting.sizes.size == flocks.size
-    and (every i, tags in flocks { waiting.sizes[i] == reader.left_after(tags, frames).size })
-    and (frames == reader.tries
+    and (every i, tags in flocks { waiting.sizes[i] == setup.left_after(tags, frames).size })
+    and (frames == setup.tries
       or (waiting.is_sound() and every i, tags in flocks {
-        are_same_sheep(waiting.flock(i), reader.left_after(tags, frames))
+        are_same_sheep(waiting.flock(i), setup.left_after(tags, frames))
       }))
 }
 
 inline fn run_frame(
-  reader: Reader,
+  setup: Setup,
   frame_number: Count,
   edit draws: Draws,
   edit places: PlaceTable,
@@ -331,44 +331,41 @@ inline fn run_frame(
   edit waiting: Crowd,
   flocks: ProofOnly<List<List<Tag>>>,
 ) {
-  proved require frame_number <= reader.tries
-    and is_waiting(waiting, reader, flocks, frame_number - 1)
+  proved require frame_number <= setup.tries
+    and is_waiting(waiting, setup, flocks, frame_number - 1)
   proved require are_drawn_for(draws, u64(frame_number), waiting)
-  claim is_waiting(waiting, reader, flocks, frame_number)
+  claim is_waiting(waiting, setup, flocks, frame_number)
   claim draws.sender_count == old draws.sender_count and draws.states == old draws.states
 
-  places.fill(reader.scheme, reader.slot_count, edit draws)
-  spec announced = reader.scatter(frame_number)
+  places.fill(setup.scheme, setup.slot_count, edit draws)
+  spec announced = setup.scatter(frame_number)
   proof place_table.a_filled_table_lists_its_tags(places, draws, announced, waiting.tags())
   sent: ProofOnly<Sending> = proof_only(Sending.of(places, announced, waiting.tags()))
   prove every i, tags in flocks {
-    are_same_sheep(sent.missed_in(waiting.sizes[i]), reader.left_after(tags, frame_number))
-      and sent.missed_in(waiting.sizes[i]).size == reader.left_after(tags, frame_number).size
+    are_same_sheep(sent.missed_in(waiting.sizes[i]), setup.left_after(tags, frame_number))
+      and sent.missed_in(waiting.sizes[i]).size == setup.left_after(tags, frame_number).size
   } by {
     tangle.the_order_of_sheep_is_ignored(
       announced,
       waiting.flock(i),
-      reader.left_after(flocks[i], frame_number - 1),
+      setup.left_after(flocks[i], frame_number - 1),
     )
     tangle.the_same_sheep_are_as_many(
       sent.missed_in(waiting.sizes[i]),
-      reader.left_after(flocks[i], frame_number),
+      setup.left_after(flocks[i], frame_number),
     )
   }
 
-  if frame_number < reader.tries {
+  if frame_number < setup.tries {
     frame.run(places, edit waiting, sent)
     prove every i, tags in flocks {
-      are_same_sheep(waiting.flock(i), reader.left_after(tags, frame_number))
+      are_same_sheep(waiting.flock(i), setup.left_after(tags, frame_number))
     }
 
     prove every i, tags in flocks {
-      waiting.sizes[i] == reader.left_after(tags, frame_number).size
+      waiting.sizes[i] == setup.left_after(tags, frame_number).size
     } by {
-      tangle.the_same_sheep_are_as_many(
-        waiting.flock(i),
-        reader.left_after(flocks[i], frame_number),
-      )
+      tangle.the_same_sheep_are_as_many(waiting.flock(i), setup.left_after(flocks[i], frame_number))
     }
   } else {
     frame.run_last(places, edit waiting.sizes, sent)

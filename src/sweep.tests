@@ -3,7 +3,7 @@ import ./scheme
 
 fn check(plan: Plan) {
   expect fits(plan)
-  expect rows(plan) == plan.plain_rows()
+  expect run(plan) == plan.plain_by_size()
 }
 
 fn plan_of(schemes: [Str], take flock_sizes: List<flock.FlockSize>, slot_count: Int) -> Plan {
@@ -26,7 +26,7 @@ fn any_scheme(most_copies: Int) -> scheme.Scheme {
   scheme.named(shares.join(","))
 }
 
-test "generated plans give the plain rows" (seed: u64) {
+test "generated plans give the plain way's tallies" (seed: u64) {
   slot_count = 1 + Sim.below(sim.one_of([4, 20, 80]))
   plan = Plan {
     schemes: List.filled_by(1 + Sim.below(3), _ => any_scheme(slot_count)),
@@ -42,12 +42,12 @@ test "generated plans give the plain rows" (seed: u64) {
   check(plan)
 }
 
-test "the usual schemes give the plain rows, on both sides of their collapse" {
+test "the usual schemes give the plain way's tallies, on both sides of their collapse" {
   check(plan_of(["1", "2", "3", "4", "2:50,3:28,8:22"], [100, 750, 800, 900, 950, 1200], 1000))
 }
 
 // The frame has its own loops for each width of row, with and without long senders.
-test "every shape of scheme gives the plain rows, with and without retries" {
+test "every shape of scheme gives the plain way's tallies, with and without retries" {
   text = each("1", "2", "3", "4", "5", "1:9,3:1", "1:1,2:3", "2:9,5:1", "2:1,3:5,9:1", "3:1,4:1")
   check(Plan { ..plan_of([text], [1, 20, 35, 45, 55, 70, 110], 64), tries: each(1, 2, 6) })
 }

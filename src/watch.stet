@@ -4,14 +4,14 @@ import ./channel { Slot, Tag }
 import ./flock { Flock }
 import ./frame { Frame, max_drawn_slots }
 import ./scatter { Scatter, SlotNumber }
-import ./stampede { Reader, Round }
+import ./stampede { Setup, Round }
 
-pub fn narrate(reader: Reader, take flock: Flock, print: fn([u8]) fails io.Error) {
-  if reader.slot_count <= max_drawn_slots {
+pub fn narrate(setup: Setup, take flock: Flock, print: fn([u8]) fails io.Error) {
+  if setup.slot_count <= max_drawn_slots {
     print("Slots count from 0, and are empty (.), lone (o) or collided (#).\n\n")
   }
 
-  _ = reader.run(edit flock, round => narrate_round(reader, round, print))
+  _ = setup.run(edit flock, round => narrate_round(setup, round, print))
 
   print("Heard {flock.heard_count} of {flock.size()} sheep, and missed {flock.missed_count()}.\n")
   for tag in flock.waiting() { print("missed {tag_text(tag)}\n") }
@@ -19,19 +19,19 @@ pub fn narrate(reader: Reader, take flock: Flock, print: fn([u8]) fails io.Error
 
 // This replays the receiver's readings on a fresh copy of the frame, to draw it after each. A
 // frame that's too wide to draw needs no copy.
-fn narrate_round(reader: Reader, round: Round, print: fn([u8]) fails io.Error) {
+fn narrate_round(setup: Setup, round: Round, print: fn([u8]) fails io.Error) {
   var slots: List<Slot>? = none
   if round.scatter.slot_count <= max_drawn_slots {
     slots = Frame.new(round.scatter, round.senders).slots
   }
 
   print("Frame {round.frame_number}")
-  if reader.backs_off() {
+  if setup.backs_off() {
     print(", group {round.groups.called()} of {round.groups.count}")
   }
 
   print("\n")
-  if reader.stream is not none and round.arrivals > 0 {
+  if setup.stream is not none and round.arrivals > 0 {
     print("  {round.arrivals.with_noun("sheep arrives", "sheep arrive")}\n")
   }
 
@@ -53,7 +53,7 @@ fn narrate_round(reader: Reader, round: Round, print: fn([u8]) fails io.Error) {
     print("  {tag_text(tag)} is tangled in {list_text(places_of(round.scatter, tag))}\n")
   }
 
-  if reader.stream is not none {
+  if setup.stream is not none {
     for tag in round.on_last_try {
       if round.flock.is_waiting(tag) { print("  {tag_text(tag)} leaves unheard\n") }
     }

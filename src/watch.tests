@@ -44,34 +44,34 @@ fn check_frame(edit lines: List<Str>, scatter: Scatter, take left: List<Tag>) {
   }
 }
 
-fn check_story(reader: Reader, sheep: FlockSize, seed: u64) {
+fn check_story(setup: Setup, sheep: FlockSize, seed: u64) {
   var printed = List<u8>()
-  narrate(reader, Flock.draw(sheep, seed, 0), bytes => printed.extend(bytes))
+  narrate(setup, Flock.draw(sheep, seed, 0), bytes => printed.extend(bytes))
   story = printed.into_text() else panic("the story isn't text")
 
   var lines = story.lines()
-  if reader.slot_count <= 40 {
+  if setup.slot_count <= 40 {
     expect lines.remove(0).starts_with("Slots count from 0")
     expect lines.remove(0) == ""
   }
 
-  var slow = slow_stampede.start(reader, Flock.draw(sheep, seed, 0).waiting())
+  var slow = slow_stampede.start(setup, Flock.draw(sheep, seed, 0).waiting())
   while not slow.left.is_empty() {
     frame = slow.next_frame()
-    group = if reader.stream?.backs_off == true {
+    group = if setup.stream?.backs_off == true {
       ", group {frame.group} of {frame.groups}"
     } else {
       ""
     }
 
     expect lines.remove(0) == "Frame {slow.frames}{group}"
-    if reader.stream is not none and frame.arrivals > 0 {
+    if setup.stream is not none and frame.arrivals > 0 {
       verb = if frame.arrivals == 1 { "arrives" } else { "arrive" }
       expect lines.remove(0) == "  {frame.arrivals} sheep {verb}"
     }
 
     check_frame(edit lines, frame.scatter, frame.senders)
-    if reader.stream is not none {
+    if setup.stream is not none {
       for tag in frame.leavers {
         expect lines.remove(0) == "  {tag.zero_pad(12)} leaves unheard"
       }
@@ -91,7 +91,7 @@ type Dozens = FlockSize where it <= 60
 test "every line of the story is what happens in a slow receiver" (sheep: Dozens, seed: u64) {
   slot_count: SlotCount = each(8, 40, 41)
   copies = scheme.named(each("1", "3", "2:50,3:28,8:22"))
-  check_story(Reader { scheme: copies, slot_count, tries: 3 }, sheep, seed)
+  check_story(Setup { scheme: copies, slot_count, tries: 3 }, sheep, seed)
 }
 
 type Few = Int where 1 <= it <= 6
@@ -103,7 +103,7 @@ test "every line of a stream's story is what happens in a slow receiver" (
 ) {
   stream = Stream { spread: each(1, 4, 25), backs_off: each(false, true) }
   (text, slot_count) = each(("1", 2), ("2:3,3:1", 5), ("3", 41))
-  check_story(Reader { scheme: scheme.named(text), slot_count, tries, stream }, sheep, seed)
+  check_story(Setup { scheme: scheme.named(text), slot_count, tries, stream }, sheep, seed)
 }
 
 test "every line of a story with chatty tags is what happens in a slow receiver" (
@@ -114,5 +114,5 @@ test "every line of a story with chatty tags is what happens in a slow receiver"
 ) {
   stream = Stream { spread: each(1, 4, 25), backs_off: each(false, true), chatty }
   (text, slot_count) = each(("1", 2), ("2:3,3:1", 5), ("3", 41))
-  check_story(Reader { scheme: scheme.named(text), slot_count, tries, stream }, sheep, seed)
+  check_story(Setup { scheme: scheme.named(text), slot_count, tries, stream }, sheep, seed)
 }

@@ -3,8 +3,8 @@ part of stampede
 
 // They agree on who the sheep are, when each is in range, and which are chatty or unheard.
 spec fn has_sheep_of(told: Story, gate: Gate, flock: Flock) -> Bool {
-  gate.tries == told.reader.tries
-    and gate.chatty == told.reader.chatty()
+  gate.tries == told.setup.tries
+    and gate.chatty == told.setup.chatty()
     and gate.timetable.first_tag == flock.first_tag
     and gate.timetable.size == flock.size()
     and is_distinct(told.flock)
@@ -58,19 +58,19 @@ proof fn a_sheeps_number_is_its_place(flock: Flock, gate: Gate, tag: Tag) {
   unfold story.arrival(flock.tags(), gate.timetable.spread, tag)
 }
 
-proof fn a_story_starts_at_the_gate(reader: Reader, flock: Flock, gate: Gate) {
+proof fn a_story_starts_at_the_gate(setup: Setup, flock: Flock, gate: Gate) {
   require flock.heard_count == 0,
     gate.frame_number == 0,
     gate.active.size == 0,
-    gate.tries == reader.tries,
-    gate.chatty == reader.chatty()
+    gate.tries == setup.tries,
+    gate.chatty == setup.chatty()
   require gate.timetable.first_tag == flock.first_tag,
     gate.timetable.size == flock.size(),
-    gate.timetable.spread == reader.spread()
-  claim is_between_frames(Story.start(reader, flock.tags()), gate, flock)
+    gate.timetable.spread == setup.spread()
+  claim is_between_frames(Story.start(setup, flock.tags()), gate, flock)
 
   prove every tag in flock.tags() {
-    gate.timetable.arrival(tag) == story.arrival(flock.tags(), reader.spread(), tag)
+    gate.timetable.arrival(tag) == story.arrival(flock.tags(), setup.spread(), tag)
   } by {
     a_sheeps_number_is_its_place(flock, gate, tag)
   }
@@ -149,23 +149,23 @@ proof fn a_frame_ends_as_told(
 }
 
 proof fn a_story_ends_as_told(told: Story, gate: Gate, flock: Flock, tags: [Tag]) {
-  spec reader = told.reader
+  spec setup = told.setup
 
   require is_distinct(tags),
-    told == Story.start(reader, tags).end(),
+    told == Story.start(setup, tags).end(),
     is_between_frames(told, gate, flock)
 
-  claim if reader.stream is none { flock.waits_for(reader.left_after(tags, reader.tries)) }
-  claim reader.outcome(tags) == Totals {
+  claim if setup.stream is none { flock.waits_for(setup.left_after(tags, setup.tries)) }
+  claim setup.outcome(tags) == Totals {
     complete: Int(flock.missed_count() == 0),
     frames: gate.frame_number,
     missed: flock.missed_count(),
-    bursts: if reader.stream is none { 0 } else { told.bursts },
-    waited: if reader.stream is none { 0 } else { told.waited },
+    bursts: if setup.stream is none { 0 } else { told.bursts },
+    waited: if setup.stream is none { 0 } else { told.waited },
   }
 
-  if reader.stream is none {
-    story.a_rush_is_told_the_same(reader, tags)
-    flock.the_waiting_are_the_missed(reader.left_after(tags, reader.tries))
+  if setup.stream is none {
+    story.a_rush_is_told_the_same(setup, tags)
+    flock.the_waiting_are_the_missed(setup.left_after(tags, setup.tries))
   }
 }

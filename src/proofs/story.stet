@@ -2,49 +2,49 @@
 part of story
 
 proof fn a_rush_goes_on_the_same(story: Story) {
-  spec (reader, flock) = (story.reader, story.flock)
+  spec (setup, flock) = (story.setup, story.flock)
 
-  require is_distinct(flock), reader.spread() == 1, not reader.backs_off()
-  require every tag in flock { not is_chatty(tag, reader.chatty()) }
-  require story.choice.groups == 1, story.frames <= reader.tries
-  require are_same_sheep(story.unheard, reader.left_after(flock, story.frames))
-  require story.frames == reader.frames_used(flock, story.frames)
-  decreases reader.tries - story.frames
+  require is_distinct(flock), setup.spread() == 1, not setup.backs_off()
+  require every tag in flock { not is_chatty(tag, setup.chatty()) }
+  require story.choice.groups == 1, story.frames <= setup.tries
+  require are_same_sheep(story.unheard, setup.left_after(flock, story.frames))
+  require story.frames == setup.frames_used(flock, story.frames)
+  decreases setup.tries - story.frames
 
-  claim are_same_sheep(story.end().unheard, reader.left_after(flock, reader.tries))
-  claim story.end().frames == reader.frames_used(flock, reader.tries)
+  claim are_same_sheep(story.end().unheard, setup.left_after(flock, setup.tries))
+  claim story.end().frames == setup.frames_used(flock, setup.tries)
 
-  left = reader.left_after(flock, story.frames)
+  left = setup.left_after(flock, story.frames)
   if not story.is_over() {
-    prove story.frames < reader.tries and left.size > 0
+    prove story.frames < setup.tries and left.size > 0
     tangle.the_order_of_sheep_is_ignored(story.scatter(), story.senders(), left)
-    prove story.scatter() == reader.scatter(story.frames + 1)
+    prove story.scatter() == setup.scatter(story.frames + 1)
     a_rush_goes_on_the_same(story.next())
-  } else if story.frames < reader.tries {
-    stampede.nothing_happens_once_all_are_heard(reader, flock, story.frames, reader.tries)
+  } else if story.frames < setup.tries {
+    stampede.nothing_happens_once_all_are_heard(setup, flock, story.frames, setup.tries)
   }
 }
 
 proof fn a_rush_goes_on_no_better(story: Story) {
-  spec (reader, flock) = (story.reader, story.flock)
+  spec (setup, flock) = (story.setup, story.flock)
 
-  require is_distinct(flock), reader.spread() == 1, not reader.backs_off()
-  require story.choice.groups == 1, story.frames <= reader.tries
-  require is_part(reader.left_after(flock, story.frames), story.unheard)
-  require story.frames >= reader.frames_used(flock, story.frames)
-  decreases reader.tries - story.frames
+  require is_distinct(flock), setup.spread() == 1, not setup.backs_off()
+  require story.choice.groups == 1, story.frames <= setup.tries
+  require is_part(setup.left_after(flock, story.frames), story.unheard)
+  require story.frames >= setup.frames_used(flock, story.frames)
+  decreases setup.tries - story.frames
 
-  claim is_part(reader.left_after(flock, reader.tries), story.end().unheard)
-  claim story.end().frames >= reader.frames_used(flock, reader.tries)
+  claim is_part(setup.left_after(flock, setup.tries), story.end().unheard)
+  claim story.end().frames >= setup.frames_used(flock, setup.tries)
 
-  left = reader.left_after(flock, story.frames)
+  left = setup.left_after(flock, story.frames)
   if not story.is_over() {
-    prove story.frames < reader.tries
+    prove story.frames < setup.tries
     tangle.more_sheep_never_undo_a_tangle(story.scatter(), left, story.senders())
-    prove story.scatter() == reader.scatter(story.frames + 1)
+    prove story.scatter() == setup.scatter(story.frames + 1)
     a_rush_goes_on_no_better(story.next())
-  } else if story.frames < reader.tries {
-    stampede.nothing_happens_once_all_are_heard(reader, flock, story.frames, reader.tries)
+  } else if story.frames < setup.tries {
+    stampede.nothing_happens_once_all_are_heard(setup, flock, story.frames, setup.tries)
   }
 }
 
@@ -61,7 +61,7 @@ proof fn Story.a_frame_has_possible_costs(self) {
 
   spec heard = @unheard.size - @next().unheard.size
   claim heard <= @next().bursts - @bursts
-  claim 0 <= @next().waited - @waited <= heard * (@reader.tries - 1)
+  claim 0 <= @next().waited - @waited <= heard * (@setup.tries - 1)
 
   removing_a_part_leaves_the_rest(@unheard, @heard())
   pigeonhole(@heard(), tag => tag, @senders())
@@ -69,11 +69,11 @@ proof fn Story.a_frame_has_possible_costs(self) {
   // Each sender sends at least one copy.
   sum_le(@senders(), _ => 1, tag => @scatter().places_of(tag).size)
 
-  sum_bounds(@heard(), tag => @frames + 1 - @arrival(tag), 0, @reader.tries - 1)
+  sum_bounds(@heard(), tag => @frames + 1 - @arrival(tag), 0, @setup.tries - 1)
 }
 
 proof fn the_costs_stay_possible(story: Story) {
-  spec limit = story.reader.spread() + story.reader.tries
+  spec limit = story.setup.spread() + story.setup.tries
 
   require is_distinct(story.flock), is_distinct(story.unheard), story.frames < limit
   decreases limit - story.frames
@@ -81,7 +81,7 @@ proof fn the_costs_stay_possible(story: Story) {
   spec last = story.end()
   spec heard = story.unheard.size - last.unheard.size
   claim last.frames < limit and heard <= last.bursts - story.bursts
-  claim 0 <= last.waited - story.waited <= heard * (story.reader.tries - 1)
+  claim 0 <= last.waited - story.waited <= heard * (story.setup.tries - 1)
 
   if not story.is_over() {
     story.a_frame_has_possible_costs()
@@ -110,7 +110,7 @@ pub proof fn Story.the_order_of_senders_is_ignored(self, senders: [Tag]) {
   require not @is_over(), are_same_sheep(senders, @senders())
   claim are_same_sheep(missed(@scatter(), senders), missed(@scatter(), @senders()))
   claim @next().choice
-    == if @reader.backs_off() { @choice.after(@scatter(), senders) } else { @choice }
+    == if @setup.backs_off() { @choice.after(@scatter(), senders) } else { @choice }
 
   tangle.the_order_of_sheep_is_ignored(@scatter(), senders, @senders())
   the_same_sheep_sound_alike(@scatter(), senders, @senders())

@@ -4,7 +4,7 @@ part of small_frame
 inline fn read_repeated(
   edit slots: [u32],
   places: PlaceTable,
-  rows: [Row],
+  rows: [PlaceRow],
   edit bursts: [u16],
   edit queue: [u16],
   queued: Size,
@@ -132,7 +132,7 @@ inline fn queue_uncancelled(
 inline fn cancel_for_shape<order>(
   edit slots: [u32],
   places: PlaceTable,
-  rows: [Row],
+  rows: [PlaceRow],
   edit bursts: [u16],
   edit queue: [u16],
   start: Size,
@@ -161,7 +161,7 @@ inline fn cancel_for_shape<order>(
 fn cancel<width, has_long, keeps_order>(
   edit slots: [u32],
   places: PlaceTable,
-  rows: [Row],
+  rows: [PlaceRow],
   edit bursts: [u16],
   edit queue: [u16],
   start: Size,
@@ -246,7 +246,7 @@ fn cancel<width, has_long, keeps_order>(
 inline fn cancel_copies<width, has_long>(
   edit slots: [u32],
   places: PlaceTable,
-  row: Row,
+  row: PlaceRow,
   burst: u32,
   edit queue: [u16],
   edit end: Size,

@@ -2,7 +2,7 @@
 part of small_frame
 
 // One pass in vectors here saves a guard on every burst.
-simd fn check_inside(rows: [Row], last_slot: u16) {
+simd fn check_inside(rows: [PlaceRow], last_slot: u16) {
   claim every row in rows {
     every i in 0..max_width { row[i] <= last_slot }
   }
@@ -13,7 +13,12 @@ simd fn check_inside(rows: [Row], last_slot: u16) {
 }
 
 // Puts every sender's bursts in the slots.
-inline fn send_all(edit slots: [u32], places: PlaceTable, rows: [Row], sent: ProofOnly<Sending>) {
+inline fn send_all(
+  edit slots: [u32],
+  places: PlaceTable,
+  rows: [PlaceRow],
+  sent: ProofOnly<Sending>,
+) {
   require every row in rows {
     every i in 0..max_width { row[i] < slots.size }
   }
@@ -36,7 +41,7 @@ inline fn send_all(edit slots: [u32], places: PlaceTable, rows: [Row], sent: Pro
   send_extra(edit slots, places, rows, sent)
 }
 
-fn send<width>(edit slots: [u32], rows: [Row], sent: ProofOnly<Sending>) {
+fn send<width>(edit slots: [u32], rows: [PlaceRow], sent: ProofOnly<Sending>) {
   require rows.size <= max_senders
   require every row in rows {
     every i in 0..max_width { row[i] < slots.size }
@@ -67,7 +72,12 @@ fn send<width>(edit slots: [u32], rows: [Row], sent: ProofOnly<Sending>) {
   }
 }
 
-inline fn send_extra(edit slots: [u32], places: PlaceTable, rows: [Row], sent: ProofOnly<Sending>) {
+inline fn send_extra(
+  edit slots: [u32],
+  places: PlaceTable,
+  rows: [PlaceRow],
+  sent: ProofOnly<Sending>,
+) {
   proved require sent.is_in_table(places) and rows == places.rows()
   proved require sent.has_sent(slots, sent.same_counts(places.width))
   claim sent.is_on_air(slots, sent.bursts_of(rows.size))

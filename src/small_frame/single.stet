@@ -4,7 +4,7 @@ part of small_frame
 // With one copy each, a burst that's heard has no others to cancel, so it's left in its slot.
 inline fn read_single(
   edit slots: [u32],
-  rows: [Row],
+  rows: [PlaceRow],
   edit queue: [u16],
   queued: Size,
   edit sizes: [Size],
@@ -53,7 +53,7 @@ inline fn read_single(
 // this uncovers, from `start` on, and returns where that list ends.
 inline fn withdraw_single(
   edit slots: [u32],
-  rows: [Row],
+  rows: [PlaceRow],
   size: Size,
   edit queue: [u16],
   start: Size,
