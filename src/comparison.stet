@@ -1,10 +1,10 @@
 // Tries each scheme on each size of flock.
+import ./fast_way
+import ./fast_way/place_table
 import ./flock { FlockSize }
-import ./place_table
 import ./scatter { SlotCount }
 import ./scheme { Scheme }
 import ./stampede { Count, Setup, Stream, Tally }
-import ./sweep
 
 pub data Plan {
   schemes: List<Scheme>,
@@ -85,44 +85,45 @@ spec fn is_beyond_the_fast_way(setup: Setup, flock_size: FlockSize) -> Bool {
 pub fn Plan.run(self) -> Comparison {
   claim result.plan == self and @is_answered_by(result.by_size)
 
-  // A scheme is only run alone on a flock if those two need it. All the rest share one sweep.
+  // A scheme is only run alone on a flock if those two need it. All the rest go the fast way
+  // together.
   claim before Setup.measure(setup, flock_size) { is_beyond_the_fast_way(setup, flock_size) }
-  claim sweep.run.calls.size <= 1
+  claim fast_way.run.calls.size <= 1
 
-  Comparison { plan: self, by_size: @fill_in_sizes(sweep.run(@quick_part())) }
+  Comparison { plan: self, by_size: @fill_in_sizes(fast_way.run(@fast_part())) }
 }
 
 // Returns the part of the plan that can go the fast way. For a stream, that's empty.
-fn Plan.quick_part(self) -> Plan {
+fn Plan.fast_part(self) -> Plan {
   Plan {
     ..self,
-    schemes: @schemes.filter(each => @is_quick_scheme(each)),
-    flock_sizes: @flock_sizes.filter(size => @is_quick_flock(size)),
+    schemes: @schemes.filter(each => @is_fast_scheme(each)),
+    flock_sizes: @flock_sizes.filter(size => @is_fast_flock(size)),
     stream: none,
   }
 }
 
-fn Plan.is_quick_scheme(self, chosen: Scheme) -> Bool {
+fn Plan.is_fast_scheme(self, chosen: Scheme) -> Bool {
   @stream is none and place_table.fits(chosen, @slot_count)
 }
 
 // With no scheme to try on a flock, the fast way would draw it for nothing.
-fn Plan.is_quick_flock(self, size: FlockSize) -> Bool {
-  size <= place_table.max_senders and @schemes.any(each => @is_quick_scheme(each))
+fn Plan.is_fast_flock(self, size: FlockSize) -> Bool {
+  size <= place_table.max_senders and @schemes.any(each => @is_fast_scheme(each))
 }
 
-// Takes the quick part's tallies, and fills in what they lack the plain way.
-fn Plan.fill_in_sizes(self, quick_by_size: [SizeTallies]) -> List<SizeTallies> {
-  proved require @quick_part().is_answered_by(quick_by_size)
+// Takes the fast part's tallies, and fills in what they lack the plain way.
+fn Plan.fill_in_sizes(self, fast_by_size: [SizeTallies]) -> List<SizeTallies> {
+  proved require @fast_part().is_answered_by(fast_by_size)
   claim @is_answered_by(result)
 
   var by_size = List<SizeTallies>(), used = 0
   for i, flock_size in @flock_sizes {
     invariant by_size.size == i and @starts_with(by_size)
-    invariant used == @flock_sizes[..i].filter(size => @is_quick_flock(size)).size
+    invariant used == @flock_sizes[..i].filter(size => @is_fast_flock(size)).size
 
-    if @is_quick_flock(flock_size) {
-      by_size.push(@fill_in_schemes(quick_by_size[used]))
+    if @is_fast_flock(flock_size) {
+      by_size.push(@fill_in_schemes(fast_by_size[used]))
       used += 1
     } else {
       by_size.push(@plain_tallies(flock_size))
@@ -132,23 +133,23 @@ fn Plan.fill_in_sizes(self, quick_by_size: [SizeTallies]) -> List<SizeTallies> {
   by_size
 }
 
-fn Plan.fill_in_schemes(self, quick: SizeTallies) -> SizeTallies {
-  proved require @quick_part().is_right(quick)
-  claim result.flock_size == quick.flock_size and @is_right(result)
+fn Plan.fill_in_schemes(self, fast: SizeTallies) -> SizeTallies {
+  proved require @fast_part().is_right(fast)
+  claim result.flock_size == fast.flock_size and @is_right(result)
 
   var tallies = List<Tally>(), used = 0
   for column, each in @schemes {
-    invariant used == @schemes[..column].filter(other => @is_quick_scheme(other)).size
+    invariant used == @schemes[..column].filter(other => @is_fast_scheme(other)).size
 
-    if @is_quick_scheme(each) {
-      tallies.push(quick.tallies[used])
+    if @is_fast_scheme(each) {
+      tallies.push(fast.tallies[used])
       used += 1
     } else {
-      tallies.push(@plain_tally(each, quick.flock_size))
+      tallies.push(@plain_tally(each, fast.flock_size))
     }
   }
 
-  SizeTallies { flock_size: quick.flock_size, tallies }
+  SizeTallies { flock_size: fast.flock_size, tallies }
 }
 
 // Runs each scheme on each flock separately. Tests check the fast way against this.

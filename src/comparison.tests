@@ -1,4 +1,4 @@
-test "slow schemes and a slow flock, in any order among quick ones, give the plain tallies" {
+test "schemes and flocks on both sides of the fast way's limits, in any order, are tallied alike" {
   too_large = FlockSize(place_table.max_senders + 1)
   texts = each("17 2 1", "2 1:99,17:1 2", "1:99,17:1").words()
   var plan = Plan {

@@ -4,7 +4,7 @@ import ./channel { Slot, Tag }
 import ./flock { Flock }
 import ./frame { Frame, max_drawn_slots }
 import ./scatter { Scatter, SlotNumber }
-import ./stampede { Setup, Round }
+import ./stampede { Round, Setup }
 
 pub fn narrate(setup: Setup, take flock: Flock, print: fn([u8]) fails io.Error) {
   if setup.slot_count <= max_drawn_slots {

@@ -3,10 +3,10 @@
 # many minutes if a frame paid for the sheep that aren't in range.
 set -eu
 
-# Prints the one row of totals.
+# Prints the one line of totals.
 totals() { timeout 60 "$PROGRAM" compare --csv --runs 1 "$@" | tail -n 1; }
 
-# Checks that a row has every sheep once, and at least this many frames.
+# Checks that a line has every sheep once, and at least this many frames.
 check() {
   IFS=, read -r _ sheep _ _ _ heard missed _ frames _
   test $((heard + missed)) = "$sheep" && test "$frames" -ge "$1"

@@ -2,9 +2,9 @@
 //
 // A stampede's flocks are like that, as one random number chooses where all of them start. They
 // stay like that through its retries, as more sheep never undo a tangle.
-import ./channel { Tag, tag_count }
-import ./flock { FlockSize }
-import ./tangle { are_same_sheep, is_distinct }
+import ../channel { Tag, tag_count }
+import ../flock { FlockSize }
+import ../tangle { are_same_sheep, is_distinct }
 
 // A sheep is known by how far its tag is from the crowd's origin, which is one of them.
 pub type Offset = i16

@@ -1,5 +1,5 @@
 // The receiver for a scheme that repeats its bursts.
-part of small_frame
+part of fast_frame
 
 inline fn read_repeated(
   edit slots: [u32],

@@ -1,8 +1,8 @@
-// The slots of a small frame.
+// The slots of a fast frame.
 //
 // A burst is a carrier plus the sender's number, and a slot is the sum of its bursts, less one
 // carrier. So a slot is lone just when it's below the carrier, and it's then the sender's number.
-part proofs/small_channel
+part proofs/fast_channel
 
 import ./place_table { max_copies, max_senders, spare_slot_count }
 

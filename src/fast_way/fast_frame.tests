@@ -1,9 +1,9 @@
-import ./channel { Tag }
+import ../channel { Tag }
+import ../flock
+import ../rescanning
+import ../scatter { Scatter }
+import ../scheme
 import ./draws { Draws }
-import ./flock
-import ./rescanning
-import ./scatter { Scatter }
-import ./scheme
 
 fn Crowd.tags_of(self, i: Int) -> List<Tag> {
   @offsets[..@sizes[i]].map(offset => Tag(crowd.tag_at(@origin, offset))).sorted()
@@ -16,7 +16,7 @@ test "each flock is left with just the sheep that slowly rescanning it alone wou
   spare_slots: u8,
   seed: u64,
 ) {
-  var frame = SmallFrame.new(), places = PlaceTable.new(), drawn = Draws.with_room(0, 0)
+  var frame = FastFrame.new(), places = PlaceTable.new(), drawn = Draws.with_room(0, 0)
   for text in ["1", "2", "3", "4", "1:9,3:1", "2:50,3:28,8:22"] {
     copies = scheme.named(text)
     slot_count = copies.most_copies() + spare_slots % 40
@@ -87,7 +87,7 @@ test "the receiver learns nothing from what the table says of the sheep that it 
 test "a frame in which every slot becomes lone fits the queue" {
   copies = each(2, 3, 4, 5, 16)
   (regular, slot_count) = (scheme.named("{copies}"), copies)
-  var flocks = Crowd {}, frame = SmallFrame.new()
+  var flocks = Crowd {}, frame = FastFrame.new()
   flocks.gather([1, each(1, 2, 50)], 1, 0)
   places = table_of(flocks, regular, slot_count)
   sent: ProofOnly<Sending> =

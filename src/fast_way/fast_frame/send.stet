@@ -1,5 +1,5 @@
-// The tags' side of a small frame, which adds their bursts to the slots.
-part of small_frame
+// The tags' side of a fast frame, which adds their bursts to the slots.
+part of fast_frame
 
 // One pass in vectors here saves a guard on every burst.
 simd fn check_inside(rows: [PlaceRow], last_slot: u16) {

@@ -16,7 +16,7 @@ compare_both_ways --sheep 700..1300:50 --slots 1200 --tries 3 --runs 100
 compare_both_ways --sheep 1..40:1 --slots 17 --tries 9 --runs 200
 compare_both_ways --sheep 5,30000,32768 --slots 65280 --tries 2 --runs 4
 
-# These are the totals of a designer's two long sweeps, from before there was a fast way.
+# These are the totals of a designer's two long comparisons, from before there was a fast way.
 timeout 60 "$PROGRAM" compare --csv --runs 20000 > totals
 test "$(cksum < totals)" = "1701652626 3341"
 timeout 60 "$PROGRAM" compare --csv --sheep 700..1300:50 --slots 1200 --tries 3 --runs 10000 > totals

@@ -1,4 +1,4 @@
-import ./channel { Tag }
+import ../channel { Tag }
 import ./crowd { Crowd, Offset }
 
 fn check_draws(senders: Crowd, bound: u16, copy_number: Int) {

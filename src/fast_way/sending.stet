@@ -1,14 +1,14 @@
-// What really happens in a small frame, for its claims to speak of. None of this is built.
+// What really happens in a fast frame, for its claims to speak of. None of this is built.
 //
-// The small frame knows a sheep by its sender's number, and slow rescanning knows it by its tag.
+// The fast frame knows a sheep by its sender's number, and slow rescanning knows it by its tag.
 // The lemmas in proofs/ go from one to the other.
 part proofs/sending
 
-import ./channel { Tag }
+import ../channel { Tag }
+import ../scatter { Scatter }
+import ../tangle { is_distinct, missed, senders_in, sends_in }
+import ./fast_channel { Air, Sender, burst_of, carrier }
 import ./place_table { PlaceTable, is_entry_for, max_senders, max_slots, spare_slot_count }
-import ./scatter { Scatter }
-import ./small_channel { Air, Sender, burst_of, carrier }
-import ./tangle { is_distinct, missed, senders_in, sends_in }
 
 // Each sender's tag, and the slots that it sent in. A flock is the first `size` of them.
 pub spec data Sending { scatter: Scatter, tags: List<Tag>, entries: List<List<Int>> }

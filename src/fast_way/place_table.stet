@@ -1,14 +1,14 @@
 // The slots in which each of a frame's senders puts its copies. A frame needs a sender's places
-// once to add its bursts and again to cancel them, so a small one works them out beforehand.
+// once to add its bursts and again to cancel them, so a fast frame works them out beforehand.
 //
 // Senders are numbered by their position in the crowd.
 part proofs/place_table
 
-import ./channel { Tag }
+import ../channel { Tag }
+import ../scatter { Scatter }
+import ../scheme { Scheme }
 import ./crowd
 import ./draws { Draws, Lanes, lane_count }
-import ./scatter { Scatter }
-import ./scheme { Scheme }
 
 // These keep a place and a burst within 16 bits. Larger frames are run without a table.
 pub const max_senders = crowd.max_size

@@ -1,31 +1,31 @@
 // A frame and its receiver, made fast for the sizes that fit a PlaceTable. It hears the same tags
 // as Frame and receiver.read_frame do, though not in the same order.
-part small_frame/send, small_frame/single, small_frame/repeated, proofs/small_frame
+part fast_frame/send, fast_frame/single, fast_frame/repeated, proofs/fast_frame
 
 import masks
-import ./channel { Tag }
+import ../channel { Tag }
+import ../tangle { are_same_sheep }
 import ./crowd { Crowd, Offset, are_nested }
-import ./place_table { PlaceTable, PlaceRow, max_senders, max_width, spare_slot_count }
+import ./fast_channel { Sender, burst_of, carrier, silence }
+import ./place_table { PlaceRow, PlaceTable, max_senders, max_width, spare_slot_count }
 import ./sending { Sending }
-import ./small_channel { Sender, burst_of, carrier, silence }
-import ./tangle { are_same_sheep }
 
 // The lists are kept from one frame to the next, to save allocating them.
-pub type SmallFrame {
+pub type FastFrame {
   slots: List<u32> = [],
   bursts: List<u16> = [],  // A sender's burst is 0 once it has been cancelled.
   queue: List<u16> = [],
   missed: List<Offset> = [],
 }
 
-pub fn SmallFrame.new() -> SmallFrame { SmallFrame {} }
+pub fn FastFrame.new() -> FastFrame { FastFrame {} }
 
 // Runs a frame for each of the crowd's flocks, and leaves each flock with the sheep that it missed.
 //
 // Only the largest flock really sends. Any sheep that's heard there would be heard in a smaller
 // flock too, so once the receiver is stuck, the sheep that the next flock lacks are taken off the
 // air, and the receiver carries on with whatever that uncovers.
-pub fn SmallFrame.run(edit self, places: PlaceTable, edit crowd: Crowd, sent: ProofOnly<Sending>) {
+pub fn FastFrame.run(edit self, places: PlaceTable, edit crowd: Crowd, sent: ProofOnly<Sending>) {
   require crowd.offsets.size == places.rows().size
   proved require crowd.is_sound() and sent.tags == crowd.tags() and sent.is_in_table(places)
   claim crowd.is_sound() and crowd.sizes.size == (old crowd).sizes.size
@@ -46,7 +46,7 @@ pub fn SmallFrame.run(edit self, places: PlaceTable, edit crowd: Crowd, sent: Pr
 }
 
 // The same, when no frame will follow. It only replaces each flock's size with the number missed.
-pub fn SmallFrame.run_last(
+pub fn FastFrame.run_last(
   edit self,
   places: PlaceTable,
   edit sizes: [Size],
@@ -59,7 +59,7 @@ pub fn SmallFrame.run_last(
 }
 
 // With `keeps_order`, the queue ends up with all the senders, in the order they left the air.
-fn SmallFrame.run_flocks(
+fn FastFrame.run_flocks(
   edit self,
   places: PlaceTable,
   edit sizes: [Size],

@@ -1,5 +1,5 @@
 // What's true of the receiver's queue as it works, and the lemmas that carry that along.
-part of small_frame
+part of fast_frame
 
 spec fn is_queued(queue: [u16], start: Int, end: Int, sender: Int) -> Bool {
   any at in max(start, 0)..min(end, queue.size) { queue[at] == sender }

@@ -5,7 +5,7 @@ pub proof fn Sending.an_entry_is_proper(self, sender: Int) {
   require 0 <= sender < @tags.size
 
   spec entry = @entries[sender]
-  claim small_channel.are_proper(entry, @scatter.slot_count, sender)
+  claim fast_channel.are_proper(entry, @scatter.slot_count, sender)
   claim entry.size >= 1 and entry[0] < @scatter.slot_count
   claim every place in entry { 0 <= place < @scatter.slot_count + spare_slot_count }
   claim every slot in 0..@scatter.slot_count {
@@ -23,7 +23,7 @@ pub proof fn Sending.sends_a_burst(self, slots: [u32], counts: [Int], sender: Se
 
   more = counts.with_item_at(sender, counts[sender] + 1)
   air = @air_so_far(counts)
-  small_channel.sending_adds_a_burst(air, slots, sender, place)
+  fast_channel.sending_adds_a_burst(air, slots, sender, place)
   prove @air_so_far(more).places == air.with_places(sender, air.places[sender] + [place]).places
 }
 
@@ -60,7 +60,7 @@ pub proof fn Sending.cancels_a_burst(
 
   air = @air(bursts).with_places(sender, @entries[sender][done..])
   rest = @entries[sender][done + 1..]
-  small_channel.cancelling_removes_a_burst(air, slots, sender, place, rest)
+  fast_channel.cancelling_removes_a_burst(air, slots, sender, place, rest)
 }
 
 pub proof fn Sending.ends_cancelling(self, slots: [u32], bursts: [u16], sender: Sender, done: Int) {
@@ -80,7 +80,7 @@ pub proof fn Sending.a_slot_names_its_lone_sender(self, slots: [u32], bursts: [u
     if @is_alone(bursts, sender, slot) { slots[slot] == sender }
   }
 
-  small_channel.a_slot_sounds_lone_just_when_it_is(@air(bursts), slots, slot)
+  fast_channel.a_slot_sounds_lone_just_when_it_is(@air(bursts), slots, slot)
 }
 
 // A missed sheep shares each of its slots with another.
@@ -131,7 +131,7 @@ pub proof fn Sending.an_uncovered_sender_is_heard(
   @the_air_is_proper(bursts)
   @an_entry_is_proper(sender)
   air = @air(bursts).with_places(sender, @entries[sender][done..])
-  small_channel.a_slot_sounds_lone_just_when_it_is(air, slots, slot)
+  fast_channel.a_slot_sounds_lone_just_when_it_is(air, slots, slot)
   if @misses(size, slots[slot]) { @the_missed_are_tangled(size, slots[slot], slot) }
 }
 

@@ -1,5 +1,5 @@
 // How a slot's sum changes with each burst, and how large it can get.
-part of small_channel
+part of fast_channel
 
 pub proof fn sending_adds_a_burst(air: Air, slots: [u32], sender: Sender, place: Int) {
   require air.is_in(slots), sender < air.places.size, 0 <= place < slots.size

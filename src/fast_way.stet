@@ -1,14 +1,21 @@
-// The fast way to carry out a plan, for frames and flocks that fit a PlaceTable.
+// The fast way to carry out a plan, for frames and flocks that fit a PlaceTable. It gives the plain
+// way's tallies, but reads all of a stampede's flock sizes from one frame.
+//
+// It's made up of this file and the folder fast_way/:
+// - crowd holds a stampede's flocks, each of which is a part of the next.
+// - draws has their tags' random numbers, and place_table turns those into slots.
+// - fast_frame sends and receives a frame, in the slots that fast_channel defines.
+// - sending and proofs/ are only for claims, and aren't built.
 import parallel
 import ./channel { Tag }
 import ./comparison { Plan, SizeTallies }
-import ./crowd { Crowd }
-import ./draws { Draws }
+import ./fast_way/crowd { Crowd }
+import ./fast_way/draws { Draws }
+import ./fast_way/fast_frame { FastFrame }
+import ./fast_way/place_table { PlaceTable }
+import ./fast_way/sending { Sending }
 import ./flock { FlockSize }
-import ./place_table { PlaceTable }
 import ./scatter
-import ./sending { Sending }
-import ./small_frame { SmallFrame }
 import ./stampede { Count, Setup, Tally, Totals, parallel_parts, part_start }
 import ./tangle { are_same_sheep }
 
@@ -181,7 +188,7 @@ type Workspace {
   first_draws: Draws,  // Every scheme's first frame has the same senders, so they share these.
   retry_draws: Draws,
   places: PlaceTable,
-  frame: SmallFrame,
+  frame: FastFrame,
 }
 
 fn Workspace.new(largest_flock: Size) -> Workspace {
@@ -189,7 +196,7 @@ fn Workspace.new(largest_flock: Size) -> Workspace {
     first_draws: Draws.with_room(largest_flock, place_table.max_width),
     retry_draws: Draws.with_room(largest_flock, place_table.max_width),
     places: PlaceTable.new(),
-    frame: SmallFrame.new(),
+    frame: FastFrame.new(),
   }
 }
 
@@ -327,7 +334,7 @@ inline fn run_frame(
   frame_number: Count,
   edit draws: Draws,
   edit places: PlaceTable,
-  edit frame: SmallFrame,
+  edit frame: FastFrame,
   edit waiting: Crowd,
   flocks: ProofOnly<List<List<Tag>>>,
 ) {

@@ -1,9 +1,9 @@
 // The random numbers that Scatter.place draws, worked out for many tags at once. They depend on
 // the tag and the frame number, and not on the scheme.
 import masks
-import ./channel { Tag }
+import ../channel { Tag }
+import ../scatter
 import ./crowd { Crowd }
-import ./scatter
 
 // Senders are handled in blocks, with one in each lane of a vector. The last block is padded.
 pub const lane_count = 32

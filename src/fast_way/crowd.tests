@@ -1,4 +1,4 @@
-import ./flock { Flock }
+import ../flock { Flock }
 
 // Returns how many of the flocks were gathered.
 fn check_gather(sizes: [FlockSize], seed: u64, stampede_number: Int) -> Int {

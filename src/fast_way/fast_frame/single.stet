@@ -1,5 +1,5 @@
 // The receiver for a scheme of one copy.
-part of small_frame
+part of fast_frame
 
 // With one copy each, a burst that's heard has no others to cancel, so it's left in its slot.
 inline fn read_single(

@@ -1,7 +1,7 @@
-import ./channel { Tag }
+import ../channel { Tag }
+import ../scatter { Scatter, SlotNumber }
+import ../scheme { Scheme }
 import ./crowd { Crowd, Offset }
-import ./scatter { Scatter, SlotNumber }
-import ./scheme { Scheme }
 
 fn PlaceTable.places_of(self, sender: u16) -> List<SlotNumber> {
   row = @rows()[sender]
