@@ -1,6 +1,5 @@
 // Tries each scheme on each size of flock.
 import ./fast_way
-import ./fast_way/place_table
 import ./flock { FlockSize }
 import ./scatter { SlotCount }
 import ./scheme { Scheme }
@@ -50,18 +49,22 @@ fn Plan.setup(self, chosen: Scheme) -> Setup {
 // plan's lists has any part in it, and nor does the number of cores.
 pub spec fn Plan.is_right(self, tried: SizeTallies) -> Bool {
   tried.tallies.size == @schemes.size and every column, each in @schemes {
-    each.most_copies() <= @slot_count
-      and tried.tallies[column].shows(
-        Setup { scheme: each, slot_count: @slot_count, tries: @tries, stream: @stream }.totals(
-          tried.flock_size,
-          @seed,
-          0,
-          @stampedes,
-        ),
-        tried.flock_size,
-        @stampedes,
-      )
+    @is_right_for(each, tried.flock_size, tried.tallies[column])
   }
+}
+
+spec fn Plan.is_right_for(self, chosen: Scheme, flock_size: FlockSize, tally: Tally) -> Bool {
+  chosen.most_copies() <= @slot_count
+    and tally.shows(
+      Setup { scheme: chosen, slot_count: @slot_count, tries: @tries, stream: @stream }.totals(
+        flock_size,
+        @seed,
+        0,
+        @stampedes,
+      ),
+      flock_size,
+      @stampedes,
+    )
 }
 
 // These are the right tallies for the plan's first flock sizes.
@@ -90,39 +93,20 @@ pub fn Plan.run(self) -> Comparison {
   claim before Setup.measure(setup, flock_size) { is_beyond_the_fast_way(setup, flock_size) }
   claim fast_way.run.calls.size <= 1
 
-  Comparison { plan: self, by_size: @fill_in_sizes(fast_way.run(@fast_part())) }
+  Comparison { plan: self, by_size: @fill_in_sizes(fast_way.run(self)) }
 }
 
-// Returns the part of the plan that can go the fast way. For a stream, that's empty.
-fn Plan.fast_part(self) -> Plan {
-  Plan {
-    ..self,
-    schemes: @schemes.filter(each => @is_fast_scheme(each)),
-    flock_sizes: @flock_sizes.filter(size => @is_fast_flock(size)),
-    stream: none,
-  }
-}
-
-fn Plan.is_fast_scheme(self, chosen: Scheme) -> Bool {
-  @stream is none and place_table.fits(chosen, @slot_count)
-}
-
-// With no scheme to try on a flock, the fast way would draw it for nothing.
-fn Plan.is_fast_flock(self, size: FlockSize) -> Bool {
-  size <= place_table.max_senders and @schemes.any(each => @is_fast_scheme(each))
-}
-
-// Takes the fast part's tallies, and fills in what they lack the plain way.
+// Takes the fast way's tallies, and fills in what they lack the plain way.
 fn Plan.fill_in_sizes(self, fast_by_size: [SizeTallies]) -> List<SizeTallies> {
-  proved require @fast_part().is_answered_by(fast_by_size)
+  proved require fast_way.part_of(self).is_answered_by(fast_by_size)
   claim @is_answered_by(result)
 
   var by_size = List<SizeTallies>(), used = 0
   for i, flock_size in @flock_sizes {
     invariant by_size.size == i and @starts_with(by_size)
-    invariant used == @flock_sizes[..i].filter(size => @is_fast_flock(size)).size
+    invariant used == @flock_sizes[..i].filter(size => fast_way.takes_flock(self, size)).size
 
-    if @is_fast_flock(flock_size) {
+    if fast_way.takes_flock(self, flock_size) {
       by_size.push(@fill_in_schemes(fast_by_size[used]))
       used += 1
     } else {
@@ -134,14 +118,17 @@ fn Plan.fill_in_sizes(self, fast_by_size: [SizeTallies]) -> List<SizeTallies> {
 }
 
 fn Plan.fill_in_schemes(self, fast: SizeTallies) -> SizeTallies {
-  proved require @fast_part().is_right(fast)
+  proved require fast_way.part_of(self).is_right(fast)
   claim result.flock_size == fast.flock_size and @is_right(result)
 
   var tallies = List<Tally>(), used = 0
   for column, each in @schemes {
-    invariant used == @schemes[..column].filter(other => @is_fast_scheme(other)).size
+    invariant used == @schemes[..column].filter(other => fast_way.takes_scheme(self, other)).size
+    invariant tallies.size == column and every done in 0..column {
+      @is_right_for(@schemes[done], fast.flock_size, tallies[done])
+    }
 
-    if @is_fast_scheme(each) {
+    if fast_way.takes_scheme(self, each) {
       tallies.push(fast.tallies[used])
       used += 1
     } else {
@@ -152,13 +139,6 @@ fn Plan.fill_in_schemes(self, fast: SizeTallies) -> SizeTallies {
   SizeTallies { flock_size: fast.flock_size, tallies }
 }
 
-// Runs each scheme on each flock separately. Tests check the fast way against this.
-pub fn Plan.plain_by_size(self) -> List<SizeTallies> {
-  claim @is_answered_by(result)
-
-  @flock_sizes.map(flock_size => @plain_tallies(flock_size))
-}
-
 fn Plan.plain_tallies(self, flock_size: FlockSize) -> SizeTallies {
   claim result.flock_size == flock_size and @is_right(result)
 
@@ -166,5 +146,7 @@ fn Plan.plain_tallies(self, flock_size: FlockSize) -> SizeTallies {
 }
 
 fn Plan.plain_tally(self, chosen: Scheme, flock_size: FlockSize) -> Tally {
+  claim @is_right_for(chosen, flock_size, result)
+
   @setup(chosen).measure(flock_size, @stampedes, @seed)
 }

@@ -1,3 +1,10 @@
+import ./fast_way/place_table
+
+// Runs each scheme on each flock separately, for tests to check the fast way against.
+pub fn plain_by_size(plan: Plan) -> List<SizeTallies> {
+  plan.flock_sizes.map(flock_size => plan.plain_tallies(flock_size))
+}
+
 test "schemes and flocks on both sides of the fast way's limits, in any order, are tallied alike" {
   too_large = FlockSize(place_table.max_senders + 1)
   texts = each("17 2 1", "2 1:99,17:1 2", "1:99,17:1").words()
@@ -11,5 +18,5 @@ test "schemes and flocks on both sides of the fast way's limits, in any order, a
   }
 
   plan.flock_sizes.insert(each(0, 1, 2), too_large)
-  expect plan.run().by_size == plan.plain_by_size()
+  expect plan.run().by_size == plain_by_size(plan)
 }

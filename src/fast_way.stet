@@ -16,23 +16,39 @@ import ./fast_way/place_table { PlaceTable }
 import ./fast_way/sending { Sending }
 import ./flock { FlockSize }
 import ./scatter
+import ./scheme { Scheme }
 import ./stampede { Count, Setup, Tally, Totals, parallel_parts, part_start }
 import ./tangle { are_same_sheep }
 
-// A stream's flocks don't share their frames, as each has its own arrivals and groups.
-pub fn fits(plan: Plan) -> Bool {
-  plan.stream is none
-    and plan.flock_sizes.all(size => size <= place_table.max_senders)
-    and plan.schemes.all(scheme => place_table.fits(scheme, plan.slot_count))
+// This and `takes_flock` choose what goes the fast way. A stream never does, since each of its
+// flocks has its own arrivals and groups, and they can't share frames.
+pub fn takes_scheme(plan: Plan, chosen: Scheme) -> Bool {
+  plan.stream is none and place_table.fits(chosen, plan.slot_count)
 }
 
-// Every part keeps counts for each flock size, so a long list of sizes is done in batches.
+// With no scheme to try on a flock, the fast way would draw it for nothing.
+pub fn takes_flock(plan: Plan, size: FlockSize) -> Bool {
+  size <= place_table.max_senders and plan.schemes.any(each => takes_scheme(plan, each))
+}
+
+// Returns the part of the plan that goes the fast way. For a stream, that's empty.
+pub fn part_of(plan: Plan) -> Plan {
+  Plan {
+    ..plan,
+    schemes: plan.schemes.filter(each => takes_scheme(plan, each)),
+    flock_sizes: plan.flock_sizes.filter(size => takes_flock(plan, size)),
+    stream: none,
+  }
+}
+
+// The cores keep counts for each flock size, so a long list of sizes is done in batches.
 const sizes_in_a_batch = 128
 
-pub fn run(plan: Plan) -> List<SizeTallies> {
-  require fits(plan)
-  claim plan.is_answered_by(result)
+// Carries out the fast way's part of a plan, and leaves the rest to the caller.
+pub fn run(whole: Plan) -> List<SizeTallies> {
+  claim part_of(whole).is_answered_by(result)
 
+  plan = part_of(whole)
   setups = plan.setups()
   var by_size = List<SizeTallies>()
   while by_size.size < plan.flock_sizes.size {

@@ -1,9 +1,9 @@
 import sim
-import ./scheme
+import ./comparison { plain_by_size }
 
 fn check(plan: Plan) {
-  expect fits(plan)
-  expect run(plan) == plan.plain_by_size()
+  expect part_of(plan) == plan
+  expect run(plan) == plain_by_size(plan)
 }
 
 fn plan_of(schemes: [Str], take flock_sizes: List<flock.FlockSize>, slot_count: Int) -> Plan {
@@ -72,13 +72,22 @@ test "the largest flock that fits is read in the largest frame, and jams the sma
   check(Plan { ..plan_of([text], [place_table.max_senders], slot_count), tries: 1, stampedes: 1 })
 }
 
-test "anything larger is left to the plain way" {
-  expect not fits(plan_of(["2"], [5, place_table.max_senders + 1], 8))
-  expect not fits(plan_of([], [place_table.max_senders + 1], 8))
-  expect not fits(plan_of(["2"], [5], place_table.max_slots + 1))
-  expect not fits(plan_of(["2", "2:9,17:1"], [5], 20))
+test "a flock that's too large is left to the plain way" {
+  too_large = FlockSize(place_table.max_senders + 1)
+  expect part_of(plan_of(["2"], [5, too_large], 8)) == plan_of(["2"], [5], 8)
+  expect part_of(plan_of([], [too_large], 8)) == plan_of([], [], 8)
+}
+
+test "a scheme with too many copies is left to the plain way" {
+  expect part_of(plan_of(["2", "2:9,17:1"], [5], 20)) == plan_of(["2"], [5], 20)
+}
+
+test "a frame that's too wide is left to the plain way" {
+  too_wide = place_table.max_slots + 1
+  expect part_of(plan_of(["2"], [5], too_wide)) == plan_of([], [], too_wide)
 }
 
 test "any stream is left to the plain way, which counts its costs" {
-  expect not fits(Plan { ..plan_of(["2"], [5], 8), stream: stampede.Stream {} })
+  stream = stampede.Stream {}
+  expect part_of(Plan { ..plan_of(["2"], [5], 8), stream }) == plan_of([], [], 8)
 }
