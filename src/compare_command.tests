@@ -2,6 +2,7 @@
 import server/scenarios
 import ./main { output_of }
 import ./scheme
+import ./setup { Setup }
 import ./stampede
 
 with scenarios
@@ -17,8 +18,8 @@ fn check_csv(options: Str, heading: Str, lines: [Str]) {
 // Choosing what to compare.
 
 test "each option reaches the simulation" {
-  setup = stampede.Setup { scheme: scheme.named("3"), slot_count: 11, tries: 2 }
-  tally = setup.measure(12, 30, 9)
+  setup = Setup { scheme: scheme.named("3"), slot_count: 11, tries: 2 }
+  tally = stampede.measure(setup, 12, 30, 9)
   printed = output_of(
     "compare --csv --scheme 1 --scheme 3 --sheep 4,12 --slots 11 --tries 2 --runs 30 --seed 9"
   )

@@ -3,7 +3,8 @@ import ./fast_way
 import ./flock { FlockSize }
 import ./scatter { SlotCount }
 import ./scheme { Scheme }
-import ./stampede { Count, Setup, Stream, Tally }
+import ./setup { Count, Setup, Stream }
+import ./stampede { Tally }
 
 pub data Plan {
   schemes: List<Scheme>,
@@ -56,7 +57,8 @@ pub spec fn Plan.is_right(self, tried: SizeTallies) -> Bool {
 spec fn Plan.is_right_for(self, chosen: Scheme, flock_size: FlockSize, tally: Tally) -> Bool {
   chosen.most_copies() <= @slot_count
     and tally.shows(
-      Setup { scheme: chosen, slot_count: @slot_count, tries: @tries, stream: @stream }.totals(
+      stampede.totals(
+        Setup { scheme: chosen, slot_count: @slot_count, tries: @tries, stream: @stream },
         flock_size,
         @seed,
         0,
@@ -90,7 +92,7 @@ pub fn Plan.run(self) -> Comparison {
 
   // A scheme is only run alone on a flock if those two need it. All the rest go the fast way
   // together.
-  claim before Setup.measure(setup, flock_size) { is_beyond_the_fast_way(setup, flock_size) }
+  claim before stampede.measure(setup, flock_size) { is_beyond_the_fast_way(setup, flock_size) }
   claim fast_way.run.calls.size <= 1
 
   Comparison { plan: self, by_size: @fill_in_sizes(fast_way.run(self)) }
@@ -148,5 +150,5 @@ fn Plan.plain_tallies(self, flock_size: FlockSize) -> SizeTallies {
 fn Plan.plain_tally(self, chosen: Scheme, flock_size: FlockSize) -> Tally {
   claim @is_right_for(chosen, flock_size, result)
 
-  @setup(chosen).measure(flock_size, @stampedes, @seed)
+  stampede.measure(@setup(chosen), flock_size, @stampedes, @seed)
 }

@@ -88,6 +88,6 @@ test "a frame that's too wide is left to the plain way" {
 }
 
 test "any stream is left to the plain way, which counts its costs" {
-  stream = stampede.Stream {}
+  stream = setup.Stream {}
   expect part_of(Plan { ..plan_of(["2"], [5], 8), stream }) == plan_of([], [], 8)
 }

@@ -2,15 +2,9 @@
 import ./channel { Tag, tag_count }
 import ./flock { Flock }
 import ./receiver { Reading, tags_of }
-import ./stampede { Count }
+import ./setup { Count, OneIn, Spread }
 import ./story
 import ./tangle { is_distinct }
-
-// The number of frames over which a flock arrives.
-pub type Spread = Int where 1 <= it <= 1_000_000
-
-// One tag in this many is chatty, and doesn't fall silent when it's heard.
-pub type OneIn = Int where 1 <= it <= 1_000_000
 
 fn is_chatty(tag: Tag, chatty: OneIn?) -> Bool {
   claim result == story.is_chatty(tag, chatty)

@@ -5,11 +5,10 @@ import io
 import ./comparison { Plan }
 import ./flock { Flock, FlockSize }
 import ./flock_sizes { FlockSizes }
-import ./gate { OneIn, Spread }
 import ./report
 import ./scatter { SlotCount }
 import ./scheme { Scheme }
-import ./stampede { Count, Setup, Stream }
+import ./setup { Count, OneIn, Setup, Spread, Stream }
 import ./watch
 
 // Simulates reading a rushing flock's ear tags. With no command, it runs compare.

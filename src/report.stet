@@ -3,8 +3,8 @@ import csv
 import unicode
 import ./comparison { Comparison, Plan, SizeTallies }
 import ./flock { FlockSize }
-import ./gate { OneIn }
-import ./stampede { Stream, Tally }
+import ./setup { OneIn, Stream }
+import ./stampede { Tally }
 
 pub fn text(results: Comparison) -> Text {
   var sections: List<Text> = [

@@ -3,7 +3,7 @@
 import ./channel { Tag }
 import ./rescanning
 import ./scatter { Scatter }
-import ./stampede { Setup }
+import ./setup { Setup }
 
 pub data Sheep { tag: Tag, arrival: Int }
 

@@ -8,52 +8,31 @@ import ./backoff { Groups }
 import ./channel { Tag }
 import ./flock { Flock, FlockSize, drawn_tags, tags_from }
 import ./frame { Frame }
-import ./gate { Gate, OneIn, Spread }
+import ./gate { Gate }
 import ./receiver { Reading }
-import ./scatter { Scatter, SlotCount }
-import ./scheme { Scheme }
+import ./scatter { Scatter }
+import ./setup { Count, Setup }
 import ./story { Story }
 import ./tangle { are_same_sheep, is_distinct, is_part }
 
-pub type Count = Int where it >= 1
-
-pub data Stream { spread: Spread = 1, backs_off: Bool = false, chatty: OneIn? = none }
-
-// The rules of a simulated stampede: the reader's design, and how the flock arrives and behaves. A
-// sheep is missed if it isn't heard in `tries` frames. With no stream, the whole flock arrives at
-// once, the reader doesn't back off, and no tag is chatty.
-pub data Setup { scheme: Scheme, slot_count: SlotCount, tries: Count, stream: Stream? = none }
-  where scheme.most_copies() <= slot_count
-
-pub fn Setup.spread(self) -> Spread { @stream?.spread else 1 }
-
-pub fn Setup.backs_off(self) -> Bool { @stream?.backs_off else false }
-
-pub fn Setup.chatty(self) -> OneIn? { @stream?.chatty }
-
-// What the reader announces for a frame.
-pub fn Setup.scatter(self, frame_number: Count) -> Scatter {
-  Scatter.new(@scheme, @slot_count, u64(frame_number))
-}
-
 // The sheep that slow rescanning still hasn't heard after this many frames, with no stream.
-pub spec fn Setup.left_after(self, flock: [Tag], frames: Int) -> [Tag] {
-  require frames <= @tries
+pub spec fn left_after(setup: Setup, flock: [Tag], frames: Int) -> [Tag] {
+  require frames <= setup.tries
   decreases frames
   claim is_part(result, flock)
   claim if is_distinct(flock) { is_distinct(result) }
 
   if frames <= 0 { return flock }
-  tangle.missed(@scatter(frames), @left_after(flock, frames - 1))
+  tangle.missed(setup.scatter(frames), left_after(setup, flock, frames - 1))
 }
 
 // How many of the first frames have a sheep that's still sending.
-pub spec fn Setup.frames_used(self, flock: [Tag], frames: Int) -> Int {
-  require frames <= @tries
+pub spec fn frames_used(setup: Setup, flock: [Tag], frames: Int) -> Int {
+  require frames <= setup.tries
   decreases frames
 
   if frames <= 0 { return 0 }
-  @frames_used(flock, frames - 1) + Int(@left_after(flock, frames - 1).size > 0)
+  frames_used(setup, flock, frames - 1) + Int(left_after(setup, flock, frames - 1).size > 0)
 }
 
 // What some stampedes add up to, with slow rescanning.
@@ -75,27 +54,27 @@ pub spec fn Totals.plus(self, other: Totals) -> Totals {
   }
 }
 
-pub spec fn Setup.outcome(self, flock: [Tag]) -> Totals {
-  if @stream is not none { return @stream_outcome(flock) }
+pub spec fn outcome(setup: Setup, flock: [Tag]) -> Totals {
+  if setup.stream is not none { return stream_outcome(setup, flock) }
 
-  missed = @left_after(flock, @tries).size
-  Totals { complete: Int(missed == 0), frames: @frames_used(flock, @tries), missed }
+  missed = left_after(setup, flock, setup.tries).size
+  Totals { complete: Int(missed == 0), frames: frames_used(setup, flock, setup.tries), missed }
 }
 
-pub spec fn Setup.stream_outcome(self, flock: [Tag]) -> Totals {
+pub spec fn stream_outcome(setup: Setup, flock: [Tag]) -> Totals {
   opaque
 
-  Story { unheard, frames, bursts, waited, .. } = Story.start(self, flock).end()
+  Story { unheard, frames, bursts, waited, .. } = Story.start(setup, flock).end()
   Totals { complete: Int(unheard.size == 0), frames, missed: unheard.size, bursts, waited }
 }
 
 // The same, for a seed's stampedes from number `start` up to `end`.
-pub spec fn Setup.totals(self, size: FlockSize, seed: u64, start: Int, end: Int) -> Totals {
+pub spec fn totals(setup: Setup, size: FlockSize, seed: u64, start: Int, end: Int) -> Totals {
   require 0 <= start, end <= Int.max_value()
   decreases end - start
 
   if end <= start { return Totals {} }
-  @totals(size, seed, start, end - 1).plus(@outcome(drawn_tags(size, seed, end - 1)))
+  totals(setup, size, seed, start, end - 1).plus(outcome(setup, drawn_tags(size, seed, end - 1)))
 }
 
 // No figure can be negative or count more sheep than came, and one missed sheep is enough to keep
@@ -104,14 +83,14 @@ pub proof fn the_totals_are_possible(setup: Setup, size: FlockSize, seed: u64, s
   require 0 <= stampedes <= Int.max_value()
   decreases stampedes
 
-  spec totals = setup.totals(size, seed, 0, stampedes)
+  spec totals = totals(setup, size, seed, 0, stampedes)
   claim 0 <= totals.missed <= size * stampedes and 0 <= totals.complete <= stampedes
   claim (totals.complete == stampedes) == (totals.missed == 0)
 
   if stampedes > 0 {
     tags = drawn_tags(size, seed, stampedes - 1)
     the_totals_are_possible(setup, size, seed, stampedes - 1)
-    pigeonhole(setup.left_after(tags, setup.tries), tag => tag, tags)
+    pigeonhole(left_after(setup, tags, setup.tries), tag => tag, tags)
     pigeonhole(Story.start(setup, tags).end().unheard, tag => tag, tags)
   }
 }
@@ -119,8 +98,8 @@ pub proof fn the_totals_are_possible(setup: Setup, size: FlockSize, seed: u64, s
 pub proof fn the_parts_add_up(setup: Setup, size: FlockSize, seed: u64, middle: Int, end: Int) {
   require 0 <= middle <= end <= Int.max_value()
   decreases end
-  claim setup.totals(size, seed, 0, end)
-    == setup.totals(size, seed, 0, middle).plus(setup.totals(size, seed, middle, end))
+  claim totals(setup, size, seed, 0, end)
+    == totals(setup, size, seed, 0, middle).plus(totals(setup, size, seed, middle, end))
 
   if middle < end { the_parts_add_up(setup, size, seed, middle, end - 1) }
 }
@@ -131,10 +110,10 @@ pub proof fn nothing_happens_once_all_are_heard(
   frames: Int,
   later: Int,
 ) {
-  require 0 <= frames <= later <= setup.tries, setup.left_after(flock, frames).size == 0
+  require 0 <= frames <= later <= setup.tries, left_after(setup, flock, frames).size == 0
   decreases later
-  claim setup.left_after(flock, later).size == 0
-  claim setup.frames_used(flock, later) == setup.frames_used(flock, frames)
+  claim left_after(setup, flock, later).size == 0
+  claim frames_used(setup, flock, later) == frames_used(setup, flock, frames)
 
   if frames < later {
     nothing_happens_once_all_are_heard(setup, flock, frames, later - 1)
@@ -154,24 +133,26 @@ pub data Round {
 }
 
 // Runs frames until every sheep is heard or the flock has gone, and shows each to the observer.
-pub fn Setup.run<E>(self, edit flock: Flock, observe: fn(Round) fails E) -> Tally {
+pub fn run<E>(setup: Setup, edit flock: Flock, observe: fn(Round) fails E) -> Tally {
   require flock.heard_count == 0
   claim flock.size() == (old flock).size()
 
   spec tags = (old flock).tags()
-  claim if succeeds { result.shows(@outcome(tags), flock.size(), 1) }
-  claim if succeeds { flock.waits_for(Story.start(self, tags).end().unheard) }
-  claim if succeeds and @stream is none { flock.waits_for(@left_after(tags, @tries)) }
+  claim if succeeds { result.shows(outcome(setup, tags), flock.size(), 1) }
+  claim if succeeds { flock.waits_for(Story.start(setup, tags).end().unheard) }
+  claim if succeeds and setup.stream is none {
+    flock.waits_for(left_after(setup, tags, setup.tries))
+  }
 
-  var gate = Gate.new(flock, @spread(), @tries, @chatty()), groups = Groups.new()
+  var gate = Gate.new(flock, setup.spread(), setup.tries, setup.chatty()), groups = Groups.new()
   var bursts = 0, waited = 0
-  spec var told = Story.start(self, tags)
-  proof a_story_starts_at_the_gate(self, flock, gate)
+  spec var told = Story.start(setup, tags)
+  proof a_story_starts_at_the_gate(setup, flock, gate)
   while gate.is_busy(flock) {
-    invariant told.setup == self and told.end() == Story.start(self, tags).end()
+    invariant told.setup == setup and told.end() == Story.start(setup, tags).end()
     invariant is_between_frames(told, gate, flock) and groups.choice() == told.choice
-    invariant bursts == if @stream is none { 0 } else { told.bursts }
-    invariant waited == if @stream is none { 0 } else { told.waited }
+    invariant bursts == if setup.stream is none { 0 } else { told.bursts }
+    invariant waited == if setup.stream is none { 0 } else { told.waited }
 
     spec (gate_before, flock_before) = (gate, flock)
     proof the_gate_is_busy_until_the_end(told, gate, flock)
@@ -188,10 +169,10 @@ pub fn Setup.run<E>(self, edit flock: Flock, observe: fn(Round) fails E) -> Tall
     senders = if groups.count > 1 { group[..] } else { gate.active[..] }
     proof the_called_are_the_senders(told, gate_before, flock, gate, senders)
 
-    scatter = @scatter(gate.frame_number)
-    readings = @run_frame(scatter, senders, edit groups, proof_only(told))
+    scatter = setup.scatter(gate.frame_number)
+    readings = run_frame(setup, scatter, senders, edit groups, proof_only(told))
     proof the_costs_are_the_storys(told, gate, flock, senders, receiver.tags_of(readings))
-    if @stream is not none {
+    if setup.stream is not none {
       bursts += scatter.count_bursts(senders)
       waited += gate.frames_waited(readings, flock)
     }
@@ -228,14 +209,14 @@ pub fn Setup.run<E>(self, edit flock: Flock, observe: fn(Round) fails E) -> Tall
   }
 }
 
-fn Setup.run_frame(
-  self,
+fn run_frame(
+  setup: Setup,
   scatter: Scatter,
   senders: [Tag],
   edit groups: Groups,
   told: ProofOnly<Story>,
 ) -> List<Reading> {
-  proved require told.setup == self and not told.is_over() and scatter == told.scatter()
+  proved require told.setup == setup and not told.is_over() and scatter == told.scatter()
   proved require groups.choice() == told.choice
   proved require are_same_sheep(senders, told.senders())
 
@@ -244,7 +225,9 @@ fn Setup.run_frame(
   claim is_part(receiver.tags_of(result), senders)
 
   // Only chatty tags send after being heard.
-  proved require every tag in senders { told.unheard.has(tag) or story.is_chatty(tag, @chatty()) }
+  proved require every tag in senders {
+    told.unheard.has(tag) or story.is_chatty(tag, setup.chatty())
+  }
 
   // It reads the senders that rescanning would, each once.
   claim are_same_sheep(receiver.tags_of(result), told.recovered())
@@ -254,12 +237,12 @@ fn Setup.run_frame(
 
   // A thin stream is mostly silent frames, so their slots aren't built.
   if senders.is_empty() {
-    if @backs_off() { groups.hear_silence(scatter) }
+    if setup.backs_off() { groups.hear_silence(scatter) }
     return []
   }
 
   var frame = Frame.new(scatter, senders)
-  if @backs_off() { groups.read_frame(edit frame) } else { receiver.read_frame(edit frame) }
+  if setup.backs_off() { groups.read_frame(edit frame) } else { receiver.read_frame(edit frame) }
 }
 
 // Counts the sheep that a frame has heard for the first time, and no others.
@@ -314,19 +297,19 @@ fn Tally.add(edit self, other: Tally) {
   @waited += other.waited
 }
 
-fn Setup.tally_one(self, flock_size: FlockSize, seed: u64, number: Int) -> Tally {
-  claim result.shows(@outcome(drawn_tags(flock_size, seed, number)), flock_size, 1)
+fn tally_one(setup: Setup, flock_size: FlockSize, seed: u64, number: Int) -> Tally {
+  claim result.shows(outcome(setup, drawn_tags(flock_size, seed, number)), flock_size, 1)
 
   var sheep = Flock.draw(flock_size, seed, number)
-  @run(edit sheep, _ => {})
+  run(setup, edit sheep, _ => {})
 }
 
-fn Setup.tally_part(self, flock_size: FlockSize, seed: u64, start: Int, end: Int) -> Tally {
+fn tally_part(setup: Setup, flock_size: FlockSize, seed: u64, start: Int, end: Int) -> Tally {
   require 0 <= start <= end
-  claim result.shows(@totals(flock_size, seed, start, end), flock_size, end - start)
+  claim result.shows(totals(setup, flock_size, seed, start, end), flock_size, end - start)
 
   var tally = Tally {}
-  for number in start..end { tally.add(@tally_one(flock_size, seed, number)) }
+  for number in start..end { tally.add(tally_one(setup, flock_size, seed, number)) }
 
   tally
 }
@@ -346,12 +329,13 @@ pub fn part_start(part: Int, stampedes: Count) -> Int {
 
 // Runs stampedes on all cores. The flocks don't depend on the setup, so that designs are compared
 // on the same sheep.
-pub fn Setup.measure(self, flock_size: FlockSize, stampedes: Count, seed: u64) -> Tally {
-  claim result.shows(@totals(flock_size, seed, 0, stampedes), flock_size, stampedes)
+pub fn measure(setup: Setup, flock_size: FlockSize, stampedes: Count, seed: u64) -> Tally {
+  claim result.shows(totals(setup, flock_size, seed, 0, stampedes), flock_size, stampedes)
 
   parts = parallel.filled_by(
     parallel_parts,
-    part => @tally_part(
+    part => tally_part(
+      setup,
       flock_size,
       seed,
       part_start(part, stampedes),
@@ -361,13 +345,13 @@ pub fn Setup.measure(self, flock_size: FlockSize, stampedes: Count, seed: u64) -
   var tally = Tally {}
   for part, each in parts {
     invariant tally.shows(
-      @totals(flock_size, seed, 0, part_start(part, stampedes)),
+      totals(setup, flock_size, seed, 0, part_start(part, stampedes)),
       flock_size,
       part_start(part, stampedes),
     )
 
     proof the_parts_add_up(
-      self,
+      setup,
       flock_size,
       seed,
       part_start(part, stampedes),

@@ -1,3 +1,6 @@
+import ./scatter { SlotCount }
+import ./scheme
+import ./setup { Stream }
 import ./slow_stampede
 
 fn setup_of(text: Str, slot_count: SlotCount, tries: Count = 1) -> Setup {
@@ -37,7 +40,7 @@ test "the totals match a slow run" (
   seed: u64,
 ) {
   setup = setup_of(each("1", "2:3,3:1"), slots, tries)
-  tally = setup.measure(sheep, runs, seed)
+  tally = measure(setup, sheep, runs, seed)
   expect tally == plain_measure(setup, sheep, runs, seed)
   expect tally.heard + tally.missed == sheep * runs
 }
@@ -52,7 +55,7 @@ test "a stream's totals match a slow run" (
   stream = Stream { spread: each(1, 2, spread), backs_off: each(false, true) }
   setup = Setup { ..setup_of(each("1", "2:3,3:1"), slots, tries), stream }
   flock_size = sheep * each(1, 5)
-  tally = setup.measure(flock_size, 2, seed)
+  tally = measure(setup, flock_size, 2, seed)
   expect tally == plain_measure(setup, flock_size, 2, seed)
   expect tally.heard + tally.missed == flock_size * 2
 }
@@ -60,23 +63,23 @@ test "a stream's totals match a slow run" (
 test "backing off matches a slow run through a deep jam and the lull after it" {
   stream = Stream { spread: each(1, 30, 400), backs_off: true }
   setup = Setup { ..setup_of(each("1", "2"), each(2, 3, 8), tries: 120), stream }
-  expect setup.measure(150, 2, 1) == plain_measure(setup, 150, 2, 1)
+  expect measure(setup, 150, 2, 1) == plain_measure(setup, 150, 2, 1)
 }
 
 test "backing off undoes a tangle that every frame would repeat" {
   setup = Setup { ..setup_of("2", 2, tries: 5), stream: Stream { backs_off: true } }
-  expect setup.measure(2, 3, 1).complete == 3
+  expect measure(setup, 2, 3, 1).complete == 3
 }
 
 test "a stream ends with its last sheep, however many tries are left" {
   setup = Setup { ..setup_of("2", 4, Int.max_value()), stream: Stream { spread: 1000 } }
-  expect setup.measure(1, 1, 1).frames == 1
-  expect setup.measure(4, 1, 1).frames == 751
+  expect measure(setup, 1, 1, 1).frames == 1
+  expect measure(setup, 4, 1, 1).frames == 751
 }
 
 test "missed sheep cost bursts, but their wait isn't counted" {
   setup = Setup { ..setup_of("2", 2, tries: 5), stream: Stream {} }
-  expect setup.measure(2, 3, 1) == Tally { stampedes: 3, frames: 15, missed: 6, bursts: 60 }
+  expect measure(setup, 2, 3, 1) == Tally { stampedes: 3, frames: 15, missed: 6, bursts: 60 }
 }
 
 test "the totals with chatty tags match a slow run" (
@@ -94,7 +97,7 @@ test "the totals with chatty tags match a slow run" (
   }
 
   setup = Setup { ..setup_of(each("1", "2:3,3:1"), slots, tries), stream }
-  tally = setup.measure(sheep, 2, seed)
+  tally = measure(setup, sheep, 2, seed)
   expect tally == plain_measure(setup, sheep, 2, seed)
   expect tally.heard + tally.missed == sheep * 2
 }
@@ -102,43 +105,43 @@ test "the totals with chatty tags match a slow run" (
 test "backing off matches a slow run through a jam that chatty tags keep up" {
   stream = Stream { spread: each(1, 30), backs_off: true, chatty: each(1, 3, 4) }
   setup = Setup { ..setup_of("2", each(2, 8), tries: 120), stream }
-  expect setup.measure(150, 2, 1) == plain_measure(setup, 150, 2, 1)
+  expect measure(setup, 150, 2, 1) == plain_measure(setup, 150, 2, 1)
 }
 
 // The sheep arrive in frames 1 and 6. The first is read three times, and the second ends the
 // stampede.
 test "a chatty tag costs bursts until it leaves, but its sheep and its wait count once" {
   setup = Setup { ..setup_of("2", 4, tries: 3), stream: Stream { spread: 10, chatty: 1 } }
-  expect setup.measure(2, 1, 1)
+  expect measure(setup, 2, 1, 1)
     == Tally { stampedes: 1, complete: 1, frames: 6, heard: 2, bursts: 8, waited: 0 }
 }
 
 // The sheep arrive in frames 1 and 2, and share both slots until the first has left.
 test "a chatty tag tangles like any other, though the reader has heard it before" {
   setup = Setup { ..setup_of("2", 2, tries: 5), stream: Stream { spread: 2, chatty: 1 } }
-  expect setup.measure(2, 1, 1)
+  expect measure(setup, 2, 1, 1)
     == Tally { stampedes: 1, complete: 1, frames: 6, heard: 2, bursts: 20, waited: 4 }
 }
 
 test "chatty tags don't prolong a stampede" {
   setup = Setup { ..setup_of("2", 4, Int.max_value()), stream: Stream { chatty: 1 } }
-  expect setup.measure(1, 1, 1)
+  expect measure(setup, 1, 1, 1)
     == Tally { stampedes: 1, complete: 1, frames: 1, heard: 1, bursts: 2 }
 }
 
 test "no stampede is lost or repeated when the cores share them out" {
   runs = each(parallel_parts - 1, parallel_parts, 3 * parallel_parts + 1)
-  expect setup_of("2", 8, tries: 2).measure(7, runs, 1)
+  expect measure(setup_of("2", 8, tries: 2), 7, runs, 1)
     == plain_measure(setup_of("2", 8, tries: 2), 7, runs, 1)
 }
 
 test "retries undo the tangles that one frame leaves" {
-  expect setup_of("2", 10).measure(8, 100, 1).complete < 60
-  expect setup_of("2", 10, tries: 8).measure(8, 100, 1).complete == 100
+  expect measure(setup_of("2", 10), 8, 100, 1).complete < 60
+  expect measure(setup_of("2", 10, tries: 8), 8, 100, 1).complete == 100
 }
 
 test "a tangle that every frame repeats stays missed" {
-  expect setup_of("2", 2, tries: 5).measure(2, 3, 1)
+  expect measure(setup_of("2", 2, tries: 5), 2, 3, 1)
     == Tally { stampedes: 3, frames: 15, missed: 6 }
 }
 
@@ -146,11 +149,11 @@ test "a tangle that every frame repeats stays missed" {
 // standard errors.
 test "with one copy, a sheep is heard if no other picks its slot" {
   expected = (1.0 - 1.0 / 100.0).powi(99)
-  expect (share_heard(setup_of("1", 100).measure(100, 400, 1)) - expected).abs() < 0.01
+  expect (share_heard(measure(setup_of("1", 100), 100, 400, 1)) - expected).abs() < 0.01
 }
 
 test "two sheep are missed if they pick the same pair of slots, which is one of six" {
-  expect (share_heard(setup_of("2", 4).measure(2, 5000, 1)) - 5.0 / 6.0).abs() < 0.021
+  expect (share_heard(measure(setup_of("2", 4), 2, 5000, 1)) - 5.0 / 6.0).abs() < 0.021
 }
 
 // In an endless frame, these schemes collapse at 0.818, 0.772 and 0.938 sheep per slot (Liva,
@@ -158,6 +161,6 @@ test "two sheep are missed if they pick the same pair of slots, which is one of 
 test "large frames collapse where density evolution says" {
   (text, threshold) = each(("3", 818), ("4", 772), ("2:50,3:28,8:22", 938))
   setup = setup_of(text, 20_000)
-  expect share_heard(setup.measure(20 * (threshold - 25), 2, 1)) > 0.995
-  expect share_heard(setup.measure(20 * (threshold + 25), 2, 1)) < 0.6
+  expect share_heard(measure(setup, 20 * (threshold - 25), 2, 1)) > 0.995
+  expect share_heard(measure(setup, 20 * (threshold + 25), 2, 1)) < 0.6
 }

@@ -4,9 +4,9 @@
 part proofs/story
 
 import ./channel { Tag }
-import ./gate { OneIn, Spread }
 import ./scatter { Scatter }
-import ./stampede { Setup }
+import ./setup { OneIn, Setup, Spread }
+import ./stampede
 import ./tangle { are_same_sheep, is_distinct, is_part, missed, senders_in }
 
 // The frame in which a sheep arrives. Its number is that of the sheep with lower identities.
@@ -193,8 +193,8 @@ pub proof fn a_rush_is_told_the_same(setup: Setup, flock: [Tag]) {
   require every tag in flock { not is_chatty(tag, setup.chatty()) }
 
   spec last = Story.start(setup, flock).end()
-  claim are_same_sheep(last.unheard, setup.left_after(flock, setup.tries))
-  claim last.frames == setup.frames_used(flock, setup.tries)
+  claim are_same_sheep(last.unheard, stampede.left_after(setup, flock, setup.tries))
+  claim last.frames == stampede.frames_used(setup, flock, setup.tries)
 
   a_rush_goes_on_the_same(Story.start(setup, flock))
 }
@@ -204,8 +204,8 @@ pub proof fn chatty_tags_never_help_a_rush(setup: Setup, flock: [Tag]) {
   require is_distinct(flock), setup.spread() == 1, not setup.backs_off()
 
   spec last = Story.start(setup, flock).end()
-  claim is_part(setup.left_after(flock, setup.tries), last.unheard)
-  claim last.frames >= setup.frames_used(flock, setup.tries)
+  claim is_part(stampede.left_after(setup, flock, setup.tries), last.unheard)
+  claim last.frames >= stampede.frames_used(setup, flock, setup.tries)
 
   a_rush_goes_on_no_better(Story.start(setup, flock))
 }

@@ -4,14 +4,15 @@ import ./channel { Slot, Tag }
 import ./flock { Flock }
 import ./frame { Frame, max_drawn_slots }
 import ./scatter { Scatter, SlotNumber }
-import ./stampede { Round, Setup }
+import ./setup { Setup }
+import ./stampede { Round }
 
 pub fn narrate(setup: Setup, take flock: Flock, print: fn([u8]) fails io.Error) {
   if setup.slot_count <= max_drawn_slots {
     print("Slots count from 0, and are empty (.), lone (o) or collided (#).\n\n")
   }
 
-  _ = setup.run(edit flock, round => narrate_round(setup, round, print))
+  _ = stampede.run(setup, edit flock, round => narrate_round(setup, round, print))
 
   print("Heard {flock.heard_count} of {flock.size()} sheep, and missed {flock.missed_count()}.\n")
   for tag in flock.waiting() { print("missed {tag_text(tag)}\n") }

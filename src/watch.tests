@@ -2,8 +2,8 @@ import ./flock { FlockSize }
 import ./rescanning
 import ./scatter { SlotCount }
 import ./scheme
+import ./setup { Stream }
 import ./slow_stampede
-import ./stampede { Stream }
 
 // The frame as the slow receiver has it, with a plain list of who is in each slot.
 type Model { slots: List<List<Tag>> }

@@ -155,8 +155,8 @@ proof fn a_story_ends_as_told(told: Story, gate: Gate, flock: Flock, tags: [Tag]
     told == Story.start(setup, tags).end(),
     is_between_frames(told, gate, flock)
 
-  claim if setup.stream is none { flock.waits_for(setup.left_after(tags, setup.tries)) }
-  claim setup.outcome(tags) == Totals {
+  claim if setup.stream is none { flock.waits_for(left_after(setup, tags, setup.tries)) }
+  claim outcome(setup, tags) == Totals {
     complete: Int(flock.missed_count() == 0),
     frames: gate.frame_number,
     missed: flock.missed_count(),
@@ -166,6 +166,6 @@ proof fn a_story_ends_as_told(told: Story, gate: Gate, flock: Flock, tags: [Tag]
 
   if setup.stream is none {
     story.a_rush_is_told_the_same(setup, tags)
-    flock.the_waiting_are_the_missed(setup.left_after(tags, setup.tries))
+    flock.the_waiting_are_the_missed(left_after(setup, tags, setup.tries))
   }
 }

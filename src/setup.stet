@@ -1,0 +1,31 @@
+// The settings of a simulated stampede: the reader's design, and how the flock arrives and behaves.
+// The receiver is never given these, only the frames that come of them.
+import ./scatter { Scatter, SlotCount }
+import ./scheme { Scheme }
+
+pub type Count = Int where it >= 1
+
+// The number of frames over which a flock arrives.
+pub type Spread = Int where 1 <= it <= 1_000_000
+
+// One tag in this many is chatty, and doesn't fall silent when it's heard.
+pub type OneIn = Int where 1 <= it <= 1_000_000
+
+// A stampede is a stream if it has any of these options, even at its default, and otherwise a rush.
+pub data Stream { spread: Spread = 1, backs_off: Bool = false, chatty: OneIn? = none }
+
+// A sheep is missed if it isn't heard in `tries` frames. In a rush, the whole flock arrives at
+// once, the reader doesn't back off, and no tag is chatty.
+pub data Setup { scheme: Scheme, slot_count: SlotCount, tries: Count, stream: Stream? = none }
+  where scheme.most_copies() <= slot_count
+
+pub fn Setup.spread(self) -> Spread { @stream?.spread else 1 }
+
+pub fn Setup.backs_off(self) -> Bool { @stream?.backs_off else false }
+
+pub fn Setup.chatty(self) -> OneIn? { @stream?.chatty }
+
+// What the reader announces for a frame.
+pub fn Setup.scatter(self, frame_number: Count) -> Scatter {
+  Scatter.new(@scheme, @slot_count, u64(frame_number))
+}
