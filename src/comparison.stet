@@ -5,6 +5,7 @@ import ./scatter { SlotCount }
 import ./scheme { Scheme }
 import ./setup { Count, Setup, Stream }
 import ./stampede { Tally }
+import ./totals { totals_of }
 
 pub data Plan {
   schemes: List<Scheme>,
@@ -57,7 +58,7 @@ pub spec fn Plan.is_right(self, tried: SizeTallies) -> Bool {
 spec fn Plan.is_right_for(self, chosen: Scheme, flock_size: FlockSize, tally: Tally) -> Bool {
   chosen.most_copies() <= @slot_count
     and tally.shows(
-      stampede.totals(
+      totals_of(
         Setup { scheme: chosen, slot_count: @slot_count, tries: @tries, stream: @stream },
         flock_size,
         @seed,

@@ -15,11 +15,13 @@ import ./fast_way/fast_frame { FastFrame }
 import ./fast_way/place_table { PlaceTable }
 import ./fast_way/sending { Sending }
 import ./flock { FlockSize }
+import ./rush { frames_used, left_after }
 import ./scatter
 import ./scheme { Scheme }
 import ./setup { Count, Setup }
-import ./stampede { Tally, Totals, parallel_parts, part_start }
+import ./stampede { Tally, parallel_parts, part_start }
 import ./tangle { are_same_sheep }
+import ./totals { Totals, outcome, totals_of }
 
 // This and `takes_flock` choose what goes the fast way. A stream never does, since each of its
 // flocks has its own arrivals and groups, and they can't share frames.
@@ -101,7 +103,7 @@ spec fn are_totals(
     and has_shape(counts, setups.size, sizes.size)
     and every column, setup in setups {
       every i, size in sizes {
-        counts[column][i].totals() == stampede.totals(setup, size, seed, start, end)
+        counts[column][i].totals() == totals_of(setup, size, seed, start, end)
       }
     }
 }
@@ -139,10 +141,10 @@ fn count_stampedes(
     add_all(edit counts, more)
     prove every column in 0..setups.size {
       every i in 0..sizes.size {
-        counts[column][i].totals() == stampede.totals(setups[column], sizes[i], seed, 0, end)
+        counts[column][i].totals() == totals_of(setups[column], sizes[i], seed, 0, end)
       }
     } by {
-      stampede.the_parts_add_up(setups[column], sizes[i], seed, middle, end)
+      totals.the_parts_add_up(setups[column], sizes[i], seed, middle, end)
     }
   }
 
@@ -232,7 +234,7 @@ fn Workspace.run_stampede(
   claim every column, setup in setups {
     every i, size in sizes {
       counts[column][i].totals() == (old counts)[column][i].totals()
-        .plus(stampede.outcome(setup, flock.drawn_tags(size, seed, number)))
+        .plus(outcome(setup, flock.drawn_tags(size, seed, number)))
     }
   }
 
@@ -241,11 +243,7 @@ fn Workspace.run_stampede(
     invariant every column, setup in setups {
       every i, size in sizes {
         counts[column][i].totals() == (old counts)[column][i].totals().plus(
-          if i < done {
-            stampede.outcome(setup, flock.drawn_tags(size, seed, number))
-          } else {
-            Totals {}
-          }
+          if i < done { outcome(setup, flock.drawn_tags(size, seed, number)) } else { Totals {} }
         )
       }
     }
@@ -260,7 +258,7 @@ fn Workspace.run_stampede(
         every i in 0..sizes.size {
           counts[c][i].totals() == before[c][i].totals().plus(
             if c < column and done <= i < end {
-              stampede.outcome(setups[c], flocks[i - done])
+              outcome(setups[c], flocks[i - done])
             } else {
               Totals {}
             }
@@ -299,12 +297,12 @@ fn Workspace.run_frames(
     and counts.size == flocks.size
   claim @flocks == old @flocks and are_drawn_for(@first_draws, 1, @flocks)
   claim every i, tags in flocks {
-    counts[i].totals() == (old counts)[i].totals().plus(stampede.outcome(setup, tags))
+    counts[i].totals() == (old counts)[i].totals().plus(outcome(setup, tags))
   }
 
   @waiting.copy_from(@flocks)
   prove every i, tags in flocks {
-    @waiting.sizes[i] == tags.size and stampede.left_after(setup, tags, 0) == tags
+    @waiting.sizes[i] == tags.size and left_after(setup, tags, 0) == tags
   } by {
     tangle.the_same_sheep_are_as_many(@waiting.flock(i), flocks[i])
   }
@@ -315,8 +313,8 @@ fn Workspace.run_frames(
     invariant is_waiting(@waiting, setup, flocks, frames)
     invariant 0 <= frames <= setup.tries and (frames > 0 or @waiting == @flocks)
     invariant every i, tags in flocks {
-      counts[i].totals() == (old counts)[i].totals()
-        .plus(Totals { frames: stampede.frames_used(setup, tags, frames) })
+      counts[i].totals()
+        == (old counts)[i].totals().plus(Totals { frames: frames_used(setup, tags, frames) })
     }
 
     count_frame(edit counts, @waiting.sizes)
@@ -327,12 +325,11 @@ fn Workspace.run_frames(
   }
 
   prove every i, tags in flocks {
-    @waiting.sizes[i] == stampede.left_after(setup, tags, setup.tries).size
-      and stampede.frames_used(setup, tags, frames)
-        == stampede.frames_used(setup, tags, setup.tries)
+    @waiting.sizes[i] == left_after(setup, tags, setup.tries).size
+      and frames_used(setup, tags, frames) == frames_used(setup, tags, setup.tries)
   } by {
     if frames < setup.tries {
-      stampede.nothing_happens_once_all_are_heard(setup, flocks[i], frames, setup.tries)
+      rush.nothing_happens_once_all_are_heard(setup, flocks[i], frames, setup.tries)
     }
   }
 
@@ -344,12 +341,10 @@ fn Workspace.run_frames(
 spec fn is_waiting(waiting: Crowd, setup: Setup, flocks: [List<Tag>], frames: Int) -> Bool {
   frames <= setup.tries
     and waiting.sizes.size == flocks.size
-    and (every i, tags in flocks {
-      waiting.sizes[i] == stampede.left_after(setup, tags, frames).size
-    })
+    and (every i, tags in flocks { waiting.sizes[i] == left_after(setup, tags, frames).size })
     and (frames == setup.tries
       or (waiting.is_sound() and every i, tags in flocks {
-        are_same_sheep(waiting.flock(i), stampede.left_after(setup, tags, frames))
+        are_same_sheep(waiting.flock(i), left_after(setup, tags, frames))
       }))
 }
 
@@ -373,33 +368,32 @@ inline fn run_frame(
   proof place_table.a_filled_table_lists_its_tags(places, draws, announced, waiting.tags())
   sent: ProofOnly<Sending> = proof_only(Sending.of(places, announced, waiting.tags()))
   prove every i, tags in flocks {
-    are_same_sheep(sent.missed_in(waiting.sizes[i]), stampede.left_after(setup, tags, frame_number))
-      and sent.missed_in(waiting.sizes[i]).size
-        == stampede.left_after(setup, tags, frame_number).size
+    are_same_sheep(sent.missed_in(waiting.sizes[i]), left_after(setup, tags, frame_number))
+      and sent.missed_in(waiting.sizes[i]).size == left_after(setup, tags, frame_number).size
   } by {
     tangle.the_order_of_sheep_is_ignored(
       announced,
       waiting.flock(i),
-      stampede.left_after(setup, flocks[i], frame_number - 1),
+      left_after(setup, flocks[i], frame_number - 1),
     )
     tangle.the_same_sheep_are_as_many(
       sent.missed_in(waiting.sizes[i]),
-      stampede.left_after(setup, flocks[i], frame_number),
+      left_after(setup, flocks[i], frame_number),
     )
   }
 
   if frame_number < setup.tries {
     frame.run(places, edit waiting, sent)
     prove every i, tags in flocks {
-      are_same_sheep(waiting.flock(i), stampede.left_after(setup, tags, frame_number))
+      are_same_sheep(waiting.flock(i), left_after(setup, tags, frame_number))
     }
 
     prove every i, tags in flocks {
-      waiting.sizes[i] == stampede.left_after(setup, tags, frame_number).size
+      waiting.sizes[i] == left_after(setup, tags, frame_number).size
     } by {
       tangle.the_same_sheep_are_as_many(
         waiting.flock(i),
-        stampede.left_after(setup, flocks[i], frame_number),
+        left_after(setup, flocks[i], frame_number),
       )
     }
   } else {

@@ -10,115 +10,12 @@ import ./flock { Flock, FlockSize, drawn_tags, tags_from }
 import ./frame { Frame }
 import ./gate { Gate }
 import ./receiver { Reading }
+import ./rush
 import ./scatter { Scatter }
 import ./setup { Count, Setup }
 import ./story { Story }
 import ./tangle { are_same_sheep, is_distinct, is_part }
-
-// The sheep that slow rescanning still hasn't heard after this many frames, with no stream.
-pub spec fn left_after(setup: Setup, flock: [Tag], frames: Int) -> [Tag] {
-  require frames <= setup.tries
-  decreases frames
-  claim is_part(result, flock)
-  claim if is_distinct(flock) { is_distinct(result) }
-
-  if frames <= 0 { return flock }
-  tangle.missed(setup.scatter(frames), left_after(setup, flock, frames - 1))
-}
-
-// How many of the first frames have a sheep that's still sending.
-pub spec fn frames_used(setup: Setup, flock: [Tag], frames: Int) -> Int {
-  require frames <= setup.tries
-  decreases frames
-
-  if frames <= 0 { return 0 }
-  frames_used(setup, flock, frames - 1) + Int(left_after(setup, flock, frames - 1).size > 0)
-}
-
-// What some stampedes add up to, with slow rescanning.
-pub spec data Totals {
-  complete: Int = 0,
-  frames: Int = 0,
-  missed: Int = 0,
-  bursts: Int = 0,
-  waited: Int = 0,
-}
-
-pub spec fn Totals.plus(self, other: Totals) -> Totals {
-  Totals {
-    complete: @complete + other.complete,
-    frames: @frames + other.frames,
-    missed: @missed + other.missed,
-    bursts: @bursts + other.bursts,
-    waited: @waited + other.waited,
-  }
-}
-
-pub spec fn outcome(setup: Setup, flock: [Tag]) -> Totals {
-  if setup.stream is not none { return stream_outcome(setup, flock) }
-
-  missed = left_after(setup, flock, setup.tries).size
-  Totals { complete: Int(missed == 0), frames: frames_used(setup, flock, setup.tries), missed }
-}
-
-pub spec fn stream_outcome(setup: Setup, flock: [Tag]) -> Totals {
-  opaque
-
-  Story { unheard, frames, bursts, waited, .. } = Story.start(setup, flock).end()
-  Totals { complete: Int(unheard.size == 0), frames, missed: unheard.size, bursts, waited }
-}
-
-// The same, for a seed's stampedes from number `start` up to `end`.
-pub spec fn totals(setup: Setup, size: FlockSize, seed: u64, start: Int, end: Int) -> Totals {
-  require 0 <= start, end <= Int.max_value()
-  decreases end - start
-
-  if end <= start { return Totals {} }
-  totals(setup, size, seed, start, end - 1).plus(outcome(setup, drawn_tags(size, seed, end - 1)))
-}
-
-// No figure can be negative or count more sheep than came, and one missed sheep is enough to keep
-// the stampedes from all being complete.
-pub proof fn the_totals_are_possible(setup: Setup, size: FlockSize, seed: u64, stampedes: Int) {
-  require 0 <= stampedes <= Int.max_value()
-  decreases stampedes
-
-  spec totals = totals(setup, size, seed, 0, stampedes)
-  claim 0 <= totals.missed <= size * stampedes and 0 <= totals.complete <= stampedes
-  claim (totals.complete == stampedes) == (totals.missed == 0)
-
-  if stampedes > 0 {
-    tags = drawn_tags(size, seed, stampedes - 1)
-    the_totals_are_possible(setup, size, seed, stampedes - 1)
-    pigeonhole(left_after(setup, tags, setup.tries), tag => tag, tags)
-    pigeonhole(Story.start(setup, tags).end().unheard, tag => tag, tags)
-  }
-}
-
-pub proof fn the_parts_add_up(setup: Setup, size: FlockSize, seed: u64, middle: Int, end: Int) {
-  require 0 <= middle <= end <= Int.max_value()
-  decreases end
-  claim totals(setup, size, seed, 0, end)
-    == totals(setup, size, seed, 0, middle).plus(totals(setup, size, seed, middle, end))
-
-  if middle < end { the_parts_add_up(setup, size, seed, middle, end - 1) }
-}
-
-pub proof fn nothing_happens_once_all_are_heard(
-  setup: Setup,
-  flock: [Tag],
-  frames: Int,
-  later: Int,
-) {
-  require 0 <= frames <= later <= setup.tries, left_after(setup, flock, frames).size == 0
-  decreases later
-  claim left_after(setup, flock, later).size == 0
-  claim frames_used(setup, flock, later) == frames_used(setup, flock, frames)
-
-  if frames < later {
-    nothing_happens_once_all_are_heard(setup, flock, frames, later - 1)
-  }
-}
+import ./totals { Totals, outcome, totals_of }
 
 // What happened in one frame.
 pub data Round {
@@ -141,7 +38,7 @@ pub fn run<E>(setup: Setup, edit flock: Flock, observe: fn(Round) fails E) -> Ta
   claim if succeeds { result.shows(outcome(setup, tags), flock.size(), 1) }
   claim if succeeds { flock.waits_for(Story.start(setup, tags).end().unheard) }
   claim if succeeds and setup.stream is none {
-    flock.waits_for(left_after(setup, tags, setup.tries))
+    flock.waits_for(rush.left_after(setup, tags, setup.tries))
   }
 
   var gate = Gate.new(flock, setup.spread(), setup.tries, setup.chatty()), groups = Groups.new()
@@ -306,7 +203,7 @@ fn tally_one(setup: Setup, flock_size: FlockSize, seed: u64, number: Int) -> Tal
 
 fn tally_part(setup: Setup, flock_size: FlockSize, seed: u64, start: Int, end: Int) -> Tally {
   require 0 <= start <= end
-  claim result.shows(totals(setup, flock_size, seed, start, end), flock_size, end - start)
+  claim result.shows(totals_of(setup, flock_size, seed, start, end), flock_size, end - start)
 
   var tally = Tally {}
   for number in start..end { tally.add(tally_one(setup, flock_size, seed, number)) }
@@ -330,7 +227,7 @@ pub fn part_start(part: Int, stampedes: Count) -> Int {
 // Runs stampedes on all cores. The flocks don't depend on the setup, so that designs are compared
 // on the same sheep.
 pub fn measure(setup: Setup, flock_size: FlockSize, stampedes: Count, seed: u64) -> Tally {
-  claim result.shows(totals(setup, flock_size, seed, 0, stampedes), flock_size, stampedes)
+  claim result.shows(totals_of(setup, flock_size, seed, 0, stampedes), flock_size, stampedes)
 
   parts = parallel.filled_by(
     parallel_parts,
@@ -345,12 +242,12 @@ pub fn measure(setup: Setup, flock_size: FlockSize, stampedes: Count, seed: u64)
   var tally = Tally {}
   for part, each in parts {
     invariant tally.shows(
-      totals(setup, flock_size, seed, 0, part_start(part, stampedes)),
+      totals_of(setup, flock_size, seed, 0, part_start(part, stampedes)),
       flock_size,
       part_start(part, stampedes),
     )
 
-    proof the_parts_add_up(
+    proof totals.the_parts_add_up(
       setup,
       flock_size,
       seed,

@@ -1,9 +1,11 @@
-// What a stream should come to, in terms for claims to use. None of this is built.
+// What any stampede should come to, frame by frame, in terms for claims to use. None of this is
+// built. `stampede.run` is proved to follow it, for a stream and for a rush alike.
 //
 // Each frame looks at every sheep to see whether it sends, and slowly rescans the slots.
 part proofs/story
 
 import ./channel { Tag }
+import ./rush
 import ./scatter { Scatter }
 import ./setup { OneIn, Setup, Spread }
 import ./stampede
@@ -186,15 +188,15 @@ pub proof fn the_costs_are_possible(setup: Setup, flock: [Tag]) {
   the_costs_stay_possible(Story.start(setup, flock))
 }
 
-// A flock that arrives at once, at a reader that doesn't back off, fares as it does with no stream
-// if none of its tags is chatty.
+// A flock that arrives at once, at a reader that doesn't back off, fares as rush.stet says if none
+// of its tags is chatty.
 pub proof fn a_rush_is_told_the_same(setup: Setup, flock: [Tag]) {
   require is_distinct(flock), setup.spread() == 1, not setup.backs_off()
   require every tag in flock { not is_chatty(tag, setup.chatty()) }
 
   spec last = Story.start(setup, flock).end()
-  claim are_same_sheep(last.unheard, stampede.left_after(setup, flock, setup.tries))
-  claim last.frames == stampede.frames_used(setup, flock, setup.tries)
+  claim are_same_sheep(last.unheard, rush.left_after(setup, flock, setup.tries))
+  claim last.frames == rush.frames_used(setup, flock, setup.tries)
 
   a_rush_goes_on_the_same(Story.start(setup, flock))
 }
@@ -204,8 +206,8 @@ pub proof fn chatty_tags_never_help_a_rush(setup: Setup, flock: [Tag]) {
   require is_distinct(flock), setup.spread() == 1, not setup.backs_off()
 
   spec last = Story.start(setup, flock).end()
-  claim is_part(stampede.left_after(setup, flock, setup.tries), last.unheard)
-  claim last.frames >= stampede.frames_used(setup, flock, setup.tries)
+  claim is_part(rush.left_after(setup, flock, setup.tries), last.unheard)
+  claim last.frames >= rush.frames_used(setup, flock, setup.tries)
 
   a_rush_goes_on_no_better(Story.start(setup, flock))
 }

@@ -1,6 +1,9 @@
 // How the gate's short list of sheep keeps step with the story, which looks at them all.
 part of stampede
 
+import ../rush
+import ../totals
+
 // They agree on who the sheep are, when each is in range, and which are chatty or unheard.
 spec fn has_sheep_of(told: Story, gate: Gate, flock: Flock) -> Bool {
   gate.tries == told.setup.tries
@@ -155,8 +158,8 @@ proof fn a_story_ends_as_told(told: Story, gate: Gate, flock: Flock, tags: [Tag]
     told == Story.start(setup, tags).end(),
     is_between_frames(told, gate, flock)
 
-  claim if setup.stream is none { flock.waits_for(left_after(setup, tags, setup.tries)) }
-  claim outcome(setup, tags) == Totals {
+  claim if setup.stream is none { flock.waits_for(rush.left_after(setup, tags, setup.tries)) }
+  claim totals.outcome(setup, tags) == totals.Totals {
     complete: Int(flock.missed_count() == 0),
     frames: gate.frame_number,
     missed: flock.missed_count(),
@@ -166,6 +169,6 @@ proof fn a_story_ends_as_told(told: Story, gate: Gate, flock: Flock, tags: [Tag]
 
   if setup.stream is none {
     story.a_rush_is_told_the_same(setup, tags)
-    flock.the_waiting_are_the_missed(left_after(setup, tags, setup.tries))
+    flock.the_waiting_are_the_missed(rush.left_after(setup, tags, setup.tries))
   }
 }

@@ -1,27 +1,29 @@
 // The inductions over a story's frames, and why the order of a frame's senders doesn't matter.
 part of story
 
+import ../rush
+
 proof fn a_rush_goes_on_the_same(story: Story) {
   spec (setup, flock) = (story.setup, story.flock)
 
   require is_distinct(flock), setup.spread() == 1, not setup.backs_off()
   require every tag in flock { not is_chatty(tag, setup.chatty()) }
   require story.choice.groups == 1, story.frames <= setup.tries
-  require are_same_sheep(story.unheard, stampede.left_after(setup, flock, story.frames))
-  require story.frames == stampede.frames_used(setup, flock, story.frames)
+  require are_same_sheep(story.unheard, rush.left_after(setup, flock, story.frames))
+  require story.frames == rush.frames_used(setup, flock, story.frames)
   decreases setup.tries - story.frames
 
-  claim are_same_sheep(story.end().unheard, stampede.left_after(setup, flock, setup.tries))
-  claim story.end().frames == stampede.frames_used(setup, flock, setup.tries)
+  claim are_same_sheep(story.end().unheard, rush.left_after(setup, flock, setup.tries))
+  claim story.end().frames == rush.frames_used(setup, flock, setup.tries)
 
-  left = stampede.left_after(setup, flock, story.frames)
+  left = rush.left_after(setup, flock, story.frames)
   if not story.is_over() {
     prove story.frames < setup.tries and left.size > 0
     tangle.the_order_of_sheep_is_ignored(story.scatter(), story.senders(), left)
     prove story.scatter() == setup.scatter(story.frames + 1)
     a_rush_goes_on_the_same(story.next())
   } else if story.frames < setup.tries {
-    stampede.nothing_happens_once_all_are_heard(setup, flock, story.frames, setup.tries)
+    rush.nothing_happens_once_all_are_heard(setup, flock, story.frames, setup.tries)
   }
 }
 
@@ -30,21 +32,21 @@ proof fn a_rush_goes_on_no_better(story: Story) {
 
   require is_distinct(flock), setup.spread() == 1, not setup.backs_off()
   require story.choice.groups == 1, story.frames <= setup.tries
-  require is_part(stampede.left_after(setup, flock, story.frames), story.unheard)
-  require story.frames >= stampede.frames_used(setup, flock, story.frames)
+  require is_part(rush.left_after(setup, flock, story.frames), story.unheard)
+  require story.frames >= rush.frames_used(setup, flock, story.frames)
   decreases setup.tries - story.frames
 
-  claim is_part(stampede.left_after(setup, flock, setup.tries), story.end().unheard)
-  claim story.end().frames >= stampede.frames_used(setup, flock, setup.tries)
+  claim is_part(rush.left_after(setup, flock, setup.tries), story.end().unheard)
+  claim story.end().frames >= rush.frames_used(setup, flock, setup.tries)
 
-  left = stampede.left_after(setup, flock, story.frames)
+  left = rush.left_after(setup, flock, story.frames)
   if not story.is_over() {
     prove story.frames < setup.tries
     tangle.more_sheep_never_undo_a_tangle(story.scatter(), left, story.senders())
     prove story.scatter() == setup.scatter(story.frames + 1)
     a_rush_goes_on_no_better(story.next())
   } else if story.frames < setup.tries {
-    stampede.nothing_happens_once_all_are_heard(setup, flock, story.frames, setup.tries)
+    rush.nothing_happens_once_all_are_heard(setup, flock, story.frames, setup.tries)
   }
 }
 
