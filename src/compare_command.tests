@@ -1,9 +1,9 @@
 // What `compare` prints, from the real main.
 import server/scenarios
 import ./main { output_of }
+import ./plain_way
 import ./scheme
 import ./setup { Setup }
-import ./stampede
 
 with scenarios
 
@@ -19,7 +19,7 @@ fn check_csv(options: Str, heading: Str, lines: [Str]) {
 
 test "each option reaches the simulation" {
   setup = Setup { scheme: scheme.named("3"), slot_count: 11, tries: 2 }
-  tally = stampede.measure(setup, 12, 30, 9)
+  tally = plain_way.measure(setup, 12, 30, 9)
   printed = output_of(
     "compare --csv --scheme 1 --scheme 3 --sheep 4,12 --slots 11 --tries 2 --runs 30 --seed 9"
   )

@@ -1,10 +1,11 @@
 // Tries each scheme on each size of flock.
 import ./fast_way
 import ./flock { FlockSize }
+import ./plain_way
 import ./scatter { SlotCount }
 import ./scheme { Scheme }
 import ./setup { Count, Setup, Stream }
-import ./stampede { Tally }
+import ./tally { Tally }
 import ./totals { totals_of }
 
 pub data Plan {
@@ -93,7 +94,7 @@ pub fn Plan.run(self) -> Comparison {
 
   // A scheme is only run alone on a flock if those two need it. All the rest go the fast way
   // together.
-  claim before stampede.measure(setup, flock_size) { is_beyond_the_fast_way(setup, flock_size) }
+  claim before plain_way.measure(setup, flock_size) { is_beyond_the_fast_way(setup, flock_size) }
   claim fast_way.run.calls.size <= 1
 
   Comparison { plan: self, by_size: @fill_in_sizes(fast_way.run(self)) }
@@ -151,5 +152,5 @@ fn Plan.plain_tallies(self, flock_size: FlockSize) -> SizeTallies {
 fn Plan.plain_tally(self, chosen: Scheme, flock_size: FlockSize) -> Tally {
   claim @is_right_for(chosen, flock_size, result)
 
-  stampede.measure(@setup(chosen), flock_size, @stampedes, @seed)
+  plain_way.measure(@setup(chosen), flock_size, @stampedes, @seed)
 }

@@ -19,7 +19,8 @@ import ./rush { frames_used, left_after }
 import ./scatter
 import ./scheme { Scheme }
 import ./setup { Count, Setup }
-import ./stampede { Tally, parallel_parts, part_start }
+import ./sharing { parallel_parts, part_start }
+import ./tally { Tally }
 import ./tangle { are_same_sheep }
 import ./totals { Totals, outcome, totals_of }
 

@@ -62,7 +62,7 @@ test "no flock is lost or repeated when the sizes are done in batches" {
   check(plan_of(["1", "3"], sizes, 100))
 }
 
-test "no stampede is lost or repeated when the cores share them out" {
+test "no stampede is lost or repeated when the fast way shares them out among the cores" {
   stampedes = each(parallel_parts - 1, parallel_parts, 3 * parallel_parts + 1)
   check(Plan { ..plan_of(["2"], [5, 7], 8), stampedes })
 }

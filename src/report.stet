@@ -4,7 +4,7 @@ import unicode
 import ./comparison { Comparison, Plan, SizeTallies }
 import ./flock { FlockSize }
 import ./setup { OneIn, Stream }
-import ./stampede { Tally }
+import ./tally { Tally }
 
 pub fn text(results: Comparison) -> Text {
   var sections: List<Text> = [

@@ -25,6 +25,10 @@ pub fn Setup.backs_off(self) -> Bool { @stream?.backs_off else false }
 
 pub fn Setup.chatty(self) -> OneIn? { @stream?.chatty }
 
+// Only a stream's report shows the bursts sent and the frames waited. Counting bursts draws each
+// sender's copies again, so a rush is spared that, and has the same tally as the fast way gives it.
+pub fn Setup.counts_costs(self) -> Bool { @stream is not none }
+
 // What the reader announces for a frame.
 pub fn Setup.scatter(self, frame_number: Count) -> Scatter {
   Scatter.new(@scheme, @slot_count, u64(frame_number))

@@ -3,19 +3,19 @@
 // fall silent, unless they're chatty.
 part proofs/stampede
 
-import parallel
 import ./backoff { Groups }
 import ./channel { Tag }
-import ./flock { Flock, FlockSize, drawn_tags, tags_from }
+import ./flock { Flock, tags_from }
 import ./frame { Frame }
 import ./gate { Gate }
 import ./receiver { Reading }
 import ./rush
 import ./scatter { Scatter }
-import ./setup { Count, Setup }
+import ./setup { Setup }
 import ./story { Story }
+import ./tally { Tally }
 import ./tangle { are_same_sheep, is_distinct, is_part }
-import ./totals { Totals, outcome, totals_of }
+import ./totals { Totals, outcome }
 
 // What happened in one frame.
 pub data Round {
@@ -69,7 +69,7 @@ pub fn run<E>(setup: Setup, edit flock: Flock, observe: fn(Round) fails E) -> Ta
     scatter = setup.scatter(gate.frame_number)
     readings = run_frame(setup, scatter, senders, edit groups, proof_only(told))
     proof the_costs_are_the_storys(told, gate, flock, senders, receiver.tags_of(readings))
-    if setup.stream is not none {
+    if setup.counts_costs() {
       bursts += scatter.count_bursts(senders)
       waited += gate.frames_waited(readings, flock)
     }
@@ -162,100 +162,4 @@ fn count_heard(gate: Gate, readings: [Reading], edit flock: Flock, told: ProofOn
   }
 
   proof flock.the_waiting_are_the_missed(told.next().unheard)
-}
-
-// Totals over many stampedes. A stampede is complete if no sheep was missed.
-pub data Tally {
-  stampedes: Int = 0,
-  complete: Int = 0,
-  frames: Int = 0,
-  heard: Int = 0,
-  missed: Int = 0,
-  // These two are only counted for a stream.
-  bursts: Int = 0,  // every copy that was sent
-  waited: Int = 0,  // the frames from arriving to being heard, of the sheep that were
-}
-
-// The tally has these totals for so many flocks of this size, and all the other sheep were heard.
-pub spec fn Tally.shows(self, totals: Totals, size: FlockSize, stampedes: Int) -> Bool {
-  Totals { complete: @complete, frames: @frames, missed: @missed, bursts: @bursts, waited: @waited }
-      == totals
-    and @stampedes == stampedes
-    and @heard + @missed == size * stampedes
-}
-
-fn Tally.add(edit self, other: Tally) {
-  @stampedes += other.stampedes
-  @complete += other.complete
-  @frames += other.frames
-  @heard += other.heard
-  @missed += other.missed
-  @bursts += other.bursts
-  @waited += other.waited
-}
-
-fn tally_one(setup: Setup, flock_size: FlockSize, seed: u64, number: Int) -> Tally {
-  claim result.shows(outcome(setup, drawn_tags(flock_size, seed, number)), flock_size, 1)
-
-  var sheep = Flock.draw(flock_size, seed, number)
-  run(setup, edit sheep, _ => {})
-}
-
-fn tally_part(setup: Setup, flock_size: FlockSize, seed: u64, start: Int, end: Int) -> Tally {
-  require 0 <= start <= end
-  claim result.shows(totals_of(setup, flock_size, seed, start, end), flock_size, end - start)
-
-  var tally = Tally {}
-  for number in start..end { tally.add(tally_one(setup, flock_size, seed, number)) }
-
-  tally
-}
-
-// The cores share out the stampedes in this many parts, of nearly equal size.
-pub const parallel_parts = 64
-
-// Returns the number of a part's first stampede.
-pub fn part_start(part: Int, stampedes: Count) -> Int {
-  require 0 <= part <= parallel_parts
-  claim 0 <= result <= stampedes
-  claim if part == 0 { result == 0 }
-  claim if part == parallel_parts { result == stampedes }
-
-  Int(i128(stampedes) * part / parallel_parts)
-}
-
-// Runs stampedes on all cores. The flocks don't depend on the setup, so that designs are compared
-// on the same sheep.
-pub fn measure(setup: Setup, flock_size: FlockSize, stampedes: Count, seed: u64) -> Tally {
-  claim result.shows(totals_of(setup, flock_size, seed, 0, stampedes), flock_size, stampedes)
-
-  parts = parallel.filled_by(
-    parallel_parts,
-    part => tally_part(
-      setup,
-      flock_size,
-      seed,
-      part_start(part, stampedes),
-      part_start(part + 1, stampedes),
-    ),
-  )
-  var tally = Tally {}
-  for part, each in parts {
-    invariant tally.shows(
-      totals_of(setup, flock_size, seed, 0, part_start(part, stampedes)),
-      flock_size,
-      part_start(part, stampedes),
-    )
-
-    proof totals.the_parts_add_up(
-      setup,
-      flock_size,
-      seed,
-      part_start(part, stampedes),
-      part_start(part + 1, stampedes),
-    )
-    tally.add(each)
-  }
-
-  tally
 }

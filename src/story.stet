@@ -8,7 +8,6 @@ import ./channel { Tag }
 import ./rush
 import ./scatter { Scatter }
 import ./setup { OneIn, Setup, Spread }
-import ./stampede
 import ./tangle { are_same_sheep, is_distinct, is_part, missed, senders_in }
 
 // The frame in which a sheep arrives. Its number is that of the sheep with lower identities.

@@ -8,7 +8,7 @@ fn setup_of(text: Str, slot_count: SlotCount, tries: Count = 1) -> Setup {
 }
 
 // Runs the stampedes one after another, with the slow receiver and a plain list of who is left.
-fn plain_measure(setup: Setup, flock_size: FlockSize, stampedes: Int, seed: u64) -> Tally {
+fn slow_measure(setup: Setup, flock_size: FlockSize, stampedes: Int, seed: u64) -> Tally {
   var tally = Tally { stampedes }
   for number in 0..stampedes {
     var model = slow_stampede.start(setup, Flock.draw(flock_size, seed, number).waiting())
@@ -32,7 +32,9 @@ fn share_heard(tally: Tally) -> F64 { F64(tally.heard) / F64(tally.heard + tally
 type Few = Int where 1 <= it <= 4
 type Dozens = Int where 3 <= it <= 24
 
-test "the totals match a slow run" (
+// Rushes.
+
+test "a rush's totals match a slow run" (
   sheep: Dozens,
   slots: Dozens,
   tries: Few,
@@ -41,9 +43,27 @@ test "the totals match a slow run" (
 ) {
   setup = setup_of(each("1", "2:3,3:1"), slots, tries)
   tally = measure(setup, sheep, runs, seed)
-  expect tally == plain_measure(setup, sheep, runs, seed)
+  expect tally == slow_measure(setup, sheep, runs, seed)
   expect tally.heard + tally.missed == sheep * runs
 }
+
+test "retries undo the tangles that one frame leaves" {
+  expect measure(setup_of("2", 10), 8, 100, 1).complete < 60
+  expect measure(setup_of("2", 10, tries: 8), 8, 100, 1).complete == 100
+}
+
+test "a tangle that every frame repeats stays missed" {
+  expect measure(setup_of("2", 2, tries: 5), 2, 3, 1)
+    == Tally { stampedes: 3, frames: 15, missed: 6 }
+}
+
+test "no stampede is lost or repeated when the plain way shares them out among the cores" {
+  runs = each(parallel_parts - 1, parallel_parts, 3 * parallel_parts + 1)
+  expect measure(setup_of("2", 8, tries: 2), 7, runs, 1)
+    == slow_measure(setup_of("2", 8, tries: 2), 7, runs, 1)
+}
+
+// Streams and backing off.
 
 test "a stream's totals match a slow run" (
   sheep: Dozens,
@@ -56,14 +76,14 @@ test "a stream's totals match a slow run" (
   setup = Setup { ..setup_of(each("1", "2:3,3:1"), slots, tries), stream }
   flock_size = sheep * each(1, 5)
   tally = measure(setup, flock_size, 2, seed)
-  expect tally == plain_measure(setup, flock_size, 2, seed)
+  expect tally == slow_measure(setup, flock_size, 2, seed)
   expect tally.heard + tally.missed == flock_size * 2
 }
 
 test "backing off matches a slow run through a deep jam and the lull after it" {
   stream = Stream { spread: each(1, 30, 400), backs_off: true }
   setup = Setup { ..setup_of(each("1", "2"), each(2, 3, 8), tries: 120), stream }
-  expect measure(setup, 150, 2, 1) == plain_measure(setup, 150, 2, 1)
+  expect measure(setup, 150, 2, 1) == slow_measure(setup, 150, 2, 1)
 }
 
 test "backing off undoes a tangle that every frame would repeat" {
@@ -82,6 +102,8 @@ test "missed sheep cost bursts, but their wait isn't counted" {
   expect measure(setup, 2, 3, 1) == Tally { stampedes: 3, frames: 15, missed: 6, bursts: 60 }
 }
 
+// Chatty tags.
+
 test "the totals with chatty tags match a slow run" (
   sheep: Dozens,
   slots: Dozens,
@@ -98,14 +120,14 @@ test "the totals with chatty tags match a slow run" (
 
   setup = Setup { ..setup_of(each("1", "2:3,3:1"), slots, tries), stream }
   tally = measure(setup, sheep, 2, seed)
-  expect tally == plain_measure(setup, sheep, 2, seed)
+  expect tally == slow_measure(setup, sheep, 2, seed)
   expect tally.heard + tally.missed == sheep * 2
 }
 
 test "backing off matches a slow run through a jam that chatty tags keep up" {
   stream = Stream { spread: each(1, 30), backs_off: true, chatty: each(1, 3, 4) }
   setup = Setup { ..setup_of("2", each(2, 8), tries: 120), stream }
-  expect measure(setup, 150, 2, 1) == plain_measure(setup, 150, 2, 1)
+  expect measure(setup, 150, 2, 1) == slow_measure(setup, 150, 2, 1)
 }
 
 // The sheep arrive in frames 1 and 6. The first is read three times, and the second ends the
@@ -129,24 +151,9 @@ test "chatty tags don't prolong a stampede" {
     == Tally { stampedes: 1, complete: 1, frames: 1, heard: 1, bursts: 2 }
 }
 
-test "no stampede is lost or repeated when the cores share them out" {
-  runs = each(parallel_parts - 1, parallel_parts, 3 * parallel_parts + 1)
-  expect measure(setup_of("2", 8, tries: 2), 7, runs, 1)
-    == plain_measure(setup_of("2", 8, tries: 2), 7, runs, 1)
-}
-
-test "retries undo the tangles that one frame leaves" {
-  expect measure(setup_of("2", 10), 8, 100, 1).complete < 60
-  expect measure(setup_of("2", 10, tries: 8), 8, 100, 1).complete == 100
-}
-
-test "a tangle that every frame repeats stays missed" {
-  expect measure(setup_of("2", 2, tries: 5), 2, 3, 1)
-    == Tally { stampedes: 3, frames: 15, missed: 6 }
-}
-
 // The rest compare with theory, which shares nothing with this program. The margins are about four
 // standard errors.
+
 test "with one copy, a sheep is heard if no other picks its slot" {
   expected = (1.0 - 1.0 / 100.0).powi(99)
   expect (share_heard(measure(setup_of("1", 100), 100, 400, 1)) - expected).abs() < 0.01
