@@ -1,6 +1,8 @@
-// A stampede is one flock's rush through the gate. It arrives at once or as a stream, and each
-// sheep stays in range for a fixed number of frames. After each frame, the tags that were heard
-// fall silent, unless they're chatty.
+// A stampede is one flock's passage through the gate, which this runs frame by frame. Each sheep
+// stays in range for a fixed number of frames. After each frame, the tags that were heard fall
+// silent, unless they're chatty.
+//
+// `told` is the same stampede so far, as story.stet describes it. Only the proofs use it.
 part proofs/stampede
 
 import ./backoff { Groups }
@@ -42,38 +44,23 @@ pub fn run<E>(setup: Setup, edit flock: Flock, observe: fn(Round) fails E) -> Ta
   }
 
   var gate = Gate.new(flock, setup.spread(), setup.tries, setup.chatty()), groups = Groups.new()
-  var bursts = 0, waited = 0
+  var costs = Costs {}
   spec var told = Story.start(setup, tags)
   proof a_story_starts_at_the_gate(setup, flock, gate)
   while gate.is_busy(flock) {
     invariant told.setup == setup and told.end() == Story.start(setup, tags).end()
     invariant is_between_frames(told, gate, flock) and groups.choice() == told.choice
-    invariant bursts == if setup.stream is none { 0 } else { told.bursts }
-    invariant waited == if setup.stream is none { 0 } else { told.waited }
+    invariant costs.are_as_told(told)
 
-    spec (gate_before, flock_before) = (gate, flock)
     proof the_gate_is_busy_until_the_end(told, gate, flock)
+
     arrivals = gate.start_frame()
-    announced = groups
-
-    // With one group, this doesn't copy the list, which can be huge.
-    group: List<Tag> = if groups.count > 1 {
-      gate.active.filter(tag => groups.calls(tag))
-    } else {
-      []
-    }
-
-    senders = if groups.count > 1 { group[..] } else { gate.active[..] }
-    proof the_called_are_the_senders(told, gate_before, flock, gate, senders)
-
     scatter = setup.scatter(gate.frame_number)
+    announced = groups
+    called = call_senders(gate, groups, proof_only(told))
+    senders = called.tags()
     readings = run_frame(setup, scatter, senders, edit groups, proof_only(told))
-    proof the_costs_are_the_storys(told, gate, flock, senders, receiver.tags_of(readings))
-    if setup.counts_costs() {
-      bursts += scatter.count_bursts(senders)
-      waited += gate.frames_waited(readings, flock)
-    }
-
+    costs.add_frame(setup, gate, flock, scatter, senders, readings, proof_only(told))
     count_heard(gate, readings, edit flock, proof_only(told))
     observe(Round {
       frame_number: gate.frame_number,
@@ -86,13 +73,11 @@ pub fn run<E>(setup: Setup, edit flock: Flock, observe: fn(Round) fails E) -> Ta
       flock,
     })
 
-    spec gate_during = gate
     gate.end_frame(flock)
-    proof a_frame_ends_as_told(told, gate_before, flock_before, gate_during, gate, flock)
+
     spec told = told.next()
   }
 
-  proof the_gate_is_busy_until_the_end(told, gate, flock)
   proof a_story_ends_as_told(told, gate, flock, tags)
   missed = flock.missed_count()
   Tally {
@@ -101,11 +86,33 @@ pub fn run<E>(setup: Setup, edit flock: Flock, observe: fn(Round) fails E) -> Ta
     frames: gate.frame_number,
     heard: flock.heard_count,
     missed,
-    bursts,
-    waited,
+    bursts: costs.bursts,
+    waited: costs.waited,
   }
 }
 
+// The tags that may send in a frame. Their list can be huge, so with one group it isn't copied.
+type Called = everyone([Tag]) | group(List<Tag>)
+
+fn Called.tags(self) -> [Tag] {
+  match self {
+    :everyone(tags) => tags
+    :group(tags) => tags
+  }
+}
+
+// The senders are the tags at the gate that are in the group that the reader calls.
+fn call_senders(gate: Gate, groups: Groups, told: ProofOnly<Story>) -> Called {
+  proved require has_let_in(told, gate) and is_distinct(told.flock)
+  proved require groups.choice() == told.choice
+  claim are_same_sheep(result.tags(), told.senders())
+
+  if groups.count == 1 { return :everyone(gate.active) }
+  :group(gate.active.filter(tag => groups.calls(tag)))
+}
+
+// Has the senders transmit, and returns what the receiver reads. A reader that backs off also
+// chooses its next groups.
 fn run_frame(
   setup: Setup,
   scatter: Scatter,
@@ -140,6 +147,34 @@ fn run_frame(
 
   var frame = Frame.new(scatter, senders)
   if setup.backs_off() { groups.read_frame(edit frame) } else { receiver.read_frame(edit frame) }
+}
+
+// What a stampede has cost its tags in battery, and its sheep in delay.
+data Costs { bursts: Int = 0, waited: Int = 0 }
+
+// The flock mustn't have counted the readings yet.
+fn Costs.add_frame(
+  edit self,
+  setup: Setup,
+  gate: Gate,
+  flock: Flock,
+  scatter: Scatter,
+  senders: [Tag],
+  readings: [Reading],
+  told: ProofOnly<Story>,
+) {
+  proved require told.setup == setup and not told.is_over() and scatter == told.scatter()
+  proved require has_sheep_of(told, gate, flock) and gate.frame_number == told.frames + 1
+  proved require are_same_sheep(senders, told.senders())
+  proved require are_same_sheep(receiver.tags_of(readings), told.recovered())
+  proved require @are_as_told(told)
+  claim @are_as_told(told.next())
+
+  if not setup.counts_costs() { return }
+
+  proof the_costs_are_the_storys(told, gate, flock, senders, receiver.tags_of(readings))
+  @bursts += scatter.count_bursts(senders)
+  @waited += gate.frames_waited(readings, flock)
 }
 
 // Counts the sheep that a frame has heard for the first time, and no others.

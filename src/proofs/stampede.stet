@@ -35,17 +35,19 @@ spec fn is_between_frames(told: Story, gate: Gate, flock: Flock) -> Bool {
     }
 }
 
-// This is what `start_frame` does.
-spec fn has_let_in(before: Gate, gate: Gate) -> Bool {
-  gate.timetable == before.timetable
-    and gate.tries == before.tries
-    and gate.chatty == before.chatty
-    and gate.frame_number == before.frame_number + 1
-    and every tag: Tag {
-      gate.active.has(tag)
-        == (before.active.has(tag)
-          or (gate.timetable.has(tag) and gate.timetable.arrival(tag) == gate.frame_number))
-    }
+spec fn Costs.are_as_told(self, told: Story) -> Bool {
+  if told.setup.stream is none { return @bursts == 0 and @waited == 0 }
+  @bursts == told.bursts and @waited == told.waited
+}
+
+// Once the story's next frame has started, the gate lists the tags that would send if called.
+spec fn has_let_in(told: Story, gate: Gate) -> Bool {
+  gate.frame_number == told.frames + 1 and every tag: Tag {
+    gate.active.has(tag)
+      == (told.flock.has(tag)
+        and not told.has_fallen_silent(tag)
+        and told.is_in_range(tag, told.frames + 1))
+  }
 }
 
 proof fn a_sheeps_number_is_its_place(flock: Flock, gate: Gate, tag: Tag) {
@@ -89,21 +91,6 @@ proof fn the_gate_is_busy_until_the_end(told: Story, gate: Gate, flock: Flock) {
   claim told.end() == if told.is_over() { told } else { told.next().end() }
 }
 
-proof fn the_called_are_the_senders(
-  told: Story,
-  before: Gate,
-  flock: Flock,
-  gate: Gate,
-  senders: [Tag],
-) {
-  require is_between_frames(told, before, flock), has_let_in(before, gate), is_distinct(senders)
-  require every tag: Tag {
-    senders.has(tag) == (gate.active.has(tag) and told.choice.calls(tag))
-  }
-
-  claim are_same_sheep(senders, told.senders()) and has_sheep_of(told, gate, flock)
-}
-
 proof fn the_costs_are_the_storys(
   told: Story,
   gate: Gate,
@@ -123,41 +110,15 @@ proof fn the_costs_are_the_storys(
   sum_same(heard, tag => gate.wait_of(tag, flock), tag => told.frames + 1 - told.arrival(tag))
 }
 
-proof fn a_frame_ends_as_told(
-  told: Story,
-  before: Gate,
-  flock_before: Flock,
-  during: Gate,
-  gate: Gate,
-  flock: Flock,
-) {
-  require not told.is_over(),
-    is_between_frames(told, before, flock_before),
-    has_let_in(before, during)
-  require flock.waits_for(told.next().unheard),
-    flock.first_tag == flock_before.first_tag,
-    flock.size() == flock_before.size()
-  require gate.timetable == during.timetable,
-    gate.tries == during.tries,
-    gate.chatty == during.chatty,
-    gate.frame_number == during.frame_number
-  require every tag: Tag {
-    gate.active.has(tag)
-      == (during.active.has(tag)
-        and (flock.is_waiting(tag) or story.is_chatty(tag, gate.chatty))
-        and gate.frame_number + 1 < gate.timetable.arrival(tag) + gate.tries)
-  }
-
-  claim is_between_frames(told.next(), gate, flock)
-}
-
 proof fn a_story_ends_as_told(told: Story, gate: Gate, flock: Flock, tags: [Tag]) {
   spec setup = told.setup
 
   require is_distinct(tags),
-    told == Story.start(setup, tags).end(),
-    is_between_frames(told, gate, flock)
+    told.end() == Story.start(setup, tags).end(),
+    is_between_frames(told, gate, flock),
+    not gate.is_busy(flock)
 
+  claim told == told.end()
   claim if setup.stream is none { flock.waits_for(rush.left_after(setup, tags, setup.tries)) }
   claim totals.outcome(setup, tags) == totals.Totals {
     complete: Int(flock.missed_count() == 0),
@@ -167,6 +128,7 @@ proof fn a_story_ends_as_told(told: Story, gate: Gate, flock: Flock, tags: [Tag]
     waited: if setup.stream is none { 0 } else { told.waited },
   }
 
+  the_gate_is_busy_until_the_end(told, gate, flock)
   if setup.stream is none {
     story.a_rush_is_told_the_same(setup, tags)
     flock.the_waiting_are_the_missed(rush.left_after(setup, tags, setup.tries))
