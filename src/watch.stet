@@ -3,12 +3,13 @@ import io
 import ./channel { Slot, Tag }
 import ./flock { Flock }
 import ./frame { Frame, max_drawn_slots }
-import ./scatter { Scatter, SlotNumber }
+import ./receiver { Reading }
+import ./scatter { Scatter, SlotCount, SlotNumber }
 import ./setup { Setup }
 import ./stampede { Round }
 
 pub fn narrate(setup: Setup, take flock: Flock, print: fn([u8]) fails io.Error) {
-  if setup.slot_count <= max_drawn_slots {
+  if is_drawn(setup.slot_count) {
     print("Slots count from 0, and are empty (.), lone (o) or collided (#).\n\n")
   }
 
@@ -18,55 +19,79 @@ pub fn narrate(setup: Setup, take flock: Flock, print: fn([u8]) fails io.Error) 
   for tag in flock.waiting() { print("missed {tag_text(tag)}\n") }
 }
 
-// This replays the receiver's readings on a fresh copy of the frame, to draw it after each. A
-// frame that's too wide to draw needs no copy.
 fn narrate_round(setup: Setup, round: Round, print: fn([u8]) fails io.Error) {
-  var slots: List<Slot>? = none
-  if round.scatter.slot_count <= max_drawn_slots {
-    slots = Frame.new(round.scatter, round.senders).slots
+  print_heading(setup, round, print)
+  if setup.stream is not none { print_arrivals(round, print) }
+  if is_drawn(round.scatter.slot_count) {
+    draw_readings(round, print)
+  } else {
+    list_readings(round, print)
   }
 
+  print_tangles(round, print)
+  if setup.stream is not none { print_leavers(round, print) }
+  print("\n")
+}
+
+fn is_drawn(slot_count: SlotCount) -> Bool { slot_count <= max_drawn_slots }
+
+fn print_heading(setup: Setup, round: Round, print: fn([u8]) fails io.Error) {
   print("Frame {round.frame_number}")
   if setup.backs_off() {
     print(", group {round.groups.called()} of {round.groups.count}")
   }
 
   print("\n")
-  if setup.stream is not none and round.arrivals > 0 {
+}
+
+fn print_arrivals(round: Round, print: fn([u8]) fails io.Error) {
+  if round.arrivals > 0 {
     print("  {round.arrivals.with_noun("sheep arrives", "sheep arrive")}\n")
   }
+}
 
-  print("  {picture(slots)}{round.senders.size.with_noun("tag sends", "tags send")}\n")
+// This replays the receiver's readings on a fresh copy of the frame, to draw it after each.
+fn draw_readings(round: Round, print: fn([u8]) fails io.Error) {
+  proved require is_drawn(round.scatter.slot_count)
 
+  var slots = Frame.new(round.scatter, round.senders).slots
+  print("  {picture(slots)}  {senders_text(round)}\n")
   for reading in round.readings {
     places = places_of(round.scatter, reading.tag)
-    if edit slots is some(drawn) {
-      for place in places { drawn[place] = drawn[place].minus(reading.tag) }
-    }
-
-    print("  {picture(slots)}read {tag_text(reading.tag)} in slot {reading.slot}, ")
-    print("cancelled from {list_text(places)}\n")
+    for place in places { slots[place] = slots[place].minus(reading.tag) }
+    print("  {picture(slots)}  {reading_text(reading, places)}\n")
   }
+}
 
+// With no pictures, the frame's slots aren't built again.
+fn list_readings(round: Round, print: fn([u8]) fails io.Error) {
+  print("  {senders_text(round)}\n")
+  for reading in round.readings {
+    print("  {reading_text(reading, places_of(round.scatter, reading.tag))}\n")
+  }
+}
+
+fn print_tangles(round: Round, print: fn([u8]) fails io.Error) {
   heard = Set.of(round.readings.map(reading => reading.tag))
   for tag in round.senders {
     if heard.has(tag) { continue }
     print("  {tag_text(tag)} is tangled in {list_text(places_of(round.scatter, tag))}\n")
   }
+}
 
-  if setup.stream is not none {
-    for tag in round.on_last_try {
-      if round.flock.is_waiting(tag) { print("  {tag_text(tag)} leaves unheard\n") }
-    }
+fn print_leavers(round: Round, print: fn([u8]) fails io.Error) {
+  for tag in round.on_last_try {
+    if round.flock.is_waiting(tag) { print("  {tag_text(tag)} leaves unheard\n") }
   }
-
-  print("\n")
 }
 
-fn picture(slots: List<Slot>?) -> Text {
-  drawn = slots else return ""
-  drawn.map(slot => symbol(slot.listen())).join("") + "  "
+fn senders_text(round: Round) -> Text { round.senders.size.with_noun("tag sends", "tags send") }
+
+fn reading_text(reading: Reading, places: [SlotNumber]) -> Text {
+  "read {tag_text(reading.tag)} in slot {reading.slot}, cancelled from {list_text(places)}"
 }
+
+fn picture(slots: [Slot]) -> Text { slots.map(slot => symbol(slot.listen())).join("") }
 
 table symbol(sound: channel.Sound) -> Str {
   :empty    => "."
