@@ -32,42 +32,47 @@ pub fn text(results: Comparison) -> Text {
   sections.join("\n")
 }
 
-// The figures are exact totals over all the stampedes.
+// There's a line for each scheme on each flock size.
 pub fn csv_text(results: Comparison) -> Text {
   plan = results.plan
   var out = csv.Writer.for_programs(',', line_ending: :lf)
-  var names: List<Text> = [
-    "scheme", "sheep", "slots", "tries", "stampedes", "heard", "missed", "complete", "frames",
-  ]
-  if plan.stream is not none { names.extend(["spread", "backoff", "bursts", "waited"]) }
-  if plan.stream?.chatty is not none { names.push("chatty") }
-  out.write_row(names)
+
+  // Only the plan decides which columns there are, so any line's figures give their names.
+  out.write_cell("scheme")
+  for_each_figure(plan, 1, Tally {}, (name, _) => out.write_cell(name))
+  out.end_row()
+
   for column, scheme in plan.schemes {
+    scheme_text = "{scheme}"
     for tried in results.by_size {
-      Tally { stampedes, heard, missed, complete, frames, bursts, waited } = tried.tallies[column]
-      var numbers: List<Int> = [
-        tried.flock_size,
-        plan.slot_count,
-        plan.tries,
-        stampedes,
-        heard,
-        missed,
-        complete,
-        frames,
-      ]
-      if plan.stream is some(stream) {
-        numbers.extend([stream.spread, Int(stream.backs_off), bursts, waited])
-      }
-
-      if plan.stream?.chatty is some(one_in) { numbers.push(one_in) }
-
-      out.write_cell("{scheme}")
-      for number in numbers { out.write_cell("{number}") }
+      out.write_cell(scheme_text)
+      tally = tried.tallies[column]
+      for_each_figure(plan, tried.flock_size, tally, (_, figure) => out.write_cell("{figure}"))
       out.end_row()
     }
   }
 
   out.take_text()
+}
+
+// Visits a line's figures in order, each with its column's name. The tally's are exact totals over
+// all the stampedes.
+fn for_each_figure(plan: Plan, flock_size: FlockSize, tally: Tally, visit: fn(Str, Int)) {
+  visit("sheep", flock_size)
+  visit("slots", plan.slot_count)
+  visit("tries", plan.tries)
+  visit("stampedes", tally.stampedes)
+  visit("heard", tally.heard)
+  visit("missed", tally.missed)
+  visit("complete", tally.complete)
+  visit("frames", tally.frames)
+
+  stream = plan.stream else return
+  visit("spread", stream.spread)
+  visit("backoff", Int(stream.backs_off))
+  visit("bursts", tally.bursts)
+  visit("waited", tally.waited)
+  if stream.chatty is some(one_in) { visit("chatty", one_in) }
 }
 
 fn heading(plan: Plan) -> Text {
