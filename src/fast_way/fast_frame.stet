@@ -10,6 +10,11 @@ import ./fast_channel { Sender, burst_of, carrier, silence }
 import ./place_table { PlaceRow, PlaceTable, max_senders, max_width, spare_slot_count }
 import ./sending { Sending }
 
+// A flag that the inner loops depend on is a type parameter, so that they're built once for each of
+// its values. Such a parameter has to be a number, and is one of these.
+const no = 0
+const yes = 1
+
 // The lists are kept from one frame to the next, to save allocating them.
 pub type FastFrame {
   slots: List<u32> = [],
@@ -31,7 +36,8 @@ pub fn FastFrame.run(edit self, places: PlaceTable, edit crowd: Crowd, sent: Pro
   claim crowd.is_sound() and crowd.sizes.size == (old crowd).sizes.size
   claim every i, size in (old crowd).sizes { are_same_sheep(crowd.flock(i), sent.missed_in(size)) }
 
-  @run_flocks(places, edit crowd.sizes, sent, keeps_order: true)
+  // A retry needs to know who was missed, so this keeps the order in which they left.
+  @run_flocks<yes>(places, edit crowd.sizes, sent)
 
   // The longer that a sender stayed on the air, the smaller the flocks that missed it.
   offsets = crowd.offsets
@@ -55,20 +61,19 @@ pub fn FastFrame.run_last(
   proved require sent.is_in_table(places) and are_nested(sizes, sent.tags.size)
   claim every i, size in old sizes { sizes[i] == sent.missed_in(size).size }
 
-  @run_flocks(places, edit sizes, sent, keeps_order: false)
+  @run_flocks<no>(places, edit sizes, sent)
 }
 
 // With `keeps_order`, the queue ends up with all the senders, in the order they left the air.
-fn FastFrame.run_flocks(
+fn FastFrame.run_flocks<keeps_order>(
   edit self,
   places: PlaceTable,
   edit sizes: [Size],
   sent: ProofOnly<Sending>,
-  keeps_order: Bool = false,
 ) {
   proved require sent.is_in_table(places) and are_nested(sizes, sent.tags.size)
   claim are_counted(sent, old sizes, sizes, 0)
-  claim if keeps_order {
+  claim if keeps_order == yes {
     sent.tags.size <= @queue.size and is_leaving_order(sent, old sizes, @queue[..sent.tags.size])
   }
 
@@ -94,9 +99,9 @@ fn FastFrame.run_flocks(
   queued = queue_lone(slots, places.slot_count, edit queue)
   if places.most_copies == 1 {
     proof single_copies_are_lone_once(sent, slots)
-    read_single(edit slots, rows, edit queue, queued, edit sizes, keeps_order, sent)
+    read_single(edit slots, rows, edit queue, queued, edit sizes, keeps_order == yes, sent)
   } else {
-    read_repeated(
+    read_repeated<keeps_order>(
       edit slots,
       places,
       rows,
@@ -104,7 +109,6 @@ fn FastFrame.run_flocks(
       edit queue,
       queued,
       edit sizes,
-      keeps_order,
       sent,
     )
   }

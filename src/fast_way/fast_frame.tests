@@ -49,7 +49,7 @@ fn missed_with(true_table: PlaceTable, given: PlaceTable, sent: ProofOnly<Sendin
   if given.most_copies == 1 {
     read_single(edit slots, rows, edit queue, queued, edit sizes, false, sent)
   } else {
-    read_repeated(edit slots, given, rows, edit bursts, edit queue, queued, edit sizes, false, sent)
+    read_repeated<no>(edit slots, given, rows, edit bursts, edit queue, queued, edit sizes, sent)
   }
 
   sizes[0]

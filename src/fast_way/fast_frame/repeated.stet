@@ -1,7 +1,8 @@
 // The receiver for a scheme that repeats its bursts.
 part of fast_frame
 
-inline fn read_repeated(
+// Reads each flock, from the largest down, and replaces its size with the number of sheep missed.
+inline fn read_repeated<keeps_order>(
   edit slots: [u32],
   places: PlaceTable,
   rows: [PlaceRow],
@@ -9,7 +10,6 @@ inline fn read_repeated(
   edit queue: [u16],
   queued: Size,
   edit sizes: [Size],
-  keeps_order: Bool,
   sent: ProofOnly<Sending>,
 ) {
   // The table may say anything about the sheep that are missed, so it can't give them away.
@@ -21,7 +21,7 @@ inline fn read_repeated(
   proved require sent.is_on_air(slots, sent.bursts_of(rows.size))
     and has_the_lone(queue, queued, slots, places.slot_count)
   claim are_counted(sent, old sizes, sizes, 0)
-  claim if keeps_order {
+  claim if keeps_order == yes {
     rows.size <= queue.size and is_leaving_order(sent, old sizes, queue[..rows.size])
   }
 
@@ -35,7 +35,7 @@ inline fn read_repeated(
     invariant gone + uncancelled_count(bursts) == rows.size
       and (i == 0 or (old sizes)[i - 1] <= present)
     invariant are_counted(sent, old sizes, sizes, i)
-    invariant if keeps_order {
+    invariant if keeps_order == yes {
       lists_cancelled(queue[..gone], bursts) and starts_with_each(sent, old sizes, i, queue[..gone])
     }
 
@@ -49,37 +49,21 @@ inline fn read_repeated(
         sent, size, present, slots, bursts, queue_before, queue, gone, end_before, end,
       )
       prove queue[..gone] == before
-      gone = if keeps_order {
-        cancel_for_shape<1>(
-          edit slots,
-          places,
-          rows,
-          edit bursts,
-          edit queue,
-          gone,
-          end,
-          sent,
-          proof_only(size),
-        )
-      } else {
-        cancel_for_shape<0>(
-          edit slots,
-          places,
-          rows,
-          edit bursts,
-          edit queue,
-          gone,
-          end,
-          sent,
-          proof_only(size),
-        )
-      }
-
+      gone = cancel_for_shape<keeps_order>(
+        edit slots,
+        places,
+        edit bursts,
+        edit queue,
+        gone,
+        end,
+        sent,
+        proof_only(size),
+      )
       (present, end) = (size, gone)
     }
 
     proof sent.the_missed_are_counted(bursts, size)
-    proof if keeps_order {
+    proof if keeps_order == yes {
       the_cancelled_have_left(sent, size, bursts, queue[..gone])
 
       // The list has only grown, so it still starts with those that left each larger flock.
@@ -89,7 +73,7 @@ inline fn read_repeated(
     size = rows.size - gone
   }
 
-  if keeps_order {
+  if keeps_order == yes {
     spec (before, start) = (queue[..gone], gone)
     gone = queue_uncancelled(bursts[..present], edit queue, gone, proof_only(0))
     proof the_uncancelled_leave_last(sent, bursts, present, queue, start, gone)
@@ -129,30 +113,36 @@ inline fn queue_uncancelled(
   end
 }
 
-inline fn cancel_for_shape<order>(
+// Calls the version of `cancel` that's built for this table's shape. With its width and flags
+// known, that unrolls the loop over a row, and leaves out the tests that can't matter. Passing the
+// flags as Bools took 5% more instructions in a whole comparison, so time any change.
+//
+// Two shapes never occur. A scheme here has more than one copy, so if a row has just one place,
+// some senders are long. And a row is only given all four places if no sender is long, since the
+// last item is what marks those.
+inline fn cancel_for_shape<keeps_order>(
   edit slots: [u32],
   places: PlaceTable,
-  rows: [PlaceRow],
   edit bursts: [u16],
   edit queue: [u16],
-  start: Size,
-  end: Size,
+  from: Size,
+  to: Size,
   sent: ProofOnly<Sending>,
   size: ProofOnly<Int>,
 ) -> Size {
   match (places.width, places.has_long_senders()) {
     (1, _) =>
-      cancel<1, 1, order>(edit slots, places, rows, edit bursts, edit queue, start, end, sent, size)
+      cancel<1, yes, keeps_order>(edit slots, places, edit bursts, edit queue, from, to, sent, size)
     (2, false) =>
-      cancel<2, 0, order>(edit slots, places, rows, edit bursts, edit queue, start, end, sent, size)
+      cancel<2, no, keeps_order>(edit slots, places, edit bursts, edit queue, from, to, sent, size)
     (2, true) =>
-      cancel<2, 1, order>(edit slots, places, rows, edit bursts, edit queue, start, end, sent, size)
+      cancel<2, yes, keeps_order>(edit slots, places, edit bursts, edit queue, from, to, sent, size)
     (3, false) =>
-      cancel<3, 0, order>(edit slots, places, rows, edit bursts, edit queue, start, end, sent, size)
+      cancel<3, no, keeps_order>(edit slots, places, edit bursts, edit queue, from, to, sent, size)
     (3, true) =>
-      cancel<3, 1, order>(edit slots, places, rows, edit bursts, edit queue, start, end, sent, size)
+      cancel<3, yes, keeps_order>(edit slots, places, edit bursts, edit queue, from, to, sent, size)
     else =>
-      cancel<4, 0, order>(edit slots, places, rows, edit bursts, edit queue, start, end, sent, size)
+      cancel<4, no, keeps_order>(edit slots, places, edit bursts, edit queue, from, to, sent, size)
   }
 }
 
@@ -161,7 +151,6 @@ inline fn cancel_for_shape<order>(
 fn cancel<width, has_long, keeps_order>(
   edit slots: [u32],
   places: PlaceTable,
-  rows: [PlaceRow],
   edit bursts: [u16],
   edit queue: [u16],
   start: Size,
@@ -169,17 +158,17 @@ fn cancel<width, has_long, keeps_order>(
   sent: ProofOnly<Sending>,
   size: ProofOnly<Int>,
 ) -> Size {
-  require start <= queued <= queue.size, rows.size == bursts.size
-  require every row in rows {
+  require start <= queued <= queue.size, places.rows().size == bursts.size
+  require every row in places.rows() {
     every i in 0..max_width { row[i] < slots.size }
   }
 
   proved require is_reading(sent, size, slots, bursts, queue, start, queued)
-  proved require keeps_order == 0 or lists_cancelled(queue[..start], bursts)
+  proved require keeps_order == no or lists_cancelled(queue[..start], bursts)
 
   // The table may say anything about the sheep that rescanning misses, so it can't give them away.
-  proved require sent.has_leavers_in(places, size) and rows == places.rows()
-  proved require width == places.width and (has_long == 1) == places.has_long_senders()
+  proved require sent.has_leavers_in(places, size)
+  proved require width == places.width and (has_long == yes) == places.has_long_senders()
 
   // It leaves just the sheep that rescanning misses.
   claim every sender in 0..bursts.size { (bursts[sender] != 0) == sent.misses(size, sender) }
@@ -188,16 +177,17 @@ fn cancel<width, has_long, keeps_order>(
   // A sender is only counted as its burst is cancelled, so it can't be counted twice.
   claim result - start == uncancelled_count(old bursts) - uncancelled_count(bursts)
   claim every i in 0..bursts.size { bursts[i] == 0 or bursts[i] == (old bursts)[i] }
-  claim keeps_order == 0 or lists_cancelled(queue[..result], bursts)
+  claim keeps_order == no or lists_cancelled(queue[..result], bursts)
   claim start <= result and queue[..start] == (old queue)[..start]
 
+  rows = places.rows()
   var gone: Size = start, at: Size = start, end: Size = queued
   while at < end {
     invariant start <= gone <= at <= end <= queue.size
     invariant is_reading(sent, size, slots, bursts, queue, at, end)
 
     // The part of the queue that has been read is reused, to list the cancelled.
-    invariant keeps_order == 0 or lists_cancelled(queue[..gone], bursts)
+    invariant keeps_order == no or lists_cancelled(queue[..gone], bursts)
 
     spec (slots_before, bursts_before, queue_before, end_before) = (slots, bursts, queue, end)
     sender = queue[at]
@@ -209,7 +199,7 @@ fn cancel<width, has_long, keeps_order>(
 
     // A sender may be heard in two slots. The second time, nothing is subtracted or queued.
     burst = u32(replace(edit bursts[sender], 0))
-    if keeps_order == 1 { queue[gone] = sender }
+    if keeps_order == yes { queue[gone] = sender }
     gone += Int(burst != 0)
     proof if burst != 0 { sent.starts_cancelling(slots, bursts_before, sender) }
     prove if burst == 0 { bursts == bursts_before }
@@ -254,7 +244,7 @@ inline fn cancel_copies<width, has_long>(
 ) {
   proved require now.has_reached(slots, burst, 0) and end <= queue.size
   proved require now.sent.is_listed(places, now.sender) and row == places.rows()[now.sender]
-  proved require width == places.width and (has_long == 1) == places.has_long_senders()
+  proved require width == places.width and (has_long == yes) == places.has_long_senders()
   claim now.sent.is_on_air(slots, now.bursts)
   claim has_uncovered(now.sent, now.size, old slots, slots, queue, old end, end)
   claim every at in 0..old end { queue[at] == (old queue)[at] }
@@ -285,7 +275,7 @@ inline fn cancel_copies<width, has_long>(
     push_if(edit queue, edit end, remainders[i], remainders[i] < limit)
   }
 
-  if has_long == 1 and place_table.is_long(row) {
+  if has_long == yes and place_table.is_long(row) {
     for i in width..places.most_copies {
       place = places.extra_place(row, i)
       remainder = subtract(edit slots, place, burst, now, proof_only(i))
