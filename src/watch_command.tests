@@ -213,6 +213,18 @@ test "watching a thin stream in a wide frame tells its silent frames without pic
     """
 }
 
+// README.md gives these figures. A missed sheep that was ever called was tangled then.
+test "with more groups than tries, most of the missed sheep are never called" {
+  lines =
+    output_of("watch --scheme 3 --sheep 2400 --slots 100 --tries 4 --spread 20 --backoff").lines()
+  missed = lines.filter_map(line => line.strip_prefix("missed "))
+  tangled = Set.of(
+    lines.filter(line => line.contains(" is tangled ")).filter_map(line => line.words().first())
+  )
+  expect missed.size == 1282 and missed.count(tag => not tangled.has(tag)) == 1095
+  expect lines.has("Frame 5, group 1 of 8")
+}
+
 // Chatty tags.
 
 test "a chatty tag is shown tangled among the rest, and doesn't leave unheard" {
