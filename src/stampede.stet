@@ -48,8 +48,11 @@ pub fn run<E>(setup: Setup, edit flock: Flock, observe: fn(Round) fails E) -> Ta
   spec var told = Story.start(setup, tags)
   proof a_story_starts_at_the_gate(setup, flock, gate)
   while gate.is_busy(flock) {
+    // The gate, the flock and the groups keep step with the story.
     invariant told.setup == setup and told.end() == Story.start(setup, tags).end()
     invariant is_between_frames(told, gate, flock) and groups.choice() == told.choice
+
+    // A rush's costs stay at 0.
     invariant costs.are_as_told(told)
 
     proof the_gate_is_busy_until_the_end(told, gate, flock)

@@ -34,6 +34,8 @@ inline fn read_repeated<keeps_order>(
     invariant every sender in present..rows.size { bursts[sender] == 0 }
     invariant gone + uncancelled_count(bursts) == rows.size
       and (i == 0 or (old sizes)[i - 1] <= present)
+
+    // Each larger flock's size has been replaced with the number that it missed.
     invariant are_counted(sent, old sizes, sizes, i)
     invariant if keeps_order == yes {
       lists_cancelled(queue[..gone], bursts) and starts_with_each(sent, old sizes, i, queue[..gone])
