@@ -1,5 +1,5 @@
 // The settings of a simulated stampede: the reader's design, and how the flock arrives and behaves.
-// The receiver is never given these, only the frames that come of them.
+// Only the simulation has the flock's part. The receiver is given just a frame and its Scatter.
 import ./scatter { Scatter, SlotCount }
 import ./scheme { Scheme }
 
